@@ -31,27 +31,27 @@ pub const store_options: saved_state.Options = saved_state.Options {
   members: members.Options {
     token_transport: :cookie,
     names: :confirmed_emails,
-    top_role: Role.admin.rank(),  // so that one who leaves can be removed by another
+    top_role: Role.head.rank(),  // so that one who leaves can be removed by another
   },
 }
 
 pub State is saved_state.Stored {
   keeps_members = true
   keeps_jobs = true
-  staff_role = Role.staff.rank()  // The lowest rank for an export that takes `Staff`.
+  staff_role = Role.tutor.rank()  // The lowest rank for an export that takes `Staff`.
 
   // This runs after every change, whichever mutation or job made it. If a rule is broken, nothing
   // is saved. Each `proved require` has `stet prove` show that no mutation can break that rule.
   fn rules(before: State, after: State, edit tx: saved_state.Tx) {
     // A new table won't compile until it's listed here.
     State { names, teams } = after
-    is_staff = tx.role >= Role.staff.rank()
+    is_head = tx.role >= Role.head.rank()
 
     only_own_name = names.all_changes(before.names, (id, _, _) => id == tx.user_id)
-    tx.guard_rule("only staff can set someone else's name", only_own_name or is_staff)
+    tx.guard_rule("only the head tutor sets someone else's name", only_own_name or is_head)
 
     same_teams = teams.all_changes(before.teams, (_, _, _) => false)
-    kept_teams = tx.keeps_rule("only staff change the teams", is_staff or same_teams)
+    kept_teams = tx.keeps_rule("only the head tutor changes the teams", is_head or same_teams)
     proved require kept_teams
   }
 }

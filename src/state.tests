@@ -9,14 +9,14 @@ fn is_allowed(user_id: Str, role: Role, make_edit: fn(edit State)) -> Bool {
   tx.broken_rule is none
 }
 
-test "only staff can set someone else's name" {
-  expect is_allowed("ann", :member, db => db.names.put("ann", "Ann"))
-  expect not is_allowed("bo", :member, db => db.names.put("ann", "Ann"))
-  expect is_allowed("bo", :staff, db => db.names.put("ann", "Ann"))
+test "only the head tutor sets someone else's name" {
+  expect is_allowed("ann", :tutor, db => db.names.put("ann", "Ann"))
+  expect not is_allowed("bo", :tutor, db => db.names.put("ann", "Ann"))
+  expect is_allowed("bo", :head, db => db.names.put("ann", "Ann"))
 }
 
-test "only staff change the teams" {
+test "only the head tutor changes the teams" {
   team = Team { name: "Lobos", color: :sea }
-  expect is_allowed("bo", :staff, db => db.teams.put("lobos", team))
-  expect not is_allowed("ann", :member, db => db.teams.put("lobos", team))
+  expect is_allowed("bo", :head, db => db.teams.put("lobos", team))
+  expect not is_allowed("ann", :tutor, db => db.teams.put("lobos", team))
 }

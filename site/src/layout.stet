@@ -21,7 +21,7 @@ pub view Lobby(children: view()) in Layout { <main class="flow narrow">children(
 
 // Goes around the screens that need an account.
 pub view Shell(children: view()) in Layout {
-  live name = await Server.account.my_name()
+  live me = await Server.account.me()
 
   // This is what moves the board when someone else taps.
   task live { await Server.follow_changes() }
@@ -31,9 +31,14 @@ pub view Shell(children: view()) in Layout {
       <a class="brand" href="/">"Retired Mistakes"</a>
       <nav>
         <a href="/" aria-current={current_if("")}><Icon name={icons.trophy}/>"Board"</a>
+        if @me.role is :head {
+          <a href="/school" aria-current={current_if("school")}>
+            <Icon name={icons.school}/>"School"
+          </a>
+        }
       </nav>
       <div class="row">
-        <a href="/account">{@name}</a>
+        <a href="/account">{@me.name}</a>
         <button class="ghost small" on.click={Server.sign_out("/")}>"Sign out"</button>
       </div>
     </header>
