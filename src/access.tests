@@ -35,7 +35,7 @@ test "only the head tutor can tell what someone's email address is" with scenari
 // A route that's added later is refused too, unless it's listed here.
 const not_for_tutors = """
   /_calls/* except /_calls/account/* /_calls/reset/* /_calls/session /_calls/sign_out
-  /_calls/board/*
+  /_calls/board/* /_calls/teams/list
   """
 
 // This is called for each of two learners, on one server.
@@ -47,7 +47,7 @@ fn set_up_users(name: Str) -> Customer {
   Customer {
     people: [learner],
     staff: [copy head, copy tutor],
-    staff_only: ["/_calls/people/*"],
+    staff_only: ["/_calls/people/*", "/_calls/teams/*"],
     refused: [(signed_out, "/_calls/account/me"), (tutor, not_for_tutors)],
     leavers: [(leaver, head.new_call(Server.people.set_disabled(leaver_id, true)))],
   }

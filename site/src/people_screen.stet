@@ -2,13 +2,18 @@
 // page.
 import ../../src/people { Person }
 import ../../src/roles { Role }
+import ../../src/teams
 import ./layout { Field, Shell }
+import ./teams_section { TeamsSection }
 
 view PeopleScreen() at "/school" in Shell {
   live everyone = await Server.people.list()
+  live all_teams = await Server.teams.list()
 
   <title>"People"</title>
-  <h1>"People"</h1>
+  <h1>"School"</h1>
+  <TeamsSection all_teams={@all_teams}/>
+  <h2>"People"</h2>
   <ul class="list">
     for person in @everyone { <PersonRow person={person}/> }
   </ul>

@@ -1,0 +1,58 @@
+// How the head tutor sets up the teams.
+import calls { Edit, Seen }
+import unicode
+import server/backend { Staff, Tx }
+import ./access
+import ./state { State, TeamColor, TeamName }
+
+pub data Details { name: TeamName, color: TeamColor = :tomato }
+pub data Team { key id: Text, details: Details }
+
+fn details_of(saved: state.Team) -> Details { Details { name: saved.name, color: saved.color } }
+
+export query list(_: Staff, db: State) -> List<Team> {
+  db.teams.all().to_list().map(((id, saved)) => Team { id, details: details_of(saved) })
+}
+
+export mutation add(_: Staff, edit db: State, edit tx: Tx, details: Details) -> Text {
+  access.check_is_head(tx.role)
+  id = tx.new_id()
+  save(edit db, id, details)
+  id
+}
+
+export mutation update(
+  _: Staff,
+  edit db: State,
+  edit tx: Tx,
+  id: Text,
+  change: Edit<Details>,
+) -> Details {
+  access.check_is_head(tx.role)
+  details = change.over(details_of(find(db, id)))
+  save(edit db, id, details)
+  details
+}
+
+export mutation remove(_: Staff, edit db: State, edit tx: Tx, seen: Seen<Team>) {
+  access.check_is_head(tx.role)
+  id = seen.value.id
+  seen.check_unchanged(Team { id, details: details_of(find(db, id)) })
+  db.teams.remove(id)
+}
+
+pub fn find(db: State, id: Str) -> state.Team {
+  db.teams.get(id) else fail calls.not_found("That team has been removed.")
+}
+
+fn save(edit db: State, id: Str, details: Details) {
+  is_taken = db.teams.all().to_list().any(((other_id, other)) => {
+    other_id != id and unicode.name_key(other.name) == unicode.name_key(details.name)
+  })
+
+  if is_taken {
+    fail calls.invalid("Another team has that name.", field: "name")
+  }
+
+  db.teams.put(id, state.Team { name: details.name, color: details.color })
+}
