@@ -3,7 +3,8 @@ import server/scenarios { anonymous }
 import server/two_worlds
 import ./account { signed_in }
 import ./main { play }
-import ./people { invited }
+import ./people { new_learner, new_tutor }
+import ./teams { add_team }
 
 // This fails if a user can see or change what's another's, or use what's only for staff. It finds
 // each export by itself, so keep it when you replace the example. If the app is meant to share
@@ -22,12 +23,12 @@ test "each route keeps users apart" with scenarios {
 test "only the head tutor can tell what someone's email address is" with scenarios {
   set_time_limit(5m)
   two_worlds.run(play, worlds => {
-    (head, (bo, _)) = (signed_in("head"), invited("bo"))
+    (head, (bo, _)) = (signed_in("head"), new_tutor("bo"))
     _ = worlds.secretly_either(
       owner: head,
       outsiders: [bo, anonymous()],
-      () => head.post_call(Server.people.invite("Ann", "ann@example.com", :learner)),
-      () => head.post_call(Server.people.invite("Ann", "amy@example.com", :learner)),
+      () => head.post_call(Server.people.invite_tutor("Ann", "ann@example.com")),
+      () => head.post_call(Server.people.invite_tutor("Ann", "amy@example.com")),
     )
   })
 }
@@ -40,14 +41,14 @@ const not_for_tutors = """
 
 // This is called for each of two learners, on one server.
 fn set_up_users(name: Str) -> Customer {
-  ((learner, _), (signed_out, _), head) = (invited(name), invited("old-{name}"), signed_in("head"))
+  (head, team_id) = (signed_in("head"), add_team("Team {name.size}"))
+  ((learner, _), (signed_out, _)) = (new_learner(name, team_id), new_learner("old-{name}", team_id))
   expect signed_out.post("/_calls/sign_out", "").status() == 204
-  ((tutor, _), (leaver, leaver_id)) =
-    (invited("tutor-{name}", :tutor), invited("left-{name}", :tutor))
+  ((tutor, _), (leaver, leaver_id)) = (new_tutor("tutor-{name}"), new_tutor("left-{name}"))
   Customer {
     people: [learner],
     staff: [copy head, copy tutor],
-    staff_only: ["/_calls/people/*", "/_calls/teams/*"],
+    staff_only: ["/_calls/people/*", "/_calls/teams/*", "/_calls/learners/*"],
     refused: [(signed_out, "/_calls/account/me"), (tutor, not_for_tutors)],
     leavers: [(leaver, head.new_call(Server.people.set_disabled(leaver_id, true)))],
   }

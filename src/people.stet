@@ -3,12 +3,14 @@
 //
 // Nothing here sets a password or an address, since whoever can do that can sign in as anyone, and
 // read what's private to them. People choose their own passwords, by a link that's mailed to them.
+import calls
 import server/backend { After, Staff, Tx }
 import server/members
 import server/password_reset
 import ./access
 import ./account { UserName }
 import ./account_mail
+import ./learners
 import ./roles { Role }
 import ./state { database, State }
 
@@ -29,6 +31,7 @@ pub data Person {
   name: Text,
   email: Text,
   role: Role,
+  learner: learners.Details?,
   is_invited: Bool,
   is_disabled: Bool,
   may_change: Bool,
@@ -41,28 +44,48 @@ export query list(staff: Staff) -> List<Person> {
     name: account.name_of(database.state(), member.id),
     email: member.name,
     role: roles.with_rank(member.role),
+    learner: learners.details_of(database.state(), member.id),
     is_invited: member.invited,
     is_disabled: member.disabled,
     may_change: member.id != staff.id,
   })
 }
 
-// Adds a member, and mails them a link. Until they've used it, inviting them again sends a new one.
-// Checking the mail settings needs a port, which a transaction can't use. So this returns `After`,
-// and Invitation's `save` is the transaction.
-export mutation invite(_: Staff, name: UserName, email: Text, role: Role) -> After<Invitation, ()> {
+// Each of these adds someone and mails them a link. Until they've used it, inviting them again
+// sends a new one. Checking the mail settings needs a port, which a transaction can't use, so
+// Invitation's `save` is the transaction.
+export mutation invite_tutor(_: Staff, name: UserName, email: Text) -> After<Invitation, ()> {
   account_mail.check_can_send()
-  After(Invitation { name, email, role })
+  After(Invitation { email, invitee: :tutor(name) })
 }
 
-data Invitation { name: UserName, email: Text, role: Role }
+export mutation invite_learner(
+  _: Staff,
+  details: learners.Details,
+  email: Text,
+) -> After<Invitation, ()> {
+  account_mail.check_can_send()
+  After(Invitation { email, invitee: :learner(details) })
+}
+
+type Invitee = tutor(UserName) | learner(learners.Details)
+data Invitation { email: Text, invitee: Invitee }
 
 Invitation is backend.Change {
   fn save(self, staff: Staff, edit db: State, edit tx: Tx) {
     access.check_is_head(tx.role)
     member = password_reset.invite(edit tx, @email, members.as_staff(staff), database)
-    members.set_role(edit tx, member.id, @role.rank(), members.as_staff(staff), database)
-    db.names.put(member.id, @name)
+    if db.names.has(member.id) and db.learners.has(member.id) != (@invitee is :learner(_)) {
+      fail calls.invalid("That address has already been invited, in another role.", field: "email")
+    }
+
+    match @invitee {
+      :learner(details) => learners.save(edit db, member.id, details)
+      :tutor(name) => {
+        members.set_role(edit tx, member.id, Role.tutor.rank(), members.as_staff(staff), database)
+        db.names.put(member.id, name)
+      }
+    }
   }
 }
 
@@ -71,17 +94,20 @@ export mutation withdraw(staff: Staff, edit db: State, edit tx: Tx, id: Text) {
   access.check_is_head(tx.role)
   members.withdraw_invitation(edit tx, id, members.as_staff(staff), database)
   db.names.remove(id)
+  db.learners.remove(id)
 }
 
-export mutation set_role(staff: Staff, edit _db: State, edit tx: Tx, id: Text, role: Role) {
+export mutation set_head(staff: Staff, edit db: State, edit tx: Tx, id: Text, is_head: Bool) {
   access.check_is_head(tx.role)
+  if db.learners.has(id) { fail calls.invalid("A learner can't be made a tutor.") }
+  role = if is_head { Role.head } else { Role.tutor }
   members.set_role(edit tx, id, role.rank(), members.as_staff(staff), database)
 }
 
 // For someone who has left. They're signed out and can't sign in, and their rows stay.
 export mutation set_disabled(
   staff: Staff,
-  edit _db: State,
+  edit db: State,
   edit tx: Tx,
   id: Text,
   is_disabled: Bool,
@@ -92,4 +118,6 @@ export mutation set_disabled(
   } else {
     members.enable(edit tx, id, members.as_staff(staff), database)
   }
+
+  _ = db.learners.update(id, learner => { learner.has_left = is_disabled })
 }

@@ -1,49 +1,114 @@
-import test_tabs { open_tab }
-import server/scenarios { TestClient, anonymous, checkpoint }
+import calls { Edit, Seen }
+import test_tabs { css, open_tab }
+import server/scenarios { Checkpoint, TestClient, anonymous, checkpoint }
 import ./account { mailed_code, signed_in }
 import ./main { play }
 import ./people
 import ./reset
-import ./roles { Role }
+import ./teams { add_team }
 
-// Returns someone whom the head tutor has invited, and their account's id.
-pub fn invited(name: Str, role: Role = :learner) -> (TestClient, Text) {
-  (head, since) = (signed_in("head"), checkpoint())
-  head.send(Server.people.invite(name, "{name}@example.com", role))
+// Each of these returns someone who has accepted an invitation, and their account's id.
+pub fn new_tutor(name: Str) -> (TestClient, Text) {
+  since = checkpoint()
+  signed_in("head").send(Server.people.invite_tutor(name, "{name}@example.com"))
+  accept(name, since)
+}
+
+pub fn new_learner(name: Str, team_id: Str) -> (TestClient, Text) {
+  (since, details) = (checkpoint(), learners.Details { name, team_id })
+  signed_in("head").send(Server.people.invite_learner(details, "{name}@example.com"))
+  accept(name, since)
+}
+
+fn accept(name: Str, since: Checkpoint) -> (TestClient, Text) {
   anonymous().send(Server.reset.set_password(mailed_code(name, since), "a-password"))
-  (signed_in(name), id_of(head, name))
+  person = signed_in(name)
+  id = person.send(Server.account.me()).id
+  (person, id)
 }
 
-fn id_of(staff: TestClient, name: Str) -> Text {
-  everyone = staff.send(Server.people.list())
-  copy (everyone.first_where(it => it.email == "{name}@example.com") else panic("not listed")).id
-}
-
-test "the head tutor invites another, demotes them, and disables them" with scenarios, test_tabs {
+test "the head tutor invites a tutor, promotes them, demotes them and disables them"
+    with scenarios, test_tabs {
   play(() => {
-    (office, since) = (signed_in("head").open_tab("/"), checkpoint())
-    office.click("School")
-    office.type("Their name", "ann")
-    office.type("Their email", "ann@example.com")
-    office.type("Their role", "head")
-    office.click("Invite")
-    anonymous().send(Server.reset.set_password(mailed_code("ann", since), "a-password"))
+    (office, since) = (signed_in("head").open_tab("/school"), checkpoint())
+    office.click("Invite a tutor")
+    office.type("Name", "ann")
+    office.type("Email", "ann@example.com")
+    office.click("Send invitation")
+    (ann, _) = accept("ann", since)
 
-    ann = signed_in("ann")
+    office.click("Change ann")
+    office.click("Make head tutor")
     expect ann.send(Server.people.list()).size == 2
-    office.click("Make ann@example.com tutor")
+    office.click("Change ann")
+    office.click("Make tutor")
     expect ann.send(Server.people.list()) fails e and e.kind is :forbidden
-    office.click("Disable ann@example.com")
+    office.click("Change ann")
+    office.click("Disable")
     expect ann.send(Server.people.list()) fails e and e.kind is :signed_out
+  })
+}
+
+test "the head tutor invites a learner, moves them, and withdraws the invitation"
+    with scenarios, test_tabs {
+  play(() => {
+    _ = (add_team("Lobos"), add_team("Osos"))
+    office = signed_in("head").open_tab("/school")
+    office.click("Invite a learner")
+    office.type("Name", "ana")
+    office.type("Email", "ana@example.com")
+    office.type("Level", "B1")
+    office.type("Team", "Osos")
+    office.click("Send invitation")
+    expect office.texts(css("tbody tr:first-child td"))[..5]
+      == ["ana", "ana@example.com", "Learner, B1", "Osos", "Invited"]
+
+    office.click("Change ana")
+    office.click("Edit name, level or team")
+    office.type("Team", "Lobos")
+    office.click("Save")
+    expect office.texts(css("tbody tr:first-child td"))[3] == "Lobos"
+
+    office.click("Change ana")
+    office.click("Withdraw invitation")
+    expect office.count(css("tbody tr")) == 1
+  })
+}
+
+test "a learner can't be made a tutor, by a role or by a second invitation" with scenarios {
+  play(() => {
+    (head, team_id) = (signed_in("head"), add_team("Lobos"))
+    details = learners.Details { name: "ana", team_id }
+    head.send(Server.people.invite_learner(details, "ana@example.com"))
+    ana_id = head.send(Server.people.list())[1].id
+    expect head.send(Server.people.set_head(ana_id, each(true, false))) fails e
+      and e.message == "A learner can't be made a tutor."
+    expect head.send(Server.people.invite_tutor("ana", "ANA@example.com")) fails e
+      and e.message.contains("in another role")
+  })
+}
+
+test "a team with learners can't be removed, and a removed team gets no learners" with scenarios {
+  play(() => {
+    (head, lobos, osos) = (signed_in("head"), add_team("Lobos"), add_team("Osos"))
+    (_, ana_id) = new_learner("ana", lobos)
+    all_teams = head.send(Server.teams.list())
+    expect head.send(Server.teams.remove(Seen.of(all_teams[0]))) fails e
+      and e.message.starts_with("Move this team's")
+    head.send(Server.teams.remove(Seen.of(all_teams[1])))
+
+    was = learners.Details { name: "ana", team_id: lobos }
+    moving = Server.learners.update(ana_id, Edit.of(was, learners.Details { ..was, team_id: osos }))
+    expect head.send(moving) fails e and e.message == "That team has been removed."
   })
 }
 
 test "a tutor can't invite anyone, give a role or disable anyone" with scenarios {
   play(() => {
-    ((ann, ann_id), (_, bo_id)) = (invited("ann", :tutor), invited("bo"))
+    ((ann, ann_id), (_, bo_id)) = (new_tutor("ann"), new_learner("bo", add_team("Lobos")))
     refused = each(
-      Server.people.invite("cy", "cy@example.com", :tutor),
-      Server.people.set_role(ann_id, :head),
+      Server.people.invite_tutor("cy", "cy@example.com"),
+      Server.people.set_head(ann_id, true),
       Server.people.set_disabled(bo_id, true),
     )
     expect ann.send(refused) fails e and e.message == "Only the head tutor can do that."
@@ -52,8 +117,9 @@ test "a tutor can't invite anyone, give a role or disable anyone" with scenarios
 
 test "a head tutor can disable another, even the first, but not themselves" with scenarios {
   play(() => {
-    ((ann, ann_id), first) = (invited("ann", :head), signed_in("head"))
-    ann.send(Server.people.set_disabled(id_of(ann, "head"), true))
+    ((ann, ann_id), first) = (new_tutor("ann"), signed_in("head"))
+    first.send(Server.people.set_head(ann_id, true))
+    ann.send(Server.people.set_disabled(first.send(Server.account.me()).id, true))
     expect first.send(Server.people.list()) fails e and e.kind is :signed_out
     expect ann.send(Server.people.set_disabled(ann_id, true)) fails e and e.kind is :forbidden
   })

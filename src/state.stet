@@ -3,6 +3,7 @@
 import server/members
 import server/saved_state
 import server/store
+import ../share/level { Level }
 import ./roles { Role }
 
 // A form shows the message that follows each `where`.
@@ -17,9 +18,19 @@ pub type TeamColor = tomato | saffron | olive | sea | plum | rose
 // A team has no saved score. That's counted from its learners' habits, so the two can't disagree.
 pub data Team { name: TeamName, color: TeamColor }
 
+// Someone who has left is no longer offered for lessons, but their team keeps their points.
+pub data Learner { team_id: Text, level: Level, has_left: Bool = false }
+pub data LearnerIndexes { team: store.Index<Text> }
+
+pub LearnerIndexes is store.Indexes<Text, Learner> {
+  fn add_keys(edit self, _id: Text, learner: Learner) { @team.add(learner.team_id) }
+}
+
 pub type State {
   pub names: store.Table<Text, UserName> = store.Table(),  // by account id
   pub teams: store.Table<Text, Team> = store.Table(),
+  // by account id
+  pub learners: store.Table<Text, Learner, store.InMemory, LearnerIndexes> = store.Table(),
 }
 
 pub State is store.Tables
@@ -44,14 +55,34 @@ pub State is saved_state.Stored {
   // is saved. Each `proved require` has `stet prove` show that no mutation can break that rule.
   fn rules(before: State, after: State, edit tx: saved_state.Tx) {
     // A new table won't compile until it's listed here.
-    State { names, teams } = after
+    State { names, teams, learners } = after
     is_head = tx.role >= Role.head.rank()
 
     only_own_name = names.all_changes(before.names, (id, _, _) => id == tx.user_id)
     tx.guard_rule("only the head tutor sets someone else's name", only_own_name or is_head)
 
     same_teams = teams.all_changes(before.teams, (_, _, _) => false)
+      and learners.all_changes(before.learners, (_, _, _) => false)
     kept_teams = tx.keeps_rule("only the head tutor changes the teams", is_head or same_teams)
     proved require kept_teams
+
+    learners_stay_learners = tx.members.new_roles().all(given => {
+      given.role == Role.learner.rank() or not learners.has(given.id)
+    })
+
+    tx.guard_rule("a learner never becomes a tutor", learners_stay_learners)
+  }
+
+  // These are true of all the rows, so a new release also tests them on the data that it finds.
+  fn invariants(before: State, after: State, edit checks: saved_state.Checks) {
+    State { teams, learners, .. } = after
+
+    has_team =
+      learners.all_new_values(before.learners, learner => learner.team_id, id => teams.has(id))
+    keeps_team = teams.all_changes(before.teams, (id, _, _) => {
+      teams.has(id) or learners.count_by(it => it.team, id) == 0
+    })
+
+    checks.guard_rule("every learner is on a team", has_team and keeps_team)
   }
 }

@@ -2,7 +2,9 @@
 // rule were weakened or removed.
 
 fn is_allowed(user_id: Str, role: Role, make_edit: fn(edit State)) -> Bool {
-  before = State {}
+  var before = State {}
+  before.teams.insert("osos", Team { name: "Osos", color: :olive })
+  before.learners.insert("ana", Learner { team_id: "osos", level: :a1 })
   var after = copy before, tx = saved_state.fake_tx(user_id, Moment.epoch(), role.rank())
   make_edit(edit after)
   saved_state.run_rules(before, after, edit tx)
@@ -19,4 +21,13 @@ test "only the head tutor changes the teams" {
   team = Team { name: "Lobos", color: :sea }
   expect is_allowed("bo", :head, db => db.teams.put("lobos", team))
   expect not is_allowed("ann", :tutor, db => db.teams.put("lobos", team))
+  expect not is_allowed("ann", :tutor, db => db.learners.remove("ana"))
+}
+
+test "every learner is on a team" {
+  expect not is_allowed("bo", :head, db => db.teams.remove("osos"))
+  expect not is_allowed("bo", :head, db => db.learners.put("ana", Learner {
+    team_id: "gone",
+    level: :a1,
+  }))
 }

@@ -38,6 +38,10 @@ export mutation remove(_: Staff, edit db: State, edit tx: Tx, seen: Seen<Team>) 
   access.check_is_head(tx.role)
   id = seen.value.id
   seen.check_unchanged(Team { id, details: details_of(find(db, id)) })
+  if db.learners.count_by(it => it.team, id) > 0 {
+    fail calls.invalid("Move this team's learners to another team first.")
+  }
+
   db.teams.remove(id)
 }
 

@@ -2,7 +2,7 @@ import test_tabs { css }
 import server/scenarios
 import ./account { signed_in }
 import ./main { play }
-import ./people { invited }
+import ./people { new_learner, new_tutor }
 
 with scenarios
 
@@ -44,7 +44,7 @@ test "two teams can't have the same name, however it's typed" with test_tabs {
 test "neither a tutor nor a learner can change the teams" {
   play(() => {
     team = Team { id: add_team("Lobos"), details: Details { name: "Lobos", color: :sea } }
-    (person, _) = invited("marta", each(:tutor, :learner))
+    (person, _) = if each(true, false) { new_tutor("marta") } else { new_learner("ana", team.id) }
     renaming = Edit.of(team.details, Details { name: "Mine" })
     expect person.send(Server.teams.add(Details { name: "Mine" })) fails e and e.kind is :forbidden
     expect person.send(Server.teams.update(team.id, renaming)) fails e and e.kind is :forbidden

@@ -5,7 +5,7 @@ import icons { Icon }
 import widgets/dialog
 import ../../src/state { TeamColor }
 import ../../src/teams { Details, Team }
-import ./layout { Field }
+import ./layout { Field, FormButtons }
 
 pub view TeamsSection(all_teams: [Team]) {
   var is_adding = false
@@ -97,8 +97,5 @@ view TeamFields(edit team: Draft<Details>, on.cancel) {
       </label>
     }
   </fieldset>
-  <footer>
-    <button type="button" on.click={on.cancel()}>"Cancel"</button>
-    <button class="primary">"Save"</button>
-  </footer>
+  <FormButtons submit="Save" on.cancel={on.cancel()}/>
 }

@@ -1,0 +1,16 @@
+// The head tutor's screen. For anyone else its queries are refused, and they get the error page.
+import ../../src/people
+import ../../src/teams
+import ./layout { Shell }
+import ./people_section { PeopleSection }
+import ./teams_section { TeamsSection }
+
+view SchoolScreen() at "/school" in Shell {
+  live everyone = await Server.people.list()
+  live all_teams = await Server.teams.list()
+
+  <title>"School"</title>
+  <h1>"School"</h1>
+  <TeamsSection all_teams={@all_teams}/>
+  <PeopleSection everyone={@everyone} all_teams={@all_teams}/>
+}

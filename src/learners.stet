@@ -1,0 +1,36 @@
+// A learner's name, level and team.
+import calls { Edit }
+import server/backend { Staff, Tx }
+import ../share/level { Level }
+import ./access
+import ./account
+import ./state { Learner, State, UserName }
+import ./teams
+
+pub data Details { name: UserName, level: Level = :a1, team_id: Text }
+
+export mutation update(
+  _: Staff,
+  edit db: State,
+  edit tx: Tx,
+  id: Text,
+  change: Edit<Details>,
+) -> Details {
+  access.check_is_head(tx.role)
+  details = change.over(details_of(db, id) else fail calls.not_found("There's no such learner."))
+  save(edit db, id, details)
+  details
+}
+
+// This is none for a tutor.
+pub fn details_of(db: State, id: Str) -> Details? {
+  learner = try db.learners.get(id)
+  Details { name: try db.names.get(id), level: learner.level, team_id: learner.team_id }
+}
+
+pub fn save(edit db: State, id: Str, details: Details) {
+  _ = teams.find(db, details.team_id)
+  has_left = db.learners.get(id)?.has_left else false
+  db.names.put(id, details.name)
+  db.learners.put(id, Learner { team_id: details.team_id, level: details.level, has_left })
+}
