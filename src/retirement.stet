@@ -1,0 +1,153 @@
+// The retirement rule. Whether a habit is retired is never saved. It's worked out from the habit's
+// marks, so an undo or a relapse can't leave it out of date.
+import ../share/goal { lessons_needed, listeners_needed }
+
+// Lessons are numbered in the order that they start.
+pub type LessonNumber = Int where it >= 1
+
+pub type MarkKind = clean | slip
+
+pub data Mark {
+  kind: MarkKind,
+  tutor_id: Text,
+  lesson: LessonNumber,
+  at: Moment,
+  is_undone: Bool = false,
+}
+
+pub type Stage = at_large | needs_second_listener | retired
+
+// The lessons in which a habit has been heard clean since it last slipped, and the ids of the
+// tutors who heard it.
+pub data Streak { lessons: List<Int>, listeners: List<Text> }
+
+pub fn Mark.stands_as(self, kind: MarkKind) -> Bool { @kind == kind and not @is_undone }
+
+pub fn streak(marks: [Mark]) -> Streak {
+  claim every mark in marks {
+    if counts(mark, marks) {
+      result.lessons.has(mark.lesson) and result.listeners.has(mark.tutor_id)
+    }
+  }
+
+  claim every lesson in result.lessons {
+    any mark in marks { counts(mark, marks) and mark.lesson == lesson }
+  }
+
+  claim every id in result.listeners {
+    any mark in marks { counts(mark, marks) and mark.tutor_id == id }
+  }
+
+  claim has_no_repeats(result.lessons) and has_no_repeats(result.listeners)
+
+  slipped_in = last_slip(marks)
+  heard = marks.filter(mark => mark.stands_as(:clean) and mark.lesson > slipped_in)
+  Streak {
+    lessons: distinct(heard.map(mark => Int(mark.lesson))),
+    listeners: distinct(heard.map(mark => mark.tutor_id)),
+  }
+}
+
+pub fn stage(marks: [Mark]) -> Stage {
+  claim (result is :retired) == (has_three_lessons(marks) and has_two_tutors(marks))
+  claim (result is :needs_second_listener)
+    == (has_three_lessons(marks) and not has_two_tutors(marks))
+
+  Streak { lessons, listeners } = streak(marks)
+  if lessons.size < lessons_needed { return :at_large }
+  if listeners.size < listeners_needed { :needs_second_listener } else { :retired }
+}
+
+pub fn is_retired(marks: [Mark]) -> Bool { stage(marks) is :retired }
+
+// The latest lesson with a slip that stands, or 0 if there's none.
+fn last_slip(marks: [Mark]) -> Int {
+  claim every mark in marks {
+    if mark.stands_as(:slip) { mark.lesson <= result }
+  }
+
+  claim result == 0 or any mark in marks { mark.stands_as(:slip) and mark.lesson == result }
+
+  var latest = 0
+  for mark in marks {
+    if mark.stands_as(:slip) { latest = max(latest, mark.lesson) }
+  }
+
+  latest
+}
+
+fn distinct<T: Equal + Copy + Owned>(items: [T]) -> List<T> {
+  claim every item in items { result.has(item) }
+  claim every item in result { items.has(item) }
+  claim has_no_repeats(result)
+
+  var seen = List<T>()
+  for item in items {
+    if not seen.has(item) { seen.push(item) }
+  }
+
+  seen
+}
+
+spec fn has_no_repeats<T: Equal>(items: [T]) -> Bool {
+  every i in 0..items.size {
+    every j in 0..i { items[i] != items[j] }
+  }
+}
+
+// ## The rule as NOTES.md words it
+// These share nothing with the code above, which is proved to agree with them.
+
+spec fn counts(mark: Mark, marks: [Mark]) -> Bool {
+  mark.kind is :clean and not mark.is_undone and every other in marks {
+    if other.kind is :slip and not other.is_undone { other.lesson < mark.lesson }
+  }
+}
+
+spec fn has_three_lessons(marks: [Mark]) -> Bool {
+  any a in marks {
+    any b in marks {
+      any c in marks {
+        counts(a, marks)
+          and counts(b, marks)
+          and counts(c, marks)
+          and a.lesson != b.lesson
+          and b.lesson != c.lesson
+          and a.lesson != c.lesson
+      }
+    }
+  }
+}
+
+spec fn has_two_tutors(marks: [Mark]) -> Bool {
+  any a in marks {
+    any b in marks {
+      counts(a, marks) and counts(b, marks) and a.tutor_id != b.tutor_id
+    }
+  }
+}
+
+// ## What must never happen
+
+pub proof fn no_tutor_retires_a_habit_alone(marks: [Mark], tutor_id: Text) {
+  require every mark in marks { mark.tutor_id == tutor_id or mark.is_undone }
+  claim not is_retired(marks)
+}
+
+pub proof fn no_lesson_retires_a_habit_alone(marks: [Mark], lesson: Int) {
+  require every mark in marks { mark.lesson == lesson or mark.is_undone }
+  claim not is_retired(marks)
+}
+
+pub proof fn a_habit_that_has_just_slipped_is_at_large(marks: [Mark], slip: Mark) {
+  require marks.has(slip) and slip.kind is :slip and not slip.is_undone
+  require every mark in marks { mark.lesson <= slip.lesson }
+  claim stage(marks) is :at_large
+}
+
+// So when two tutors tap at once, it doesn't matter whose tap arrives first.
+pub proof fn the_order_of_taps_makes_no_difference(marks: [Mark], reordered: [Mark]) {
+  require every mark in marks { reordered.has(mark) }
+  require every mark in reordered { marks.has(mark) }
+  claim stage(marks) == stage(reordered)
+}

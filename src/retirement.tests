@@ -1,0 +1,43 @@
+// Builds marks from words such as "m1" for Marta hearing it clean in lesson 1, "p2!" for a slip
+// that Pablo heard in lesson 2, and "(m3)" for a mark that was undone.
+pub fn marks_from(script: Str) -> List<Mark> {
+  script.words().list().map(word => {
+    letters = word.replace("(", "").replace(")", "").replace("!", "")
+    Mark {
+      kind: if word.has('!') { :slip } else { :clean },
+      tutor_id: letters.first_bytes(1),
+      lesson: letters[1..].to_int() else panic("a word ends in its lesson"),
+      at: Moment.epoch(),
+      is_undone: word.has('('),
+    }
+  })
+}
+
+fn stage_after(script: Str) -> Stage { stage(marks_from(script)) }
+
+test "it takes three lessons and two tutors" {
+  expect stage_after(each("", "m1", "m1 p2")) is :at_large
+  expect stage_after(each("m1 m2 m3", "m1 m2 m3 m4 m5")) is :needs_second_listener
+  expect stage_after(each("m1 m2 p3", "m1 p1 m2 m3", "m1 m2 m3 m4 p9")) is :retired
+}
+
+test "many taps or many tutors in one lesson are still one lesson" {
+  expect stage_after(each("m1 m1 m1 p2", "m1 p1 l1 m2 p2")) is :at_large
+}
+
+test "a slip starts both counts again" {
+  expect stage_after("m1 m2 p3 m4!") is :at_large
+  expect stage_after("p1 p2 p3! m4 m5 m6") is :needs_second_listener
+  expect stage_after("m1 m2 p3 m4! m5 p6 m7") is :retired
+  expect streak(marks_from("p1 m2! l3 m3 l4")) == Streak { lessons: [3, 4], listeners: ["l", "m"] }
+}
+
+test "a lesson with a slip isn't clean, whichever came first" {
+  expect stage_after(each("m1! m1 m2 p3", "m1 m1! m2 p3", "m1 m2 m3! p3")) is :at_large
+}
+
+test "an undone mark counts for nothing" {
+  expect stage_after("m1 m2 p3 (m4!)") is :retired
+  expect stage_after("m1 m2 (p3)") is :at_large
+  expect stage_after("m1 m2 m3 (p3)") is :needs_second_listener
+}
