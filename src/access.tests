@@ -2,9 +2,11 @@ import server/access_test { Customer }
 import server/scenarios { anonymous }
 import server/two_worlds
 import ./account { signed_in }
+import ./habit { Wording }
 import ./main { play }
 import ./people { new_learner, new_tutor }
 import ./teams { add_team }
+import ./habits
 
 // This fails if a user can see or change what's another's, or use what's only for staff. It finds
 // each export by itself, so keep it when you replace the example. If the app is meant to share
@@ -36,19 +38,24 @@ test "only the head tutor can tell what someone's email address is" with scenari
 // A route that's added later is refused too, unless it's listed here.
 const not_for_tutors = """
   /_calls/* except /_calls/account/* /_calls/reset/* /_calls/session /_calls/sign_out
-  /_calls/board/* /_calls/teams/list
+  /_calls/board/* /_calls/teams/list /_calls/learners/profile /_calls/habits/*
   """
 
 // This is called for each of two learners, on one server.
 fn set_up_users(name: Str) -> Customer {
   (head, team_id) = (signed_in("head"), add_team("Team {name.size}"))
-  ((learner, _), (signed_out, _)) = (new_learner(name, team_id), new_learner("old-{name}", team_id))
+  ((learner, learner_id), (signed_out, _)) =
+    (new_learner(name, team_id), new_learner("old-{name}", team_id))
   expect signed_out.post("/_calls/sign_out", "").status() == 204
   ((tutor, _), (leaver, leaver_id)) = (new_tutor("tutor-{name}"), new_tutor("left-{name}"))
+  wording = Wording { title: "A habit of {name}", wrong: "", right: "" }
+  _ = tutor.send(Server.habits.add(learner_id, :bicho, wording))
   Customer {
     people: [learner],
     staff: [copy head, copy tutor],
-    staff_only: ["/_calls/people/*", "/_calls/teams/*", "/_calls/learners/*"],
+    staff_only: [
+      "/_calls/people/*", "/_calls/teams/*", "/_calls/learners/update", "/_calls/habits/*",
+    ],
     refused: [(signed_out, "/_calls/account/me"), (tutor, not_for_tutors)],
     leavers: [(leaver, head.new_call(Server.people.set_disabled(leaver_id, true)))],
   }

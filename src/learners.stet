@@ -1,13 +1,29 @@
-// A learner's name, level and team.
+// A learner's name, level, team and habits.
 import calls { Edit }
-import server/backend { Staff, Tx }
+import server/backend { Staff, Tx, User }
 import ../share/level { Level }
 import ./access
-import ./account
+import ./cards { Card }
 import ./state { Learner, State, UserName }
 import ./teams
 
 pub data Details { name: UserName, level: Level = :a1, team_id: Text }
+
+pub data Profile { key id: Text, name: Text, level: Level, team: teams.Details, cards: List<Card> }
+
+export query profile(user: User, db: State, id: Text) -> Profile { profile_of(db, user, id) }
+
+pub fn profile_of(db: State, user: User, id: Str) -> Profile {
+  habits = access.habits_of(db, user, id)
+  Details { name, level, team_id } = details_of(db, id) else panic("only learners have habits")
+  Profile {
+    id,
+    name,
+    level,
+    team: teams.details_of(teams.find(db, team_id)),
+    cards: habits.map(found => cards.card(db, found)),
+  }
+}
 
 export mutation update(
   _: Staff,

@@ -92,6 +92,10 @@ Invitation is backend.Change {
 // Removes someone who hasn't accepted, which ends their link and frees their address.
 export mutation withdraw(staff: Staff, edit db: State, edit tx: Tx, id: Text) {
   access.check_is_head(tx.role)
+  if db.habits.count_by(it => it.learner, id) > 0 {
+    fail calls.invalid("This learner has habits. Remove those first, or disable the account.")
+  }
+
   members.withdraw_invitation(edit tx, id, members.as_staff(staff), database)
   db.names.remove(id)
   db.learners.remove(id)

@@ -10,13 +10,13 @@ import ./teams { add_team }
 // Each of these returns someone who has accepted an invitation, and their account's id.
 pub fn new_tutor(name: Str) -> (TestClient, Text) {
   since = checkpoint()
-  signed_in("head").send(Server.people.invite_tutor(name, "{name}@example.com"))
+  signed_in("head").send(Server.people.invite_tutor(name, "{name.lower_ascii()}@example.com"))
   accept(name, since)
 }
 
 pub fn new_learner(name: Str, team_id: Str) -> (TestClient, Text) {
   (since, details) = (checkpoint(), learners.Details { name, team_id })
-  signed_in("head").send(Server.people.invite_learner(details, "{name}@example.com"))
+  signed_in("head").send(Server.people.invite_learner(details, "{name.lower_ascii()}@example.com"))
   accept(name, since)
 }
 

@@ -1,9 +1,11 @@
 // What the server saves. Rows are held in memory, and each change is synced to a log on disk before
 // the reply is sent.
 import server/members
+import server/private_rows { Private }
 import server/saved_state
 import server/store
 import ../share/level { Level }
+import ./habit { Habit }
 import ./roles { Role }
 
 // A form shows the message that follows each `where`.
@@ -26,11 +28,19 @@ pub LearnerIndexes is store.Indexes<Text, Learner> {
   fn add_keys(edit self, _id: Text, learner: Learner) { @team.add(learner.team_id) }
 }
 
+// A habit's owner is its learner.
+pub data HabitIndexes { learner: store.Index<Text> }
+
+pub HabitIndexes is store.Indexes<Text, Private<Habit>> {
+  fn add_keys(edit self, _id: Text, stored: Private<Habit>) { @learner.add(stored.owner) }
+}
+
 pub type State {
   pub names: store.Table<Text, UserName> = store.Table(),  // by account id
   pub teams: store.Table<Text, Team> = store.Table(),
   // by account id
   pub learners: store.Table<Text, Learner, store.InMemory, LearnerIndexes> = store.Table(),
+  pub habits: store.Table<Text, Private<Habit>, store.InMemory, HabitIndexes> = store.Table(),
 }
 
 pub State is store.Tables
@@ -55,7 +65,7 @@ pub State is saved_state.Stored {
   // is saved. Each `proved require` has `stet prove` show that no mutation can break that rule.
   fn rules(before: State, after: State, edit tx: saved_state.Tx) {
     // A new table won't compile until it's listed here.
-    State { names, teams, learners } = after
+    State { names, teams, learners, habits } = after
     is_head = tx.role >= Role.head.rank()
 
     only_own_name = names.all_changes(before.names, (id, _, _) => id == tx.user_id)
@@ -66,6 +76,11 @@ pub State is saved_state.Stored {
     kept_teams = tx.keeps_rule("only the head tutor changes the teams", is_head or same_teams)
     proved require kept_teams
 
+    same_habits = habits.all_changes(before.habits, (_, _, _) => false)
+    is_tutor = tx.role >= Role.tutor.rank()
+    kept_habits = tx.keeps_rule("a learner never changes a habit", is_tutor or same_habits)
+    proved require kept_habits
+
     learners_stay_learners = tx.members.new_roles().all(given => {
       given.role == Role.learner.rank() or not learners.has(given.id)
     })
@@ -75,7 +90,7 @@ pub State is saved_state.Stored {
 
   // These are true of all the rows, so a new release also tests them on the data that it finds.
   fn invariants(before: State, after: State, edit checks: saved_state.Checks) {
-    State { teams, learners, .. } = after
+    State { teams, learners, habits, .. } = after
 
     has_team =
       learners.all_new_values(before.learners, learner => learner.team_id, id => teams.has(id))
@@ -84,5 +99,13 @@ pub State is saved_state.Stored {
     })
 
     checks.guard_rule("every learner is on a team", has_team and keeps_team)
+
+    has_learner =
+      habits.all_new_values(before.habits, stored => stored.owner, id => learners.has(id))
+    keeps_learner = learners.all_changes(before.learners, (id, _, _) => {
+      learners.has(id) or habits.count_by(it => it.learner, id) == 0
+    })
+
+    checks.guard_rule("every habit belongs to a learner", has_learner and keeps_learner)
   }
 }

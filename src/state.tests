@@ -31,3 +31,23 @@ test "every learner is on a team" {
     level: :a1,
   }))
 }
+
+fn habit_of(learner_id: Str) -> Private<Habit> {
+  Private(learner_id, Habit {
+    creature: :erre,
+    wording: habit.Wording { title: "R", wrong: "", right: "" },
+  })
+}
+
+test "a learner never changes a habit" {
+  expect is_allowed("marta", :tutor, db => db.habits.put("new", habit_of("ana")))
+  expect not is_allowed("ana", :learner, db => db.habits.put("new", habit_of("ana")))
+}
+
+test "every habit belongs to a learner" {
+  expect not is_allowed("marta", :tutor, db => db.habits.put("new", habit_of("marta")))
+  expect not is_allowed("bo", :head, db => {
+    db.habits.put("new", habit_of("ana"))
+    db.learners.remove("ana")
+  })
+}

@@ -8,7 +8,7 @@ import ./state { State, TeamColor, TeamName }
 pub data Details { name: TeamName, color: TeamColor = :tomato }
 pub data Team { key id: Text, details: Details }
 
-fn details_of(saved: state.Team) -> Details { Details { name: saved.name, color: saved.color } }
+pub fn details_of(saved: state.Team) -> Details { Details { name: saved.name, color: saved.color } }
 
 export query list(_: Staff, db: State) -> List<Team> {
   db.teams.all().to_list().map(((id, saved)) => Team { id, details: details_of(saved) })

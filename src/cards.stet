@@ -1,0 +1,33 @@
+// A habit as the screens show it.
+import ../share/creatures { Creature }
+import ./access { Found }
+import ./account
+import ./habit { Wording }
+import ./retirement { Stage }
+import ./state { State }
+
+pub data Card {
+  key id: Text,
+  learner_id: Text,
+  learner_name: Text,
+  creature: Creature,
+  wording: Wording,
+  stage: Stage,
+  clean_lessons: Int,     // since the last slip
+  listeners: List<Text>,  // the names of the tutors who heard those
+}
+
+pub fn card(db: State, found: Found) -> Card {
+  Found { id, learner_id, habit } = found
+  streak = retirement.streak(habit.marks)
+  Card {
+    id,
+    learner_id,
+    learner_name: account.name_of(db, learner_id),
+    creature: habit.creature,
+    wording: habit.wording,
+    stage: retirement.stage(habit.marks),
+    clean_lessons: streak.lessons.size,
+    listeners: streak.listeners.map(tutor_id => account.name_of(db, tutor_id)),
+  }
+}

@@ -1,0 +1,62 @@
+// How tutors give a learner a habit to beat, reword it, or take it away.
+import calls { Edit }
+import unicode
+import server/backend { Staff, Tx, User }
+import server/private_rows { Private }
+import ../share/creatures { Creature }
+import ../share/goal { max_at_large }
+import ./access { Found }
+import ./account
+import ./habit { Habit, Wording }
+import ./state { State }
+
+export mutation add(
+  staff: Staff,
+  edit db: State,
+  edit tx: Tx,
+  learner_id: Text,
+  creature: Creature,
+  wording: Wording,
+) -> Text {
+  others = access.habits_of(db, User.of_staff(staff), learner_id)
+  (name, added) = (account.name_of(db, learner_id), Habit { creature, wording })
+  check_is_new(added, others, name)
+  if others.count(other => not other.habit.is_retired()) >= max_at_large {
+    fail calls.invalid("{name} has enough creatures at large. Retire one before you add another.")
+  }
+
+  id = tx.new_id()
+  db.habits.insert(id, Private(learner_id, added))
+  id
+}
+
+export mutation reword(staff: Staff, edit db: State, id: Text, change: Edit<Wording>) -> Wording {
+  Found { learner_id, habit: saved, .. } = access.habit(db, User.of_staff(staff), id)
+  wording = change.over(saved.wording)
+  reworded = Habit { ..saved, wording }
+  others = access.habits_of(db, User.of_staff(staff), learner_id).filter(other => other.id != id)
+  check_is_new(reworded, others, account.name_of(db, learner_id))
+  db.habits.put(id, Private(learner_id, reworded))
+  wording
+}
+
+// This is for a habit that was added by mistake.
+export mutation remove(staff: Staff, edit db: State, id: Text) {
+  if access.habit(db, User.of_staff(staff), id).habit.has_standing_marks() {
+    fail calls.invalid("A tutor has marked this habit, so it stays.")
+  }
+
+  db.habits.remove(id)
+}
+
+// A second copy of a habit would score twice for one mistake. Only a Bicho, which can stand for
+// anything, may come more than once.
+fn check_is_new(candidate: Habit, others: [Found], learner_name: Str) {
+  title = unicode.name_key(candidate.wording.title)
+  for Found { habit: other, .. } in others {
+    is_same_creature = other.creature == candidate.creature and other.creature is not :bicho
+    if is_same_creature or unicode.name_key(other.wording.title) == title {
+      fail calls.invalid("{learner_name} already has that habit.")
+    }
+  }
+}

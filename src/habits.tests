@@ -1,0 +1,79 @@
+import tasks
+import server/scenarios
+import ./account { signed_in }
+import ./learners
+import ./main { play }
+import ./people
+import ./school { open_school, usual_wording }
+
+with scenarios
+
+fn titled(title: Str) -> Wording { Wording { title, wrong: "", right: "" } }
+
+test "a learner sees their own habits, and can't tell another learner from nobody" {
+  play(() => {
+    school = open_school()
+    _ = school.add_habit(school.ana_id, :serestar)
+    own = school.ana.send(Server.learners.profile(school.ana_id))
+    expect own.cards.map(card => card.wording.title) == ["Ser or estar"]
+    expect school.ben.send(Server.learners.profile(each(school.ana_id, "nobody"))) fails e
+      and e.message == "There's no such learner."
+  })
+}
+
+test "a learner can't add, reword or remove a habit, even their own" {
+  play(() => {
+    school = open_school()
+    id = school.add_habit(school.ana_id, :serestar)
+    rewording = Server.habits.reword(id, Edit.of(usual_wording(:serestar), titled("Easy")))
+    expect school.ana.send(Server.habits.add(school.ana_id, :bicho, titled("Easy"))) fails e
+      and e.kind is :forbidden
+    expect school.ana.send(rewording) fails e and e.kind is :forbidden
+    expect school.ana.send(Server.habits.remove(id)) fails e and e.kind is :forbidden
+  })
+}
+
+test "a learner never gets the same habit twice" {
+  play(() => {
+    school = open_school()
+    (marta, ana_id) = (school.marta, school.ana_id)
+    _ = school.add_habit(ana_id, :serestar)
+    bicho = marta.send(Server.habits.add(ana_id, :bicho, titled("Muy or mucho")))
+    _ = marta.send(Server.habits.add(ana_id, :bicho, titled("Bien or bueno")))
+    repeat = each(
+      Server.habits.add(ana_id, :serestar, titled("To be")),
+      Server.habits.add(ana_id, :bicho, titled("muy or MUCHO ")),
+    )
+    expect marta.send(repeat) fails e and e.message == "Ana already has that habit."
+    rewording = Server.habits.reword(bicho, Edit.of(titled("Muy or mucho"), titled("Ser or estar")))
+    expect marta.send(rewording) fails e and e.message == "Ana already has that habit."
+  })
+}
+
+test "when seven habits are added at once, a learner gets five" {
+  play(() => {
+    school = open_school()
+    simulate(only: [], () => {
+      replies = tasks.map_index(7, i => {
+        (tutor, creature) = (if i % 2 == 0 { school.marta } else { school.pablo }, Creature.all[i])
+        tutor.post_call(Server.habits.add(school.ana_id, creature, usual_wording(creature)))
+      })
+
+      expect replies.count(reply => reply.contains("Ana has enough creatures at large")) == 2
+      expect school.cards(school.ana_id).size == 5
+    })
+  })
+}
+
+test "an invitation can't be withdrawn while the learner has habits" {
+  play(() => {
+    (school, head) = (open_school(), signed_in("head"))
+    details = learners.Details { name: "Cy", team_id: school.lobos }
+    head.send(Server.people.invite_learner(details, "cy@example.com"))
+    cy = head.send(Server.people.list()).first_where(person => person.name == "Cy") else never
+    habit_id = school.add_habit(cy.id, :erre)
+    expect head.send(Server.people.withdraw(cy.id)) fails e and e.message.contains("has habits")
+    head.send(Server.habits.remove(habit_id))
+    head.send(Server.people.withdraw(cy.id))
+  })
+}

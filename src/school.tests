@@ -1,0 +1,48 @@
+// A small school for scenes to start from.
+import server/scenarios { TestClient }
+import ../share/creatures { Creature }
+import ./cards { Card }
+import ./habit { Wording }
+import ./habits
+import ./learners
+import ./people { new_learner, new_tutor }
+import ./teams { add_team }
+
+// Marta and Pablo are tutors. Ana is on the team Lobos, and Ben is on Osos.
+pub data School {
+  marta: TestClient,
+  pablo: TestClient,
+  ana: TestClient,
+  ben: TestClient,
+  ana_id: Text,
+  ben_id: Text,
+  lobos: Text,
+  osos: Text,
+}
+
+pub fn open_school() -> School {
+  (lobos, osos) = (add_team("Lobos", :sea), add_team("Osos", :olive))
+  ((ana, ana_id), (ben, ben_id)) = (new_learner("Ana", lobos), new_learner("Ben", osos))
+  School {
+    marta: new_tutor("Marta").0,
+    pablo: new_tutor("Pablo").0,
+    ana,
+    ben,
+    ana_id,
+    ben_id,
+    lobos,
+    osos,
+  }
+}
+
+pub fn usual_wording(creature: Creature) -> Wording {
+  Wording { title: creature.mistake, wrong: creature.wrong, right: creature.right }
+}
+
+pub fn School.add_habit(self, learner_id: Str, creature: Creature) -> Text {
+  @marta.send(Server.habits.add(learner_id, creature, usual_wording(creature)))
+}
+
+pub fn School.cards(self, learner_id: Str) -> List<Card> {
+  @marta.send(Server.learners.profile(learner_id)).cards
+}
