@@ -5,8 +5,13 @@
 
 :root {
   --radius: 12px;
+  --font-size: 15px;
   --font-heading: ui-rounded, "Arial Rounded MT Bold", var(--font-sans);
 }
+
+main.flow > section { padding-top: 0; border-top: 0 }
+main.flow h2 { font-size: 1.25rem }
+.empty { padding: 1.5rem; border: 1.5px dashed var(--border); border-radius: var(--radius) }
 
 /* A team's class sets its color, a wash of it for backgrounds, and an ink that reads on the wash. */
 .team-tomato { --team: #ef5b3f }
@@ -19,6 +24,10 @@
   --team-soft: color-mix(in oklab, var(--team) 15%, var(--background));
   --team-ink: color-mix(in oklab, var(--team) 50%, var(--foreground));
 }
+.team-chip { padding: .1em .6em; border-radius: 1em; background: var(--team-soft); color: var(--team-ink); font-size: .9em; font-weight: 600; white-space: nowrap }
+
+.tiles { display: grid; grid-template-columns: repeat(auto-fill, minmax(min(16rem, 100%), 1fr)); gap: 1rem; padding: 0; list-style: none }
+.tiles:empty { display: none }
 
 .sign-in { width: 100%; max-width: 24rem; margin-inline: auto }
 .signed-out { visibility: hidden }

@@ -1,5 +1,6 @@
 import tasks
-import server/scenarios
+import test_tabs { css }
+import server/scenarios { becomes_true }
 import ./account { signed_in }
 import ./learners
 import ./main { play }
@@ -75,5 +76,35 @@ test "an invitation can't be withdrawn while the learner has habits" {
     expect head.send(Server.people.withdraw(cy.id)) fails e and e.message.contains("has habits")
     head.send(Server.habits.remove(habit_id))
     head.send(Server.people.withdraw(cy.id))
+  })
+}
+
+// ## Through the page
+
+test "a tutor picks a creature and words it, and the learner sees it arrive" with test_tabs {
+  play(() => {
+    school = open_school()
+    own = school.ana.open_tab("/")
+    own.click("My creatures")
+    expect own.count(css(".tile")) == 0 and not own.is_visible("Add a habit")
+
+    tab = school.marta.open_tab("/learners/{school.ana_id}")
+    tab.click("Add a habit")
+    tab.click("Por or para")
+    tab.type("What they say", "Es por ti")
+    tab.click("Add")
+    expect becomes_true(2s, () => own.texts(css("#at-large h3")) == ["Por or para"])
+    expect own.texts(css(".example > *")) == ["Es por ti", "Gracias por todo"]
+    expect own.count(css("svg.porpara.at_large")) == 1
+
+    tab.click("Add a habit")
+    expect tab.is_disabled(css("dialog button", text: "Por or para"))
+  })
+}
+
+test "a learner who opens another's address is told that there's no such learner" with test_tabs {
+  play(() => {
+    school = open_school()
+    expect school.ben.open_tab("/learners/{school.ana_id}").is_visible("There's no such learner.")
   })
 }

@@ -5,6 +5,7 @@ import site
 import ./layout { Lobby }
 import ./account_screen
 import ./board_screen
+import ./learner_screen
 import ./school_screen
 import ./reset_screens
 import ./sign_in { SignInForm }

@@ -32,6 +32,11 @@ pub view Shell(children: view()) in Layout {
       <a class="brand" href="/">"Retired Mistakes"</a>
       <nav>
         <a href="/" aria-current={current_if("")}><Icon name={icons.trophy}/>"Board"</a>
+        if @me.role is :learner {
+          <a href="/learners/{@me.id}" aria-current={current_if("learners")}>
+            <Icon name={icons.ghost}/>"My creatures"
+          </a>
+        }
         if @me.role is :head {
           <a href="/school" aria-current={current_if("school")}>
             <Icon name={icons.school}/>"School"

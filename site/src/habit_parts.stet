@@ -1,0 +1,70 @@
+// The pieces that every screen uses to show a habit.
+import icons { Icon }
+import locale
+import ../../share/goal { lessons_needed, listeners_needed }
+import ../../src/cards { Card }
+import ../../src/habit { Wording }
+import ../../src/retirement { Stage }
+import ./creature_art { CreatureArt }
+
+pub table stage_label(stage: Stage) -> Str {
+  :at_large              => "At large"
+  :needs_second_listener => "Needs a second listener"
+  :retired               => "Retired"
+}
+
+pub view StageBadge(stage: Stage) {
+  <span
+    class="badge"
+    class.warning={stage is :needs_second_listener}
+    class.success={stage is :retired}
+  >
+    {stage_label(stage)}
+  </span>
+}
+
+// What the learner says, and what they should say.
+pub view Example(wording: Wording) {
+  <p class="example" lang="es">
+    if not wording.wrong.is_blank() { <del>{wording.wrong}</del> }
+    if not wording.right.is_blank() { <ins>{wording.right}</ins> }
+  </p>
+}
+
+// How far a habit has come toward each half of the retirement rule.
+pub view Progress(card: Card) {
+  live lessons = min(card.clean_lessons, lessons_needed)
+  live heard_by = if card.listeners.is_empty() {
+    "Not heard yet"
+  } else {
+    "Heard by {locale.list(card.listeners)}"
+  }
+
+  <div class="progress">
+    <span class="pips">
+      for i in 0..lessons_needed {
+        <span class="pip" class.earned={i < card.clean_lessons}><Icon name={icons.check}/></span>
+      }
+    </span>
+    <small>"{@lessons} of {lessons_needed} clean lessons"</small>
+    <span class="pips">
+      for i in 0..listeners_needed {
+        <span class="pip" class.earned={i < card.listeners.size}><Icon name={icons.ear}/></span>
+      }
+    </span>
+    <small>{@heard_by}</small>
+  </div>
+}
+
+pub view HabitTile(card: Card) {
+  <li class="card tile">
+    <div class="portrait"><CreatureArt creature={card.creature} stage={card.stage}/></div>
+    <hgroup>
+      <h3>{card.wording.title}</h3>
+      <p>{card.creature.label}</p>
+    </hgroup>
+    <Example wording={card.wording}/>
+    <Progress card={card}/>
+    if card.stage is :needs_second_listener { <StageBadge stage={card.stage}/> }
+  </li>
+}
