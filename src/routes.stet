@@ -6,6 +6,7 @@ import ./account_mail
 import ./board
 import ./habits
 import ./learners
+import ./lessons
 import ./people
 import ./reset
 import ./state { database }
@@ -24,6 +25,7 @@ pub fn add(edit router: backend.Router) {
   board.add_routes(edit router)
   habits.add_routes(edit router)
   learners.add_routes(edit router)
+  lessons.add_routes(edit router)
   people.add_routes(edit router)
   reset.add_routes(edit router)
   teams.add_routes(edit router)

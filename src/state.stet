@@ -35,12 +35,35 @@ pub HabitIndexes is store.Indexes<Text, Private<Habit>> {
   fn add_keys(edit self, _id: Text, stored: Private<Habit>) { @learner.add(stored.owner) }
 }
 
+// `tutor_id` is whoever started it. Other tutors can make marks in it too.
+pub data Lesson {
+  tutor_id: Text,
+  started_at: Moment,
+  learner_ids: List<Text>,
+  is_ended: Bool = false,
+}
+
+const longest_lesson = 3h
+
+pub fn Lesson.is_under_way(self, now: Moment) -> Bool {
+  not @is_ended and now < @started_at + longest_lesson
+}
+
+pub data LessonIndexes { learner: store.Index<Text> }
+
+pub LessonIndexes is store.Indexes<Int, Lesson> {
+  fn add_keys(edit self, _number: Int, lesson: Lesson) {
+    for id in lesson.learner_ids { @learner.add(id) }
+  }
+}
+
 pub type State {
   pub names: store.Table<Text, UserName> = store.Table(),  // by account id
   pub teams: store.Table<Text, Team> = store.Table(),
   // by account id
   pub learners: store.Table<Text, Learner, store.InMemory, LearnerIndexes> = store.Table(),
   pub habits: store.Table<Text, Private<Habit>, store.InMemory, HabitIndexes> = store.Table(),
+  pub lessons: store.Table<Int, Lesson, store.InMemory, LessonIndexes> = store.Table(),
 }
 
 pub State is store.Tables
@@ -65,7 +88,7 @@ pub State is saved_state.Stored {
   // is saved. Each `proved require` has `stet prove` show that no mutation can break that rule.
   fn rules(before: State, after: State, edit tx: saved_state.Tx) {
     // A new table won't compile until it's listed here.
-    State { names, teams, learners, habits } = after
+    State { names, teams, learners, habits, lessons } = after
     is_head = tx.role >= Role.head.rank()
 
     only_own_name = names.all_changes(before.names, (id, _, _) => id == tx.user_id)
@@ -77,9 +100,20 @@ pub State is saved_state.Stored {
     proved require kept_teams
 
     same_habits = habits.all_changes(before.habits, (_, _, _) => false)
+      and lessons.all_changes(before.lessons, (_, _, _) => false)
     is_tutor = tx.role >= Role.tutor.rank()
-    kept_habits = tx.keeps_rule("a learner never changes a habit", is_tutor or same_habits)
+    kept_habits =
+      tx.keeps_rule("a learner never changes a habit or a lesson", is_tutor or same_habits)
     proved require kept_habits
+
+    one_at_a_time = lessons.all_new_values(
+      before.lessons,
+      lesson => lesson.learner_ids,
+      ids => {
+        ids.all(id => after.count_lessons_under_way(id, tx.now) <= 1)
+      },
+    )
+    tx.guard_rule("a learner is in one lesson at a time", one_at_a_time)
 
     learners_stay_learners = tx.members.new_roles().all(given => {
       given.role == Role.learner.rank() or not learners.has(given.id)
@@ -108,4 +142,11 @@ pub State is saved_state.Stored {
 
     checks.guard_rule("every habit belongs to a learner", has_learner and keeps_learner)
   }
+}
+
+fn State.count_lessons_under_way(self, learner_id: Str, now: Moment) -> Int {
+  @lessons
+    .all_with_key(it => it.learner, learner_id)
+    .values()
+    .count(lesson => lesson.is_under_way(now))
 }

@@ -5,6 +5,7 @@ fn is_allowed(user_id: Str, role: Role, make_edit: fn(edit State)) -> Bool {
   var before = State {}
   before.teams.insert("osos", Team { name: "Osos", color: :olive })
   before.learners.insert("ana", Learner { team_id: "osos", level: :a1 })
+  before.lessons.insert(1, lesson_for("ana"))
   var after = copy before, tx = saved_state.fake_tx(user_id, Moment.epoch(), role.rank())
   make_edit(edit after)
   saved_state.run_rules(before, after, edit tx)
@@ -39,7 +40,8 @@ fn habit_of(learner_id: Str) -> Private<Habit> {
   })
 }
 
-test "a learner never changes a habit" {
+test "a learner never changes a habit or a lesson" {
+  expect not is_allowed("ana", :learner, db => db.lessons.remove(1))
   expect is_allowed("marta", :tutor, db => db.habits.put("new", habit_of("ana")))
   expect not is_allowed("ana", :learner, db => db.habits.put("new", habit_of("ana")))
 }
@@ -50,4 +52,13 @@ test "every habit belongs to a learner" {
     db.habits.put("new", habit_of("ana"))
     db.learners.remove("ana")
   })
+}
+
+fn lesson_for(learner_id: Text) -> Lesson {
+  Lesson { tutor_id: "marta", started_at: Moment.epoch(), learner_ids: [learner_id] }
+}
+
+test "a learner is in one lesson at a time" {
+  expect is_allowed("pablo", :tutor, db => db.lessons.put(2, lesson_for("ben")))
+  expect not is_allowed("pablo", :tutor, db => db.lessons.put(2, lesson_for("ana")))
 }

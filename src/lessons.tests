@@ -1,0 +1,62 @@
+import tasks
+import server/scenarios { wait }
+import ./account { signed_in }
+import ./main { play }
+import ./people
+import ./school { open_school }
+
+with scenarios
+
+test "when two tutors start a lesson with one learner at once, the second is told to join" {
+  play(() => {
+    school = open_school()
+    simulate(only: [], () => {
+      tutors = [school.marta, school.pablo]
+      replies = tasks.map_index(2, i => tutors[i].post_call(Server.lessons.start([school.ana_id])))
+      expect replies.count(reply => reply.status() == 200) == 1
+      expect replies.count(reply => reply.contains("Join that one, or end it first.")) == 1
+    })
+  })
+}
+
+test "a learner is free again once their lesson is ended, runs out, or goes on without them" {
+  play(() => {
+    school = open_school()
+    starting = Server.lessons.start([school.ana_id, school.ana_id])
+    number = school.marta.send(starting)
+    wait(179m)
+    expect school.pablo.send(starting) fails e and e.message.starts_with("Ana is in Marta's lesson")
+    match each(0, 1, 2) {
+      0 => school.pablo.send(Server.lessons.end(number))
+      1 => wait(1m)
+      else => school.marta.send(Server.lessons.take_out(number, school.ana_id))
+    }
+
+    expect school.pablo.send(starting) == number + 1
+  })
+}
+
+test "a latecomer can't join a lesson that has ended, or one older than their last" {
+  play(() => {
+    school = open_school()
+    first = school.marta.send(Server.lessons.start([school.ana_id]))
+    school.pablo.send(Server.lessons.end(school.pablo.send(Server.lessons.start([school.ben_id]))))
+    adding = Server.lessons.add_learner(first, school.ben_id)
+    expect school.marta.send(adding) fails e and e.message.starts_with("Ben has had a lesson since")
+    school.marta.send(Server.lessons.end(first))
+    expect school.marta.send(adding) fails e and e.message.starts_with("This lesson has ended.")
+  })
+}
+
+test "a lesson needs learners who are at the school" {
+  play(() => {
+    school = open_school()
+    signed_in("head").send(Server.people.set_disabled(school.ben_id, true))
+    (ids, reason) = each<(List<Text>, Str)>(
+      ([], "Choose at least one learner."),
+      (["nobody"], "There's no such learner."),
+      ([school.ana_id, school.ben_id], "Ben has left the school."),
+    )
+    expect school.marta.send(Server.lessons.start(ids)) fails e and e.message == reason
+  })
+}
