@@ -4,12 +4,16 @@ import calls
 import server/backend { User }
 import server/private_rows { Private }
 import ./habit { Habit }
+import ./retirement { Mark }
 import ./roles { Role }
 import ./state { State }
 
 pub fn check_is_head(rank: Int) {
   if rank < Role.head.rank() { fail calls.forbidden("Only the head tutor can do that.") }
 }
+
+// Rank makes no difference here.
+pub fn may_undo(user_id: Str, mark: Mark) -> Bool { mark.tutor_id == user_id }
 
 // A habit that the user may see.
 pub data Found { id: Text, learner_id: Text, habit: Habit }

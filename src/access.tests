@@ -8,6 +8,7 @@ import ./people { new_learner, new_tutor }
 import ./teams { add_team }
 import ./habits
 import ./lessons
+import ./marks
 
 // This fails if a user can see or change what's another's, or use what's only for staff. It finds
 // each export by itself, so keep it when you replace the example. If the app is meant to share
@@ -40,7 +41,7 @@ test "only the head tutor can tell what someone's email address is" with scenari
 const not_for_tutors = """
   /_calls/* except /_calls/account/* /_calls/reset/* /_calls/session /_calls/sign_out
   /_calls/board/* /_calls/teams/list /_calls/learners/profile /_calls/habits/*
-  /_calls/lessons/*
+  /_calls/lessons/* /_calls/marks/*
   """
 
 // This is called for each of two learners, on one server.
@@ -51,14 +52,15 @@ fn set_up_users(name: Str) -> Customer {
   expect signed_out.post("/_calls/sign_out", "").status() == 204
   ((tutor, _), (leaver, leaver_id)) = (new_tutor("tutor-{name}"), new_tutor("left-{name}"))
   wording = Wording { title: "A habit of {name}", wrong: "", right: "" }
-  _ = tutor.send(Server.habits.add(learner_id, :bicho, wording))
-  _ = tutor.send(Server.lessons.start([learner_id]))
+  habit_id = tutor.send(Server.habits.add(learner_id, :bicho, wording))
+  lesson = tutor.send(Server.lessons.start([learner_id]))
+  _ = head.send(Server.marks.add(habit_id, lesson, :clean))
   Customer {
     people: [learner],
     staff: [copy head, copy tutor],
     staff_only: [
       "/_calls/people/*", "/_calls/teams/*", "/_calls/learners/update", "/_calls/habits/*",
-      "/_calls/lessons/*",
+      "/_calls/lessons/*", "/_calls/marks/*",
     ],
     refused: [(signed_out, "/_calls/account/me"), (tutor, not_for_tutors)],
     leavers: [(leaver, head.new_call(Server.people.set_disabled(leaver_id, true)))],

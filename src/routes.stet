@@ -7,6 +7,7 @@ import ./board
 import ./habits
 import ./learners
 import ./lessons
+import ./marks
 import ./people
 import ./reset
 import ./state { database }
@@ -26,6 +27,7 @@ pub fn add(edit router: backend.Router) {
   habits.add_routes(edit router)
   learners.add_routes(edit router)
   lessons.add_routes(edit router)
+  marks.add_routes(edit router)
   people.add_routes(edit router)
   reset.add_routes(edit router)
   teams.add_routes(edit router)

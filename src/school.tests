@@ -5,6 +5,8 @@ import ./cards { Card }
 import ./habit { Wording }
 import ./habits
 import ./learners
+import ./lessons
+import ./marks
 import ./people { new_learner, new_tutor }
 import ./teams { add_team }
 
@@ -45,4 +47,17 @@ pub fn School.add_habit(self, learner_id: Str, creature: Creature) -> Text {
 
 pub fn School.cards(self, learner_id: Str) -> List<Card> {
   @marta.send(Server.learners.profile(learner_id)).cards
+}
+
+// Marta starts a lesson with both learners.
+pub fn School.start_lesson(self) -> Int { @marta.send(Server.lessons.start([@ana_id, @ben_id])) }
+
+// Holds a lesson for each word. In "m p!", Marta hears the habit clean, and then Pablo hears a
+// slip.
+pub fn School.hear(self, habit_id: Str, script: Str) {
+  for word in script.words() {
+    (lesson, tutor) = (@start_lesson(), if word.starts_with("m") { @marta } else { @pablo })
+    _ = tutor.send(Server.marks.add(habit_id, lesson, if word.has('!') { :slip } else { :clean }))
+    tutor.send(Server.lessons.end(lesson))
+  }
 }

@@ -6,6 +6,7 @@ import server/saved_state
 import server/store
 import ../share/level { Level }
 import ./habit { Habit }
+import ./mark_rules
 import ./roles { Role }
 
 // A form shows the message that follows each `where`.
@@ -105,6 +106,26 @@ pub State is saved_state.Stored {
     kept_habits =
       tx.keeps_rule("a learner never changes a habit or a lesson", is_tutor or same_habits)
     proved require kept_habits
+
+    keeps_history =
+      habits.all_changes(before.habits, (_, was, now) => mark_rules.keeps_history(was, now))
+    kept_history = tx.keeps_rule("a habit's history is never rewritten", keeps_history)
+    proved require kept_history
+
+    only_own_marks = habits.all_changes(before.habits, (_, was, now) => {
+      mark_rules.changes_only_own_marks(was, now, tx.user_id)
+    })
+
+    kept_own_marks = tx.keeps_rule("a tutor makes and undoes only their own marks", only_own_marks)
+    proved require kept_own_marks
+
+    marks_in_lessons = habits.all_changes(before.habits, (_, was, now) => {
+      mark_rules.adds_marks_in_lessons(was, now, after, tx.now)
+    })
+
+    kept_marks_in_lessons =
+      tx.keeps_rule("a mark is made during the learner's lesson", marks_in_lessons)
+    proved require kept_marks_in_lessons
 
     one_at_a_time = lessons.all_new_values(
       before.lessons,

@@ -1,64 +1,99 @@
 // These tests break each rule on purpose. The mutations never do, so nothing else would notice if a
 // rule were weakened or removed.
+import ./habit { Wording }
+import ./retirement { marks_from }
 
-fn is_allowed(user_id: Str, role: Role, make_edit: fn(edit State)) -> Bool {
-  var before = State {}
-  before.teams.insert("osos", Team { name: "Osos", color: :olive })
-  before.learners.insert("ana", Learner { team_id: "osos", level: :a1 })
-  before.lessons.insert(1, lesson_for("ana"))
-  var after = copy before, tx = saved_state.fake_tx(user_id, Moment.epoch(), role.rank())
-  make_edit(edit after)
-  saved_state.run_rules(before, after, edit tx)
-  tx.broken_rule is none
-}
+// Ana is in lesson 2, and has a habit that Marta ("m") and Pablo ("p") marked in lesson 1.
+fn small_school() -> State {
+  var db = State {}
+  db.teams.insert("osos", Team { name: "Osos", color: :olive })
+  for id in ["ana", "ben"] {
+    db.learners.insert(id, Learner { team_id: "osos", level: :a1 })
+  }
 
-test "only the head tutor sets someone else's name" {
-  expect is_allowed("ann", :tutor, db => db.names.put("ann", "Ann"))
-  expect not is_allowed("bo", :tutor, db => db.names.put("ann", "Ann"))
-  expect is_allowed("bo", :head, db => db.names.put("ann", "Ann"))
-}
-
-test "only the head tutor changes the teams" {
-  team = Team { name: "Lobos", color: :sea }
-  expect is_allowed("bo", :head, db => db.teams.put("lobos", team))
-  expect not is_allowed("ann", :tutor, db => db.teams.put("lobos", team))
-  expect not is_allowed("ann", :tutor, db => db.learners.remove("ana"))
-}
-
-test "every learner is on a team" {
-  expect not is_allowed("bo", :head, db => db.teams.remove("osos"))
-  expect not is_allowed("bo", :head, db => db.learners.put("ana", Learner {
-    team_id: "gone",
-    level: :a1,
-  }))
-}
-
-fn habit_of(learner_id: Str) -> Private<Habit> {
-  Private(learner_id, Habit {
-    creature: :erre,
-    wording: habit.Wording { title: "R", wrong: "", right: "" },
-  })
-}
-
-test "a learner never changes a habit or a lesson" {
-  expect not is_allowed("ana", :learner, db => db.lessons.remove(1))
-  expect is_allowed("marta", :tutor, db => db.habits.put("new", habit_of("ana")))
-  expect not is_allowed("ana", :learner, db => db.habits.put("new", habit_of("ana")))
-}
-
-test "every habit belongs to a learner" {
-  expect not is_allowed("marta", :tutor, db => db.habits.put("new", habit_of("marta")))
-  expect not is_allowed("bo", :head, db => {
-    db.habits.put("new", habit_of("ana"))
-    db.learners.remove("ana")
-  })
+  db.lessons.insert(1, Lesson { ..lesson_for("ana"), is_ended: true })
+  db.lessons.insert(2, lesson_for("ana"))
+  set_marks(edit db, "ana", "m1 p1! (p1)")
+  db
 }
 
 fn lesson_for(learner_id: Text) -> Lesson {
-  Lesson { tutor_id: "marta", started_at: Moment.epoch(), learner_ids: [learner_id] }
+  Lesson { tutor_id: "m", started_at: Moment.epoch(), learner_ids: [learner_id] }
+}
+
+fn set_marks(edit db: State, learner_id: Str, script: Str, habit_id: Str = "erre") {
+  wording = Wording { title: "The rolled r", wrong: "", right: "" }
+  db.habits.put(habit_id, Private(learner_id, Habit {
+    creature: :erre,
+    wording,
+    marks: marks_from(script),
+  }))
+}
+
+// Returns the name of the first rule that the edit breaks, or "" if it breaks none.
+fn broken_by(user_id: Str, role: Role, make_edit: fn(edit State)) -> Text {
+  before = small_school()
+  var after = copy before, tx = saved_state.fake_tx(user_id, Moment.epoch(), role.rank())
+  make_edit(edit after)
+  saved_state.run_rules(before, after, edit tx)
+  if tx.broken_rule is some(error) { "{error.text()}" } else { "" }
+}
+
+test "only the head tutor sets someone else's name" {
+  expect broken_by("m", :tutor, db => db.names.put("m", "Marta")) == ""
+  expect broken_by("h", :head, db => db.names.put("m", "Marta")) == ""
+  expect broken_by("p", :tutor, db => db.names.put("m", "Marta")).contains("someone else's name")
+}
+
+test "only the head tutor changes the teams" {
+  (team, rule) = (Team { name: "Lobos", color: :sea }, "only the head tutor changes the teams")
+  expect broken_by("h", :head, db => db.teams.put("lobos", team)) == ""
+  expect broken_by("m", :tutor, db => db.teams.put("lobos", team)) == rule
+  expect broken_by("m", :tutor, db => db.learners.remove("ben")) == rule
+}
+
+test "a learner never changes a habit or a lesson" {
+  rule = "a learner never changes a habit or a lesson"
+  expect broken_by("m", :tutor, db => set_marks(edit db, "ana", "", habit_id: "new")) == ""
+  expect broken_by("ana", :learner, db => set_marks(edit db, "ana", "", habit_id: "new")) == rule
+  expect broken_by("ana", :learner, db => db.lessons.remove(2)) == rule
+}
+
+test "a habit's history is never rewritten" {
+  rule = "a habit's history is never rewritten"
+  rewritten = each("m1 p1!", "m1 p1 (p1)", "m1 p2! (p1)", "m1 p1! p1")
+  expect broken_by("p", :head, db => set_marks(edit db, "ana", rewritten)) == rule
+  expect broken_by("p", :head, db => set_marks(edit db, "ben", "m1 p1! (p1)")) == rule
+  expect broken_by("p", :head, db => db.habits.remove("erre")) == rule
+}
+
+test "a tutor makes and undoes only their own marks" {
+  pablos_change = each("m1 (p1!) (p1)", "m1 p1! (p1) p2")
+  expect broken_by("p", :tutor, db => set_marks(edit db, "ana", pablos_change)) == ""
+  expect broken_by("m", each(:tutor, :head), db => set_marks(edit db, "ana", pablos_change))
+    == "a tutor makes and undoes only their own marks"
+}
+
+test "a mark is made during the learner's lesson" {
+  (learner_id, script) = each(("ana", "m1"), ("ana", "m3"), ("ben", "m2"))
+  expect broken_by("m", :tutor, db => set_marks(edit db, learner_id, script, habit_id: "new"))
+    == "a mark is made during the learner's lesson"
 }
 
 test "a learner is in one lesson at a time" {
-  expect is_allowed("pablo", :tutor, db => db.lessons.put(2, lesson_for("ben")))
-  expect not is_allowed("pablo", :tutor, db => db.lessons.put(2, lesson_for("ana")))
+  expect broken_by("p", :tutor, db => db.lessons.put(3, lesson_for("ben"))) == ""
+  expect broken_by("p", :tutor, db => db.lessons.put(3, lesson_for("ana")))
+    == "a learner is in one lesson at a time"
+}
+
+test "every learner is on a team" {
+  (stray, rule) = (Learner { team_id: "gone", level: :a1 }, "every learner is on a team")
+  expect broken_by("h", :head, db => db.teams.remove("osos")) == rule
+  expect broken_by("h", :head, db => db.learners.put("ana", stray)) == rule
+}
+
+test "every habit belongs to a learner" {
+  rule = "every habit belongs to a learner"
+  expect broken_by("m", :tutor, db => set_marks(edit db, "m", "", habit_id: "new")) == rule
+  expect broken_by("h", :head, db => db.learners.remove("ana")) == rule
 }
