@@ -36,7 +36,21 @@ pub fn habits_of(db: State, user: User, learner_id: Str) -> List<Found> {
   db.habits.all_with_key(it => it.learner, learner_id).keys().map(id => habit(db, user, id))
 }
 
-// This is the only way for an export to look inside a habit, as a claim in main.stet shows.
+// When each of a team's points was won. Anyone may know that, but not who won it or for what.
+pub fn points_of_team(db: State, team_id: Str) -> List<Moment> {
+  claim result.size == count_retired(db, team_id)
+
+  var won_at = List<Moment>()
+  for (_, stored) in db.habits.all().to_list() {
+    if db.learners.get(stored.owner)?.team_id != team_id { continue }
+    seen = stored.read(private_rows.read_as(stored.owner)) else panic("its owner can read it")
+    if seen.is_retired() { won_at.push(retirement.retired_at(seen.marks)) }
+  }
+
+  won_at
+}
+
+// This is the only way for an export to get a habit, as a claim in main.stet shows.
 pub fn read_habit(user: User, stored: Private<Habit>) -> read Habit? {
   from stored
   claim (result is not none) == (user.role >= Role.tutor.rank() or stored.owner == user.id)
@@ -46,4 +60,14 @@ pub fn read_habit(user: User, stored: Private<Habit>) -> read Habit? {
 
 fn may_see(user: User, learner_id: Str) -> Bool {
   user.id == learner_id or user.role >= Role.tutor.rank()
+}
+
+// What a team's score has to be.
+pub spec fn count_retired(db: State, team_id: Str) -> Int {
+  db.habits.entries().count(((_, stored)) => {
+    db.learners.row(stored.owner) is some(learner)
+      and learner.team_id == team_id
+      and stored.read(private_rows.read_as(stored.owner)) is some(habit)
+      and habit.is_retired()
+  })
 }

@@ -5,12 +5,17 @@ import ./state { database, State }
 
 pub type UserName = state.UserName
 
-pub data Me { id: Text, name: Text, role: Role }
+pub data Me { id: Text, name: Text, role: Role, team_id: Text? }
 
 pub fn name_of(db: State, user_id: Str) -> Text { db.names.get(user_id) else "" }
 
 export query me(user: User, db: State) -> Me {
-  Me { id: user.id, name: name_of(db, user.id), role: roles.with_rank(user.role) }
+  Me {
+    id: user.id,
+    name: name_of(db, user.id),
+    role: roles.with_rank(user.role),
+    team_id: db.learners.get(user.id)?.team_id,
+  }
 }
 
 export mutation sign_in(edit session: Session, email: Text, password: Password) by anyone {

@@ -1,11 +1,25 @@
-// The team board, which everyone in the school can see.
-import server/backend { User }
+// The team board, which everyone in the school can see. It has only totals, so it can go on a wall.
+import server/backend { Now, User }
+import ./access
 import ./state { State, TeamColor }
 
-pub data Standing { key team_id: Text, name: Text, color: TeamColor }
+// `recent` is how many of the points in `score` were won in the last seven days.
+pub data Standing { key team_id: Text, name: Text, color: TeamColor, score: Int, recent: Int }
 
-export query standings(_user: User, db: State) -> List<Standing> {
-  db.teams.all()
-    .to_list()
-    .map(((team_id, team)) => { Standing { team_id, name: team.name, color: team.color } })
+const one_week = 168h
+
+// The leaders come first.
+export query standings(_user: User, db: State, now: Now) -> List<Standing> {
+  claim succeeds and result.size == db.teams.entries().size
+  claim succeeds
+    and every standing in result { standing.score == access.count_retired(db, standing.team_id) }
+
+  var table = db.teams.all().to_list().map(((team_id, team)) => {
+    won_at = access.points_of_team(db, team_id)
+    recent = won_at.count(moment => moment > now - one_week)
+    Standing { team_id, name: team.name, color: team.color, score: won_at.size, recent }
+  })
+
+  table.sort_by(standing => -standing.score)
+  table
 }

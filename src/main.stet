@@ -18,7 +18,11 @@ import ./routes
 import ./state { database }
 
 // Nothing else can look inside a saved habit, so no export can show one to another learner.
-claim never uses private_rows.read_as except [access.read_habit, state.State.rules]
+claim never uses private_rows.read_as except [
+  access.read_habit,
+  access.points_of_team,
+  state.State.rules,
+]
 
 fn main() {
   system.private_file_modes()  // so that this machine's other users can't read what it saves

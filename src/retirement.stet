@@ -40,8 +40,7 @@ pub fn streak(marks: [Mark]) -> Streak {
 
   claim has_no_repeats(result.lessons) and has_no_repeats(result.listeners)
 
-  slipped_in = last_slip(marks)
-  heard = marks.filter(mark => mark.stands_as(:clean) and mark.lesson > slipped_in)
+  heard = since_last_slip(marks)
   Streak {
     lessons: distinct(heard.map(mark => Int(mark.lesson))),
     listeners: distinct(heard.map(mark => mark.tutor_id)),
@@ -59,6 +58,21 @@ pub fn stage(marks: [Mark]) -> Stage {
 }
 
 pub fn is_retired(marks: [Mark]) -> Bool { stage(marks) is :retired }
+
+// When the tap was made that completed a retired habit's streak.
+pub fn retired_at(marks: [Mark]) -> Moment {
+  heard = since_last_slip(marks)
+  for i, mark in heard {
+    if is_retired(heard[..i + 1]) { return mark.at }
+  }
+
+  panic("only a retired habit has such a tap")
+}
+
+fn since_last_slip(marks: [Mark]) -> List<Mark> {
+  slipped_in = last_slip(marks)
+  marks.filter(mark => mark.stands_as(:clean) and mark.lesson > slipped_in)
+}
 
 // The latest lesson with a slip that stands, or 0 if there's none.
 fn last_slip(marks: [Mark]) -> Int {

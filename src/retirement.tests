@@ -41,3 +41,9 @@ test "an undone mark counts for nothing" {
   expect stage_after("m1 m2 (p3)") is :at_large
   expect stage_after("m1 m2 m3 (p3)") is :needs_second_listener
 }
+
+test "a habit retires at the tap that completes its latest streak" {
+  var marks = marks_from("m1 m2 p3 m4! m5 m6 m7 (p7) p8 p9")
+  for i in 0..marks.size { marks[i].at = Moment.epoch() + 1h * i }
+  expect retired_at(marks) == Moment.epoch() + 8h
+}

@@ -13,6 +13,7 @@
 .ojala { --skin: #d2b3fa; --trim: #ffc83d }
 .falsete { --skin: #e8a062; --trim: #9a7fb5 }
 .bicho { --skin: #56cf8c; --trim: #f472b6 }
+.sleeper { --skin: var(--team) }
 
 .skin { fill: var(--skin) }
 .shade { fill: var(--shade) }

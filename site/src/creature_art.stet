@@ -195,3 +195,21 @@ view Bicho(stage: Stage) {
   <circle class="skin" cx="60" cy="68" r="36"/>
   <Face stage={stage} y={62}/>
 }
+
+// A point on the board, in the team's color. It's no creature in particular, since the board
+// mustn't show whose mistake it was. `number` only varies its shape.
+pub view Sleeper(number: Int) {
+  <svg class="creature sleeper" viewBox="14 20 92 90" aria-hidden="true">
+    match number % 4 {
+      0 => <path class="shade" d="M28 56l-2-30 24 16zM92 56l2-30-24 16z"/>
+      1 => <path class="limb" d="M50 44q0-14-10-17M70 44q0-14 10-17"/>
+      2 => <path
+        class="shade"
+        d="M22 42a12 12 0 1 0 24 0a12 12 0 1 0-24 0M74 42a12 12 0 1 0 24 0a12 12 0 1 0-24 0"
+      />
+      else => <path class="shade" d="M42 46l4-18 8 10 6-15 6 15 8-10 4 18z"/>
+    }
+    <path class="skin" d="M18 84q0-46 42-46t42 46q0 24-42 24T18 84"/>
+    <Face stage={:retired} y={72} scale={1.2}/>
+  </svg>
+}
