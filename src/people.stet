@@ -74,6 +74,10 @@ data Invitation { email: Text, invitee: Invitee }
 Invitation is backend.Change {
   fn save(self, staff: Staff, edit db: State, edit tx: Tx) {
     access.check_is_head(tx.role)
+    if db.is_sample() and @invitee is :learner(_) {
+      fail calls.invalid("Clear the sample school before you invite real learners.")
+    }
+
     member = password_reset.invite(edit tx, @email, members.as_staff(staff), database)
     if db.names.has(member.id) and db.learners.has(member.id) != (@invitee is :learner(_)) {
       fail calls.invalid("That address has already been invited, in another role.", field: "email")

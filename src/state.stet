@@ -65,9 +65,16 @@ pub type State {
   pub learners: store.Table<Text, Learner, store.InMemory, LearnerIndexes> = store.Table(),
   pub habits: store.Table<Text, Private<Habit>, store.InMemory, HabitIndexes> = store.Table(),
   pub lessons: store.Table<Int, Lesson, store.InMemory, LessonIndexes> = store.Table(),
+  pub sample_accounts: List<Text> = [],  // Their ids, while the sample school is loaded.
 }
 
 pub State is store.Tables
+
+pub fn State.is_sample(self) -> Bool { not @sample_accounts.is_empty() }
+
+pub fn State.is_empty(self) -> Bool {
+  @teams.size() == 0 and @habits.size() == 0 and not @is_sample()
+}
 
 pub const database = saved_state.Database<State>.new()
 
@@ -89,8 +96,19 @@ pub State is saved_state.Stored {
   // is saved. Each `proved require` has `stet prove` show that no mutation can break that rule.
   fn rules(before: State, after: State, edit tx: saved_state.Tx) {
     // A new table won't compile until it's listed here.
-    State { names, teams, learners, habits, lessons } = after
+    State { names, teams, learners, habits, lessons, sample_accounts } = after
     is_head = tx.role >= Role.head.rank()
+
+    // The sample school arrives with a made-up history, and takes it away again when it goes.
+    is_loading_sample = is_head and before.is_empty() and after.is_sample()
+    is_clearing_sample = is_head and before.is_sample() and not after.is_sample()
+    same_sample = sample_accounts == before.sample_accounts
+    only_sample_learners = not after.is_sample()
+      or learners.all_changes(before.learners, (id, _, _) => sample_accounts.has(id))
+    tx.guard_rule(
+      "the sample school never mixes with a real one",
+      (same_sample or is_loading_sample or is_clearing_sample) and only_sample_learners,
+    )
 
     only_own_name = names.all_changes(before.names, (id, _, _) => id == tx.user_id)
     tx.guard_rule("only the head tutor sets someone else's name", only_own_name or is_head)
@@ -109,22 +127,28 @@ pub State is saved_state.Stored {
 
     keeps_history =
       habits.all_changes(before.habits, (_, was, now) => mark_rules.keeps_history(was, now))
-    kept_history = tx.keeps_rule("a habit's history is never rewritten", keeps_history)
+    kept_history =
+      tx.keeps_rule("a habit's history is never rewritten", is_clearing_sample or keeps_history)
     proved require kept_history
 
     only_own_marks = habits.all_changes(before.habits, (_, was, now) => {
       mark_rules.changes_only_own_marks(was, now, tx.user_id)
     })
 
-    kept_own_marks = tx.keeps_rule("a tutor makes and undoes only their own marks", only_own_marks)
+    kept_own_marks = tx.keeps_rule(
+      "a tutor makes and undoes only their own marks",
+      is_loading_sample or only_own_marks,
+    )
     proved require kept_own_marks
 
     marks_in_lessons = habits.all_changes(before.habits, (_, was, now) => {
       mark_rules.adds_marks_in_lessons(was, now, after, tx.now)
     })
 
-    kept_marks_in_lessons =
-      tx.keeps_rule("a mark is made during the learner's lesson", marks_in_lessons)
+    kept_marks_in_lessons = tx.keeps_rule(
+      "a mark is made during the learner's lesson",
+      is_loading_sample or marks_in_lessons,
+    )
     proved require kept_marks_in_lessons
 
     one_at_a_time = lessons.all_new_values(

@@ -97,3 +97,8 @@ test "every habit belongs to a learner" {
   expect broken_by("m", :tutor, db => set_marks(edit db, "m", "", habit_id: "new")) == rule
   expect broken_by("h", :head, db => db.learners.remove("ana")) == rule
 }
+
+test "the sample school never mixes with a real one" {
+  expect broken_by("h", :head, db => { db.sample_accounts = ["ana", "ben"] })
+    == "the sample school never mixes with a real one"
+}

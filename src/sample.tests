@@ -1,0 +1,71 @@
+import test_tabs { css }
+import server/scenarios { TestClient, anonymous, as_user }
+import ./account { signed_in }
+import ./board
+import ./learners
+import ./main { play }
+import ./people { new_tutor }
+import ./sample
+import ./teams { add_team }
+
+with scenarios
+
+// Loads the sample, and returns the head tutor.
+pub fn load_sample() -> TestClient {
+  head = signed_in("head")
+  head.send(Server.sample.load("a-password"))
+  head
+}
+
+pub fn sample_person(name: Str) -> TestClient {
+  as_user(name).with_login(
+    anonymous().post_call(Server.account.sign_in("{name}@sample.example", "a-password"))
+  )
+}
+
+test "the head tutor loads the sample, signs in as its people, and clears it" with test_tabs {
+  play(() => {
+    tab = signed_in("head").open_tab("/")
+    tab.click("Set up the school")
+    tab.type("A password for the sample people", "a-password")
+    tab.click("Load the sample school")
+    expect tab.texts(css(".lane h2"))
+      == ["Las Tortugas", "Los Linces", "Los Pulpos", "Los Flamencos"]
+    expect tab.texts(css(".score strong")) == ["8", "6", "6", "5"]
+    (marta, amy) = (sample_person("marta"), sample_person("amy"))
+    expect marta.send(Server.account.me()).role is :tutor
+    expect amy.send(Server.account.me()).role is :learner
+
+    tab.click("School")
+    tab.click("Clear the sample school")
+    tab.click("Clear")
+    expect tab.is_visible("Load the sample school") and tab.count(css("tbody tr")) == 1
+    expect marta.send(Server.board.standings()) fails e and e.kind is :signed_out
+    _ = load_sample()
+  })
+}
+
+test "the sample never mixes with a real school" {
+  play(() => {
+    head = load_sample()
+    details = learners.Details { name: "Ana", team_id: head.send(Server.teams.list())[0].id }
+    expect head.send(Server.people.invite_learner(details, "ana@example.com")) fails e
+      and e.message == "Clear the sample school before you invite real learners."
+    head.send(Server.sample.clear())
+
+    _ = add_team("Lobos")
+    expect head.send(Server.sample.load("a-password")) fails e
+      and e.message.contains("has no teams")
+    expect head.send(Server.sample.clear()) fails e and e.message.contains("already been cleared")
+    expect head.send(Server.teams.list()).size == 1
+  })
+}
+
+test "a tutor can't load the sample or clear it" {
+  play(() => {
+    (ann, _) = new_tutor("ann")
+    expect ann.send(Server.sample.load("a-password")) fails e and e.kind is :forbidden
+    _ = load_sample()
+    expect ann.send(Server.sample.clear()) fails e and e.kind is :forbidden
+  })
+}
