@@ -54,14 +54,16 @@ Loading is backend.Change {
       ids[tutor.name] = id
     }
 
-    for learner in SampleLearner.all {
+    for done, learner in SampleLearner.all {
+      invariant done == 0 or ids.size > 0
+
       ids[learner.name] = add_account(edit db, edit tx, learner.name, learner.full_name, @password)
     }
 
-    db.sample_accounts = ids.values()
     add_teams(edit db, edit tx, ids)
     add_lessons(edit db, ids, tx.now)
     add_habits(edit db, edit tx, ids)
+    db.sample_accounts = ids.values()
   }
 }
 

@@ -7,6 +7,7 @@ import server/store
 import ../share/level { Level }
 import ./habit { Habit }
 import ./mark_rules
+import ./school_rules
 import ./roles { Role }
 
 // A form shows the message that follows each `where`.
@@ -95,103 +96,63 @@ pub State is saved_state.Stored {
   // This runs after every change, whichever mutation or job made it. If a rule is broken, nothing
   // is saved. Each `proved require` has `stet prove` show that no mutation can break that rule.
   fn rules(before: State, after: State, edit tx: saved_state.Tx) {
-    // A new table won't compile until it's listed here.
-    State { names, teams, learners, habits, lessons, sample_accounts } = after
-    is_head = tx.role >= Role.head.rank()
+    // A new table won't compile until it's listed here, as a reminder to give it a rule.
+    State { names: _, teams: _, learners: _, habits: _, lessons: _, sample_accounts: _ } = after
+
+    (is_tutor, is_head) = (tx.role >= Role.tutor.rank(), tx.role >= Role.head.rank())
+    tx.guard_rule(
+      "only the head tutor sets someone else's name",
+      is_head or school_rules.sets_only_own_name(before, after, tx.user_id),
+    )
+    kept_teams = tx.keeps_rule(
+      "only the head tutor changes the teams",
+      is_head or school_rules.has_same_teams(before, after),
+    )
+    proved require kept_teams
+    kept_habits = tx.keeps_rule(
+      "a learner never changes a habit or a lesson",
+      is_tutor or school_rules.has_same_habits_and_lessons(before, after),
+    )
+    proved require kept_habits
+    tx.guard_rule("a learner never becomes a tutor", school_rules.promotes_no_learner(after, tx))
+    tx.guard_rule(
+      "a learner is in one lesson at a time",
+      school_rules.has_no_clash(before, after, tx.now),
+    )
 
     // The sample school arrives with a made-up history, and takes it away again when it goes.
-    is_loading_sample = is_head and before.is_empty() and after.is_sample()
-    is_clearing_sample = is_head and before.is_sample() and not after.is_sample()
-    same_sample = sample_accounts == before.sample_accounts
-    only_sample_learners = not after.is_sample()
-      or learners.all_changes(before.learners, (id, _, _) => sample_accounts.has(id))
+    loads_sample = is_head and before.is_empty() and after.is_sample()
+    clears_sample = is_head and before.is_sample() and after.is_empty()
     tx.guard_rule(
       "the sample school never mixes with a real one",
-      (same_sample or is_loading_sample or is_clearing_sample) and only_sample_learners,
+      (loads_sample or clears_sample or after.sample_accounts == before.sample_accounts)
+        and school_rules.keeps_real_learners_out_of_sample(before, after),
     )
 
-    only_own_name = names.all_changes(before.names, (id, _, _) => id == tx.user_id)
-    tx.guard_rule("only the head tutor sets someone else's name", only_own_name or is_head)
-
-    same_teams = teams.all_changes(before.teams, (_, _, _) => false)
-      and learners.all_changes(before.learners, (_, _, _) => false)
-    kept_teams = tx.keeps_rule("only the head tutor changes the teams", is_head or same_teams)
-    proved require kept_teams
-
-    same_habits = habits.all_changes(before.habits, (_, _, _) => false)
-      and lessons.all_changes(before.lessons, (_, _, _) => false)
-    is_tutor = tx.role >= Role.tutor.rank()
-    kept_habits =
-      tx.keeps_rule("a learner never changes a habit or a lesson", is_tutor or same_habits)
-    proved require kept_habits
-
-    keeps_history =
-      habits.all_changes(before.habits, (_, was, now) => mark_rules.keeps_history(was, now))
-    kept_history =
-      tx.keeps_rule("a habit's history is never rewritten", is_clearing_sample or keeps_history)
+    kept_history = tx.keeps_rule(
+      "a habit's history is never rewritten",
+      clears_sample or mark_rules.keeps_history(before, after),
+    )
     proved require kept_history
-
-    only_own_marks = habits.all_changes(before.habits, (_, was, now) => {
-      mark_rules.changes_only_own_marks(was, now, tx.user_id)
-    })
-
     kept_own_marks = tx.keeps_rule(
       "a tutor makes and undoes only their own marks",
-      is_loading_sample or only_own_marks,
+      loads_sample or mark_rules.changes_only_own_marks(before, after, tx.user_id),
     )
     proved require kept_own_marks
-
-    marks_in_lessons = habits.all_changes(before.habits, (_, was, now) => {
-      mark_rules.adds_marks_in_lessons(was, now, after, tx.now)
-    })
-
-    kept_marks_in_lessons = tx.keeps_rule(
+    kept_in_lessons = tx.keeps_rule(
       "a mark is made during the learner's lesson",
-      is_loading_sample or marks_in_lessons,
+      loads_sample or mark_rules.adds_marks_in_lessons(before, after, tx.now),
     )
-    proved require kept_marks_in_lessons
-
-    one_at_a_time = lessons.all_new_values(
-      before.lessons,
-      lesson => lesson.learner_ids,
-      ids => {
-        ids.all(id => after.count_lessons_under_way(id, tx.now) <= 1)
-      },
-    )
-    tx.guard_rule("a learner is in one lesson at a time", one_at_a_time)
-
-    learners_stay_learners = tx.members.new_roles().all(given => {
-      given.role == Role.learner.rank() or not learners.has(given.id)
-    })
-
-    tx.guard_rule("a learner never becomes a tutor", learners_stay_learners)
+    proved require kept_in_lessons
   }
 
-  // These are true of all the rows, so a new release also tests them on the data that it finds.
+  // These give every habit a team to score for. A new release also tests them on the data that it
+  // finds.
   fn invariants(before: State, after: State, edit checks: saved_state.Checks) {
-    State { teams, learners, habits, .. } = after
-
-    has_team =
-      learners.all_new_values(before.learners, learner => learner.team_id, id => teams.has(id))
-    keeps_team = teams.all_changes(before.teams, (id, _, _) => {
-      teams.has(id) or learners.count_by(it => it.team, id) == 0
-    })
-
-    checks.guard_rule("every learner is on a team", has_team and keeps_team)
-
-    has_learner =
-      habits.all_new_values(before.habits, stored => stored.owner, id => learners.has(id))
-    keeps_learner = learners.all_changes(before.learners, (id, _, _) => {
-      learners.has(id) or habits.count_by(it => it.learner, id) == 0
-    })
-
-    checks.guard_rule("every habit belongs to a learner", has_learner and keeps_learner)
+    checks.guard_rule("every learner is on a team", school_rules.learners_have_teams(before, after))
+    checks.guard_rule(
+      "every habit belongs to a learner",
+      school_rules.habits_have_learners(before, after),
+    )
   }
-}
-
-fn State.count_lessons_under_way(self, learner_id: Str, now: Moment) -> Int {
-  @lessons
-    .all_with_key(it => it.learner, learner_id)
-    .values()
-    .count(lesson => lesson.is_under_way(now))
 }
