@@ -8,6 +8,12 @@ import ./retirement { Mark }
 import ./roles { Role }
 import ./state { State }
 
+// A screen hears at once of a change to a query that takes `User`, but only every two seconds if it
+// takes `Staff`. So the queries that tutors watch call this instead.
+pub fn check_is_tutor(user: User) {
+  if user.role < Role.tutor.rank() { fail calls.forbidden("This page is only for tutors.") }
+}
+
 pub fn check_is_head(rank: Int) {
   if rank < Role.head.rank() { fail calls.forbidden("Only the head tutor can do that.") }
 }

@@ -11,16 +11,14 @@ pub data Details { name: UserName, level: Level = :a1, team_id: Text }
 
 pub data Profile { key id: Text, name: Text, level: Level, team: teams.Details, cards: List<Card> }
 
-export query profile(user: User, db: State, id: Text) -> Profile { profile_of(db, user, id) }
-
-pub fn profile_of(db: State, user: User, id: Str) -> Profile {
+export query profile(user: User, db: State, id: Text) -> Profile {
   habits = access.habits_of(db, user, id)
-  Details { name, level, team_id } = details_of(db, id) else panic("only learners have habits")
+  Details { name, level, .. } = details_of(db, id) else panic("only learners have habits")
   Profile {
     id,
     name,
     level,
-    team: teams.details_of(teams.find(db, team_id)),
+    team: team_of(db, id),
     cards: habits.map(found => cards.card(db, found)),
   }
 }
@@ -42,6 +40,11 @@ export mutation update(
 pub fn details_of(db: State, id: Str) -> Details? {
   learner = try db.learners.get(id)
   Details { name: try db.names.get(id), level: learner.level, team_id: learner.team_id }
+}
+
+pub fn team_of(db: State, id: Str) -> teams.Details {
+  learner = db.learners.get(id) else fail calls.not_found("There's no such learner.")
+  teams.details_of(teams.find(db, learner.team_id))
 }
 
 pub fn save(edit db: State, id: Str, details: Details) {

@@ -59,6 +59,16 @@ pub fn stage(marks: [Mark]) -> Stage {
 
 pub fn is_retired(marks: [Mark]) -> Bool { stage(marks) is :retired }
 
+pub fn was_retired_before(marks: [Mark], lesson: Int) -> Bool {
+  is_retired(marks.filter(mark => mark.lesson < lesson))
+}
+
+// Whether it would retire if this tutor heard it clean in this lesson.
+pub fn would_retire(marks: [Mark], tutor_id: Str, lesson: LessonNumber) -> Bool {
+  heard = Mark { kind: :clean, tutor_id, lesson, at: Moment.epoch() }
+  not is_retired(marks) and is_retired(marks + [heard])
+}
+
 // When the tap was made that completed a retired habit's streak.
 pub fn retired_at(marks: [Mark]) -> Moment {
   heard = since_last_slip(marks)

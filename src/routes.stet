@@ -10,6 +10,7 @@ import ./lessons
 import ./marks
 import ./people
 import ./reset
+import ./room
 import ./sample
 import ./state { database }
 import ./teams
@@ -31,6 +32,7 @@ pub fn add(edit router: backend.Router) {
   marks.add_routes(edit router)
   people.add_routes(edit router)
   reset.add_routes(edit router)
+  room.add_routes(edit router)
   sample.add_routes(edit router)
   teams.add_routes(edit router)
   backend.add_sign_out(edit router, database)

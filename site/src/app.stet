@@ -6,6 +6,7 @@ import ./layout { Lobby }
 import ./account_screen
 import ./board_screen
 import ./learner_screen
+import ./lesson_screen
 import ./school_screen
 import ./reset_screens
 import ./sign_in { SignInForm }

@@ -5,6 +5,7 @@
 
 .progress { display: grid; grid-template-columns: auto 1fr; align-items: center; gap: .3rem .6rem }
 .progress small { color: var(--muted-foreground) }
+.pip-groups { display: flex; flex: none; gap: .6rem }
 .pips { display: flex; gap: .2rem }
 .pip { display: grid; place-items: center; width: 1.35rem; height: 1.35rem; border: 1.5px dashed var(--input); border-radius: 50%; color: var(--input); font-size: .75rem }
 .pip.earned { border: 0; background: var(--success); color: var(--background) }

@@ -33,27 +33,50 @@ pub view Example(wording: Wording) {
 
 // How far a habit has come toward each half of the retirement rule.
 pub view Progress(card: Card) {
-  live lessons = min(card.clean_lessons, lessons_needed)
-  live heard_by = if card.listeners.is_empty() {
-    "Not heard yet"
+  <div class="progress">
+    <LessonPips card={card}/>
+    <small>{lessons_text(card)}</small>
+    <ListenerPips card={card}/>
+    <small>{listeners_text(card)}</small>
+  </div>
+}
+
+// The same, where there's no room for words.
+pub view Pips(card: Card) {
+  live words = "{lessons_text(card)}. {listeners_text(card)}."
+
+  <span class="pip-groups" role="img" aria-label={@words} title={@words}>
+    <LessonPips card={card}/>
+    <ListenerPips card={card}/>
+  </span>
+}
+
+view LessonPips(card: Card) {
+  <span class="pips">
+    for i in 0..lessons_needed {
+      <span class="pip" class.earned={i < card.clean_lessons}><Icon name={icons.check}/></span>
+    }
+  </span>
+}
+
+view ListenerPips(card: Card) {
+  <span class="pips">
+    for i in 0..listeners_needed {
+      <span class="pip" class.earned={i < card.listeners.size}><Icon name={icons.ear}/></span>
+    }
+  </span>
+}
+
+fn lessons_text(card: Card) -> Text {
+  "{min(card.clean_lessons, lessons_needed)} of {lessons_needed} clean lessons"
+}
+
+pub fn listeners_text(card: Card) -> Text {
+  if card.listeners.is_empty() {
+    "No listeners yet"
   } else {
     "Heard by {locale.list(card.listeners)}"
   }
-
-  <div class="progress">
-    <span class="pips">
-      for i in 0..lessons_needed {
-        <span class="pip" class.earned={i < card.clean_lessons}><Icon name={icons.check}/></span>
-      }
-    </span>
-    <small>"{@lessons} of {lessons_needed} clean lessons"</small>
-    <span class="pips">
-      for i in 0..listeners_needed {
-        <span class="pip" class.earned={i < card.listeners.size}><Icon name={icons.ear}/></span>
-      }
-    </span>
-    <small>{@heard_by}</small>
-  </div>
 }
 
 pub view HabitTile(card: Card) {

@@ -2,7 +2,9 @@
 import icons { Icon }
 import router
 import widgets/dialog
+import widgets/toasts
 import ../../src/account
+import ../../src/teams
 import ./sign_in { SignInAgain }
 
 // Goes around every screen, including the sign-in form.
@@ -51,6 +53,7 @@ pub view Shell(children: view()) in Layout {
     <main class="flow">children()</main>
   </div>
   <dialog.ConfirmDialog/>
+  <toasts.ToastList/>
 }
 
 fn current_if(section: Str) -> Literal? {
@@ -66,4 +69,8 @@ pub view FormButtons(submit: Str, on.cancel) {
     <button type="button" on.click={on.cancel()}>"Cancel"</button>
     <button class="primary">{submit}</button>
   </footer>
+}
+
+pub view TeamChip(team: teams.Details) {
+  <span class="team-chip team-{team.color.name}">{team.name}</span>
 }

@@ -4,7 +4,7 @@ import ../../src/account
 import ../../src/learners
 import ./habit_forms { NewHabit }
 import ./habit_parts { HabitTile }
-import ./layout { Shell }
+import ./layout { Shell, TeamChip }
 
 view LearnerScreen(id: Text) at "/learners/{id}" in Shell {
   live me = await Server.account.me()
@@ -21,7 +21,7 @@ view LearnerScreen(id: Text) at "/learners/{id}" in Shell {
       </h1>
       <p>
         "Level {@learner.level.label} · {@retired.size.with_noun("point", "points")} for "
-        <span class="team-chip team-{@learner.team.color.name}">{@learner.team.name}</span>
+        <TeamChip team={@learner.team}/>
       </p>
     </hgroup>
     if @me.role is not :learner {

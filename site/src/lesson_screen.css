@@ -1,0 +1,8 @@
+.scores { --gap: .4rem }
+.scores b { margin-left: .25em; font-size: 1.15em }
+.seats { display: grid; grid-template-columns: repeat(auto-fill, minmax(min(30rem, 100%), 1fr)); align-items: start; gap: 1rem }
+.seat { display: grid; gap: .25rem; min-width: 0; padding: .75rem }
+.seat > header { display: flex; flex-wrap: wrap; align-items: center; gap: .6rem; min-height: 2.5rem; padding-inline: .5rem }
+.seat h2 a { color: inherit; text-decoration: none }
+.seat > p { padding: .5rem }
+.sleepers { display: grid; gap: .15rem; padding: .5rem .5rem 0; border-top: 1px solid var(--border) }

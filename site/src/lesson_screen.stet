@@ -1,0 +1,105 @@
+// The screen that a tutor taps on during a lesson. Afterward it shows what was heard.
+import avatar { Avatar }
+import icons { Icon }
+import locale
+import widgets/dialog
+import ../../src/board
+import ../../src/lessons
+import ../../src/retirement { LessonNumber }
+import ../../src/room { Seat }
+import ./layout { Shell, TeamChip }
+import ./tally_rows { SleeperChip, TallyRow }
+
+view LessonScreen(number: LessonNumber) at "/lessons/{number}" in Shell {
+  live lesson = await Server.room.open(number)
+  live is_under_way = @lesson.is_under_way
+  live standings = await Server.board.standings()
+
+  action end() {
+    skip if running
+
+    if await dialog.confirm(
+      "End this lesson?",
+      detail: "You can still undo your marks afterward.",
+      accept: "End it",
+    ) {
+      await Server.lessons.end(number)
+    }
+  }
+
+  <title>"{@lesson.tutor_name}'s lesson"</title>
+  <header>
+    <hgroup>
+      <h1>"{@lesson.tutor_name}'s lesson"</h1>
+      <p>
+        "{locale.date_time(@lesson.started_at)} · "
+        if @is_under_way {
+          "Tap Clean only when you didn't prompt it"
+        } else {
+          "This lesson has ended"
+        }
+      </p>
+    </hgroup>
+    if @is_under_way {
+      <button on.click={end()}>"End lesson"</button>
+    } else {
+      <a class="button primary" href="/lessons">"Start another"</a>
+    }
+  </header>
+  <div class="row scores" role="status">
+    for standing in @standings {
+      <span class="team-chip team-{standing.color.name}">
+        "{standing.name} " <b>"{standing.score}"</b>
+      </span>
+    }
+  </div>
+  <div class="seats">
+    for seat in @lesson.seats {
+      <SeatCard seat={seat} lesson={number} is_under_way={@is_under_way}/>
+    }
+  </div>
+}
+
+// Habits are grouped by how they began the lesson, so that no tap moves a button.
+view SeatCard(seat: Seat, lesson: LessonNumber, is_under_way: Bool) {
+  live heard = seat.tallies.filter(tally => tally.cleans + tally.slips > 0)
+  live rows = if is_under_way {
+    seat.tallies.filter(tally => not tally.was_retired)
+  } else {
+    @heard
+  }
+
+  live sleepers = seat.tallies.filter(tally => is_under_way and tally.was_retired)
+
+  <section class="card seat" aria-label={seat.name}>
+    <header>
+      <Avatar name={seat.name}/>
+      <h2><a href="/learners/{seat.learner_id}">{seat.name}</a></h2>
+      <TeamChip team={seat.team}/>
+      if is_under_way and @heard.is_empty() {
+        <button
+          class="ghost icon small end"
+          aria-label="Take {seat.name} out of this lesson"
+          title="Take out of this lesson"
+          on.click={await Server.lessons.take_out(lesson, seat.learner_id)}
+        >
+          <Icon name={icons.user_minus}/>
+        </button>
+      }
+    </header>
+    if @rows.is_empty() {
+      <p class="muted">
+        if is_under_way { "No creatures are at large." } else { "Nothing was marked." }
+      </p>
+    }
+    for tally in @rows key tally.card.id {
+      <TallyRow tally={tally} lesson={lesson} is_under_way={is_under_way}/>
+    }
+    if not @sleepers.is_empty() {
+      <div class="sleepers">
+        <small class="muted">"Already retired"</small>
+        for tally in @sleepers key tally.card.id { <SleeperChip tally={tally} lesson={lesson}/> }
+      </div>
+    }
+  </section>
+}

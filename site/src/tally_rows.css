@@ -1,0 +1,30 @@
+.tally { display: grid; grid-template: "art about taps" "art outlook outlook" / auto 1fr auto; align-items: center; gap: .3rem .75rem; padding: .6rem .5rem; border-radius: var(--radius); transition: background .4s; --creature-size: 4.25rem }
+.tally > :global(svg) { grid-area: art }
+.tally.ready { background: var(--warning-soft) }
+.tally.done { background: var(--success-soft) }
+.about { grid-area: about; min-width: 0; overflow-wrap: anywhere }
+.about h3 { margin: 0 }
+.outlook { grid-area: outlook; display: flex; align-items: center; gap: .6rem }
+.outlook small { color: var(--muted-foreground); line-height: 1.2 }
+.ready .outlook small { color: var(--warning); font-weight: 600 }
+.done .outlook small { color: var(--success); font-weight: 600 }
+
+.taps { grid-area: taps; display: flex; align-items: center; gap: .4rem }
+.tap { position: relative; min-width: 5rem; height: 2.9rem; font-weight: 600; touch-action: manipulation }
+.tap.clean { background: var(--success); color: var(--background) }
+.tap.slip { border: 1px solid color-mix(in oklab, var(--destructive) 35%, transparent); background: var(--card); color: var(--destructive) }
+.tap:hover:enabled { filter: brightness(.94) }
+.tap:active:enabled { scale: .95 }
+.tap:disabled { border: 0; background: var(--secondary); color: var(--foreground); opacity: 1 }
+.tap:disabled:not(:has(.count)) { opacity: .35 }
+.count { position: absolute; inset: -.45rem -.3rem auto auto; min-width: 1.3rem; border-radius: 1rem; background: var(--foreground); color: var(--background); font-size: .75rem; line-height: 1.3rem }
+.undo { display: grid; place-items: center; width: 2.25rem }
+
+.sleeper { display: flex; align-items: center; gap: .75rem; --creature-size: 2.25rem }
+.sleeper .taps { margin-left: auto }
+.sleeper .tap { height: 2rem; border-color: transparent; font-weight: 500 }
+
+@media (max-width: 36rem) {
+  .tally { grid-template: "art about" "art outlook" "taps taps" / auto 1fr; --creature-size: 3.75rem }
+  .tally .tap { flex: 1 }
+}

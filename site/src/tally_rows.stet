@@ -1,0 +1,105 @@
+// A habit in a lesson, with the buttons that mark it.
+import icons { Icon }
+import widgets/toasts
+import ../../src/cards { Card }
+import ../../src/marks { Effect }
+import ../../src/retirement { LessonNumber, MarkKind }
+import ../../src/room { Tally }
+import ./creature_art { CreatureArt }
+import ./habit_parts { Example, Pips }
+
+pub view TallyRow(tally: Tally, lesson: LessonNumber, is_under_way: Bool) {
+  live card = tally.card
+
+  <div
+    class="tally"
+    class.ready={is_under_way and tally.would_retire}
+    class.done={@card.stage is :retired}
+  >
+    <CreatureArt creature={@card.creature} stage={@card.stage}/>
+    <div class="about">
+      <h3>{@card.wording.title}</h3>
+      <Example wording={@card.wording}/>
+    </div>
+    <div class="outlook">
+      <Pips card={@card}/>
+      if is_under_way { <small>{outlook(tally)}</small> }
+    </div>
+    <div class="taps">
+      <TapButton tally={tally} lesson={lesson} kind={:clean} is_disabled={not is_under_way}/>
+      <TapButton tally={tally} lesson={lesson} kind={:slip} is_disabled={not is_under_way}/>
+      <UndoButton tally={tally}/>
+    </div>
+  </div>
+}
+
+// A habit that was retired before the lesson only needs a tap if it slips.
+pub view SleeperChip(tally: Tally, lesson: LessonNumber) {
+  <div class="sleeper">
+    <CreatureArt creature={tally.card.creature} stage={tally.card.stage}/>
+    <span>{tally.card.wording.title}</span>
+    if tally.slips > 0 { <span class="badge danger">"It's back"</span> }
+    <div class="taps">
+      <TapButton tally={tally} lesson={lesson} kind={:slip} is_disabled={false}/>
+      <UndoButton tally={tally}/>
+    </div>
+  </div>
+}
+
+fn outlook(tally: Tally) -> Str {
+  match tally.card.stage {
+    :retired => "Retired!"
+    :needs_second_listener if tally.would_retire => "Needs you as a second listener"
+    :needs_second_listener => "Waiting for another tutor"
+    :at_large if tally.would_retire => "One clean use retires it"
+    :at_large if tally.slips > 0 => "Slipped, so it starts again next lesson"
+    :at_large if tally.cleans > 0 => "Clean so far today"
+    :at_large => ""
+  }
+}
+
+view TapButton(tally: Tally, lesson: LessonNumber, kind: MarkKind, is_disabled: Bool) {
+  live label = if kind is :clean { "Clean" } else { "Slip" }
+  live count = if kind is :clean { tally.cleans } else { tally.slips }
+
+  <button
+    class="tap {kind.name}"
+    aria-label="{@label}: {describe(tally.card)}"
+    disabled={is_disabled}
+    on.click={
+      receipt = await Server.marks.add(tally.card.id, lesson, kind)
+      announce(tally.card, receipt.effect)
+    }
+  >
+    <Icon name={if kind is :clean { icons.check } else { icons.x }}/>
+    {@label}
+    if @count > 0 { <span class="count">"{@count}"</span> }
+  </button>
+}
+
+view UndoButton(tally: Tally) {
+  <span class="undo">
+    if tally.undoable is some(mark) {
+      <button
+        class="ghost icon"
+        aria-label="Undo {mark.kind.name}: {describe(tally.card)}"
+        title="Undo your last tap"
+        on.click={announce(tally.card, await Server.marks.undo(tally.card.id, mark.position))}
+      >
+        <Icon name={icons.undo_2}/>
+      </button>
+    }
+  </span>
+}
+
+fn describe(card: Card) -> Text { "{card.wording.title}, {card.learner_name}" }
+
+pub fn announce(card: Card, effect: Effect) {
+  creature = "{card.learner_name}'s {card.creature.label}"
+  match effect {
+    :noted => {}
+    :retired => toasts.show("{creature} has retired. That's a point for the team!", kind: :success)
+    :revived =>
+      toasts.show("{creature} is awake again, and the team's point is gone.", kind: :warning)
+  }
+}

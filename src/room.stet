@@ -1,0 +1,60 @@
+// What a tutor has in front of them during a lesson.
+import server/backend { Now, User }
+import ./access { Found }
+import ./account
+import ./cards { Card }
+import ./learners
+import ./lessons
+import ./retirement { LessonNumber, MarkKind }
+import ./state { State }
+import ./teams
+
+pub data Room { tutor_name: Text, started_at: Moment, is_under_way: Bool, seats: List<Seat> }
+pub data Seat { key learner_id: Text, name: Text, team: teams.Details, tallies: List<Tally> }
+
+// A habit, and what every tutor has tapped for it in this lesson.
+pub data Tally {
+  card: Card,
+  cleans: Int,
+  slips: Int,
+  was_retired: Bool,   // as the lesson began
+  would_retire: Bool,  // if this tutor heard it clean now
+  undoable: OwnMark?,  // this tutor's latest
+}
+
+pub data OwnMark { position: Int, kind: MarkKind }
+
+export query open(user: User, db: State, now: Now, number: LessonNumber) -> Room {
+  access.check_is_tutor(user)
+  lesson = lessons.find(db, number)
+
+  // Someone whose invitation has since been withdrawn is no longer a learner.
+  present = lesson.learner_ids.filter(id => db.learners.has(id))
+  Room {
+    tutor_name: account.name_of(db, lesson.tutor_id),
+    started_at: lesson.started_at,
+    is_under_way: lesson.is_under_way(now),
+    seats: present.map(learner_id => Seat {
+      learner_id,
+      name: account.name_of(db, learner_id),
+      team: learners.team_of(db, learner_id),
+      tallies: access.habits_of(db, user, learner_id).map(found => tally(db, user, found, number)),
+    }),
+  }
+}
+
+fn tally(db: State, user: User, found: Found, number: LessonNumber) -> Tally {
+  marks = found.habit.marks
+  own_position = marks.find_last_where(mark => {
+    mark.lesson == number and not mark.is_undone and access.may_undo(user.id, mark)
+  })
+
+  Tally {
+    card: cards.card(db, found),
+    cleans: marks.count(mark => mark.lesson == number and mark.stands_as(:clean)),
+    slips: marks.count(mark => mark.lesson == number and mark.stands_as(:slip)),
+    was_retired: retirement.was_retired_before(marks, number),
+    would_retire: retirement.would_retire(marks, user.id, number),
+    undoable: own_position.map(position => OwnMark { position, kind: marks[position].kind }),
+  }
+}
