@@ -4,6 +4,7 @@ import calls
 import server/backend { User }
 import server/private_rows { Private }
 import ./habit { Habit }
+import ./learners
 import ./retirement { Mark }
 import ./roles { Role }
 import ./state { State }
@@ -40,6 +41,12 @@ pub fn habits_of(db: State, user: User, learner_id: Str) -> List<Found> {
   }
 
   db.habits.all_with_key(it => it.learner, learner_id).keys().map(id => habit(db, user, id))
+}
+
+// The habits of every learner who hasn't left.
+pub fn current_habits(db: State, user: User) -> List<Found> {
+  check_is_tutor(user)
+  learners.enrolled(db).flat_map(((id, _)) => habits_of(db, user, id))
 }
 
 // When each of a team's points was won. Anyone may know that, but not who won it or for what.

@@ -41,26 +41,28 @@ test "only the head tutor can tell what someone's email address is" with scenari
 const not_for_tutors = """
   /_calls/* except /_calls/account/* /_calls/reset/* /_calls/session /_calls/sign_out
   /_calls/board/* /_calls/teams/list /_calls/learners/profile /_calls/habits/*
-  /_calls/lessons/* /_calls/marks/* /_calls/room/* /_calls/sample/is_loaded
+  /_calls/lessons/* /_calls/marks/* /_calls/room/* /_calls/agenda/* /_calls/sample/is_loaded
   """
 
 // This is called for each of two learners, on one server.
 fn set_up_users(name: Str) -> Customer {
   (head, team_id) = (signed_in("head"), add_team("Team {name.size}"))
-  ((learner, learner_id), (signed_out, _)) =
+  ((learner, learner_id), (signed_out, other_id)) =
     (new_learner(name, team_id), new_learner("old-{name}", team_id))
   expect signed_out.post("/_calls/sign_out", "").status() == 204
   ((tutor, _), (leaver, leaver_id)) = (new_tutor("tutor-{name}"), new_tutor("left-{name}"))
   wording = Wording { title: "A habit of {name}", wrong: "", right: "" }
   habit_id = tutor.send(Server.habits.add(learner_id, :bicho, wording))
-  lesson = tutor.send(Server.lessons.start([learner_id]))
+  lesson = tutor.send(Server.lessons.start([learner_id, other_id]))
+  tutor.send(Server.lessons.take_out(lesson, other_id))
   _ = head.send(Server.marks.add(habit_id, lesson, :clean))
   Customer {
     people: [learner],
     staff: [copy head, copy tutor],
     staff_only: [
       "/_calls/people/*", "/_calls/teams/*", "/_calls/learners/update", "/_calls/habits/*",
-      "/_calls/lessons/*", "/_calls/marks/*", "/_calls/room/*", "/_calls/sample/*",
+      "/_calls/lessons/*", "/_calls/marks/*", "/_calls/room/*", "/_calls/agenda/*",
+      "/_calls/sample/*",
     ],
     refused: [(signed_out, "/_calls/account/me"), (tutor, not_for_tutors)],
     leavers: [(leaver, head.new_call(Server.people.set_disabled(leaver_id, true)))],

@@ -42,6 +42,11 @@ pub fn details_of(db: State, id: Str) -> Details? {
   Details { name: try db.names.get(id), level: learner.level, team_id: learner.team_id }
 }
 
+// The learners who haven't left, with their ids.
+pub fn enrolled(db: State) -> List<(Text, Learner)> {
+  db.learners.all().to_list().filter(((_, learner)) => not learner.has_left)
+}
+
 pub fn team_of(db: State, id: Str) -> teams.Details {
   learner = db.learners.get(id) else fail calls.not_found("There's no such learner.")
   teams.details_of(teams.find(db, learner.team_id))

@@ -15,7 +15,7 @@ export mutation start(
 ) -> LessonNumber {
   if learner_ids.is_empty() { fail calls.invalid("Choose at least one learner.") }
 
-  number = (db.lessons.all().reversed().limit(1).keys().first() else 0) + 1
+  number = next_number(db)
   var lesson = Lesson { tutor_id: tx.user_id, started_at: tx.now, learner_ids: [] }
   for id in learner_ids {
     check_can_attend(db, id, number, tx.now)
@@ -65,6 +65,15 @@ export mutation take_out(
 
 export mutation end(_: Staff, edit db: State, number: LessonNumber) {
   db.lessons.put(number, Lesson { ..find(db, number), is_ended: true })
+}
+
+pub fn next_number(db: State) -> LessonNumber {
+  (db.lessons.all().reversed().limit(1).keys().first() else 0) + 1
+}
+
+// This leaves out anyone whose invitation has since been withdrawn.
+pub fn learners_in(db: State, lesson: Lesson) -> List<Text> {
+  lesson.learner_ids.filter(id => db.learners.has(id))
 }
 
 pub fn find(db: State, number: Int) -> Lesson {

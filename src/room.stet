@@ -27,14 +27,11 @@ pub data OwnMark { position: Int, kind: MarkKind }
 export query open(user: User, db: State, now: Now, number: LessonNumber) -> Room {
   access.check_is_tutor(user)
   lesson = lessons.find(db, number)
-
-  // Someone whose invitation has since been withdrawn is no longer a learner.
-  present = lesson.learner_ids.filter(id => db.learners.has(id))
   Room {
     tutor_name: account.name_of(db, lesson.tutor_id),
     started_at: lesson.started_at,
     is_under_way: lesson.is_under_way(now),
-    seats: present.map(learner_id => Seat {
+    seats: lessons.learners_in(db, lesson).map(learner_id => Seat {
       learner_id,
       name: account.name_of(db, learner_id),
       team: learners.team_of(db, learner_id),

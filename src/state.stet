@@ -47,9 +47,9 @@ pub data Lesson {
 
 const longest_lesson = 3h
 
-pub fn Lesson.is_under_way(self, now: Moment) -> Bool {
-  not @is_ended and now < @started_at + longest_lesson
-}
+pub fn Lesson.is_under_way(self, now: Moment) -> Bool { not @is_ended and not @has_run_out(now) }
+
+pub fn Lesson.has_run_out(self, now: Moment) -> Bool { now >= @started_at + longest_lesson }
 
 pub data LessonIndexes { learner: store.Index<Text> }
 

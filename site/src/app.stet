@@ -4,6 +4,7 @@ import calls { CallError }
 import site
 import ./layout { Lobby }
 import ./account_screen
+import ./agenda_screen
 import ./board_screen
 import ./learner_screen
 import ./lesson_screen

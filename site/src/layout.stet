@@ -38,6 +38,10 @@ pub view Shell(children: view()) in Layout {
           <a href="/learners/{@me.id}" aria-current={current_if("learners")}>
             <Icon name={icons.ghost}/>"My creatures"
           </a>
+        } else {
+          <a href="/lessons" aria-current={current_if("lessons")}>
+            <Icon name={icons.ear}/>"Lessons"
+          </a>
         }
         if @me.role is :head {
           <a href="/school" aria-current={current_if("school")}>

@@ -6,3 +6,4 @@
 .seat h2 a { color: inherit; text-decoration: none }
 .seat > p { padding: .5rem }
 .sleepers { display: grid; gap: .15rem; padding: .5rem .5rem 0; border-top: 1px solid var(--border) }
+.latecomer { max-width: 20rem }

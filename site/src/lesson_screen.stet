@@ -2,7 +2,10 @@
 import avatar { Avatar }
 import icons { Icon }
 import locale
+import text_search
+import widgets/combobox { Combobox }
 import widgets/dialog
+import ../../src/agenda
 import ../../src/board
 import ../../src/lessons
 import ../../src/retirement { LessonNumber }
@@ -57,6 +60,33 @@ view LessonScreen(number: LessonNumber) at "/lessons/{number}" in Shell {
     for seat in @lesson.seats {
       <SeatCard seat={seat} lesson={number} is_under_way={@is_under_way}/>
     }
+  </div>
+  if @is_under_way { <AddLatecomer lesson={number}/> }
+}
+
+view AddLatecomer(lesson: LessonNumber) {
+  var typed = ""
+  live candidates = Server.agenda.candidates()
+  live matches = (@candidates else []).filter(
+    it => it.busy_with is none and text_search.contains(it.name, @typed)
+  )
+
+  <div class="latecomer">
+    <Combobox
+      aria-label="Add a latecomer"
+      placeholder="Add a latecomer"
+      text={@typed}
+      options={@matches}
+      mode={:auto_highlight}
+      no_options="Nobody by that name is free"
+      on.input={@typed = value}
+      on.pick={
+        @typed = ""
+        await Server.lessons.add_learner(lesson, value.id)
+      }
+    >
+      view row(candidate) { {candidate.name} }
+    </Combobox>
   </div>
 }
 
