@@ -41,7 +41,7 @@ test "only the head tutor can tell what someone's email address is" with scenari
 const not_for_tutors = """
   /_calls/* except /_calls/account/* /_calls/reset/* /_calls/session /_calls/sign_out
   /_calls/board/* /_calls/teams/list /_calls/learners/profile /_calls/habits/*
-  /_calls/lessons/* /_calls/marks/* /_calls/room/* /_calls/agenda/* /_calls/sample/is_loaded
+  /_calls/lessons/* /_calls/marks/* /_calls/room/* /_calls/agenda/* /_calls/history/* /_calls/sample/is_loaded
   """
 
 // This is called for each of two learners, on one server.

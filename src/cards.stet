@@ -13,6 +13,7 @@ pub data Card {
   creature: Creature,
   wording: Wording,
   stage: Stage,
+  has_relapsed: Bool,
   clean_lessons: Int,     // since the last slip
   listeners: List<Text>,  // the names of the tutors who heard those
 }
@@ -27,6 +28,7 @@ pub fn card(db: State, found: Found) -> Card {
     creature: habit.creature,
     wording: habit.wording,
     stage: retirement.stage(habit.marks),
+    has_relapsed: retirement.has_relapsed(habit.marks),
     clean_lessons: streak.lessons.size,
     listeners: streak.listeners.map(tutor_id => account.name_of(db, tutor_id)),
   }

@@ -63,6 +63,11 @@ pub fn was_retired_before(marks: [Mark], lesson: Int) -> Bool {
   is_retired(marks.filter(mark => mark.lesson < lesson))
 }
 
+// Whether a slip has ever woken it up.
+pub fn has_relapsed(marks: [Mark]) -> Bool {
+  marks.any(mark => mark.stands_as(:slip) and was_retired_before(marks, mark.lesson))
+}
+
 // Whether it would retire if this tutor heard it clean in this lesson.
 pub fn would_retire(marks: [Mark], tutor_id: Str, lesson: LessonNumber) -> Bool {
   heard = Mark { kind: :clean, tutor_id, lesson, at: Moment.epoch() }

@@ -6,6 +6,7 @@ import ./account_mail
 import ./agenda
 import ./board
 import ./habits
+import ./history
 import ./learners
 import ./lessons
 import ./marks
@@ -29,6 +30,7 @@ pub fn add(edit router: backend.Router) {
   agenda.add_routes(edit router)
   board.add_routes(edit router)
   habits.add_routes(edit router)
+  history.add_routes(edit router)
   learners.add_routes(edit router)
   lessons.add_routes(edit router)
   marks.add_routes(edit router)

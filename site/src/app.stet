@@ -6,6 +6,7 @@ import ./layout { Lobby }
 import ./account_screen
 import ./agenda_screen
 import ./board_screen
+import ./habit_screen
 import ./learner_screen
 import ./lesson_screen
 import ./school_screen

@@ -2,6 +2,7 @@
 import editing { Draft }
 import widgets/dialog { Dialog }
 import ../../share/creatures { Creature }
+import ../../src/cards { Card }
 import ../../src/habit { Wording }
 import ../../src/habits
 import ../../src/learners { Profile }
@@ -53,6 +54,25 @@ view NewWording(learner: Profile, creature: Creature, on.close) {
     <WordingFields wording={edit @draft}/>
     <FormButtons submit="Add" on.cancel={on.close()}/>
   </form>
+}
+
+pub view HabitEditor(card: Card, on.close) {
+  var draft = Draft.of(card.wording)
+
+  <Dialog aria-label="Reword this habit" on.close={on.close()}>
+    <form
+      edits={edit @draft}
+      key={card.id}
+      on.submit={
+        await Server.habits.reword(card.id, form)
+        await on.close()
+      }
+    >
+      <h2>"Reword this habit"</h2>
+      <WordingFields wording={edit @draft}/>
+      <FormButtons submit="Save" on.cancel={on.close()}/>
+    </form>
+  </Dialog>
 }
 
 view WordingFields(edit wording: Draft<Wording>) {

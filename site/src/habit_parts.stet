@@ -4,22 +4,25 @@ import locale
 import ../../share/goal { lessons_needed, listeners_needed }
 import ../../src/cards { Card }
 import ../../src/habit { Wording }
-import ../../src/retirement { Stage }
 import ./creature_art { CreatureArt }
 
-pub table stage_label(stage: Stage) -> Str {
-  :at_large              => "At large"
-  :needs_second_listener => "Needs a second listener"
-  :retired               => "Retired"
+pub fn status(card: Card) -> Literal {
+  match card.stage {
+    :at_large if card.has_relapsed => "Came back"
+    :at_large => "At large"
+    :needs_second_listener => "Needs a second listener"
+    :retired => "Retired"
+  }
 }
 
-pub view StageBadge(stage: Stage) {
+pub view StageBadge(card: Card) {
   <span
     class="badge"
-    class.warning={stage is :needs_second_listener}
-    class.success={stage is :retired}
+    class.danger={card.stage is :at_large and card.has_relapsed}
+    class.warning={card.stage is :needs_second_listener}
+    class.success={card.stage is :retired}
   >
-    {stage_label(stage)}
+    {status(card)}
   </span>
 }
 
@@ -83,11 +86,13 @@ pub view HabitTile(card: Card) {
   <li class="card tile">
     <div class="portrait"><CreatureArt creature={card.creature} stage={card.stage}/></div>
     <hgroup>
-      <h3>{card.wording.title}</h3>
+      <h3><a href="/habits/{card.id}">{card.wording.title}</a></h3>
       <p>{card.creature.label}</p>
     </hgroup>
     <Example wording={card.wording}/>
     <Progress card={card}/>
-    if card.stage is :needs_second_listener { <StageBadge stage={card.stage}/> }
+    if card.stage is :needs_second_listener or (card.stage is :at_large and card.has_relapsed) {
+      <StageBadge card={card}/>
+    }
   </li>
 }

@@ -1,0 +1,56 @@
+// A habit's whole story, lesson by lesson. Its learner and the tutors can read it.
+import server/backend { User }
+import ./access
+import ./account
+import ./cards { Card }
+import ./marks { Effect }
+import ./retirement { Mark, MarkKind, was_retired_before }
+import ./state { State }
+
+// The newest chapter is first.
+pub data History { card: Card, chapters: List<Chapter>, has_standing_marks: Bool }
+
+// One lesson's marks. It doesn't have the lesson's number, which would tell a learner how many
+// lessons other people have had.
+pub data Chapter { key first_position: Int, at: Moment, effect: Effect, entries: List<Entry> }
+
+pub data Entry {
+  key position: Int,
+  kind: MarkKind,
+  tutor_name: Text,
+  is_undone: Bool,
+  may_undo: Bool,
+}
+
+export query of_habit(user: User, db: State, id: Text) -> History {
+  found = access.habit(db, user, id)
+  all_marks = found.habit.marks
+  var chapters = Map<Int, Chapter>()
+  for position, mark in all_marks {
+    if not chapters.has(mark.lesson) {
+      effect = marks.effect(
+        was_retired_before(all_marks, mark.lesson),
+        was_retired_before(all_marks, mark.lesson + 1),
+      )
+      chapters[mark.lesson] = Chapter { first_position: position, at: mark.at, effect, entries: [] }
+    }
+
+    chapters[mark.lesson].entries.push(entry(db, user, position, mark))
+  }
+
+  History {
+    card: cards.card(db, found),
+    chapters: chapters.values().reversed(),
+    has_standing_marks: found.habit.has_standing_marks(),
+  }
+}
+
+fn entry(db: State, user: User, position: Int, mark: Mark) -> Entry {
+  Entry {
+    position,
+    kind: mark.kind,
+    tutor_name: account.name_of(db, mark.tutor_id),
+    is_undone: mark.is_undone,
+    may_undo: not mark.is_undone and access.may_undo(user.id, mark),
+  }
+}

@@ -1,0 +1,84 @@
+import test_tabs { css }
+import server/scenarios { wait }
+import ./main { play }
+import ./school { open_school }
+
+with scenarios, test_tabs
+
+test "a learner reads how a creature retired and came back, and can't undo anything" {
+  play(() => {
+    school = open_school()
+    id = school.add_habit(school.ana_id, :serestar)
+    for lesson in ["m!", "m", "m", "p", "p!", "m!", "m"] {
+      school.hear(id, lesson)
+      wait(24h)
+    }
+
+    tab = school.ana.open_tab("/learners/{school.ana_id}")
+    expect tab.texts(css("#at-large .badge")) == ["Came back"]
+    tab.click("Ser or estar")
+    expect tab.texts(css(".chapters h3")) == [
+      "Mar 7, 2027",
+      "Mar 6, 2027",
+      "Mar 5, 2027 Came back",
+      "Mar 4, 2027 Retired",
+      "Mar 3, 2027",
+      "Mar 2, 2027",
+      "Mar 1, 2027",
+    ]
+    expect tab.texts(css(".entry"))[..3]
+      == ["Marta heard it clean", "Marta heard a slip", "Pablo heard a slip"]
+    expect tab.count(css(".chapters .slipped")) == 3 and tab.count(css(".chapters .clean")) == 4
+    expect tab.texts(css(".progress small")) == ["1 of 3 clean lessons", "Heard by Marta"]
+    expect tab.is_visible(
+      "It retires after 2 more clean lessons, once another tutor has heard it too."
+    )
+    expect tab.count(css("main button")) == 0
+
+    expect school.ben.open_tab("/habits/{id}")
+      .is_visible("There's no such habit. It may have been removed.")
+  })
+}
+
+test "a tutor undoes their own slip from an earlier lesson, and it stays in the history" {
+  play(() => {
+    school = open_school()
+    id = school.add_habit(school.ana_id, :serestar)
+    school.hear(id, "m m m p m!")
+    expect school.pablo.open_tab("/habits/{id}").count(css(".entry button")) == 1
+
+    tab = school.marta.open_tab("/habits/{id}")
+    expect tab.count(css(".entry button")) == 4 and not tab.is_visible("Remove habit")
+    tab.click(css(".slipped button"))
+    tab.click("Undo it")
+    expect tab.texts(css(".entry"))[0] == "Marta heard a slip (undone)"
+    expect tab.texts(css(".badge")) == ["Retired", "Retired"]
+
+    tab.click("Ana")
+    expect tab.has_text(css("hgroup:has(h1)"), "1 point for Lobos")
+    expect tab.texts(css("#retired h3")) == ["Ser or estar"]
+      and tab.count(css("#at-large .tile")) == 0
+  })
+}
+
+test "a rewording doesn't overwrite a colleague's, and an unmarked habit can be removed" {
+  play(() => {
+    school = open_school()
+    address = "/habits/{school.add_habit(school.ana_id, :serestar)}"
+    (marta, pablo) = (school.marta.open_tab(address), school.pablo.open_tab(address))
+    for (tab, title) in [(marta, "Estar for moods"), (pablo, "Estar for places")] {
+      tab.click("Reword")
+      tab.type("The mistake", title)
+    }
+
+    marta.click("Save")
+    wait(1s)
+    pablo.click("Save")
+    expect pablo.has_text(css("dialog"), "This changed to “Estar for moods” while you were editing")
+    expect school.cards(school.ana_id)[0].wording.title == "Estar for moods"
+
+    marta.click("Remove habit")
+    marta.click("Remove")
+    expect marta.address() == "/learners/{school.ana_id}" and marta.count(css(".tile")) == 0
+  })
+}
