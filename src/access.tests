@@ -41,7 +41,7 @@ test "only the head tutor can tell what someone's email address is" with scenari
 const not_for_tutors = """
   /_calls/* except /_calls/account/* /_calls/reset/* /_calls/session /_calls/sign_out
   /_calls/board/* /_calls/teams/list /_calls/learners/profile /_calls/habits/*
-  /_calls/lessons/* /_calls/marks/* /_calls/room/* /_calls/agenda/* /_calls/history/* /_calls/sample/is_loaded
+  /_calls/lessons/* /_calls/marks/* /_calls/room/* /_calls/agenda/* /_calls/history/* /_calls/learners/list /_calls/sample/is_loaded
   """
 
 // This is called for each of two learners, on one server.
@@ -60,9 +60,9 @@ fn set_up_users(name: Str) -> Customer {
     people: [learner],
     staff: [copy head, copy tutor],
     staff_only: [
-      "/_calls/people/*", "/_calls/teams/*", "/_calls/learners/update", "/_calls/habits/*",
-      "/_calls/lessons/*", "/_calls/marks/*", "/_calls/room/*", "/_calls/agenda/*",
-      "/_calls/sample/*",
+      "/_calls/people/*", "/_calls/teams/*", "/_calls/learners/update", "/_calls/learners/list",
+      "/_calls/habits/*", "/_calls/lessons/*", "/_calls/marks/*", "/_calls/room/*",
+      "/_calls/agenda/*", "/_calls/sample/*",
     ],
     refused: [(signed_out, "/_calls/account/me"), (tutor, not_for_tutors)],
     leavers: [(leaver, head.new_call(Server.people.set_disabled(leaver_id, true)))],

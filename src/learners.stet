@@ -11,7 +11,14 @@ pub data Details { name: UserName, level: Level = :a1, team_id: Text }
 
 pub data Profile { key id: Text, name: Text, level: Level, team: teams.Details, cards: List<Card> }
 
-export query profile(user: User, db: State, id: Text) -> Profile {
+export query profile(user: User, db: State, id: Text) -> Profile { profile_of(db, user, id) }
+
+export query list(user: User, db: State) -> List<Profile> {
+  access.check_is_tutor(user)
+  enrolled(db).map(((id, _)) => profile_of(db, user, id))
+}
+
+fn profile_of(db: State, user: User, id: Str) -> Profile {
   habits = access.habits_of(db, user, id)
   Details { name, level, .. } = details_of(db, id) else panic("only learners have habits")
   Profile {

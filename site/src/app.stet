@@ -9,6 +9,7 @@ import ./board_screen
 import ./habit_screen
 import ./learner_screen
 import ./lesson_screen
+import ./overview_screen
 import ./school_screen
 import ./reset_screens
 import ./sign_in { SignInForm }

@@ -42,6 +42,9 @@ pub view Shell(children: view()) in Layout {
           <a href="/lessons" aria-current={current_if("lessons")}>
             <Icon name={icons.ear}/>"Lessons"
           </a>
+          <a href="/learners" aria-current={current_if("learners")}>
+            <Icon name={icons.users}/>"Learners"
+          </a>
         }
         if @me.role is :head {
           <a href="/school" aria-current={current_if("school")}>

@@ -1,0 +1,9 @@
+.chips { display: flex; flex-wrap: wrap; gap: .3rem; --creature-size: 1.6rem }
+.chip { display: inline-flex; align-items: center; gap: .35rem; min-height: 1.9rem; padding: .1rem .6rem; border-radius: 1rem; background: var(--secondary); color: inherit; font-size: .87rem; text-decoration: none; white-space: normal }
+.chip:hover { background: var(--accent) }
+.chip.nearly { background: var(--warning-soft); color: var(--warning); box-shadow: inset 0 0 0 1px var(--warning-mark) }
+.chip.back { background: var(--destructive-soft); color: var(--destructive) }
+
+.mistake { display: grid; grid-template-columns: auto 1fr; align-content: start; align-items: center; gap: .75rem; margin: 0; padding: 1rem; --creature-size: 4rem }
+.mistake h2 { font-size: 1rem }
+.mistake .chips { grid-column: 1 / -1 }
