@@ -29,6 +29,13 @@ main.flow h2 { font-size: 1.25rem }
 .tiles { display: grid; grid-template-columns: repeat(auto-fill, minmax(min(16rem, 100%), 1fr)); gap: 1rem; padding: 0; list-style: none }
 .tiles:empty { display: none }
 
+/* Toasts go over the top bar, away from the buttons that a tutor is about to tap. */
+.toasts { --toasts-inset: .5rem .5rem auto auto }
+
+.doorway { max-width: 28rem; margin-inline: auto; padding: 8vh 1rem 2rem; --gap: 1.5rem }
+.doorway > :is(hgroup, h1, a) { text-align: center }
+.parade { display: flex; --creature-size: 20% }
+
 .sign-in { width: 100%; max-width: 24rem; margin-inline: auto }
 .signed-out { visibility: hidden }
 .sign-in-again { width: 26rem; border: 0; background: none; box-shadow: none }

@@ -1,8 +1,10 @@
 // A learner's name, level, team and habits.
 import calls { Edit }
+import unicode
 import server/backend { Staff, Tx, User }
 import ../share/level { Level }
 import ./access
+import ./account
 import ./cards { Card }
 import ./state { Learner, State, UserName }
 import ./teams
@@ -49,9 +51,10 @@ pub fn details_of(db: State, id: Str) -> Details? {
   Details { name: try db.names.get(id), level: learner.level, team_id: learner.team_id }
 }
 
-// The learners who haven't left, with their ids.
+// The learners who haven't left, with their ids, in the order of their names.
 pub fn enrolled(db: State) -> List<(Text, Learner)> {
-  db.learners.all().to_list().filter(((_, learner)) => not learner.has_left)
+  present = db.learners.all().to_list().filter(((_, learner)) => not learner.has_left)
+  present.sorted_by(((id, _)) => unicode.name_key(account.name_of(db, id)))
 }
 
 pub fn team_of(db: State, id: Str) -> teams.Details {

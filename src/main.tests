@@ -1,4 +1,5 @@
 // Scenes run the real main on a simulated network, disk and clock.
+import test_tabs { open_tab }  // so that stet eval has it
 import server/scenarios
 import ./account { signed_in }                  // so that stet eval has it
 import ./sample { load_sample, sample_person }  // so that stet eval has it

@@ -58,7 +58,7 @@ test "a tap counts once, whatever the network does" {
     tab.click(slip)
     wait(45s)
     expect tab.texts(css(".slip .count")) == ["1"]
-    expect tab.is_visible("Slipped, so it starts again next lesson")
+    expect tab.is_visible("Slipped, so the count restarts")
   })
 }
 

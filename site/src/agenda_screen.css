@@ -8,12 +8,14 @@
 .listen-for { grid-area: listen; display: grid; gap: 1rem }
 
 .candidates { display: grid; grid-template-columns: repeat(auto-fill, minmax(10.25rem, 1fr)); gap: .5rem }
-.candidate { display: flex; align-items: center; gap: .6rem; padding: .6rem .7rem; border: 1.5px solid var(--border); border-radius: var(--radius); background: var(--card); cursor: pointer }
+.candidate { display: flex; align-items: center; gap: .5rem; padding: .6rem; border: 1.5px solid var(--border); border-radius: var(--radius); background: var(--card); cursor: pointer }
 .candidate > span { display: grid; gap: .15rem; min-width: 0; overflow-wrap: anywhere }
+.candidate small { font-size: .8rem }
+.candidate input { margin: 0 }
 .candidate:has(:checked) { border-color: var(--primary); background: var(--selected) }
 .candidate:has(:disabled) { opacity: .6; cursor: default }
-.start { position: sticky; bottom: 4.5rem; height: 3rem; font-size: 1.05rem }
-.start:disabled { position: static }
+.begin { position: sticky; bottom: 4.5rem; height: 3rem; margin-inline: 0; font-size: 1.05rem }
+.begin:disabled { position: static }
 
 .listen-for section { display: grid; gap: .75rem; padding: 1.1rem; border-radius: 1.25rem; background: var(--secondary) }
 #second-listener { background: var(--warning-soft) }

@@ -7,7 +7,7 @@ import ../../src/cards { Card }
 import ../../src/lessons
 import ./creature_art { CreatureArt }
 import ./habit_parts { Example, listeners_text }
-import ./layout { Shell, TeamChip }
+import ./layout { Shell }
 
 view AgendaScreen() at "/lessons" in Shell {
   live candidates = await Server.agenda.candidates()
@@ -34,7 +34,7 @@ view AgendaScreen() at "/lessons" in Shell {
         }
       </div>
       <button
-        class="primary start"
+        class="primary begin"
         disabled={@chosen.is_empty()}
         on.click={router.push("/lessons/{await Server.lessons.start(@chosen)}")}
       >
@@ -91,12 +91,11 @@ view CandidateTile(candidate: Candidate, edit ticked: List<Text>) {
     />
     <span>
       <strong>{candidate.name}</strong>
-      <small>
+      <small class="muted">
         if candidate.busy_with is some(tutor) {
           "With {tutor} now"
         } else {
-          "{candidate.level.label} "
-          <TeamChip team={candidate.team}/>
+          "{candidate.level.label} · {candidate.team.name}"
         }
       </small>
     </span>

@@ -3,8 +3,10 @@ import icons { Icon }
 import router
 import widgets/dialog
 import widgets/toasts
+import ../../share/creatures { Creature }
 import ../../src/account
 import ../../src/teams
+import ./creature_art { CreatureArt }
 import ./sign_in { SignInAgain }
 
 // Goes around every screen, including the sign-in form.
@@ -19,8 +21,21 @@ pub view Layout(children: view()) {
   if Server.session_ended { <title>"Sign in again"</title> }
 }
 
-// Goes around the forms that are for someone who isn't signed in.
-pub view Lobby(children: view()) in Layout { <main class="flow narrow">children()</main> }
+// Goes around the screens that need no account.
+pub view Lobby(children: view()) in Layout { <main><Doorway>children()</Doorway></main> }
+
+// A narrow column under a row of creatures.
+pub view Doorway(children: view()) {
+  <div class="stack doorway">
+    <div class="parade">
+      for creature in [Creature.erre, :porpara, :serestar, :friolin] key creature {
+        <CreatureArt creature={creature}/>
+      }
+      <CreatureArt creature={:ojala} stage={:retired}/>
+    </div>
+    children()
+  </div>
+}
 
 // Goes around the screens that need an account.
 pub view Shell(children: view()) in Layout {
@@ -31,7 +46,10 @@ pub view Shell(children: view()) in Layout {
 
   <div class="shell">
     <header>
-      <a class="brand" href="/">"Retired Mistakes"</a>
+      <a class="brand" href="/" aria-label="Retired Mistakes">
+        <img src="/icon.svg" alt="" width="26" height="26"/>
+        <span class="wide-only">"Retired Mistakes"</span>
+      </a>
       <nav>
         <a href="/" aria-current={current_if("")}><Icon name={icons.trophy}/>"Board"</a>
         if @me.role is :learner {
@@ -64,7 +82,8 @@ pub view Shell(children: view()) in Layout {
 }
 
 fn current_if(section: Str) -> Literal? {
-  if (router.segments().first() else "") == section { "page" } else { none }
+  first = router.segments().first() else ""
+  if first == section or (first == "habits" and section == "learners") { "page" } else { none }
 }
 
 // An input and its label. If what's typed is refused, Stet puts the reason after the label, inside

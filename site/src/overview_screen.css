@@ -5,5 +5,5 @@
 .chip.back { background: var(--destructive-soft); color: var(--destructive) }
 
 .mistake { display: grid; grid-template-columns: auto 1fr; align-content: start; align-items: center; gap: .75rem; margin: 0; padding: 1rem; --creature-size: 4rem }
-.mistake h2 { font-size: 1rem }
+.card.mistake h2 { font-size: 1.05rem }
 .mistake .chips { grid-column: 1 / -1 }

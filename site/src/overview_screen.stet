@@ -20,17 +20,21 @@ view OverviewScreen(edit by: Grouping = :learner) at "/learners" in Shell {
   <h1>"Who still makes which mistake"</h1>
   <dl class="stats">
     <div>
-      <dt>"Still to retire"</dt><dd>"{@cards.count(card => card.stage is not :retired)}"</dd>
+      <dt class="status">"Still to retire"</dt>
+      <dd>"{@cards.count(card => card.stage is not :retired)}"</dd>
     </div>
     <div>
-      <dt>"Need a second listener"</dt>
+      <dt class="status warning">"Need a second listener"</dt>
       <dd>"{@cards.count(card => card.stage is :needs_second_listener)}"</dd>
     </div>
     <div>
-      <dt>"Came back"</dt>
+      <dt class="status danger">"Came back"</dt>
       <dd>"{@cards.count(card => card.stage is :at_large and card.has_relapsed)}"</dd>
     </div>
-    <div><dt>"Retired"</dt><dd>"{@cards.count(card => card.stage is :retired)}"</dd></div>
+    <div>
+      <dt class="status success">"Retired"</dt>
+      <dd>"{@cards.count(card => card.stage is :retired)}"</dd>
+    </div>
   </dl>
   <tabs.Tabs
     id="grouping"

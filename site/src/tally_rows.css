@@ -27,4 +27,5 @@
 @media (max-width: 36rem) {
   .tally { grid-template: "art about" "art outlook" "taps taps" / auto 1fr; --creature-size: 3.75rem }
   .tally .tap { flex: 1 }
+  .outlook { min-height: 2.25rem }
 }

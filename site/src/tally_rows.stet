@@ -52,7 +52,7 @@ fn outlook(tally: Tally) -> Str {
     :needs_second_listener if tally.would_retire => "Needs you as a second listener"
     :needs_second_listener => "Waiting for another tutor"
     :at_large if tally.would_retire => "One clean use retires it"
-    :at_large if tally.slips > 0 => "Slipped, so it starts again next lesson"
+    :at_large if tally.slips > 0 => "Slipped, so the count restarts"
     :at_large if tally.cleans > 0 => "Clean so far today"
     :at_large => ""
   }

@@ -1,0 +1,1 @@
+.row { flex-wrap: nowrap; --gap: 1rem }
