@@ -60,9 +60,9 @@ fn set_up_users(name: Str) -> Customer {
     people: [learner],
     staff: [copy head, copy tutor],
     staff_only: [
-      "/_calls/people/*", "/_calls/teams/*", "/_calls/learners/update", "/_calls/learners/list",
-      "/_calls/habits/*", "/_calls/lessons/*", "/_calls/marks/*", "/_calls/room/*",
-      "/_calls/agenda/*", "/_calls/sample/*",
+      "/_calls/account/rename", "/_calls/people/*", "/_calls/teams/*", "/_calls/learners/update",
+      "/_calls/learners/list", "/_calls/habits/*", "/_calls/lessons/*", "/_calls/marks/*",
+      "/_calls/room/*", "/_calls/agenda/*", "/_calls/sample/*",
     ],
     refused: [(signed_out, "/_calls/account/me"), (tutor, not_for_tutors)],
     leavers: [(leaver, head.new_call(Server.people.set_disabled(leaver_id, true)))],

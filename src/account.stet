@@ -1,5 +1,6 @@
 // Signing in, and a user's own account.
-import server/backend { Password, Session, User }
+import calls { Edit }
+import server/backend { Password, Session, Staff, User }
 import ./roles { Role }
 import ./state { database, State }
 
@@ -16,6 +17,13 @@ export query me(user: User, db: State) -> Me {
     role: roles.with_rank(user.role),
     team_id: db.learners.get(user.id)?.team_id,
   }
+}
+
+// A tutor's name is on their marks. A learner's is set by the head tutor.
+export mutation rename(staff: Staff, edit db: State, name: Edit<UserName>) -> UserName {
+  new_name = name.over(name_of(db, staff.id))
+  db.names.put(staff.id, new_name)
+  new_name
 }
 
 export mutation sign_in(edit session: Session, email: Text, password: Password) by anyone {

@@ -3,6 +3,7 @@ import test_tabs { BrowserTab, open_tab }
 import server/scenarios { Checkpoint, TestClient, anonymous, as_user, becomes_true, last_as_reply }
 import ./main { play }
 import ./people { new_tutor }
+import ./school { open_school }
 
 // Returns the code in the newest mail to them, which starts with a link that ends in it.
 pub fn mailed_code(name: Str, since: Checkpoint) -> Text {
@@ -35,5 +36,21 @@ test "signing in takes the right password, which its owner can change" with scen
     tab.type("New password", "another-password")
     tab.click("Change password")
     expect tab.is_visible("Your password has been changed.")
+  })
+}
+
+test "a tutor changes the name on their marks, and a learner can't change theirs"
+    with scenarios, test_tabs {
+  play(() => {
+    school = open_school()
+    school.hear(school.add_habit(school.ana_id, :erre), "m")
+    tab = school.marta.open_tab("/account")
+    tab.type("Your name, as it's shown on your marks", "Marta Ruiz")
+    tab.click("Change name")
+    expect school.cards(school.ana_id)[0].listeners == ["Marta Ruiz"]
+
+    expect not school.ana.open_tab("/account").is_visible("Change name")
+    expect school.ana.send(Server.account.rename(Edit.of("Ana", "Marta"))) fails e
+      and e.kind is :forbidden
   })
 }
