@@ -95,6 +95,7 @@ fn add_teams(edit db: State, edit tx: Tx, ids: Ids) {
 }
 
 fn add_lessons(edit db: State, ids: Ids, now: Moment) {
+  db.lessons.clear()  // Any that are left were for learners whose invitations were withdrawn.
   for class in Class.all {
     learner_ids = SampleLearner.all.filter(it => it.class == class).map(it => id_of(ids, it.name))
     for round, tutor in class.tutors() {

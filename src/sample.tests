@@ -1,8 +1,10 @@
+import calls { Seen }
 import test_tabs { css }
 import server/scenarios { TestClient, anonymous, as_user }
 import ./account { signed_in }
 import ./board
 import ./learners
+import ./lessons
 import ./main { play }
 import ./people { new_tutor }
 import ./sample
@@ -58,6 +60,20 @@ test "the sample never mixes with a real school" {
       and e.message.contains("has no teams")
     expect head.send(Server.sample.clear()) fails e and e.message.contains("already been cleared")
     expect head.send(Server.teams.list()).size == 1
+  })
+}
+
+test "the sample loads into a school that was set up, used for a lesson and emptied again" {
+  play(() => {
+    (head, team_id) = (signed_in("head"), add_team("Lobos"))
+    head.send(
+      Server.people.invite_learner(learners.Details { name: "Ana", team_id }, "ana@example.com")
+    )
+    ana_id = head.send(Server.people.list())[1].id
+    _ = head.send(Server.lessons.start([ana_id]))
+    head.send(Server.people.withdraw(ana_id))
+    head.send(Server.teams.remove(Seen.of(head.send(Server.teams.list())[0])))
+    expect load_sample().send(Server.board.standings()).size == 4
   })
 }
 
