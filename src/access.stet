@@ -81,6 +81,6 @@ pub spec fn count_retired(db: State, team_id: Str) -> Int {
     db.learners.row(stored.owner) is some(learner)
       and learner.team_id == team_id
       and stored.read(private_rows.read_as(stored.owner)) is some(habit)
-      and habit.is_retired()
+      and retirement.meets_the_rule(habit.marks)
   })
 }

@@ -1,18 +1,19 @@
 import server/access_test { Customer }
+import server/request_search
 import server/scenarios { anonymous }
 import server/two_worlds
 import ./account { signed_in }
 import ./habit { Wording }
-import ./main { play }
-import ./people { new_learner, new_tutor }
-import ./teams { add_team }
 import ./habits
 import ./lessons
+import ./main { play }
 import ./marks
+import ./people { new_learner, new_tutor }
+import ./school { open_school, usual_wording }
+import ./teams { add_team }
 
-// This fails if a user can see or change what's another's, or use what's only for staff. It finds
-// each export by itself, so keep it when you replace the example. If the app is meant to share
-// something, list that here.
+// This fails if a learner can see or change what's another's, or anyone can use what's above their
+// role. It finds each export by itself.
 test "each route keeps users apart" with scenarios {
   set_time_limit(5m)
   access_test.run(play, set_up_users, [
@@ -21,9 +22,43 @@ test "each route keeps users apart" with scenarios {
   ])
 }
 
-// The test above lets a `:shared` route send anything. This one plays a scene twice, changing only
-// a secret, and fails if any route then sends an outsider something different. Copy it for each
-// thing that your app hides, such as a private title or a bid.
+test "no request breaks a rule or panics" (seed: request_search.Seed) with scenarios {
+  set_time_limit(10m)
+  request_search.run(play, seed, set_up_users)
+}
+
+// Each of these plays a scene twice, changing only a secret, and fails if any route then sends an
+// outsider something different.
+test "a learner can't tell that another has a habit, or was in a lesson" with scenarios {
+  set_time_limit(5m)
+  two_worlds.run(play, worlds => {
+    school = open_school()
+    own_habit = school.add_habit(school.ben_id, :erre)
+    _ = worlds.secretly(owner: school.marta, outsiders: [school.ben, anonymous()], () => {
+      school.hear(school.add_habit(school.ana_id, :serestar), "m! m m m")
+      school.marta.post_call(Server.habits.add(school.ana_id, :erre, usual_wording(:erre)))
+    })
+
+    school.hear(own_habit, "p")
+  })
+}
+
+test "a learner sees that a team scored, but not for which mistake" with scenarios {
+  set_time_limit(5m)
+  two_worlds.run(play, worlds => {
+    school = open_school()
+    (erre, yoyo) = (school.add_habit(school.ana_id, :erre), school.add_habit(school.ana_id, :yoyo))
+    for id in [erre, yoyo] { school.hear(id, "m m m") }
+    lesson = school.start_lesson()
+    _ = worlds.secretly_either(
+      owner: school.pablo,
+      outsiders: [school.ben, anonymous()],
+      () => school.pablo.post_call(Server.marks.add(erre, lesson, :clean)),
+      () => school.pablo.post_call(Server.marks.add(yoyo, lesson, :clean)),
+    )
+  })
+}
+
 test "only the head tutor can tell what someone's email address is" with scenarios {
   set_time_limit(5m)
   two_worlds.run(play, worlds => {
@@ -40,8 +75,9 @@ test "only the head tutor can tell what someone's email address is" with scenari
 // A route that's added later is refused too, unless it's listed here.
 const not_for_tutors = """
   /_calls/* except /_calls/account/* /_calls/reset/* /_calls/session /_calls/sign_out
-  /_calls/board/* /_calls/teams/list /_calls/learners/profile /_calls/habits/*
-  /_calls/lessons/* /_calls/marks/* /_calls/room/* /_calls/agenda/* /_calls/history/* /_calls/learners/list /_calls/sample/is_loaded
+  /_calls/agenda/* /_calls/board/* /_calls/habits/* /_calls/history/* /_calls/learners/list
+  /_calls/learners/profile /_calls/lessons/* /_calls/marks/* /_calls/room/*
+  /_calls/sample/is_loaded /_calls/teams/list
   """
 
 // This is called for each of two learners, on one server.

@@ -48,7 +48,7 @@ pub fn streak(marks: [Mark]) -> Streak {
 }
 
 pub fn stage(marks: [Mark]) -> Stage {
-  claim (result is :retired) == (has_three_lessons(marks) and has_two_tutors(marks))
+  claim (result is :retired) == meets_the_rule(marks)
   claim (result is :needs_second_listener)
     == (has_three_lessons(marks) and not has_two_tutors(marks))
 
@@ -57,7 +57,11 @@ pub fn stage(marks: [Mark]) -> Stage {
   if listeners.size < listeners_needed { :needs_second_listener } else { :retired }
 }
 
-pub fn is_retired(marks: [Mark]) -> Bool { stage(marks) is :retired }
+pub fn is_retired(marks: [Mark]) -> Bool {
+  claim result == meets_the_rule(marks)
+
+  stage(marks) is :retired
+}
 
 pub fn was_retired_before(marks: [Mark], lesson: Int) -> Bool {
   is_retired(marks.filter(mark => mark.lesson < lesson))
@@ -127,6 +131,10 @@ spec fn has_no_repeats<T: Equal>(items: [T]) -> Bool {
 // ## The rule as NOTES.md words it
 // These share nothing with the code above, which is proved to agree with them.
 
+pub spec fn meets_the_rule(marks: [Mark]) -> Bool {
+  has_three_lessons(marks) and has_two_tutors(marks)
+}
+
 spec fn counts(mark: Mark, marks: [Mark]) -> Bool {
   mark.kind is :clean and not mark.is_undone and every other in marks {
     if other.kind is :slip and not other.is_undone { other.lesson < mark.lesson }
@@ -172,6 +180,17 @@ pub proof fn a_habit_that_has_just_slipped_is_at_large(marks: [Mark], slip: Mark
   require marks.has(slip) and slip.kind is :slip and not slip.is_undone
   require every mark in marks { mark.lesson <= slip.lesson }
   claim stage(marks) is :at_large
+}
+
+// No habit is stuck waiting: any tutor who hasn't heard it yet can retire it with one tap.
+pub proof fn a_second_listener_is_all_that_it_needs(
+  marks: [Mark],
+  tutor_id: Text,
+  lesson: LessonNumber,
+) {
+  require stage(marks) is :needs_second_listener and not streak(marks).listeners.has(tutor_id)
+  require every mark in marks { mark.lesson <= lesson }
+  claim would_retire(marks, tutor_id, lesson)
 }
 
 // So when two tutors tap at once, it doesn't matter whose tap arrives first.

@@ -47,3 +47,21 @@ test "a habit retires at the tap that completes its latest streak" {
   for i in 0..marks.size { marks[i].at = Moment.epoch() + 1h * i }
   expect retired_at(marks) == Moment.epoch() + 8h
 }
+
+type Tutor = marta | pablo
+type FewLessons = Int where 1 <= it <= 5
+
+// The board asks this of every retired habit, so a panic would blank it for everyone.
+test "every retired habit has a tap that retired it" (taps: List<(Tutor, FewLessons, u8)>) {
+  marks = taps.map(((tutor, lesson, chance)) => Mark {
+    kind: if chance % 8 == 7 { :slip } else { :clean },
+    tutor_id: tutor.name,
+    lesson,
+    at: Moment.epoch() + 1h * lesson,
+    is_undone: chance % 5 == 4,
+  })
+
+  if is_retired(marks) {
+    expect retired_at(marks) > Moment.epoch() + 1h * last_slip(marks)
+  }
+}
