@@ -26,8 +26,13 @@ The scoreboard:
 - A lesson in which a habit slipped isn't a clean lesson, whichever was tapped first.
 - Any tutor can join, add to or end a lesson that's under way. Two tutors in one lesson are two listeners, but one lesson.
 - A lesson that nobody ends is over after three hours. Its marks can still be undone.
-- A learner is given a new habit only while fewer than five of theirs are at large, and never one that they already have. A relapse can take them past five.
+- A learner is given a new habit only while fewer than five of theirs are at large, and never one that they already have. A relapse or an undo can take them past five.
+- Any tutor can reword a habit, but its creature stays the same.
 - A habit can be removed only while none of its marks stands.
+- A learner who is disabled has left: they are no longer offered for lessons or listed under Learners.
+- An invitation can't be withdrawn while that learner has habits.
+- "This week" on the board counts the points that a team still has and won in the last seven days.
+- Tutors choose their own names, and the head tutor chooses learners'.
 - A learner who changes team takes their points along. A team can be removed only while it has no learners.
 - A learner's account never becomes a tutor's, nor a tutor's a learner's.
-- The sample school loads only into a school with no teams. Real learners can't be invited until it has been cleared, which deletes all of its teams, people, lessons and habits.
+- The sample school loads only into a school with no teams. Real learners can't be invited until it has been cleared, which deletes every team, learner, lesson and habit, and the sample tutors.

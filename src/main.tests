@@ -5,7 +5,7 @@ import ./account { signed_in }                  // so that stet eval has it
 import ./sample { load_sample, sample_person }  // so that stet eval has it
 import ./school { open_school }                 // so that stet eval has it
 
-// Starts the server and runs a scene. Put any settings that the server needs here, as in "LIMIT=5".
+// Starts the server and runs a scene.
 pub fn play(scene: fn()) {
   settings: [Str] = [
     "ADMIN_EMAIL=head@example.com",
