@@ -5,6 +5,7 @@ import ./agenda
 import ./lessons
 import ./main { play }
 import ./people
+import ./sample { load_sample }
 import ./school { open_school }
 
 with scenarios, test_tabs
@@ -83,5 +84,14 @@ test "a learner can't open the tutors' screens" {
     lesson = school.start_lesson()
     expect school.ana.open_tab(each("/lessons", "/lessons/{lesson}"))
       .is_visible("This page is only for tutors.")
+  })
+}
+
+test "learners are offered by level, and then by name" {
+  play(() => {
+    tab = load_sample().open_tab("/lessons")
+    expect tab.texts(css(".candidate strong"))[..5]
+      == ["Amy Clarke", "Kenji Sato", "Fatima Noor", "Lars Berg", "Priya Shah"]
+    expect tab.texts(css(".candidate small"))[2] == "A2 · Las Tortugas"
   })
 }

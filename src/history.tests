@@ -82,3 +82,18 @@ test "a rewording doesn't overwrite a colleague's, and an unmarked habit can be 
     expect marta.address() == "/learners/{school.ana_id}" and marta.count(css(".tile")) == 0
   })
 }
+
+test "a habit says what it still needs" {
+  play(() => {
+    school = open_school()
+    id = school.add_habit(school.ana_id, :serestar)
+    (script, advice) = each(
+      ("m!", "It retires after 3 more clean lessons, heard by two tutors."),
+      ("m p", "It retires after 1 more clean lesson."),
+      ("m m m m", "It retires as soon as another tutor hears it clean."),
+      ("m m p", "It's worth a point for as long as it doesn't slip."),
+    )
+    school.hear(id, script)
+    expect school.ana.open_tab("/habits/{id}").texts(css(".next")) == [advice]
+  })
+}

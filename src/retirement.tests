@@ -65,3 +65,8 @@ test "every retired habit has a tap that retired it" (taps: List<(Tutor, FewLess
     expect retired_at(marks) > Moment.epoch() + 1h * last_slip(marks)
   }
 }
+
+test "only a slip that stands, in a lesson after it retired, is a relapse" {
+  expect has_relapsed(marks_from(each("m1 m2 p3 m4!", "m1 m2 p3 m4! m5 m6 p7")))
+  expect not has_relapsed(marks_from(each("m1 m2 p3 (m4!)", "m1 m2 m3 m4!", "m1 m2 p3 m3!")))
+}

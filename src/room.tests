@@ -92,3 +92,13 @@ test "a lesson that has ended lists what was heard, and a mark can still be undo
     expect tab.texts(css(".count")) == ["1", "1"]
   })
 }
+
+test "Undo takes back the tutor's latest tap first" {
+  play(() => {
+    school = open_school()
+    _ = school.add_habit(school.ana_id, :serestar)
+    tab = school.marta.open_tab("/lessons/{school.start_lesson()}")
+    for button in [clean, slip, "Undo slip: Ser or estar, Ana"] { tab.click(button) }
+    expect tab.is_visible("Clean so far today") and tab.is_visible("Undo clean: Ser or estar, Ana")
+  })
+}

@@ -102,3 +102,21 @@ test "the sample school never mixes with a real one" {
   expect broken_by("h", :head, db => { db.sample_accounts = ["ana", "ben"] })
     == "the sample school never mixes with a real one"
 }
+
+test "a real learner isn't added to the sample school" {
+  var before = small_school()
+  before.sample_accounts = ["ana", "ben"]
+  var after = copy before, tx = saved_state.fake_tx("h", Moment.epoch(), Role.head.rank())
+  after.learners.put("cy", Learner { team_id: "osos", level: :a1 })
+  saved_state.run_rules(before, after, edit tx)
+  expect tx.broken_rule?.text() == "the sample school never mixes with a real one"
+}
+
+test "a learner never becomes a tutor" {
+  var db = small_school(), tx = saved_state.fake_tx("h", Moment.epoch(), Role.head.rank())
+  id = members.add_account(edit tx, "cy@example.com", members.no_password(), database).id
+  db.learners.put(id, Learner { team_id: "osos", level: :a1 })
+  members.set_role(edit tx, id, Role.tutor.rank(), members.allowed_by_app(), database)
+  saved_state.run_rules(db, db, edit tx)
+  expect tx.broken_rule?.text() == "a learner never becomes a tutor"
+}
