@@ -3,7 +3,6 @@
 import server/private_rows { Private }
 import ./habit { Habit }
 import ./retirement { Mark }
-import ./school_rules
 import ./state { State }
 
 pub fn keeps_history(before: State, after: State) -> Bool {

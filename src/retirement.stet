@@ -53,6 +53,8 @@ pub fn stage(marks: [Mark]) -> Stage {
     == (has_three_lessons(marks) and not has_two_tutors(marks))
 
   Streak { lessons, listeners } = streak(marks)
+  prove (lessons.size >= lessons_needed) == has_three_lessons(marks)
+  prove (listeners.size >= listeners_needed) == has_two_tutors(marks)
   if lessons.size < lessons_needed { return :at_large }
   if listeners.size < listeners_needed { :needs_second_listener } else { :retired }
 }

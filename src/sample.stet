@@ -55,6 +55,7 @@ Loading is backend.Change {
     }
 
     for done, learner in SampleLearner.all {
+      // The rules allow a made-up history only if there are sample accounts afterward.
       invariant done == 0 or ids.size > 0
 
       ids[learner.name] = add_account(edit db, edit tx, learner.name, learner.full_name, @password)

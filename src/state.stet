@@ -7,8 +7,8 @@ import server/store
 import ../share/level { Level }
 import ./habit { Habit }
 import ./mark_rules
-import ./school_rules
 import ./roles { Role }
+import ./school_rules
 
 // A form shows the message that follows each `where`.
 pub type UserName = Text
@@ -59,14 +59,14 @@ pub LessonIndexes is store.Indexes<Int, Lesson> {
   }
 }
 
+// Names and learners are kept by account id, and lessons by number.
 pub type State {
-  pub names: store.Table<Text, UserName> = store.Table(),  // by account id
+  pub names: store.Table<Text, UserName> = store.Table(),
   pub teams: store.Table<Text, Team> = store.Table(),
-  // by account id
   pub learners: store.Table<Text, Learner, store.InMemory, LearnerIndexes> = store.Table(),
   pub habits: store.Table<Text, Private<Habit>, store.InMemory, HabitIndexes> = store.Table(),
   pub lessons: store.Table<Int, Lesson, store.InMemory, LessonIndexes> = store.Table(),
-  pub sample_accounts: List<Text> = [],  // Their ids, while the sample school is loaded.
+  pub sample_accounts: List<Text> = [],  // ids, while the sample school is loaded
 }
 
 pub State is store.Tables
