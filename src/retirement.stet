@@ -53,6 +53,14 @@ pub fn stage(marks: [Mark]) -> Stage {
     == (has_three_lessons(marks) and not has_two_tutors(marks))
 
   Streak { lessons, listeners } = streak(marks)
+  prove if lessons.size >= 3 {
+    lessons[0] != lessons[1] and lessons[1] != lessons[2] and lessons[0] != lessons[2]
+  }
+
+  prove if lessons.size >= 3 {
+    lessons.has(lessons[0]) and lessons.has(lessons[1]) and lessons.has(lessons[2])
+  }
+
   prove (lessons.size >= lessons_needed) == has_three_lessons(marks)
   prove (listeners.size >= listeners_needed) == has_two_tutors(marks)
   if lessons.size < lessons_needed { return :at_large }
