@@ -7,7 +7,7 @@ import ./marks { Effect }
 import ./retirement { Mark, MarkKind, was_retired_before }
 import ./state { State }
 
-// The newest chapter is first.
+// The latest lesson's chapter is first.
 pub data History { card: Card, chapters: List<Chapter>, has_standing_marks: Bool }
 
 // One lesson's marks. It doesn't have the lesson's number, which would tell a learner how many
@@ -40,7 +40,7 @@ export query of_habit(user: User, db: State, id: Text) -> History {
 
   History {
     card: cards.card(db, found),
-    chapters: chapters.values().reversed(),
+    chapters: chapters.keys().sorted().reversed().map(number => chapters[number]),
     has_standing_marks: found.habit.has_standing_marks(),
   }
 }

@@ -5,6 +5,7 @@ import ./lessons
 import ./main { play }
 import ./school { open_school }
 import ./habits
+import ./history
 
 with scenarios
 
@@ -69,6 +70,29 @@ test "a mark needs a lesson that's under way, with that learner in it" {
       and e.message == "Ana has marks in this lesson, so stays in it."
     wait(3h)
     expect school.marta.send(tapping) fails e and e.message.starts_with("This lesson has ended.")
+  })
+}
+
+test "a learner who was marked in the wrong lesson can be moved to an earlier one, and marked there" {
+  play(() => {
+    school = open_school()
+    (marta, pablo, ana_id) = (school.marta, school.pablo, school.ana_id)
+    id = school.add_habit(ana_id, :serestar)
+    school.hear(id, "p p")
+    earlier = marta.send(Server.lessons.start([school.ben_id]))
+    later = pablo.send(Server.lessons.start([ana_id]))
+    mistake = pablo.send(Server.marks.add(id, later, each(:clean, :slip)))
+    _ = pablo.send(Server.marks.undo(id, mistake.position))
+    pablo.send(Server.lessons.take_out(later, ana_id))
+    marta.send(Server.lessons.add_learner(earlier, ana_id))
+    expect marta.send(Server.marks.add(id, earlier, :clean)).effect is :retired
+
+    // The history goes by the order of the lessons, as the retirement rule does.
+    marta.send(Server.lessons.end(earlier))
+    pablo.send(Server.lessons.add_learner(later, ana_id))
+    expect pablo.send(Server.marks.add(id, later, :slip)).effect is :revived
+    expect pablo.send(Server.history.of_habit(id)).chapters.map(chapter => chapter.effect)
+      == [:revived, :retired, :noted, :noted]
   })
 }
 
