@@ -1,6 +1,7 @@
 // Signing in, and a user's own account.
 import calls { Edit }
 import server/backend { Password, Session, Staff, User }
+import ./access { Tutor }
 import ./roles { Role }
 import ./state { database, State }
 
@@ -8,21 +9,22 @@ pub type UserName = state.UserName
 
 pub data Me { id: Text, name: Text, role: Role, team_id: Text? }
 
-pub fn name_of(db: State, user_id: Str) -> Text { db.names.get(user_id) else "" }
+pub fn name_of(db: State, user: User, id: Str) -> Text { db.name_seen_by(user, id) else "" }
 
 export query me(user: User, db: State) -> Me {
   Me {
     id: user.id,
-    name: name_of(db, user.id),
+    name: name_of(db, user, user.id),
     role: roles.with_rank(user.role),
-    team_id: db.learners.get(user.id)?.team_id,
+    team_id: db.learner_seen_by(user, user.id)?.team_id,
   }
 }
 
 // A tutor's name is on their marks. A learner's is set by the head tutor.
 export mutation rename(staff: Staff, edit db: State, name: Edit<UserName>) -> UserName {
-  new_name = name.over(name_of(db, staff.id))
-  db.names.put(staff.id, new_name)
+  tutor = Tutor.of_staff(staff)
+  new_name = name.over(name_of(db, tutor.user, staff.id))
+  db.names_for(tutor).put(staff.id, new_name)
   new_name
 }
 

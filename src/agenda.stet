@@ -1,7 +1,7 @@
 // What a tutor needs to know before a lesson: whom they can teach, and what to listen for.
 import server/backend { Now, User }
 import ../share/level { Level }
-import ./access
+import ./access { Tutor }
 import ./account
 import ./cards { Card }
 import ./learners
@@ -26,14 +26,14 @@ const recent_count = 6
 
 // The learners who haven't left.
 export query candidates(user: User, db: State, now: Now) -> List<Candidate> {
-  access.check_is_tutor(user)
-  learners.enrolled(db).map(((id, learner)) => Candidate {
+  tutor = Tutor.of(user)
+  learners.enrolled(db, tutor).map(((id, learner)) => Candidate {
     id,
-    name: account.name_of(db, id),
+    name: account.name_of(db, user, id),
     level: learner.level,
-    team: learners.team_of(db, id),
-    busy_with: match lessons.latest_of(db, id) {
-      some((_, latest)) if latest.is_under_way(now) => account.name_of(db, latest.tutor_id)
+    team: learners.team_of(db, user, id),
+    busy_with: match lessons.latest_of(db, tutor, id) {
+      some((_, latest)) if latest.is_under_way(now) => account.name_of(db, user, latest.tutor_id)
       else => none
     },
   })
@@ -41,36 +41,37 @@ export query candidates(user: User, db: State, now: Now) -> List<Candidate> {
 
 // The habits that this tutor would retire by hearing them clean in a new lesson.
 export query within_reach(user: User, db: State) -> List<Card> {
-  next = lessons.next_number(db)
-  access.current_habits(db, user)
+  tutor = Tutor.of(user)
+  next = lessons.next_number(db, tutor)
+  access.current_habits(db, tutor)
     .filter(found => retirement.would_retire(found.habit.marks, user.id, next))
-    .map(found => cards.card(db, found))
+    .map(found => cards.card(db, user, found))
 }
 
 // Every lesson that's under way, and the last few that have ended, newest first.
 export query recent_lessons(user: User, db: State, now: Now) -> List<Summary> {
-  access.check_is_tutor(user)
+  tutor = Tutor.of(user)
   var found = List<Summary>()
-  for row in db.lessons.all().reversed() {
+  for row in db.lessons_for(tutor).all().reversed() {
     lesson = row.value()
     has_enough = found.count(it => not it.is_under_way) >= recent_count
     if has_enough and lesson.has_run_out(now) { break }
     if lesson.is_under_way(now) or not has_enough {
-      found.push(summary(db, row.key(), lesson, now))
+      found.push(summary(db, tutor, row.key(), lesson, now))
     }
   }
 
   found
 }
 
-fn summary(db: State, number: Int, lesson: Lesson, now: Moment) -> Summary {
-  learner_ids = lessons.learners_in(db, lesson)
+fn summary(db: State, tutor: Tutor, number: Int, lesson: Lesson, now: Moment) -> Summary {
+  learner_ids = lessons.learners_in(db, tutor, lesson)
   Summary {
     number,
-    tutor_name: account.name_of(db, lesson.tutor_id),
+    tutor_name: account.name_of(db, tutor.user, lesson.tutor_id),
     started_at: lesson.started_at,
     is_under_way: lesson.is_under_way(now),
     learner_ids,
-    learner_names: learner_ids.map(id => account.name_of(db, id)),
+    learner_names: learner_ids.map(id => account.name_of(db, tutor.user, id)),
   }
 }

@@ -1,6 +1,5 @@
 // The team board, which everyone in the school can see. It has only totals, so it can go on a wall.
 import server/backend { Now, User }
-import ./access
 import ./state { State, TeamColor }
 
 // `recent` is how many of the points in `score` were won in the last seven days.
@@ -12,10 +11,10 @@ const one_week = 168h
 export query standings(_user: User, db: State, now: Now) -> List<Standing> {
   claim succeeds and result.size == db.teams.entries().size
   claim succeeds
-    and every standing in result { standing.score == access.count_retired(db, standing.team_id) }
+    and every standing in result { standing.score == db.count_retired(standing.team_id) }
 
   var table = db.teams.all().to_list().map(((team_id, team)) => {
-    won_at = access.points_of_team(db, team_id)
+    won_at = db.points_of_team(team_id)
     recent = won_at.count(moment => moment > now - one_week)
     Standing { team_id, name: team.name, color: team.color, score: won_at.size, recent }
   })

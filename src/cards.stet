@@ -1,4 +1,5 @@
 // A habit as the screens show it.
+import server/backend { User }
 import ../share/creatures { Creature }
 import ./access { Found }
 import ./account
@@ -18,18 +19,18 @@ pub data Card {
   listeners: List<Text>,  // the names of the tutors who heard those
 }
 
-pub fn card(db: State, found: Found) -> Card {
+pub fn card(db: State, user: User, found: Found) -> Card {
   Found { id, learner_id, habit } = found
   streak = retirement.streak(habit.marks)
   Card {
     id,
     learner_id,
-    learner_name: account.name_of(db, learner_id),
+    learner_name: account.name_of(db, user, learner_id),
     creature: habit.creature,
     wording: habit.wording,
     stage: retirement.stage(habit.marks),
     has_relapsed: retirement.has_relapsed(habit.marks),
     clean_lessons: streak.lessons.size,
-    listeners: streak.listeners.map(tutor_id => account.name_of(db, tutor_id)),
+    listeners: streak.listeners.map(tutor_id => account.name_of(db, user, tutor_id)),
   }
 }

@@ -1,11 +1,11 @@
 // How tutors give a learner a habit to beat, reword it, or take it away.
 import calls { Edit }
 import unicode
-import server/backend { Staff, Tx, User }
+import server/backend { Staff, Tx }
 import server/private_rows { Private }
 import ../share/creatures { Creature }
 import ../share/goal { max_at_large }
-import ./access { Found }
+import ./access { Found, Tutor }
 import ./account
 import ./habit { Habit, Wording }
 import ./state { State }
@@ -18,35 +18,38 @@ export mutation add(
   creature: Creature,
   wording: Wording,
 ) -> Text {
-  others = access.habits_of(db, User.of_staff(staff), learner_id)
-  (name, added) = (account.name_of(db, learner_id), Habit { creature, wording })
+  tutor = Tutor.of_staff(staff)
+  others = access.habits_of(db, tutor.user, learner_id)
+  (name, added) = (account.name_of(db, tutor.user, learner_id), Habit { creature, wording })
   check_is_new(added, others, name)
   if others.count(other => not other.habit.is_retired()) >= max_at_large {
     fail calls.invalid("{name} has enough creatures at large. Retire one before you add another.")
   }
 
   id = tx.new_id()
-  db.habits.insert(id, Private(learner_id, added))
+  db.habits_for(tutor).insert(id, Private(learner_id, added))
   id
 }
 
 export mutation reword(staff: Staff, edit db: State, id: Text, change: Edit<Wording>) -> Wording {
-  Found { learner_id, habit: saved, .. } = access.habit(db, User.of_staff(staff), id)
+  tutor = Tutor.of_staff(staff)
+  Found { learner_id, habit: saved, .. } = access.habit(db, tutor.user, id)
   wording = change.over(saved.wording)
   reworded = Habit { ..saved, wording }
-  others = access.habits_of(db, User.of_staff(staff), learner_id).filter(other => other.id != id)
-  check_is_new(reworded, others, account.name_of(db, learner_id))
-  db.habits.put(id, Private(learner_id, reworded))
+  others = access.habits_of(db, tutor.user, learner_id).filter(other => other.id != id)
+  check_is_new(reworded, others, account.name_of(db, tutor.user, learner_id))
+  db.habits_for(tutor).put(id, Private(learner_id, reworded))
   wording
 }
 
 // This is for a habit that was added by mistake.
 export mutation remove(staff: Staff, edit db: State, id: Text) {
-  if access.habit(db, User.of_staff(staff), id).habit.has_standing_marks() {
+  tutor = Tutor.of_staff(staff)
+  if access.habit(db, tutor.user, id).habit.has_standing_marks() {
     fail calls.invalid("A tutor has marked this habit, so it stays.")
   }
 
-  db.habits.remove(id)
+  db.habits_for(tutor).remove(id)
 }
 
 // A second copy of a habit would score twice for one mistake. Only a Bicho, which can stand for

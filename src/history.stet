@@ -39,7 +39,7 @@ export query of_habit(user: User, db: State, id: Text) -> History {
   }
 
   History {
-    card: cards.card(db, found),
+    card: cards.card(db, user, found),
     chapters: chapters.keys().sorted().reversed().map(number => chapters[number]),
     has_standing_marks: found.habit.has_standing_marks(),
   }
@@ -49,7 +49,7 @@ fn entry(db: State, user: User, position: Int, mark: Mark) -> Entry {
   Entry {
     position,
     kind: mark.kind,
-    tutor_name: account.name_of(db, mark.tutor_id),
+    tutor_name: account.name_of(db, user, mark.tutor_id),
     is_undone: mark.is_undone,
     may_undo: not mark.is_undone and access.may_undo(user.id, mark),
   }

@@ -3,7 +3,7 @@ import calls { Edit }
 import unicode
 import server/backend { Staff, Tx, User }
 import ../share/level { Level }
-import ./access
+import ./access { Tutor }
 import ./account
 import ./cards { Card }
 import ./state { Learner, State, UserName }
@@ -16,55 +16,57 @@ pub data Profile { key id: Text, name: Text, level: Level, team: teams.Details, 
 export query profile(user: User, db: State, id: Text) -> Profile { profile_of(db, user, id) }
 
 export query list(user: User, db: State) -> List<Profile> {
-  access.check_is_tutor(user)
-  enrolled(db).map(((id, _)) => profile_of(db, user, id))
+  enrolled(db, Tutor.of(user)).map(((id, _)) => profile_of(db, user, id))
 }
 
 fn profile_of(db: State, user: User, id: Str) -> Profile {
   habits = access.habits_of(db, user, id)
-  Details { name, level, .. } = details_of(db, id) else panic("only learners have habits")
+  Details { name, level, .. } = details_of(db, user, id) else panic("only learners have habits")
   Profile {
     id,
     name,
     level,
-    team: team_of(db, id),
-    cards: habits.map(found => cards.card(db, found)),
+    team: team_of(db, user, id),
+    cards: habits.map(found => cards.card(db, user, found)),
   }
 }
 
 export mutation update(
-  _: Staff,
+  staff: Staff,
   edit db: State,
   edit tx: Tx,
   id: Text,
   change: Edit<Details>,
 ) -> Details {
   access.check_is_head(tx.role)
-  details = change.over(details_of(db, id) else fail calls.not_found("There's no such learner."))
-  save(edit db, id, details)
+  tutor = Tutor.of_staff(staff)
+  saved = details_of(db, tutor.user, id) else fail calls.not_found("There's no such learner.")
+  details = change.over(saved)
+  save(edit db, tutor, id, details)
   details
 }
 
 // This is none for a tutor.
-pub fn details_of(db: State, id: Str) -> Details? {
-  learner = try db.learners.get(id)
-  Details { name: try db.names.get(id), level: learner.level, team_id: learner.team_id }
+pub fn details_of(db: State, user: User, id: Str) -> Details? {
+  learner = try db.learner_seen_by(user, id)
+  Details { name: try db.name_seen_by(user, id), level: learner.level, team_id: learner.team_id }
 }
 
 // The learners who haven't left, with their ids, in the order of their names.
-pub fn enrolled(db: State) -> List<(Text, Learner)> {
-  present = db.learners.all().to_list().filter(((_, learner)) => not learner.has_left)
-  present.sorted_by(((id, _)) => unicode.name_key(account.name_of(db, id)))
+pub fn enrolled(db: State, tutor: Tutor) -> List<(Text, Learner)> {
+  present = db.learners_for(tutor).all().to_list().filter(((_, learner)) => not learner.has_left)
+  present.sorted_by(((id, _)) => unicode.name_key(account.name_of(db, tutor.user, id)))
 }
 
-pub fn team_of(db: State, id: Str) -> teams.Details {
-  learner = db.learners.get(id) else fail calls.not_found("There's no such learner.")
+pub fn team_of(db: State, user: User, id: Str) -> teams.Details {
+  learner = db.learner_seen_by(user, id) else fail calls.not_found("There's no such learner.")
   teams.details_of(teams.find(db, learner.team_id))
 }
 
-pub fn save(edit db: State, id: Str, details: Details) {
+pub fn save(edit db: State, tutor: Tutor, id: Str, details: Details) {
   _ = teams.find(db, details.team_id)
-  has_left = db.learners.get(id)?.has_left else false
-  db.names.put(id, details.name)
-  db.learners.put(id, Learner { team_id: details.team_id, level: details.level, has_left })
+  has_left = db.learners_for(tutor).get(id)?.has_left else false
+  db.names_for(tutor).put(id, details.name)
+  db.learners_for(tutor)
+    .put(id, Learner { team_id: details.team_id, level: details.level, has_left })
 }

@@ -12,15 +12,14 @@ import server/earlier_pages
 import server/http
 import server/private_rows
 import server/saved_state
-import ./access
 import ./people
 import ./routes
 import ./state { database }
 
 // Nothing else can look inside a saved habit, so no export can show one to another learner.
 claim never uses private_rows.read_as except [
-  access.read_habit,
-  access.points_of_team,
+  state.State.habit_seen_by,
+  state.State.points_of_team,
   state.State.rules,
 ]
 

@@ -1,21 +1,18 @@
 // What any change may do to a habit's marks. Only `State.rules` can call these, since they look
 // inside every learner's habits.
-import server/private_rows { Private }
-import ./habit { Habit }
-import ./retirement { Mark }
-import ./state { State }
+part of state
 
-pub fn keeps_history(before: State, after: State) -> Bool {
+fn keeps_history(before: State, after: State) -> Bool {
   after.habits.all_changes(before.habits, (_, old_row, new_row) => keeps_marks(old_row, new_row))
 }
 
-pub fn changes_only_own_marks(before: State, after: State, user_id: Str) -> Bool {
+fn changes_only_own_marks(before: State, after: State, user_id: Str) -> Bool {
   after.habits.all_changes(before.habits, (_, old_row, new_row) => {
     differs_only_in_own(marks_of(old_row), marks_of(new_row), user_id)
   })
 }
 
-pub fn adds_marks_in_lessons(before: State, after: State, now: Moment) -> Bool {
+fn adds_marks_in_lessons(before: State, after: State, now: Moment) -> Bool {
   after.habits.all_changes(before.habits, (_, old_row, new_row) => {
     stored = new_row else return true
     new_marks = added(marks_of(old_row), marks_of(new_row))
@@ -28,14 +25,23 @@ pub fn adds_marks_in_lessons(before: State, after: State, now: Moment) -> Bool {
 fn keeps_marks(before: Private<Habit>?, after: Private<Habit>?) -> Bool {
   (old_marks, new_marks) = (marks_of(before), marks_of(after))
   if after is none { return old_marks.all(mark => mark.is_undone) }
-  if before is not none and before?.owner != after?.owner { return false }
+  if before is some(was) and after is some(now) and was.owner != now.owner { return false }
 
-  for i, mark in old_marks {
-    kept = new_marks.get(i) else return false
-    if kept != mark and kept != (Mark { ..mark, is_undone: true }) { return false }
-  }
+  differs_only_by_undos(old_marks, new_marks)
+}
 
-  true
+fn differs_only_by_undos(old_marks: [Mark], new_marks: [Mark]) -> Bool {
+  old_marks.size <= new_marks.size and every i, mark in old_marks { is_kept_as(mark, new_marks[i]) }
+}
+
+fn is_kept_as(mark: Mark, kept: Mark) -> Bool {
+  // A new field won't compile until it's listed here.
+  Mark { kind, tutor_id, lesson, at, is_undone } = kept
+  kind == mark.kind
+    and tutor_id == mark.tutor_id
+    and lesson == mark.lesson
+    and at == mark.at
+    and (is_undone or not mark.is_undone)
 }
 
 fn differs_only_in_own(old_marks: [Mark], new_marks: [Mark], user_id: Str) -> Bool {

@@ -1,9 +1,9 @@
 // A tutor's taps. Changes are saved one at a time, so two taps at once each find the habit as the
 // other left it.
 import calls
-import server/backend { Staff, Tx, User }
+import server/backend { Staff, Tx }
 import server/private_rows { Private }
-import ./access { Found }
+import ./access { Found, Tutor }
 import ./account
 import ./lessons
 import ./retirement { LessonNumber, Mark, MarkKind }
@@ -22,14 +22,15 @@ export mutation add(
   lesson: LessonNumber,
   kind: MarkKind,
 ) -> Receipt {
-  Found { learner_id, habit: saved, .. } = access.habit(db, User.of_staff(staff), habit_id)
-  if not lessons.under_way(db, lesson, tx.now).learner_ids.has(learner_id) {
-    fail calls.invalid("{account.name_of(db, learner_id)} isn't in this lesson.")
+  tutor = Tutor.of_staff(staff)
+  Found { learner_id, habit: saved, .. } = access.habit(db, tutor.user, habit_id)
+  if not lessons.under_way(db, tutor, lesson, tx.now).learner_ids.has(learner_id) {
+    fail calls.invalid("{account.name_of(db, tutor.user, learner_id)} isn't in this lesson.")
   }
 
   var marked = copy saved
   marked.add_mark(Mark { kind, tutor_id: tx.user_id, lesson, at: tx.now })
-  db.habits.put(habit_id, Private(learner_id, marked))
+  db.habits_for(tutor).put(habit_id, Private(learner_id, marked))
   Receipt { position: saved.marks.size, effect: effect(saved.is_retired(), marked.is_retired()) }
 }
 
@@ -41,15 +42,18 @@ export mutation undo(
   habit_id: Text,
   position: Int,
 ) -> Effect {
-  Found { learner_id, habit: saved, .. } = access.habit(db, User.of_staff(staff), habit_id)
+  tutor = Tutor.of_staff(staff)
+  Found { learner_id, habit: saved, .. } = access.habit(db, tutor.user, habit_id)
   mark = saved.marks.get(position) else fail calls.not_found("There's no such mark.")
   if not access.may_undo(tx.user_id, mark) {
-    fail calls.forbidden("Only {account.name_of(db, mark.tutor_id)} can undo that mark.")
+    fail calls.forbidden(
+      "Only {account.name_of(db, tutor.user, mark.tutor_id)} can undo that mark."
+    )
   }
 
   var corrected = copy saved
   corrected.marks[position].is_undone = true
-  db.habits.put(habit_id, Private(learner_id, corrected))
+  db.habits_for(tutor).put(habit_id, Private(learner_id, corrected))
   effect(saved.is_retired(), corrected.is_retired())
 }
 

@@ -4,10 +4,10 @@
 // Nothing here sets a password or an address, since whoever can do that can sign in as anyone, and
 // read what's private to them. People choose their own passwords, by a link that's mailed to them.
 import calls
-import server/backend { After, Staff, Tx }
+import server/backend { After, Staff, Tx, User }
 import server/members
 import server/password_reset
-import ./access
+import ./access { Tutor }
 import ./account { UserName }
 import ./account_mail
 import ./learners
@@ -22,7 +22,7 @@ pub fn add_first_head() {
     "ADMIN_PASSWORD",
     database,
     Role.head.rank(),
-    (draft, head) => { draft.state.names.insert(head.id, "Head tutor") },
+    (draft, head) => { draft.state.name_first_head(head.id) },
   )
 }
 
@@ -39,12 +39,13 @@ pub data Person {
 
 export query list(staff: Staff) -> List<Person> {
   access.check_is_head(staff.role)
+  user = User.of_staff(staff)
   database.members().list().items.map(member => Person {
     id: member.id,
-    name: account.name_of(database.state(), member.id),
+    name: account.name_of(database.state(), user, member.id),
     email: member.name,
     role: roles.with_rank(member.role),
-    learner: learners.details_of(database.state(), member.id),
+    learner: learners.details_of(database.state(), user, member.id),
     is_invited: member.invited,
     is_disabled: member.disabled,
     may_change: member.id != staff.id,
@@ -78,16 +79,18 @@ Invitation is backend.Change {
       fail calls.invalid("Clear the sample school before you invite real learners.")
     }
 
+    tutor = Tutor.of_staff(staff)
     member = password_reset.invite(edit tx, @email, members.as_staff(staff), database)
-    if db.names.has(member.id) and db.learners.has(member.id) != (@invitee is :learner(_)) {
+    if db.names_for(tutor).has(member.id)
+        and db.learners_for(tutor).has(member.id) != (@invitee is :learner(_)) {
       fail calls.invalid("That address has already been invited, in another role.", field: "email")
     }
 
     match @invitee {
-      :learner(details) => learners.save(edit db, member.id, details)
+      :learner(details) => learners.save(edit db, tutor, member.id, details)
       :tutor(name) => {
         members.set_role(edit tx, member.id, Role.tutor.rank(), members.as_staff(staff), database)
-        db.names.put(member.id, name)
+        db.names_for(tutor).put(member.id, name)
       }
     }
   }
@@ -96,18 +99,22 @@ Invitation is backend.Change {
 // Removes someone who hasn't accepted, which ends their link and frees their address.
 export mutation withdraw(staff: Staff, edit db: State, edit tx: Tx, id: Text) {
   access.check_is_head(tx.role)
-  if db.habits.count_by(it => it.learner, id) > 0 {
+  tutor = Tutor.of_staff(staff)
+  if db.habits_for(tutor).count_by(it => it.learner, id) > 0 {
     fail calls.invalid("This learner has habits. Remove those first, or disable the account.")
   }
 
   members.withdraw_invitation(edit tx, id, members.as_staff(staff), database)
-  db.names.remove(id)
-  db.learners.remove(id)
+  db.names_for(tutor).remove(id)
+  db.learners_for(tutor).remove(id)
 }
 
 export mutation set_head(staff: Staff, edit db: State, edit tx: Tx, id: Text, is_head: Bool) {
   access.check_is_head(tx.role)
-  if db.learners.has(id) { fail calls.invalid("A learner can't be made a tutor.") }
+  if db.learners_for(Tutor.of_staff(staff)).has(id) {
+    fail calls.invalid("A learner can't be made a tutor.")
+  }
+
   role = if is_head { Role.head } else { Role.tutor }
   members.set_role(edit tx, id, role.rank(), members.as_staff(staff), database)
 }
@@ -127,5 +134,6 @@ export mutation set_disabled(
     members.enable(edit tx, id, members.as_staff(staff), database)
   }
 
-  _ = db.learners.update(id, learner => { learner.has_left = is_disabled })
+  _ = db.learners_for(Tutor.of_staff(staff))
+    .update(id, learner => { learner.has_left = is_disabled })
 }

@@ -1,6 +1,6 @@
 // What a tutor has in front of them during a lesson.
 import server/backend { Now, User }
-import ./access { Found }
+import ./access { Found, Tutor }
 import ./account
 import ./cards { Card }
 import ./learners
@@ -25,16 +25,16 @@ pub data Tally {
 pub data OwnMark { position: Int, kind: MarkKind }
 
 export query open(user: User, db: State, now: Now, number: LessonNumber) -> Room {
-  access.check_is_tutor(user)
-  lesson = lessons.find(db, number)
+  tutor = Tutor.of(user)
+  lesson = lessons.find(db, tutor, number)
   Room {
-    tutor_name: account.name_of(db, lesson.tutor_id),
+    tutor_name: account.name_of(db, user, lesson.tutor_id),
     started_at: lesson.started_at,
     is_under_way: lesson.is_under_way(now),
-    seats: lessons.learners_in(db, lesson).map(learner_id => Seat {
+    seats: lessons.learners_in(db, tutor, lesson).map(learner_id => Seat {
       learner_id,
-      name: account.name_of(db, learner_id),
-      team: learners.team_of(db, learner_id),
+      name: account.name_of(db, user, learner_id),
+      team: learners.team_of(db, user, learner_id),
       tallies: access.habits_of(db, user, learner_id).map(found => tally(db, user, found, number)),
     }),
   }
@@ -47,7 +47,7 @@ fn tally(db: State, user: User, found: Found, number: LessonNumber) -> Tally {
   })
 
   Tally {
-    card: cards.card(db, found),
+    card: cards.card(db, user, found),
     cleans: marks.count(mark => mark.lesson == number and mark.stands_as(:clean)),
     slips: marks.count(mark => mark.lesson == number and mark.stands_as(:slip)),
     was_retired: retirement.was_retired_before(marks, number),

@@ -5,7 +5,7 @@ import time
 import server/backend { After, Staff, Tx }
 import server/members
 import server/private_rows { Private }
-import ./access
+import ./access { Tutor }
 import ./habit { Habit, Wording }
 import ./retirement { Mark }
 import ./roles { Role }
@@ -27,14 +27,15 @@ export mutation clear(staff: Staff, edit db: State, edit tx: Tx) {
     fail calls.invalid("The sample school has already been cleared.")
   }
 
+  head = Tutor.of_staff(staff)
   for id in replace(edit db.sample_accounts, []) {
     members.remove_account(edit tx, id, members.as_staff(staff), database)
-    db.names.remove(id)
+    db.names_for(head).remove(id)
   }
 
-  db.habits.clear()
-  db.lessons.clear()
-  db.learners.clear()
+  db.habits_for(head).clear()
+  db.lessons_for(head).clear()
+  db.learners_for(head).clear()
   db.teams.clear()
 }
 
@@ -47,9 +48,10 @@ Loading is backend.Change {
       fail calls.invalid("The sample can only be loaded into a school that has no teams.")
     }
 
+    head = Tutor.of_staff(staff)
     var ids = Ids()
     for tutor in SampleTutor.all {
-      id = add_account(edit db, edit tx, tutor.name, tutor.full_name, @password)
+      id = add_account(edit db, edit tx, head, tutor.name, tutor.full_name, @password)
       members.set_role(edit tx, id, Role.tutor.rank(), members.as_staff(staff), database)
       ids[tutor.name] = id
     }
@@ -58,12 +60,13 @@ Loading is backend.Change {
       // The rules allow a made-up history only if there are sample accounts afterward.
       invariant done == 0 or ids.size > 0
 
-      ids[learner.name] = add_account(edit db, edit tx, learner.name, learner.full_name, @password)
+      ids[learner.name] =
+        add_account(edit db, edit tx, head, learner.name, learner.full_name, @password)
     }
 
-    add_teams(edit db, edit tx, ids)
-    add_lessons(edit db, ids, tx.now)
-    add_habits(edit db, edit tx, ids)
+    add_teams(edit db, edit tx, head, ids)
+    add_lessons(edit db, head, ids, tx.now)
+    add_habits(edit db, edit tx, head, ids)
     db.sample_accounts = ids.values()
   }
 }
@@ -76,31 +79,34 @@ fn id_of(ids: Ids, first_name: Str) -> Text { ids.get(first_name) else panic("it
 fn add_account(
   edit db: State,
   edit tx: Tx,
+  head: Tutor,
   first_name: Str,
   full_name: Str,
   password: members.PasswordHash,
 ) -> Text {
   id = members.add_account(edit tx, "{first_name}@sample.example", password, database).id
-  db.names.insert(id, full_name)
+  db.names_for(head).insert(id, full_name)
   id
 }
 
-fn add_teams(edit db: State, edit tx: Tx, ids: Ids) {
+fn add_teams(edit db: State, edit tx: Tx, head: Tutor, ids: Ids) {
   for team in SampleTeam.all {
     team_id = tx.new_id()
     db.teams.insert(team_id, Team { name: team.full_name, color: team.color })
     for learner in SampleLearner.all.filter(it => it.team == team) {
-      db.learners.insert(id_of(ids, learner.name), Learner { team_id, level: learner.level })
+      db.learners_for(head)
+        .insert(id_of(ids, learner.name), Learner { team_id, level: learner.level })
     }
   }
 }
 
-fn add_lessons(edit db: State, ids: Ids, now: Moment) {
-  db.lessons.clear()  // Any that are left were for learners whose invitations were withdrawn.
+fn add_lessons(edit db: State, head: Tutor, ids: Ids, now: Moment) {
+  // Any that are left were for learners whose invitations were withdrawn.
+  db.lessons_for(head).clear()
   for class in Class.all {
     learner_ids = SampleLearner.all.filter(it => it.class == class).map(it => id_of(ids, it.name))
     for round, tutor in class.tutors() {
-      db.lessons.insert(lesson_number(class, round), Lesson {
+      db.lessons_for(head).insert(lesson_number(class, round), Lesson {
         tutor_id: id_of(ids, tutor.name),
         started_at: start_time(class, round, now),
         learner_ids,
@@ -110,12 +116,12 @@ fn add_lessons(edit db: State, ids: Ids, now: Moment) {
   }
 }
 
-fn add_habits(edit db: State, edit tx: Tx, ids: Ids) {
+fn add_habits(edit db: State, edit tx: Tx, head: Tutor, ids: Ids) {
   for learner in SampleLearner.all {
     for (creature, story) in learner.habits() {
       wording = Wording { title: creature.mistake, wrong: creature.wrong, right: creature.right }
       told = Habit { creature, wording, marks: marks_in(story, learner.class, ids, tx.now) }
-      db.habits.insert(tx.new_id(), Private(id_of(ids, learner.name), told))
+      db.habits_for(head).insert(tx.new_id(), Private(id_of(ids, learner.name), told))
     }
   }
 }

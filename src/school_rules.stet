@@ -1,29 +1,27 @@
 // The tests behind the rules in `State.rules`, apart from those about marks. Each compares the
 // State before a change with the State after it.
-import server/saved_state { Tx }
-import ./roles { Role }
-import ./state { State }
+part of state
 
-pub fn sets_only_own_name(before: State, after: State, user_id: Str) -> Bool {
+fn sets_only_own_name(before: State, after: State, user_id: Str) -> Bool {
   after.names.all_changes(before.names, (id, _, _) => id == user_id)
 }
 
-pub fn has_same_teams(before: State, after: State) -> Bool {
+fn has_same_teams(before: State, after: State) -> Bool {
   after.teams.all_changes(before.teams, (_, _, _) => false)
     and after.learners.all_changes(before.learners, (_, _, _) => false)
 }
 
-pub fn has_same_habits_and_lessons(before: State, after: State) -> Bool {
+fn has_same_habits_and_lessons(before: State, after: State) -> Bool {
   after.habits.all_changes(before.habits, (_, _, _) => false)
     and after.lessons.all_changes(before.lessons, (_, _, _) => false)
 }
 
-pub fn promotes_no_learner(after: State, tx: Tx) -> Bool {
+fn promotes_no_learner(after: State, tx: Tx) -> Bool {
   tx.members.new_roles()
     .all(given => given.role == Role.learner.rank() or not after.learners.has(given.id))
 }
 
-pub fn has_no_clash(before: State, after: State, now: Moment) -> Bool {
+fn has_no_clash(before: State, after: State, now: Moment) -> Bool {
   after.lessons.all_new_values(
     before.lessons,
     lesson => lesson.learner_ids,
@@ -36,13 +34,13 @@ fn count_lessons_under_way(db: State, learner_id: Str, now: Moment) -> Int {
   attended.count(lesson => lesson.is_under_way(now))
 }
 
-pub fn keeps_real_learners_out_of_sample(before: State, after: State) -> Bool {
+fn keeps_real_learners_out_of_sample(before: State, after: State) -> Bool {
   not after.is_sample()
     or after.learners.all_changes(before.learners, (id, _, _) => after.sample_accounts.has(id))
 }
 
 // A reference can be broken by saving the row that has it, or by removing the row that it names.
-pub fn learners_have_teams(before: State, after: State) -> Bool {
+fn learners_have_teams(before: State, after: State) -> Bool {
   State { teams, learners, .. } = after
   learners.all_new_values(before.learners, learner => learner.team_id, id => teams.has(id))
     and teams.all_changes(before.teams, (id, _, _) => {
@@ -50,7 +48,7 @@ pub fn learners_have_teams(before: State, after: State) -> Bool {
     })
 }
 
-pub fn habits_have_learners(before: State, after: State) -> Bool {
+fn habits_have_learners(before: State, after: State) -> Bool {
   State { learners, habits, .. } = after
   habits.all_new_values(before.habits, stored => stored.owner, id => learners.has(id))
     and learners.all_changes(before.learners, (id, _, _) => {

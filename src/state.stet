@@ -1,14 +1,17 @@
 // What the server saves. Rows are held in memory, and each change is synced to a log on disk before
 // the reply is sent.
+part mark_rules, rows, school_rules
+
+import server/backend { User }
 import server/members
 import server/private_rows { Private }
-import server/saved_state
+import server/saved_state { Tx }
 import server/store
 import ../share/level { Level }
+import ./access { Found, Tutor }
 import ./habit { Habit }
-import ./mark_rules
+import ./retirement { Mark }
 import ./roles { Role }
-import ./school_rules
 
 // A form shows the message that follows each `where`.
 pub type UserName = Text
@@ -59,13 +62,14 @@ pub LessonIndexes is store.Indexes<Int, Lesson> {
   }
 }
 
-// Names and learners are kept by account id, and lessons by number.
+// Names and learners are kept by account id, and lessons by number. The tables that are about
+// people are private, and rows.stet has the only ways to them.
 pub type State {
-  pub names: store.Table<Text, UserName> = store.Table(),
+  names: store.Table<Text, UserName> = store.Table(),
   pub teams: store.Table<Text, Team> = store.Table(),
-  pub learners: store.Table<Text, Learner, store.InMemory, LearnerIndexes> = store.Table(),
-  pub habits: store.Table<Text, Private<Habit>, store.InMemory, HabitIndexes> = store.Table(),
-  pub lessons: store.Table<Int, Lesson, store.InMemory, LessonIndexes> = store.Table(),
+  learners: store.Table<Text, Learner, store.InMemory, LearnerIndexes> = store.Table(),
+  habits: store.Table<Text, Private<Habit>, store.InMemory, HabitIndexes> = store.Table(),
+  lessons: store.Table<Int, Lesson, store.InMemory, LessonIndexes> = store.Table(),
   pub sample_accounts: List<Text> = [],  // ids, while the sample school is loaded
 }
 
@@ -95,30 +99,27 @@ pub State is saved_state.Stored {
 
   // This runs after every change, whichever mutation or job made it. If a rule is broken, nothing
   // is saved. Each `proved require` has `stet prove` show that no mutation can break that rule.
-  fn rules(before: State, after: State, edit tx: saved_state.Tx) {
+  fn rules(before: State, after: State, edit tx: Tx) {
     // A new table won't compile until it's listed here, as a reminder to give it a rule.
     State { names: _, teams: _, learners: _, habits: _, lessons: _, sample_accounts: _ } = after
 
     (is_tutor, is_head) = (tx.role >= Role.tutor.rank(), tx.role >= Role.head.rank())
     tx.guard_rule(
       "only the head tutor sets someone else's name",
-      is_head or school_rules.sets_only_own_name(before, after, tx.user_id),
+      is_head or sets_only_own_name(before, after, tx.user_id),
     )
     kept_teams = tx.keeps_rule(
       "only the head tutor changes the teams",
-      is_head or school_rules.has_same_teams(before, after),
+      is_head or has_same_teams(before, after),
     )
     proved require kept_teams
     kept_habits = tx.keeps_rule(
       "a learner never changes a habit or a lesson",
-      is_tutor or school_rules.has_same_habits_and_lessons(before, after),
+      is_tutor or has_same_habits_and_lessons(before, after),
     )
     proved require kept_habits
-    tx.guard_rule("a learner never becomes a tutor", school_rules.promotes_no_learner(after, tx))
-    tx.guard_rule(
-      "a learner is in one lesson at a time",
-      school_rules.has_no_clash(before, after, tx.now),
-    )
+    tx.guard_rule("a learner never becomes a tutor", promotes_no_learner(after, tx))
+    tx.guard_rule("a learner is in one lesson at a time", has_no_clash(before, after, tx.now))
 
     // The sample school arrives with a made-up history, and takes it away again when it goes.
     loads_sample = is_head and before.is_empty() and after.is_sample()
@@ -126,22 +127,22 @@ pub State is saved_state.Stored {
     tx.guard_rule(
       "the sample school never mixes with a real one",
       (loads_sample or clears_sample or after.sample_accounts == before.sample_accounts)
-        and school_rules.keeps_real_learners_out_of_sample(before, after),
+        and keeps_real_learners_out_of_sample(before, after),
     )
 
     kept_history = tx.keeps_rule(
       "a habit's history is never rewritten",
-      clears_sample or mark_rules.keeps_history(before, after),
+      clears_sample or keeps_history(before, after),
     )
     proved require kept_history
     kept_own_marks = tx.keeps_rule(
       "a tutor makes and undoes only their own marks",
-      loads_sample or mark_rules.changes_only_own_marks(before, after, tx.user_id),
+      loads_sample or changes_only_own_marks(before, after, tx.user_id),
     )
     proved require kept_own_marks
     kept_in_lessons = tx.keeps_rule(
       "a mark is made during the learner's lesson",
-      loads_sample or mark_rules.adds_marks_in_lessons(before, after, tx.now),
+      loads_sample or adds_marks_in_lessons(before, after, tx.now),
     )
     proved require kept_in_lessons
   }
@@ -149,10 +150,7 @@ pub State is saved_state.Stored {
   // These give every habit a team to score for. A new release also tests them on the data that it
   // finds.
   fn invariants(before: State, after: State, edit checks: saved_state.Checks) {
-    checks.guard_rule("every learner is on a team", school_rules.learners_have_teams(before, after))
-    checks.guard_rule(
-      "every habit belongs to a learner",
-      school_rules.habits_have_learners(before, after),
-    )
+    checks.guard_rule("every learner is on a team", learners_have_teams(before, after))
+    checks.guard_rule("every habit belongs to a learner", habits_have_learners(before, after))
   }
 }

@@ -2,7 +2,7 @@
 import calls { Edit, Seen }
 import unicode
 import server/backend { Staff, Tx }
-import ./access
+import ./access { Tutor }
 import ./state { State, TeamColor, TeamName }
 
 pub data Details { name: TeamName, color: TeamColor = :tomato }
@@ -34,11 +34,11 @@ export mutation update(
   details
 }
 
-export mutation remove(_: Staff, edit db: State, edit tx: Tx, seen: Seen<Team>) {
+export mutation remove(staff: Staff, edit db: State, edit tx: Tx, seen: Seen<Team>) {
   access.check_is_head(tx.role)
   id = seen.value.id
   seen.check_unchanged(Team { id, details: details_of(find(db, id)) })
-  if db.learners.count_by(it => it.team, id) > 0 {
+  if db.learners_for(Tutor.of_staff(staff)).count_by(it => it.team, id) > 0 {
     fail calls.invalid("Move this team's learners to another team first.")
   }
 
