@@ -1,6 +1,6 @@
 // Signing in, and a user's own account.
 import calls { Edit }
-import server/backend { Password, Session, Staff, User }
+import server/backend { Password, Session, Staff, Tx, User }
 import ./access { Tutor }
 import ./roles { Role }
 import ./state { database, State }
@@ -21,10 +21,15 @@ export query me(user: User, db: State) -> Me {
 }
 
 // A tutor's name is on their marks. A learner's is set by the head tutor.
-export mutation rename(staff: Staff, edit db: State, name: Edit<UserName>) -> UserName {
+export mutation rename(
+  staff: Staff,
+  edit db: State,
+  edit tx: Tx,
+  name: Edit<UserName>,
+) -> UserName {
   tutor = Tutor.of_staff(staff)
-  new_name = name.over(name_of(db, tutor.user, staff.id))
-  db.names_for(tutor).put(staff.id, new_name)
+  new_name = name.over(name_of(db, tutor.user, tx.user_id))
+  db.names_for(tutor).put(tx.user_id, new_name)
   new_name
 }
 

@@ -20,6 +20,19 @@ fn adds_marks_in_lessons(before: State, after: State, now: Moment) -> Bool {
   })
 }
 
+fn dates_new_marks(before: State, after: State, now: Moment) -> Bool {
+  after.habits.all_changes(before.habits, (_, old_row, new_row) => {
+    added(marks_of(old_row), marks_of(new_row)).all(mark => mark.at == now)
+  })
+}
+
+fn keeps_creatures(before: State, after: State) -> Bool {
+  after.habits.all_changes(before.habits, (_, old_row, new_row) => {
+    (some(was), some(now)) = (old_row, new_row) else return true
+    inside(was).creature == inside(now).creature
+  })
+}
+
 // Each mark is still in its place, and the same except that it may now be undone. `before` is
 // none for a habit that's being added, and `after` for one that's being removed.
 fn keeps_marks(before: Private<Habit>?, after: Private<Habit>?) -> Bool {
@@ -67,5 +80,11 @@ fn is_attending(db: State, learner_id: Str, number: Int, now: Moment) -> Bool {
 
 fn marks_of(row: Private<Habit>?) -> List<Mark> {
   stored = row else return []
-  (stored.read(private_rows.read_as(stored.owner)) else panic("its owner can read it")).marks
+  inside(stored).marks
+}
+
+fn inside(stored: Private<Habit>) -> read Habit {
+  from stored
+
+  stored.read(private_rows.read_as(stored.owner)) else panic("its owner can read it")
 }

@@ -21,6 +21,12 @@ fn promotes_no_learner(after: State, tx: Tx) -> Bool {
     .all(given => given.role == Role.learner.rank() or not after.learners.has(given.id))
 }
 
+fn enrolls_no_tutor(before: State, after: State, tx: Tx) -> Bool {
+  after.learners.all_changes(before.learners, (id, _, _) => {
+    not after.learners.has(id) or (tx.members.get(id)?.role else 0) < Role.tutor.rank()
+  })
+}
+
 fn has_no_clash(before: State, after: State, now: Moment) -> Bool {
   after.lessons.all_new_values(
     before.lessons,

@@ -104,10 +104,11 @@ pub State is saved_state.Stored {
     State { names: _, teams: _, learners: _, habits: _, lessons: _, sample_accounts: _ } = after
 
     (is_tutor, is_head) = (tx.role >= Role.tutor.rank(), tx.role >= Role.head.rank())
-    tx.guard_rule(
+    kept_names = tx.keeps_rule(
       "only the head tutor sets someone else's name",
       is_head or sets_only_own_name(before, after, tx.user_id),
     )
+    proved require kept_names
     kept_teams = tx.keeps_rule(
       "only the head tutor changes the teams",
       is_head or has_same_teams(before, after),
@@ -118,6 +119,7 @@ pub State is saved_state.Stored {
       is_tutor or has_same_habits_and_lessons(before, after),
     )
     proved require kept_habits
+    tx.guard_rule("a tutor never becomes a learner", enrolls_no_tutor(before, after, tx))
     tx.guard_rule("a learner never becomes a tutor", promotes_no_learner(after, tx))
     tx.guard_rule("a learner is in one lesson at a time", has_no_clash(before, after, tx.now))
 
@@ -145,12 +147,22 @@ pub State is saved_state.Stored {
       loads_sample or adds_marks_in_lessons(before, after, tx.now),
     )
     proved require kept_in_lessons
+    kept_times = tx.keeps_rule(
+      "a mark has the time of its tap",
+      loads_sample or dates_new_marks(before, after, tx.now),
+    )
+    proved require kept_times
+    kept_creatures = tx.keeps_rule("a habit keeps its creature", keeps_creatures(before, after))
+    proved require kept_creatures
   }
 
   // These give every habit a team to score for. A new release also tests them on the data that it
   // finds.
   fn invariants(before: State, after: State, edit checks: saved_state.Checks) {
-    checks.guard_rule("every learner is on a team", learners_have_teams(before, after))
-    checks.guard_rule("every habit belongs to a learner", habits_have_learners(before, after))
+    kept_teams = checks.keeps_rule("every learner is on a team", learners_have_teams(before, after))
+    proved require kept_teams
+    kept_owners =
+      checks.keeps_rule("every habit belongs to a learner", habits_have_learners(before, after))
+    proved require kept_owners
   }
 }

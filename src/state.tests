@@ -21,13 +21,16 @@ fn lesson_for(learner_id: Text) -> Lesson {
   Lesson { tutor_id: "m", started_at: Moment.epoch(), learner_ids: [learner_id] }
 }
 
+fn titled(title: Str) -> Wording { Wording { title, wrong: "", right: "" } }
+
+fn rolled_r() -> Habit { Habit { creature: :erre, wording: titled("The rolled r") } }
+
+fn set_habit(edit db: State, learner_id: Str, saved: Habit, habit_id: Str = "erre") {
+  db.habits.put(habit_id, Private(learner_id, saved))
+}
+
 fn set_marks(edit db: State, learner_id: Str, script: Str, habit_id: Str = "erre") {
-  wording = Wording { title: "The rolled r", wrong: "", right: "" }
-  db.habits.put(habit_id, Private(learner_id, Habit {
-    creature: :erre,
-    wording,
-    marks: marks_from(script),
-  }))
+  set_habit(edit db, learner_id, Habit { ..rolled_r(), marks: marks_from(script) }, habit_id)
 }
 
 // Returns the name of the first rule that the edit breaks, or "" if it breaks none.
@@ -80,6 +83,28 @@ test "a mark is made during the learner's lesson" {
     == "a mark is made during the learner's lesson"
 }
 
+test "a mark has the time of its tap" {
+  var marks = marks_from("m1 p1! (p1) m2")
+  marks[3].at += each(-1ms, 1ms)
+  expect broken_by("m", :tutor, db => set_habit(edit db, "ana", Habit { ..rolled_r(), marks }))
+    == "a mark has the time of its tap"
+}
+
+test "a mark's tutor and time are never rewritten" {
+  var marks = marks_from("m1 p1! (p1)")
+  if each(true, false) { marks[0].at += 1ms } else { marks[0].tutor_id = "p" }
+  expect broken_by("p", :head, db => set_habit(edit db, "ana", Habit { ..rolled_r(), marks }))
+    == "a habit's history is never rewritten"
+}
+
+test "a habit keeps its creature" {
+  saved = Habit { ..rolled_r(), marks: marks_from("m1 p1! (p1)") }
+  reworded = Habit { ..saved, wording: titled("Perro") }
+  expect broken_by("m", :tutor, db => set_habit(edit db, "ana", reworded)) == ""
+  expect broken_by("h", :head, db => set_habit(edit db, "ana", Habit { ..saved, creature: :bicho }))
+    == "a habit keeps its creature"
+}
+
 test "a learner is in one lesson at a time" {
   expect broken_by("p", :tutor, db => db.lessons.put(3, lesson_for("ben"))) == ""
   expect broken_by("p", :tutor, db => db.lessons.put(3, lesson_for("ana")))
@@ -119,4 +144,14 @@ test "a learner never becomes a tutor" {
   members.set_role(edit tx, id, Role.tutor.rank(), members.allowed_by_app(), database)
   saved_state.run_rules(db, db, edit tx)
   expect tx.broken_rule?.text() == "a learner never becomes a tutor"
+}
+
+test "a tutor never becomes a learner" {
+  var before = small_school(), tx = saved_state.fake_tx("h", Moment.epoch(), Role.head.rank())
+  id = members.add_account(edit tx, "cy@example.com", members.no_password(), database).id
+  members.set_role(edit tx, id, Role.tutor.rank(), members.allowed_by_app(), database)
+  var after = copy before
+  after.learners.put(id, Learner { team_id: "osos", level: :a1 })
+  saved_state.run_rules(before, after, edit tx)
+  expect tx.broken_rule?.text() == "a tutor never becomes a learner"
 }
