@@ -49,6 +49,22 @@ pub fn habit(db: State, user: User, id: Str) -> Found {
 
 // A learner's habits, oldest first.
 pub fn habits_of(db: State, user: User, learner_id: Str) -> List<Found> {
+  claim if succeeds {
+    every found in result {
+      identical(db.saved_habit(found.id), some(found)) and found.learner_id == learner_id
+    }
+  }
+
+  claim if succeeds {
+    every id: Text {
+      if db.saved_habit(id)?.learner_id == learner_id {
+        any found in result { found.id == id }
+      }
+    }
+  }
+
+  claim if succeeds { result.all_distinct(found => found.id) }
+
   if db.learner_seen_by(user, learner_id) is none {
     fail calls.not_found("There's no such learner.")
   }

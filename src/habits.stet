@@ -2,7 +2,6 @@
 import calls { Edit }
 import unicode
 import server/backend { Staff, Tx }
-import server/private_rows { Private }
 import ../share/creatures { Creature }
 import ../share/goal { max_at_large }
 import ./access { Found, Tutor }
@@ -27,7 +26,7 @@ export mutation add(
   }
 
   id = tx.new_id()
-  db.habits_for(tutor).insert(id, Private(learner_id, added))
+  db.habits_for(tutor).insert(id, state.wrapped(learner_id, added))
   id
 }
 
@@ -38,7 +37,7 @@ export mutation reword(staff: Staff, edit db: State, id: Text, change: Edit<Word
   reworded = Habit { ..saved, wording }
   others = access.habits_of(db, tutor.user, learner_id).filter(other => other.id != id)
   check_is_new(reworded, others, account.name_of(db, tutor.user, learner_id))
-  db.habits_for(tutor).put(id, Private(learner_id, reworded))
+  db.habits_for(tutor).put(id, state.wrapped(learner_id, reworded))
   wording
 }
 
@@ -55,6 +54,8 @@ export mutation remove(staff: Staff, edit db: State, id: Text) {
 // A second copy of a habit would score twice for one mistake. Only a Bicho, which can stand for
 // anything, may come more than once.
 fn check_is_new(candidate: Habit, others: [Found], learner_name: Str) {
+  claim succeeds == every other in others { not state.are_twins(candidate, other.habit) }
+
   title = unicode.name_key(candidate.wording.title)
   for Found { habit: other, .. } in others {
     is_same_creature = other.creature == candidate.creature and other.creature is not :bicho

@@ -21,6 +21,7 @@ claim never uses private_rows.read_as except [
   state.State.habit_seen_by,
   state.State.points_of_team,
   state.State.rules,
+  state.State.invariants,
 ]
 
 fn main() {

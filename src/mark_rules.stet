@@ -26,13 +26,6 @@ fn dates_new_marks(before: State, after: State, now: Moment) -> Bool {
   })
 }
 
-fn keeps_creatures(before: State, after: State) -> Bool {
-  after.habits.all_changes(before.habits, (_, old_row, new_row) => {
-    (some(was), some(now)) = (old_row, new_row) else return true
-    inside(was).creature == inside(now).creature
-  })
-}
-
 // Each mark is still in its place, and the same except that it may now be undone. `before` is
 // none for a habit that's being added, and `after` for one that's being removed.
 fn keeps_marks(before: Private<Habit>?, after: Private<Habit>?) -> Bool {
@@ -79,12 +72,12 @@ fn is_attending(db: State, learner_id: Str, number: Int, now: Moment) -> Bool {
 }
 
 fn marks_of(row: Private<Habit>?) -> List<Mark> {
+  claim if row is some(stored) {
+    identical(result, habit_in(stored).marks)
+  } else {
+    result.is_empty()
+  }
+
   stored = row else return []
   inside(stored).marks
-}
-
-fn inside(stored: Private<Habit>) -> read Habit {
-  from stored
-
-  stored.read(private_rows.read_as(stored.owner)) else panic("its owner can read it")
 }

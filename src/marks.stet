@@ -2,7 +2,6 @@
 // other left it.
 import calls
 import server/backend { Staff, Tx }
-import server/private_rows { Private }
 import ./access { Found, Tutor }
 import ./account
 import ./lessons
@@ -30,7 +29,7 @@ export mutation add(
 
   var marked = copy saved
   marked.add_mark(Mark { kind, tutor_id: tx.user_id, lesson, at: tx.now })
-  db.habits_for(tutor).put(habit_id, Private(learner_id, marked))
+  db.habits_for(tutor).put(habit_id, state.wrapped(learner_id, marked))
   Receipt { position: saved.marks.size, effect: effect(saved.is_retired(), marked.is_retired()) }
 }
 
@@ -53,7 +52,7 @@ export mutation undo(
 
   var corrected = copy saved
   corrected.marks[position].is_undone = true
-  db.habits_for(tutor).put(habit_id, Private(learner_id, corrected))
+  db.habits_for(tutor).put(habit_id, state.wrapped(learner_id, corrected))
   effect(saved.is_retired(), corrected.is_retired())
 }
 

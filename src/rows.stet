@@ -47,21 +47,20 @@ pub fn State.learner_seen_by(self, user: User, id: Str) -> Learner? {
 // This is the only way for an export to look inside a habit, as a claim in main.stet shows.
 pub fn State.habit_seen_by(self, user: User, id: Str) -> Found? {
   claim (result is not none) == (@habits.row(id) is some(row) and may_know_about(user, row.owner))
-  claim if result is some(found) {
-    found.id == id
-      and @habits.row(id) is some(row)
-      and found.learner_id == row.owner
-      and identical(some(found.habit), row.read(private_rows.read_as(row.owner)))
-  }
+  claim result is none or identical(result, @saved_habit(id))
 
   stored = try @habits.get(id)
   if not access.may_see(user, stored.owner) { return none }
-  Found { id, learner_id: stored.owner, habit: try stored.read(private_rows.read_as(stored.owner)) }
+  Found { id, learner_id: stored.owner, habit: inside(stored) }
 }
 
 // The ids of a learner's habits, oldest first.
 pub fn State.habit_ids_seen_by(self, user: User, learner_id: Str) -> List<Text> {
-  claim may_know_about(user, learner_id) or result.is_empty()
+  claim every id: Text {
+    result.has(id) == (may_know_about(user, learner_id) and @habits.row(id)?.owner == learner_id)
+  }
+
+  claim result.all_distinct(id => id)
 
   if not access.may_see(user, learner_id) { return [] }
   @habits.all_with_key(it => it.learner, learner_id).keys()
@@ -74,7 +73,7 @@ pub fn State.points_of_team(self, team_id: Str) -> List<Moment> {
   var won_at = List<Moment>()
   for (_, stored) in @habits.all().to_list() {
     if @learners.get(stored.owner)?.team_id != team_id { continue }
-    seen = stored.read(private_rows.read_as(stored.owner)) else panic("its owner can read it")
+    seen = inside(stored)
     if seen.is_retired() { won_at.push(retirement.retired_at(seen.marks)) }
   }
 
@@ -84,6 +83,22 @@ pub fn State.points_of_team(self, team_id: Str) -> List<Moment> {
 // The server names its first head tutor before anyone has signed in.
 pub fn State.name_first_head(edit self, id: Str) { @names.insert(id, "Head tutor") }
 
+// ## Wrapping a habit, and looking inside one
+// With these claims, a proof needn't look inside Private, which it gives up on in a long mutation.
+
+pub fn wrapped(learner_id: Str, take saved: Habit) -> Private<Habit> {
+  claim result.owner == learner_id and identical(habit_in(result), old saved)
+
+  Private(learner_id, saved)
+}
+
+fn inside(stored: Private<Habit>) -> read Habit {
+  from stored
+  claim identical(result, habit_in(stored))
+
+  stored.read(private_rows.read_as(stored.owner)) else panic("its owner can read it")
+}
+
 // ## For claims
 // Code can't call these.
 
@@ -92,12 +107,22 @@ pub spec fn may_know_about(user: User, learner_id: Str) -> Bool {
   user.role >= Role.tutor.rank() or user.id == learner_id
 }
 
+pub spec fn State.saved_habit(self, id: Text) -> Found? {
+  stored = try @habits.row(id)
+  Found { id, learner_id: stored.owner, habit: habit_in(stored) }
+}
+
+spec fn habit_in(stored: Private<Habit>) -> Habit {
+  opaque
+
+  stored.read(private_rows.read_as(stored.owner)) else never
+}
+
 // What a team's score has to be.
 pub spec fn State.count_retired(self, team_id: Str) -> Int {
   @habits.entries().count(((_, stored)) => {
     @learners.row(stored.owner) is some(learner)
       and learner.team_id == team_id
-      and stored.read(private_rows.read_as(stored.owner)) is some(habit)
-      and retirement.meets_the_rule(habit.marks)
+      and retirement.meets_the_rule(habit_in(stored).marks)
   })
 }

@@ -1,12 +1,14 @@
 // What the server saves. Rows are held in memory, and each change is synced to a log on disk before
 // the reply is sent.
-part mark_rules, rows, school_rules
+part habit_rules, mark_rules, rows, school_rules
 
+import unicode
 import server/backend { User }
 import server/members
 import server/private_rows { Private }
 import server/saved_state { Tx }
 import server/store
+import ../share/goal { max_at_large }
 import ../share/level { Level }
 import ./access { Found, Tutor }
 import ./habit { Habit }
@@ -154,15 +156,22 @@ pub State is saved_state.Stored {
     proved require kept_times
     kept_creatures = tx.keeps_rule("a habit keeps its creature", keeps_creatures(before, after))
     proved require kept_creatures
+    tx.guard_rule(
+      "a new habit leaves its learner with only a few at large",
+      adds_habits_within_limit(before, after),
+    )
   }
 
-  // These give every habit a team to score for. A new release also tests them on the data that it
-  // finds.
+  // These have every habit score just once, and for a team that exists. A new release also tests
+  // them on the data that it finds.
   fn invariants(before: State, after: State, edit checks: saved_state.Checks) {
     kept_teams = checks.keeps_rule("every learner is on a team", learners_have_teams(before, after))
     proved require kept_teams
     kept_owners =
       checks.keeps_rule("every habit belongs to a learner", habits_have_learners(before, after))
     proved require kept_owners
+    kept_distinct =
+      checks.keeps_rule("a learner never has a habit twice", adds_no_twin(before, after))
+    proved require kept_distinct
   }
 }

@@ -1,5 +1,6 @@
 // These tests break each rule on purpose. The mutations never do, so nothing else would notice if a
 // rule were weakened or removed.
+import ../share/creatures { Creature }
 import ./habit { Wording }
 import ./retirement { marks_from }
 
@@ -57,8 +58,8 @@ test "only the head tutor changes the teams" {
 
 test "a learner never changes a habit or a lesson" {
   rule = "a learner never changes a habit or a lesson"
-  expect broken_by("m", :tutor, db => set_marks(edit db, "ana", "", habit_id: "new")) == ""
-  expect broken_by("ana", :learner, db => set_marks(edit db, "ana", "", habit_id: "new")) == rule
+  expect broken_by("m", :tutor, db => set_marks(edit db, "ben", "", habit_id: "new")) == ""
+  expect broken_by("ben", :learner, db => set_marks(edit db, "ben", "", habit_id: "new")) == rule
   expect broken_by("ana", :learner, db => db.lessons.remove(2)) == rule
 }
 
@@ -103,6 +104,40 @@ test "a habit keeps its creature" {
   expect broken_by("m", :tutor, db => set_habit(edit db, "ana", reworded)) == ""
   expect broken_by("h", :head, db => set_habit(edit db, "ana", Habit { ..saved, creature: :bicho }))
     == "a habit keeps its creature"
+}
+
+test "a learner never has a habit twice" {
+  (creature, title, is_twin) = each(
+    (Creature.erre, "Perro", true),
+    (Creature.bicho, " the ROLLED r", true),
+    (Creature.bicho, "Perro", false),
+  )
+  added = Habit { creature, wording: titled(title) }
+  expect broken_by("m", :tutor, db => set_habit(edit db, "ben", added, "new")) == ""
+  expect broken_by("m", :tutor, db => set_habit(edit db, "ana", added, "new"))
+    == if is_twin { "a learner never has a habit twice" } else { "" }
+}
+
+test "a habit isn't reworded into another of its learner's" {
+  var before = small_school()
+  set_habit(edit before, "ana", Habit { creature: :bicho, wording: titled("Perro") }, "bicho")
+  var after = copy before, tx = saved_state.fake_tx("m", Moment.epoch(), Role.tutor.rank())
+  set_habit(edit after, "ana", Habit { ..rolled_r(), creature: :bicho }, "bicho")
+  saved_state.run_rules(before, after, edit tx)
+  expect tx.broken_rule?.text() == "a learner never has a habit twice"
+}
+
+fn add_bichos(edit db: State, learner_id: Str, count: Int) {
+  for i in 0..count {
+    set_habit(edit db, learner_id, Habit { creature: :bicho, wording: titled("{i}") }, "bicho {i}")
+  }
+}
+
+test "a new habit leaves its learner with only a few at large" {
+  expect broken_by("m", :tutor, db => add_bichos(edit db, "ana", 4)) == ""
+  expect broken_by("m", :tutor, db => add_bichos(edit db, "ben", 5)) == ""
+  expect broken_by("m", :tutor, db => add_bichos(edit db, "ana", 5))
+    == "a new habit leaves its learner with only a few at large"
 }
 
 test "a learner is in one lesson at a time" {

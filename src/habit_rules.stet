@@ -1,0 +1,42 @@
+// Which habits a learner may have. Only `State.rules` and `State.invariants` can call these, since
+// they look inside every learner's habits.
+part of state
+
+fn keeps_creatures(before: State, after: State) -> Bool {
+  after.habits.all_changes(before.habits, (_, old_row, new_row) => {
+    (some(was), some(now)) = (old_row, new_row) else return true
+    inside(was).creature == inside(now).creature
+  })
+}
+
+fn adds_habits_within_limit(before: State, after: State) -> Bool {
+  after.habits.all_changes(before.habits, (_, old_row, new_row) => {
+    (none, some(stored)) = (old_row, new_row) else return true
+    ids = after.habits.all_with_key(it => it.learner, stored.owner).keys()
+    ids.count(id => not retirement.is_retired(marks_of(after.habits.get(id)))) <= max_at_large
+  })
+}
+
+// A tap leaves a habit's creature and title alone, so it doesn't have to read the other habits.
+fn adds_no_twin(before: State, after: State) -> Bool {
+  after.habits.all_changes(before.habits, (id, old_row, new_row) => {
+    stored = new_row else return true
+    if old_row is some(was) and is_named_alike(was, stored) { return true }
+    others = after.habits.all_with_key(it => it.learner, stored.owner).to_list()
+    others.all(
+      ((other_id, other)) => other_id == id or not are_twins(inside(stored), inside(other))
+    )
+  })
+}
+
+fn is_named_alike(a: Private<Habit>, b: Private<Habit>) -> Bool {
+  a.owner == b.owner
+    and inside(a).creature == inside(b).creature
+    and inside(a).wording.title == inside(b).wording.title
+}
+
+// `habits.check_is_new` doesn't call this, or a mistake here would change the code with the rule.
+pub fn are_twins(a: Habit, b: Habit) -> Bool {
+  (a.creature == b.creature and a.creature is not :bicho)
+    or unicode.name_key(a.wording.title) == unicode.name_key(b.wording.title)
+}
