@@ -19,6 +19,9 @@ export mutation start(
   number = next_number(db, tutor)
   var lesson = Lesson { tutor_id: tx.user_id, started_at: tx.now, learner_ids: [] }
   for id in learner_ids {
+    invariant lesson.started_at == tx.now
+      and every chosen in lesson.learner_ids { can_attend(db, chosen, number, tx.now) }
+
     check_can_attend(db, tutor, id, number, tx.now)
     if not lesson.learner_ids.has(id) { lesson.learner_ids.push(id) }
   }
@@ -72,6 +75,12 @@ export mutation end(staff: Staff, edit db: State, number: LessonNumber) {
 }
 
 pub fn next_number(db: State, tutor: Tutor) -> LessonNumber {
+  claim every id: Text {
+    every number: Int {
+      if db.attends(id, number) { number < result }
+    }
+  }
+
   (db.lessons_for(tutor).all().reversed().limit(1).keys().first() else 0) + 1
 }
 
@@ -101,18 +110,27 @@ pub fn latest_of(db: State, tutor: Tutor, learner_id: Str) -> (Int, Lesson)? {
 // If two tutors each started a lesson for one conversation, it would count twice. And the
 // retirement rule goes by lessons' numbers, so a learner has to attend them in order.
 fn check_can_attend(db: State, tutor: Tutor, learner_id: Str, number: Int, now: Moment) {
+  claim succeeds == can_attend(db, learner_id, number, now)
+
   learner =
     db.learners_for(tutor).get(learner_id) else fail calls.not_found("There's no such learner.")
   name = account.name_of(db, tutor.user, learner_id)
   if learner.has_left { fail calls.invalid("{name} has left the school.") }
 
-  (latest_number, latest) = latest_of(db, tutor, learner_id) else return
-  if latest.is_under_way(now) {
-    tutor_name = account.name_of(db, tutor.user, latest.tutor_id)
+  // If the server's clock has been set back, an older lesson may be under way again.
+  attended = db.lessons_for(tutor).all_with_key(it => it.learner, learner_id).to_list()
+  if attended.last_where(((_, lesson)) => lesson.is_under_way(now)) is some((_, current)) {
+    tutor_name = account.name_of(db, tutor.user, current.tutor_id)
     fail calls.invalid("{name} is in {tutor_name}'s lesson. Join that one, or end it first.")
   }
 
-  if latest_number > number {
+  if attended.any(((other, _)) => other > number) {
     fail calls.invalid("{name} has had a lesson since this one began. Start a new one.")
+  }
+}
+
+spec fn can_attend(db: State, learner_id: Text, number: Int, now: Moment) -> Bool {
+  db.is_enrolled(learner_id) and every other: Int {
+    if db.attends(learner_id, other) { other <= number and not db.is_under_way(other, now) }
   }
 }

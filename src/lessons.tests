@@ -1,7 +1,8 @@
 import tasks
-import server/scenarios { wait }
+import server/scenarios { move_clock, wait }
 import ./account { signed_in }
 import ./main { play }
+import ./marks
 import ./people
 import ./school { open_school }
 
@@ -45,6 +46,21 @@ test "a latecomer can't join a lesson that has ended, or one older than their la
     expect school.marta.send(adding) fails e and e.message.starts_with("Ben has had a lesson since")
     school.marta.send(Server.lessons.end(first))
     expect school.marta.send(adding) fails e and e.message.starts_with("This lesson has ended.")
+  })
+}
+
+test "if the clock is set back, a lesson that had run out takes no marks out of order" {
+  play(() => {
+    school = open_school()
+    (id, forgotten) = (school.add_habit(school.ana_id, :erre), school.start_lesson())
+    wait(3h)
+    school.hear(id, "p")
+    move_clock(-1h)
+    expect school.marta.send(Server.marks.add(id, forgotten, :slip)) fails e
+      and e.message.starts_with("This habit has been marked in a later lesson.")
+    expect school.start_lesson() fails e and e.message.starts_with("Ana is in Marta's lesson.")
+    school.marta.send(Server.lessons.end(forgotten))
+    school.hear(id, "m!")
   })
 }
 

@@ -112,6 +112,10 @@ pub spec fn State.saved_habit(self, id: Text) -> Found? {
   Found { id, learner_id: stored.owner, habit: habit_in(stored) }
 }
 
+pub spec fn State.is_enrolled(self, id: Text) -> Bool {
+  @learners.row(id) is some(learner) and not learner.has_left
+}
+
 spec fn habit_in(stored: Private<Habit>) -> Habit {
   opaque
 

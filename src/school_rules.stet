@@ -1,5 +1,5 @@
-// The tests behind the rules in `State.rules`, apart from those about marks. Each compares the
-// State before a change with the State after it.
+// The tests behind the rules about people and teams. Each compares the State before a change with
+// the State after it.
 part of state
 
 fn sets_only_own_name(before: State, after: State, user_id: Str) -> Bool {
@@ -25,19 +25,6 @@ fn enrolls_no_tutor(before: State, after: State, tx: Tx) -> Bool {
   after.learners.all_changes(before.learners, (id, _, _) => {
     not after.learners.has(id) or (tx.members.get(id)?.role else 0) < Role.tutor.rank()
   })
-}
-
-fn has_no_clash(before: State, after: State, now: Moment) -> Bool {
-  after.lessons.all_new_values(
-    before.lessons,
-    lesson => lesson.learner_ids,
-    ids => { ids.all(id => count_lessons_under_way(after, id, now) <= 1) },
-  )
-}
-
-fn count_lessons_under_way(db: State, learner_id: Str, now: Moment) -> Int {
-  attended = db.lessons.all_with_key(it => it.learner, learner_id).values()
-  attended.count(lesson => lesson.is_under_way(now))
 }
 
 fn keeps_real_learners_out_of_sample(before: State, after: State) -> Bool {

@@ -1,6 +1,6 @@
 // What the server saves. Rows are held in memory, and each change is synced to a log on disk before
 // the reply is sent.
-part habit_rules, mark_rules, rows, school_rules
+part habit_rules, lesson_rules, mark_rules, rows, school_rules
 
 import unicode
 import server/backend { User }
@@ -52,7 +52,11 @@ pub data Lesson {
 
 const longest_lesson = 3h
 
-pub fn Lesson.is_under_way(self, now: Moment) -> Bool { not @is_ended and not @has_run_out(now) }
+pub fn Lesson.is_under_way(self, now: Moment) -> Bool {
+  claim result == (not @is_ended and now < @started_at + 3h)
+
+  not @is_ended and not @has_run_out(now)
+}
 
 pub fn Lesson.has_run_out(self, now: Moment) -> Bool { now >= @started_at + longest_lesson }
 
@@ -60,6 +64,10 @@ pub data LessonIndexes { learner: store.Index<Text> }
 
 pub LessonIndexes is store.Indexes<Int, Lesson> {
   fn add_keys(edit self, _number: Int, lesson: Lesson) {
+    claim every id: Text {
+      @learner.has(id) == ((old @learner).has(id) or lesson.learner_ids.has(id))
+    }
+
     for id in lesson.learner_ids { @learner.add(id) }
   }
 }
@@ -123,7 +131,6 @@ pub State is saved_state.Stored {
     proved require kept_habits
     tx.guard_rule("a tutor never becomes a learner", enrolls_no_tutor(before, after, tx))
     tx.guard_rule("a learner never becomes a tutor", promotes_no_learner(after, tx))
-    tx.guard_rule("a learner is in one lesson at a time", has_no_clash(before, after, tx.now))
 
     // The sample school arrives with a made-up history, and takes it away again when it goes.
     loads_sample = is_head and before.is_empty() and after.is_sample()
@@ -133,6 +140,20 @@ pub State is saved_state.Stored {
       (loads_sample or clears_sample or after.sample_accounts == before.sample_accounts)
         and keeps_real_learners_out_of_sample(before, after),
     )
+
+    kept_closed = tx.keeps_rule(
+      "a lesson is never reopened or removed",
+      loads_sample or clears_sample or reopens_no_lesson(before, after),
+    )
+    proved require kept_closed
+    kept_order = tx.keeps_rule(
+      "a learner is in one lesson at a time, and in order",
+      adds_learners_in_order(before, after, tx.now),
+    )
+    proved require kept_order
+    if not tx.skips_proof {
+      proved require if before.is_in_order(tx.now) { after.is_in_order(tx.now) }
+    }
 
     kept_history = tx.keeps_rule(
       "a habit's history is never rewritten",
@@ -173,5 +194,17 @@ pub State is saved_state.Stored {
     kept_distinct =
       checks.keeps_rule("a learner never has a habit twice", adds_no_twin(before, after))
     proved require kept_distinct
+    kept_lessons = checks.keeps_rule(
+      "a learner stays in a lesson that has their marks",
+      keeps_learners_with_marks(before, after),
+    )
+    proved require kept_lessons
+    checks.guard_rule(
+      "every mark that stands has its lesson",
+      before.habits.size() > 0 or finds_every_marks_lesson(after),
+    )
+    proved require if before.has_lessons_for_marks() and checks.have_passed() {
+      after.has_lessons_for_marks()
+    }
   }
 }

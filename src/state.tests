@@ -143,7 +143,39 @@ test "a new habit leaves its learner with only a few at large" {
 test "a learner is in one lesson at a time" {
   expect broken_by("p", :tutor, db => db.lessons.put(3, lesson_for("ben"))) == ""
   expect broken_by("p", :tutor, db => db.lessons.put(3, lesson_for("ana")))
-    == "a learner is in one lesson at a time"
+    == "a learner is in one lesson at a time, and in order"
+}
+
+test "a learner doesn't join a lesson that's older than their last" {
+  expect broken_by("p", :tutor, db => {
+    db.lessons.put(3, lesson_for("ben"))
+    db.lessons.put(4, Lesson { ..lesson_for("ben"), is_ended: true })
+  }) == "a learner is in one lesson at a time, and in order"
+}
+
+test "a lesson is never reopened or removed" {
+  (rule, second) = ("a lesson is never reopened or removed", lesson_for("ana"))
+  expect broken_by("h", :head, db => db.lessons.put(2, Lesson { ..second, is_ended: true })) == ""
+  expect broken_by("h", :head, db => db.lessons.put(1, lesson_for("ana"))) == rule
+  expect broken_by("h", :head, db => db.lessons.remove(2)) == rule
+  prolonged = Lesson { ..second, started_at: second.started_at + 1ms }
+  expect broken_by("h", :head, db => db.lessons.put(2, prolonged)) == rule
+}
+
+test "a learner stays in a lesson that has their marks" {
+  emptied = Lesson { ..lesson_for("ana"), learner_ids: [], is_ended: true }
+  expect broken_by("m", :tutor, db => db.lessons.put(2, emptied)) == ""
+  expect broken_by("m", :tutor, db => db.lessons.put(1, emptied))
+    == "a learner stays in a lesson that has their marks"
+}
+
+test "even in the sample school, every mark that stands has its lesson" {
+  (script, rule) = each(("m1 (m3)", none), ("m1 m3", some("every mark that stands has its lesson")))
+  var after = small_school(), tx = saved_state.fake_tx("h", Moment.epoch(), Role.head.rank())
+  after.sample_accounts = ["ana", "ben"]
+  set_marks(edit after, "ana", script)
+  saved_state.run_rules(State {}, after, edit tx)
+  expect tx.broken_rule?.text() == rule
 }
 
 test "every learner is on a team" {
