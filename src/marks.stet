@@ -6,6 +6,7 @@ import ./access { Found, Tutor }
 import ./account
 import ./lessons
 import ./retirement { LessonNumber, Mark, MarkKind }
+import ./roles { Role }
 import ./state { State }
 
 pub type Effect = noted | retired | revived
@@ -21,6 +22,29 @@ export mutation add(
   lesson: LessonNumber,
   kind: MarkKind,
 ) -> Receipt {
+  spec is_valid = staff.role >= Role.tutor.rank()
+    and (old db).saved_habit(habit_id) is some(found)
+    and (old db).attends(found.learner_id, lesson)
+    and (old db).is_under_way(lesson, old tx.now)
+  claim if succeeds { is_valid }
+
+  // Every change is proved to keep these two conditions true.
+  claim if is_valid and (old db).is_in_order(old tx.now) and (old db).has_lessons_for_marks() {
+    succeeds
+  }
+
+  // It's saved as asked, and nothing else changes.
+  spec was = (old db).saved_marks(habit_id)
+  claim if succeeds {
+    db.saved_marks(habit_id)
+        == was + [Mark { kind, tutor_id: old tx.user_id, lesson, at: old tx.now }]
+      and db.differs_only_in_marks(old db, habit_id)
+  }
+
+  claim if succeeds {
+    result.position == was.size and describes(result.effect, was, db.saved_marks(habit_id))
+  }
+
   tutor = Tutor.of_staff(staff)
   Found { learner_id, habit: saved, .. } = access.habit(db, tutor.user, habit_id)
   if not lessons.under_way(db, tutor, lesson, tx.now).learner_ids.has(learner_id) {
@@ -41,6 +65,17 @@ export mutation undo(
   habit_id: Text,
   position: Int,
 ) -> Effect {
+  spec was = (old db).saved_marks(habit_id)
+  claim succeeds
+    == (staff.role >= Role.tutor.rank() and was.get(position)?.tutor_id == old tx.user_id)
+  claim if succeeds {
+    db.saved_marks(habit_id)
+        == was.with_item_at(position, Mark { ..was[position], is_undone: true })
+      and db.differs_only_in_marks(old db, habit_id)
+  }
+
+  claim if succeeds { describes(result, was, db.saved_marks(habit_id)) }
+
   tutor = Tutor.of_staff(staff)
   Found { learner_id, habit: saved, .. } = access.habit(db, tutor.user, habit_id)
   mark = saved.marks.get(position) else fail calls.not_found("There's no such mark.")
@@ -60,4 +95,11 @@ pub table effect(was_retired: Bool, is_retired: Bool) -> Effect {
   false | true  => :retired
   true  | false => :revived
   _     | _     => :noted
+}
+
+// What a tutor is told has to be what their tap or undo did to the score.
+spec fn describes(told: Effect, before: [Mark], after: [Mark]) -> Bool {
+  (was_retired, is_retired) = (retirement.meets_the_rule(before), retirement.meets_the_rule(after))
+  (told is :retired) == (is_retired and not was_retired)
+    and (told is :revived) == (was_retired and not is_retired)
 }

@@ -112,6 +112,20 @@ pub spec fn State.saved_habit(self, id: Text) -> Found? {
   Found { id, learner_id: stored.owner, habit: habit_in(stored) }
 }
 
+pub spec fn State.saved_marks(self, id: Text) -> [Mark] {
+  if @saved_habit(id) is some(found) { found.habit.marks } else { [] }
+}
+
+// Whether this is `before` with nothing changed but one habit's marks.
+pub spec fn State.differs_only_in_marks(self, before: State, id: Text) -> Bool {
+  identical(self, State { ..before, habits: @habits })
+    and @habits.differs_only_at(before.habits, id)
+    and before.saved_habit(id) is some(was)
+    and @saved_habit(id) is some(now)
+    and now.learner_id == was.learner_id
+    and now.habit == (Habit { ..was.habit, marks: now.habit.marks })
+}
+
 pub spec fn State.is_enrolled(self, id: Text) -> Bool {
   @learners.row(id) is some(learner) and not learner.has_left
 }
