@@ -9,9 +9,21 @@ const one_week = 168h
 
 // The leaders come first.
 export query standings(_user: User, db: State, now: Now) -> List<Standing> {
-  claim succeeds and result.size == db.teams.entries().size
+  // Each team is listed once, under its own name and with its own score.
   claim succeeds
-    and every standing in result { standing.score == db.count_retired(standing.team_id) }
+    and is_permutation(
+      result.map(standing => standing.team_id),
+      db.teams.entries().map(((id, _)) => id),
+    )
+  claim succeeds and every standing in result {
+    db.teams.row(standing.team_id) is some(team)
+      and standing.name == team.name
+      and standing.color == team.color
+      and standing.score == db.count_retired(standing.team_id)
+  }
+
+  claim succeeds and every standing in result { 0 <= standing.recent <= standing.score }
+  claim succeeds and every i in 1..result.size { result[i - 1].score >= result[i].score }
 
   var table = db.teams.all().to_list().map(((team_id, team)) => {
     won_at = db.points_of_team(team_id)

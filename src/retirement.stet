@@ -90,11 +90,26 @@ pub fn would_retire(marks: [Mark], tutor_id: Str, lesson: LessonNumber) -> Bool 
 
 // When the tap was made that completed a retired habit's streak.
 pub fn retired_at(marks: [Mark]) -> Moment {
+  proved require meets_the_rule(marks)
+
+  // The board asks this of every retired habit, so a panic would blank it for everyone.
+  claim never panics
+  claim any mark in marks { counts(mark, marks) and mark.at == result }
+
   heard = since_last_slip(marks)
+  prove every mark in heard { counts(mark, heard) }
+  prove every mark in marks {
+    if counts(mark, marks) { heard.has(mark) }
+  }
+
+  prove has_three_lessons(heard) and has_two_tutors(heard)
   for i, mark in heard {
+    invariant i == 0 or not meets_the_rule(heard[..i])
+
     if is_retired(heard[..i + 1]) { return mark.at }
   }
 
+  prove identical(heard[..heard.size], heard[..])
   panic("only a retired habit has such a tap")
 }
 

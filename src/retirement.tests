@@ -51,7 +51,6 @@ test "a habit retires at the tap that completes its latest streak" {
 type Tutor = marta | pablo
 type FewLessons = Int where 1 <= it <= 5
 
-// The board asks this of every retired habit, so a panic would blank it for everyone.
 test "every retired habit has a tap that retired it" (taps: List<(Tutor, FewLessons, u8)>) {
   marks = taps.map(((tutor, lesson, chance)) => Mark {
     kind: if chance % 8 == 7 { :slip } else { :clean },
