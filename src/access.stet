@@ -49,6 +49,7 @@ pub fn habit(db: State, user: User, id: Str) -> Found {
 
 // A learner's habits, oldest first.
 pub fn habits_of(db: State, user: User, learner_id: Str) -> List<Found> {
+  claim if state.may_know_about(user, learner_id) and db.is_enrolled(learner_id) { succeeds }
   claim if succeeds {
     every found in result {
       identical(db.saved_habit(found.id), some(found)) and found.learner_id == learner_id
@@ -74,5 +75,38 @@ pub fn habits_of(db: State, user: User, learner_id: Str) -> List<Found> {
 
 // The habits of every learner who hasn't left.
 pub fn current_habits(db: State, tutor: Tutor) -> List<Found> {
-  learners.enrolled(db, tutor).flat_map(((id, _)) => habits_of(db, tutor.user, id))
+  claim succeeds and every found in result {
+    identical(db.saved_habit(found.id), some(found)) and db.is_enrolled(found.learner_id)
+  }
+
+  claim succeeds and every id: Text {
+    if db.saved_habit(id) is some(saved) and db.is_enrolled(saved.learner_id) {
+      any found in result { found.id == id }
+    }
+  }
+
+  claim succeeds and result.all_distinct(found => found.id)
+
+  present = learners.enrolled(db, tutor)
+  var all = List<Found>()
+  for done, (learner_id, _) in present {
+    invariant every found in all {
+      identical(db.saved_habit(found.id), some(found))
+        and any i in 0..done { present[i].0 == found.learner_id }
+    }
+
+    invariant every id: Text {
+      every i in 0..done {
+        if db.saved_habit(id)?.learner_id == present[i].0 {
+          any found in all { found.id == id }
+        }
+      }
+    }
+
+    invariant all.all_distinct(found => found.id)
+
+    all.append(habits_of(db, tutor.user, learner_id))
+  }
+
+  all
 }

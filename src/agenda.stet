@@ -7,6 +7,7 @@ import ./cards { Card }
 import ./learners
 import ./lessons
 import ./retirement
+import ./roles { Role }
 import ./state { Lesson, State }
 import ./teams
 
@@ -41,6 +42,34 @@ export query candidates(user: User, db: State, now: Now) -> List<Candidate> {
 
 // The habits that this tutor would retire by hearing them clean in a new lesson.
 export query within_reach(user: User, db: State) -> List<Card> {
+  claim succeeds == (user.role >= Role.tutor.rank())
+  claim if succeeds { result.all_distinct(card => card.id) }
+  claim if succeeds {
+    every card in result {
+      db.saved_habit(card.id) is some(found) and cards.shows(card, found)
+    }
+  }
+
+  // Every change is proved to keep `has_lessons_for_marks` true.
+  claim if succeeds and db.has_lessons_for_marks() {
+    every id: Text {
+      (any card in result { card.id == id })
+        == (db.saved_habit(id) is some(found)
+          and db.is_enrolled(found.learner_id)
+          and retirement.is_one_tap_away(found.habit.marks, user.id))
+    }
+  }
+
+  // The page heads these "Just needs a second listener".
+  claim if succeeds and db.has_lessons_for_marks() {
+    every id: Text {
+      (any card in result { card.id == id and card.stage is :needs_second_listener })
+        == (db.saved_habit(id) is some(found)
+          and db.is_enrolled(found.learner_id)
+          and retirement.awaits_listener(found.habit.marks, user.id))
+    }
+  }
+
   tutor = Tutor.of(user)
   next = lessons.next_number(db, tutor)
   access.current_habits(db, tutor)

@@ -20,6 +20,8 @@ pub data Card {
 }
 
 pub fn card(db: State, user: User, found: Found) -> Card {
+  claim shows(result, found)
+
   Found { id, learner_id, habit } = found
   streak = retirement.streak(habit.marks)
   Card {
@@ -33,4 +35,12 @@ pub fn card(db: State, user: User, found: Found) -> Card {
     clean_lessons: streak.lessons.size,
     listeners: streak.listeners.map(tutor_id => account.name_of(db, user, tutor_id)),
   }
+}
+
+pub spec fn shows(shown: Card, found: Found) -> Bool {
+  shown.id == found.id
+    and shown.learner_id == found.learner_id
+    and shown.creature == found.habit.creature
+    and shown.wording == found.habit.wording
+    and shown.stage == retirement.stage(found.habit.marks)
 }

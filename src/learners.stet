@@ -54,6 +54,15 @@ pub fn details_of(db: State, user: User, id: Str) -> Details? {
 
 // The learners who haven't left, with their ids, in the order of their names.
 pub fn enrolled(db: State, tutor: Tutor) -> List<(Text, Learner)> {
+  claim every (id, _) in result { db.is_enrolled(id) }
+  claim every id: Text {
+    if db.is_enrolled(id) {
+      any (listed, _) in result { listed == id }
+    }
+  }
+
+  claim result.all_distinct(((id, _)) => id)
+
   present = db.learners_for(tutor).all().to_list().filter(((_, learner)) => not learner.has_left)
   present.sorted_by(((id, _)) => unicode.name_key(account.name_of(db, tutor.user, id)))
 }

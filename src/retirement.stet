@@ -84,6 +84,12 @@ pub fn has_relapsed(marks: [Mark]) -> Bool {
 
 // Whether it would retire if this tutor heard it clean in this lesson.
 pub fn would_retire(marks: [Mark], tutor_id: Str, lesson: LessonNumber) -> Bool {
+  spec tap = Mark { kind: :clean, tutor_id, lesson, at: Moment.epoch() }
+  claim result == (not meets_the_rule(marks) and meets_the_rule(marks + [tap]))
+  claim if every mark in marks { mark.is_undone or mark.lesson < lesson } {
+    result == is_one_tap_away(marks, tutor_id)
+  }
+
   heard = Mark { kind: :clean, tutor_id, lesson, at: Moment.epoch() }
   not is_retired(marks) and is_retired(marks + [heard])
 }
@@ -160,9 +166,31 @@ pub spec fn meets_the_rule(marks: [Mark]) -> Bool {
   has_three_lessons(marks) and has_two_tutors(marks)
 }
 
+// It has its three lessons, and only one tutor, who isn't this one, has heard it.
+pub spec fn awaits_listener(marks: [Mark], tutor_id: Text) -> Bool {
+  has_three_lessons(marks) and not has_two_tutors(marks) and every mark in marks {
+    if counts(mark, marks) { mark.tutor_id != tutor_id }
+  }
+}
+
+// A clean use that this tutor hears in a new lesson is all that it lacks.
+pub spec fn is_one_tap_away(marks: [Mark], tutor_id: Text) -> Bool {
+  not meets_the_rule(marks)
+    and has_two_lessons(marks)
+    and any mark in marks { counts(mark, marks) and mark.tutor_id != tutor_id }
+}
+
 spec fn counts(mark: Mark, marks: [Mark]) -> Bool {
   mark.kind is :clean and not mark.is_undone and every other in marks {
     if other.kind is :slip and not other.is_undone { other.lesson < mark.lesson }
+  }
+}
+
+spec fn has_two_lessons(marks: [Mark]) -> Bool {
+  any a in marks {
+    any b in marks {
+      counts(a, marks) and counts(b, marks) and a.lesson != b.lesson
+    }
   }
 }
 
