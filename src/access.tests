@@ -1,3 +1,4 @@
+import calls { Edit }
 import server/access_test { Customer }
 import server/request_search
 import server/scenarios { anonymous }
@@ -5,6 +6,7 @@ import server/two_worlds
 import ./account { signed_in }
 import ./habit { Wording }
 import ./habits
+import ./learners
 import ./lessons
 import ./main { play }
 import ./marks
@@ -55,6 +57,35 @@ test "a learner sees that a team scored, but not for which mistake" with scenari
       outsiders: [school.ben, anonymous()],
       () => school.pablo.post_call(Server.marks.add(erre, lesson, :clean)),
       () => school.pablo.post_call(Server.marks.add(yoyo, lesson, :clean)),
+    )
+  })
+}
+
+test "a learner can't tell another's name or level, or whether they're teammates" with scenarios {
+  set_time_limit(5m)
+  two_worlds.run(play, worlds => {
+    (school, head) = (open_school(), signed_in("head"))
+    school.hear(school.add_habit(school.ben_id, :erre), "m")
+    was = learners.Details { name: "Ana", team_id: school.lobos }
+    changed = learners.Details { name: "Anabel", level: :c2, team_id: school.osos }
+    _ = worlds.secretly(
+      owner: head,
+      outsiders: [school.ben, anonymous()],
+      () => head.post_call(Server.learners.update(school.ana_id, Edit.of(was, changed))),
+    )
+  })
+}
+
+test "a learner can't tell who else is in their lesson" with scenarios {
+  set_time_limit(5m)
+  two_worlds.run(play, worlds => {
+    school = open_school()
+    lesson = school.marta.send(Server.lessons.start([school.ben_id]))
+    _ = school.marta.send(Server.marks.add(school.add_habit(school.ben_id, :erre), lesson, :clean))
+    _ = worlds.secretly(
+      owner: school.marta,
+      outsiders: [school.ben, anonymous()],
+      () => school.marta.post_call(Server.lessons.add_learner(lesson, school.ana_id)),
     )
   })
 }

@@ -21,6 +21,11 @@ pub data Card {
 
 pub fn card(db: State, user: User, found: Found) -> Card {
   claim shows(result, found)
+  claim result.learner_name == account.name_of(db, user, found.learner_id)
+  claim result.has_relapsed == retirement.has_relapsed(found.habit.marks)
+  claim result.clean_lessons == retirement.streak(found.habit.marks).lessons.size
+  claim result.listeners
+    == retirement.streak(found.habit.marks).listeners.map(id => account.name_of(db, user, id))
 
   Found { id, learner_id, habit } = found
   streak = retirement.streak(habit.marks)

@@ -24,7 +24,17 @@ pub data Entry {
 
 export query of_habit(user: User, db: State, id: Text) -> History {
   found = access.habit(db, user, id)
-  all_marks = found.habit.marks
+  tutor_names = found.habit.marks.map(mark => account.name_of(db, user, mark.tutor_id))
+  History {
+    card: cards.card(db, user, found),
+    chapters: chapters_of(found.habit.marks, tutor_names, user.id),
+    has_standing_marks: found.habit.has_standing_marks(),
+  }
+}
+
+// `tutor_names` has a name for each mark. This isn't given the State, so privacy.stet's proof
+// needn't follow its loop.
+fn chapters_of(all_marks: [Mark], tutor_names: [Text], user_id: Str) -> List<Chapter> {
   var chapters = Map<Int, Chapter>()
   for position, mark in all_marks {
     if not chapters.has(mark.lesson) {
@@ -35,22 +45,14 @@ export query of_habit(user: User, db: State, id: Text) -> History {
       chapters[mark.lesson] = Chapter { first_position: position, at: mark.at, effect, entries: [] }
     }
 
-    chapters[mark.lesson].entries.push(entry(db, user, position, mark))
+    chapters[mark.lesson].entries.push(Entry {
+      position,
+      kind: mark.kind,
+      tutor_name: tutor_names[position],
+      is_undone: mark.is_undone,
+      may_undo: not mark.is_undone and access.may_undo(user_id, mark),
+    })
   }
 
-  History {
-    card: cards.card(db, user, found),
-    chapters: chapters.keys().sorted().reversed().map(number => chapters[number]),
-    has_standing_marks: found.habit.has_standing_marks(),
-  }
-}
-
-fn entry(db: State, user: User, position: Int, mark: Mark) -> Entry {
-  Entry {
-    position,
-    kind: mark.kind,
-    tutor_name: account.name_of(db, user, mark.tutor_id),
-    is_undone: mark.is_undone,
-    may_undo: not mark.is_undone and access.may_undo(user.id, mark),
-  }
+  chapters.keys().sorted().reversed().map(number => chapters[number])
 }

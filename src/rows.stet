@@ -56,14 +56,16 @@ pub fn State.habit_seen_by(self, user: User, id: Str) -> Found? {
 
 // The ids of a learner's habits, oldest first.
 pub fn State.habit_ids_seen_by(self, user: User, learner_id: Str) -> List<Text> {
-  claim every id: Text {
-    result.has(id) == (may_know_about(user, learner_id) and @habits.row(id)?.owner == learner_id)
+  claim if may_know_about(user, learner_id) {
+    identical(result[..], @saved_habit_ids(learner_id))
+  } else {
+    result.is_empty()
   }
 
-  claim result.all_distinct(id => id)
-
   if not access.may_see(user, learner_id) { return [] }
-  @habits.all_with_key(it => it.learner, learner_id).keys()
+  ids = @habits.all_with_key(it => it.learner, learner_id).keys()
+  proof same_members_sorted(ids, @saved_habit_ids(learner_id), (a, b) => a < b)
+  ids
 }
 
 // When each of a team's points was won. Anyone may know that, but not who won it or for what.
@@ -110,6 +112,15 @@ pub spec fn may_know_about(user: User, learner_id: Str) -> Bool {
 pub spec fn State.saved_habit(self, id: Text) -> Found? {
   stored = try @habits.row(id)
   Found { id, learner_id: stored.owner, habit: habit_in(stored) }
+}
+
+pub spec fn State.saved_habit_ids(self, learner_id: Text) -> [Text] {
+  opaque
+
+  claim every id: Text { result.has(id) == (@habits.row(id)?.owner == learner_id) }
+  claim result.strictly_sorted((a, b) => a < b)
+
+  @habits.entries().filter(((_, stored)) => stored.owner == learner_id).map(((id, _)) => id)
 }
 
 pub spec fn State.saved_marks(self, id: Text) -> [Mark] {
