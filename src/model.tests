@@ -1,0 +1,231 @@
+// Plays generated school days on the server and on a plain model of NOTES.md, which shares no code
+// with it, and compares what's accepted and what the screens are sent.
+import server/scenarios { TestClient, kill, start, wait }
+import ./account { signed_in }
+import ./agenda
+import ./board
+import ./lessons
+import ./main { play }
+import ./marks
+import ./retirement
+import ./room
+import ./school { School, open_school }
+
+type Tutor = marta | pablo
+type Learner = ana | ben  // Each has one habit, and a team to themselves.
+type Which = latest | previous
+type Pause = an_hour | three_hours | four_days
+
+type Action =
+  | start(Learner)
+  | join(Which, Learner)
+  | take_out(Which, Learner)
+  | end(Which)
+  | clean(Which, Learner, Tutor)
+  | slip(Which, Learner, Tutor)
+  | undo(Learner, Tutor, back: Back)
+  | pause(Pause)
+  | restart
+
+type Back = Int where 1 <= it <= 3
+type Actions = List<Action> where 12 <= it.size <= 30
+
+data Tap { tutor: Tutor, lesson: Int, is_clean: Bool, hour: Int, stands: Bool = true }
+data Class { learners: List<Learner>, ends_at: Int }
+
+// Times are in hours, and lesson 1 is `classes[0]`.
+type Model { hour: Int = 0, classes: List<Class> = [], taps: [List<Tap>; 2] = [[], []] }
+
+fn Model.number(self, which: Which) -> Int { @classes.size - Int(which) }
+
+fn Model.is_open(self, number: Int) -> Bool { @hour < @classes[number - 1].ends_at }
+
+fn Model.has(self, number: Int, who: Learner) -> Bool { @classes[number - 1].learners.has(who) }
+
+fn Model.is_free_for(self, number: Int, who: Learner) -> Bool {
+  every other in 1..@classes.size + 1 {
+    not @has(other, who) or (other < number and not @is_open(other))
+  }
+}
+
+fn Model.standing(self, who: Learner, number: Int) -> List<Tap> {
+  @taps[Int(who)].filter(tap => tap.stands and tap.lesson == number)
+}
+
+fn is_retired(taps: [Tap]) -> Bool {
+  slips = taps.filter(tap => tap.stands and not tap.is_clean)
+  heard = taps.filter(tap => tap.stands and slips.all(slip => slip.lesson < tap.lesson))
+  Set.of(heard.map(tap => tap.lesson)).size >= 3 and Set.of(heard.map(tap => tap.tutor)).size >= 2
+}
+
+fn would_retire(taps: [Tap], tutor: Tutor, lesson: Int) -> Bool {
+  not is_retired(taps) and is_retired(taps + [Tap { tutor, lesson, is_clean: true, hour: 0 }])
+}
+
+// A point was won at the tap since which the habit has been retired without a break.
+fn Model.is_new_point(self, who: Learner) -> Bool {
+  taps = @taps[Int(who)]
+  is_retired(taps)
+    and any i in 0..taps.size { not is_retired(taps[..i]) and @hour - taps[i].hour < 168 }
+}
+
+// Returns whether the action is allowed.
+fn Model.apply(edit self, action: Action) -> Bool {
+  match action {
+    :start(who) => {
+      if not @is_free_for(@classes.size + 1, who) { return false }
+      @classes.push(Class { learners: [who], ends_at: @hour + 3 })
+    }
+    :join(which, who) => {
+      number = @number(which)
+      if not @is_open(number) { return false }
+      if @has(number, who) { return true }
+      if not @is_free_for(number, who) { return false }
+      @classes[number - 1].learners.push(who)
+    }
+    :take_out(which, who) => {
+      number = @number(which)
+      if not (@is_open(number) and @standing(who, number).is_empty()) { return false }
+      @classes[number - 1].learners.retain(other => other != who)
+    }
+    :end(which) => {
+      number = @number(which)
+      @classes[number - 1].ends_at = 0
+    }
+    :clean(which, who, tutor) | :slip(which, who, tutor) => {
+      lesson = @number(which)
+      if not (@is_open(lesson) and @has(lesson, who)) { return false }
+      @taps[Int(who)].push(Tap { tutor, lesson, is_clean: action is :clean(..), hour: @hour })
+    }
+    :undo(who, tutor, back) => {
+      position = @taps[Int(who)].size - back
+      if @taps[Int(who)].get(position)?.tutor != tutor { return false }
+      @taps[Int(who)][position].stands = false
+    }
+    :pause(pause) => @hour += hours(pause)
+    :restart => {}
+  }
+
+  true
+}
+
+table hours(pause: Pause) -> Int {
+  :an_hour     => 1
+  :three_hours => 3
+  :four_days   => 96
+}
+
+// Each list is in the order of Tutor or Learner.
+type Run {
+  tutors: List<TestClient>,
+  learner_ids: List<Text>,
+  team_ids: List<Text>,
+  habit_ids: List<Text>,
+  model: Model = Model {},
+}
+
+// Returns the reply's status.
+fn Run.send(edit self, action: Action) -> Int {
+  marta = @tutors[0]
+  reply = match action {
+    :start(who) => marta.post_call(Server.lessons.start([@learner_ids[Int(who)]]))
+    :join(which, who) =>
+      marta.post_call(Server.lessons.add_learner(@model.number(which), @learner_ids[Int(who)]))
+    :take_out(which, who) =>
+      marta.post_call(Server.lessons.take_out(@model.number(which), @learner_ids[Int(who)]))
+    :end(which) => marta.post_call(Server.lessons.end(@model.number(which)))
+    :clean(which, who, tutor) | :slip(which, who, tutor) => {
+      kind = if action is :clean(..) { retirement.MarkKind.clean } else { :slip }
+      @tutors[Int(tutor)].post_call(
+        Server.marks.add(@habit_ids[Int(who)], @model.number(which), kind)
+      )
+    }
+    :undo(who, tutor, back) => {
+      position = @model.taps[Int(who)].size - back
+      @tutors[Int(tutor)].post_call(Server.marks.undo(@habit_ids[Int(who)], position))
+    }
+    :pause(pause) => {
+      wait(1h * hours(pause))
+      @tutors = Tutor.all.map(tutor => signed_in(tutor.name))
+      return 200
+    }
+    :restart => {
+      kill()
+      start([])
+      return 200
+    }
+  }
+
+  reply.status()
+}
+
+fn Run.step(edit self, action: Action) {
+  status = @send(action)
+  if @model.apply(action) { expect status is 200..=299 } else { expect status is 400..=499 }
+}
+
+fn Run.compare(self, tutor: Tutor) {
+  (client, next) = (@tutors[Int(tutor)], @model.classes.size + 1)
+  standings = client.send(Server.board.standings())
+  within_reach = client.send(Server.agenda.within_reach()).map(card => card.id)
+  candidates = client.send(Server.agenda.candidates())
+  seats = client.send(Server.room.open(next - 1)).seats
+  for i, who in Learner.all {
+    standing = standings.first_where(it => it.team_id == @team_ids[i]) else panic("it's listed")
+    expect standing.score == Int(is_retired(@model.taps[i]))
+    expect standing.recent == Int(@model.is_new_point(who))
+    expect within_reach.has(@habit_ids[i]) == would_retire(@model.taps[i], tutor, next)
+    expect (candidates[i].busy_with is none) == @model.is_free_for(next, who)
+  }
+
+  expect seats.map(seat => seat.learner_id)
+    == @model.classes[next - 2].learners.map(who => @learner_ids[Int(who)])
+  for i, who in @model.classes[next - 2].learners {
+    (tally, taps, heard) =
+      (seats[i].tallies[0], @model.taps[Int(who)], @model.standing(who, next - 1))
+    expect tally.cleans == heard.count(tap => tap.is_clean)
+    expect tally.slips == heard.count(tap => not tap.is_clean)
+    expect tally.was_retired == is_retired(taps.filter(tap => tap.lesson < next - 1))
+    expect tally.would_retire == would_retire(taps, tutor, next - 1)
+    expect tally.undoable?.position
+      == taps.find_last_where(tap => tap.stands and tap.lesson == next - 1 and tap.tutor == tutor)
+  }
+}
+
+// Random taps would seldom retire a habit, so each run starts with both near that. It leaves Ben in
+// one lesson, and Ana in a later one with a mark that's been undone.
+fn nearly_there(school: School) -> Run {
+  learner_ids: List<Text> = [school.ana_id, school.ben_id]
+  var run = Run {
+    tutors: [school.marta, school.pablo],
+    learner_ids,
+    team_ids: [school.lobos, school.osos],
+    habit_ids: learner_ids.map(id => school.add_habit(id, :erre)),
+  }
+
+  for bens_tutor in [Tutor.marta, :pablo, :marta] {
+    run.step(:start(:ana))
+    run.step(:join(:latest, :ben))
+    run.step(:clean(:latest, :ana, :marta))
+    run.step(:clean(:latest, :ben, bens_tutor))
+    run.step(:end(:latest))
+  }
+
+  run.step(:start(:ben))
+  run.step(:start(:ana))
+  run.step(:slip(:latest, :ana, :pablo))
+  run.step(:undo(:ana, :pablo, back: 1))
+  run
+}
+
+test "the server agrees with a plain model of lessons, taps and scores" (actions: Actions)
+    with scenarios {
+  set_time_limit(5m)
+  play(() => {
+    var run = nearly_there(open_school())
+    for i, action in actions {
+      run.step(action)
+      run.compare(Tutor.all[i % 2])
+    }
+  })
+}
