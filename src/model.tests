@@ -218,11 +218,18 @@ fn nearly_there(school: School) -> Run {
   run
 }
 
-test "the server agrees with a plain model of lessons, taps and scores" (actions: Actions)
-    with scenarios {
+test "the server agrees with a plain model of lessons, taps and scores" (
+  actions: Actions,
+  is_moved: Bool,
+) with scenarios {
   set_time_limit(5m)
   play(() => {
     var run = nearly_there(open_school())
+    if is_moved {
+      run.step(:take_out(:latest, :ana))
+      run.step(:join(:previous, :ana))
+    }
+
     for i, action in actions {
       run.step(action)
       run.compare(Tutor.all[i % 2])
