@@ -20,14 +20,19 @@ The scoreboard:
 5. A learner never awards a point: they can't make or undo a mark, or change a habit, a lesson or a team.
 6. A mark is in the name of the tutor who made it. Only they can undo it, and not even the head tutor can do it for them.
 7. A mark is never rewritten. One that's undone stops counting, and stays in the history.
-8. A mark is made during a lesson that the learner is in, and a learner is in one lesson at a time.
+8. A mark is made during a lesson that the learner is in, and has the time of its tap. Any tutor's tap in such a lesson is accepted.
+9. A learner is in one lesson at a time, and attends lessons in the order that they started. A lesson is never reopened.
+10. A learner never has the same habit twice, which would score twice. Two are the same if they have the same title, or the same creature other than a Bicho.
+11. A habit keeps its learner and its creature.
 
 ## Other rules that people will notice
 - A lesson in which a habit slipped isn't a clean lesson, whichever was tapped first.
 - Any tutor can join, add to or end a lesson that's under way. Two tutors in one lesson are two listeners, but one lesson.
+- A learner can be taken out of a lesson only while none of their marks in it stands. It's then as if they hadn't been there, so they can join an earlier one that's still under way.
+- If the server's clock is set back, a lesson that had run out is under way again. It takes no tap on a habit that has a standing mark from a later lesson.
 - A lesson that nobody ends is over after three hours. Its marks can still be undone.
-- A learner is given a new habit only while fewer than five of theirs are at large, and never one that they already have. A relapse or an undo can take them past five.
-- Any tutor can reword a habit, but its creature stays the same.
+- A learner is given a new habit only while fewer than five of theirs are at large. A relapse or an undo can take them past five.
+- Any tutor can reword a habit.
 - A habit can be removed only while none of its marks stands.
 - A learner who is disabled has left: they are no longer offered for lessons or listed under Learners.
 - An invitation can't be withdrawn while that learner has habits.

@@ -7,28 +7,52 @@ A team scoreboard for a small Spanish school. Each learner has a few habitual mi
 Open http://127.0.0.1:8081, sign in as that head tutor, and go to School. There you can load the sample school, whose people (such as pablo@sample.example and amy@sample.example) sign in with a password that you choose. Or add teams and invite people, whose links are printed until mail is set up. It needs Node 22.15 or later, and so does `stet test`.
 
 ## What's proved
-`stet prove` shows these for every input:
+`stet prove` shows these for every input.
+
+**Retiring a habit**
 - A habit counts as retired exactly when, since its last slip, it has been heard clean in three lessons and by two tutors. So no one tutor or lesson can retire it, and the order of taps makes no difference.
 - A slip that's accepted leaves a habit unretired, and a clean use never wakes one.
 - A habit that needs a second listener retires at one clean tap from any other tutor.
-- Each score that the server sends to the board is the number of that team's habits that are retired.
-- Only one function gives an export a habit, and it gives it just to tutors and to that habit's learner. The only other one that an export can use to look inside habits returns the times at which a team won its points.
 
-These are proved for every mutation, and checked again as each one is saved:
-- A learner never changes a habit, a mark or a lesson, and only a head tutor changes the teams or who is on them.
-- A tutor makes and undoes only their own marks, and makes them only in a lesson that's under way with that learner in it. Loading the sample school is the one exception. When a lesson stops being under way is only tested.
-- A mark is never rewritten, and a habit isn't removed while any of its marks stands. Clearing the sample school is the one exception.
+**Taps and undos**
+- A tap is accepted exactly when it's a tutor's, in a lesson that's under way with that learner in it. A lesson is under way until it's ended, or for three hours. If the server's clock has been set back, such a tap may still be refused.
+- An undo is accepted exactly when the mark is that tutor's own.
+- Each is saved as asked and changes nothing else, and its reply rightly says whether the habit retired or came back.
 
-The proofs take the store's word that changes are saved whole, and one at a time.
+**What the screens are sent**
+- The board has every team once, with the leaders first. Each has its own name and color, and its score is the number of its learners' habits that are retired.
+- Before a lesson, a tutor is sent each habit that they'd retire by hearing it clean, once, and no others. It leaves out learners who have left. The ones that just need a second listener are exactly those with three clean lessons, all heard by one other tutor.
+
+**Privacy**
+- Until a query has shown that its caller is a tutor, all that it can read about people is the caller's own name, level, team and habits, the tutors' names, and when each team's points were won. That holds for queries that are added later, since src/rows.stet has the only ways to those tables. A new function in that file needs a claim of its own.
+- Another learner's name, level, team, habits or joining, and anyone's lessons, make no difference to what a learner is sent about their account, a profile or a habit's history, even in a refusal. The tutors' live queries give a learner the same reply whatever has been saved.
+
+**Every change,** including those that are added later. These are checked again as each one is saved.
+- A learner never changes a habit, a mark or a lesson. Only a head tutor changes the teams, who is on them, or someone else's name.
+- A tutor makes and undoes only their own marks. A new mark has the time of its tap, and is in a lesson that's under way with that learner in it.
+- A mark is never rewritten, and a habit isn't removed while any of its marks stands. A habit keeps its learner and its creature.
+- A learner never has a habit twice: no two of theirs have the same title, or the same creature unless that's a Bicho.
+- A learner is in one lesson at a time, attends them in the order of their numbers, and stays in any where a mark of theirs stands. A lesson is never reopened or removed.
+- Every learner is on a team, and every habit belongs to a learner.
+
+### Where the proofs stop
+- **Loading the sample school** only adds fixed data, and is left out of the proofs about every change by `skip_proof`. It's proved that only a head tutor loads it, into an empty school. The rules are still checked as it's saved, except that it may bring a made-up history and replace lessons that were left over. Clearing it may remove marks and lessons.
+- **That a valid tap is accepted, and that a tutor's list is exact,** rest on the rules about lessons having held for the data that's already there. A new release tests that every standing mark has its lesson, but doesn't test the order of older lessons.
+- They take the server library's word for who is calling and at what time, that `Staff` refuses a learner, and that changes are saved whole and one at a time. They don't rule out a panic, which saves nothing, and they say nothing of how long a reply takes.
+
+## What's only checked as each change is saved
+- A learner's account never becomes a tutor's, nor a tutor's a learner's.
+- A new habit leaves its learner with at most five at large.
+- The sample never mixes with real learners.
 
 ## What's only tested
-- **Checked on every save, but not proved:** a learner is in one lesson at a time and never becomes a tutor, every habit has a learner and a team, and the sample never mixes with real learners.
-- **Privacy beyond that one function.** Tests call every route as each kind of person, and compare all that a learner is sent with and without another learner's habit.
-- **That a tap or an undo is saved as asked,** and just once, with two tutors at once, lost replies, crashes and restarts.
-- **The rest:** the limit of five habits, "this week", a habit's history, the lists of what to listen for, and everything that the page draws.
+- **That the other valid requests are accepted,** such as starting a lesson or adding a habit. src/model.tests compares the server with a plain model on generated lessons, taps, undos, waits and restarts.
+- **That a tap is saved just once,** with two tutors at once, lost replies, crashes and restarts.
+- **The rest of privacy:** email addresses, what a visitor is sent, and that the board tells nothing beyond each team's points. Tests call every route as each kind of person, and compare all that an outsider is sent with and without a secret.
+- **The rest:** which points count as "this week", what a habit's history and a lesson's tallies say, and everything that the page draws, including how it divides and narrows a tutor's list.
 
 ## Finding your way
-- Start at src/retirement.stet, which has the rule. src/state.stet has the data and lists the rules for changing it, and src/access.stet says who may see what. The other files in src/ export what the screens in site/src/ call, and share/creatures.stet lists the creatures.
+- Start at src/retirement.stet, which has the rule. src/state.stet has the data and lists the rules for changing it, whose details are in the files that end in _rules. src/access.stet and src/rows.stet say who may see what, and src/privacy.stet proves that nothing leaks through them. The other files in src/ export what the screens in site/src/ call, and share/creatures.stet lists the creatures.
 - The page uses Stet's look, data tables, dialogs, toasts, tabs, menus, tooltips and combobox. It leaves MultiSelect for picking a class, since tiles show everyone at once and take one tap each on a phone.
 - After you change a saved type, run `stet accept`.
 

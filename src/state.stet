@@ -151,6 +151,8 @@ pub State is saved_state.Stored {
       adds_learners_in_order(before, after, tx.now),
     )
     proved require kept_order
+
+    // `marks.add` rests on this. It depends on the time, so it can't be one of the invariants.
     if not tx.skips_proof {
       proved require if before.is_in_order(tx.now) { after.is_in_order(tx.now) }
     }
@@ -203,6 +205,8 @@ pub State is saved_state.Stored {
       "every mark that stands has its lesson",
       before.habits.size() > 0 or finds_every_marks_lesson(after),
     )
+
+    // `marks.add` and `agenda.within_reach` rest on this.
     proved require if before.has_lessons_for_marks() and checks.have_passed() {
       after.has_lessons_for_marks()
     }
