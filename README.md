@@ -24,7 +24,7 @@ Open http://127.0.0.1:8081, sign in as that head tutor, and go to School. There 
 - Before a lesson, a tutor is sent each habit that they'd retire by hearing it clean, once, and no others. It leaves out learners who have left. The ones that just need a second listener are exactly those with three clean lessons, all heard by one other tutor.
 
 **Privacy**
-- Until a query has shown that its caller is a tutor, all that it can read about people is the caller's own name, level, team and habits, the tutors' names, and when each team's points were won. That holds for queries that are added later, since src/rows.stet has the only ways to those tables. A new function in that file needs a claim of its own.
+- Until a query has shown that its caller is a tutor, all that it can read about people in the school's tables is the caller's own name, level, team and habits, the tutors' names, and when each team's points were won. That holds for queries that are added later, since src/rows.stet has the only ways to those tables. A new function in that file needs a claim of its own.
 - Another learner's name, level, team, habits or joining, and anyone's lessons, make no difference to what a learner is sent about their account, a profile or a habit's history, even in a refusal. The tutors' live queries give a learner the same reply whatever has been saved.
 
 **Every change,** including those that are added later. These are checked again as each one is saved.
@@ -48,7 +48,7 @@ Open http://127.0.0.1:8081, sign in as that head tutor, and go to School. There 
 ## What's only tested
 - **That the other valid requests are accepted,** such as starting a lesson or adding a habit. src/model.tests compares the server with a plain model on generated lessons, taps, undos, waits and restarts.
 - **That a tap is saved just once,** with two tutors at once, lost replies, crashes and restarts.
-- **The rest of privacy:** email addresses, what a visitor is sent, and that the board tells nothing beyond each team's points. Tests call every route as each kind of person, and compare all that an outsider is sent with and without a secret.
+- **The rest of privacy:** the accounts and their email addresses, which the server library keeps, what a visitor is sent, and that the board tells nothing beyond each team's points. Tests call every route as each kind of person, and compare all that an outsider is sent with and without a secret.
 - **The rest:** which points count as "this week", what a habit's history and a lesson's tallies say, and everything that the page draws, including how it divides and narrows a tutor's list.
 
 ## Finding your way

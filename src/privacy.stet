@@ -23,8 +23,7 @@ pub type Secret =
   | lesson(number: Int, lesson: Lesson?)
 
 // Makes the change, unless it's about the user or a tutor. Its claim covers queries that are added
-// later too, since without a Tutor they can read no more than `look_alike` compares, and the
-// points.
+// later too, since without a Tutor they can only read the points and what `look_alike` compares.
 fn with_secret(db: State, tutor: Tutor, user: User, secret: Secret) -> State {
   claim if user.role < Role.tutor.rank() { look_alike(db, result, user) }
 
