@@ -1,4 +1,5 @@
 import calls { Edit, Seen }
+import tasks
 import test_tabs { css, open_tab }
 import server/scenarios { Checkpoint, TestClient, anonymous, checkpoint }
 import ./account { mailed_code, signed_in }
@@ -122,5 +123,27 @@ test "a head tutor can disable another, even the first, but not themselves" with
     ann.send(Server.people.set_disabled(first.send(Server.account.me()).id, true))
     expect first.send(Server.people.list()) fails e and e.kind is :signed_out
     expect ann.send(Server.people.set_disabled(ann_id, true)) fails e and e.kind is :forbidden
+  })
+}
+
+test "when two head tutors demote or disable each other at once, one is left" with scenarios {
+  play(() => {
+    ((ann, ann_id), first) = (new_tutor("ann"), signed_in("head"))
+    first.send(Server.people.set_head(ann_id, true))
+    (heads, targets) = ([first, ann], [ann_id, first.send(Server.account.me()).id])
+    disables = each([true, true], [true, false], [false, false])
+    simulate(only: [], () => {
+      _ = tasks.map_index(2, i => {
+        heads[i].post_call(
+          if disables[i] {
+            Server.people.set_disabled(targets[i], true)
+          } else {
+            Server.people.set_head(targets[i], false)
+          }
+        )
+      })
+
+      expect heads.count(head => head.post_call(Server.people.list()).status() == 200) == 1
+    })
   })
 }
