@@ -6,6 +6,7 @@ import ./account { mailed_code, signed_in }
 import ./main { play }
 import ./people
 import ./reset
+import ./school { open_school }
 import ./teams { add_team }
 
 // Each of these returns someone who has accepted an invitation, and their account's id.
@@ -145,5 +146,34 @@ test "when two head tutors demote or disable each other at once, one is left" wi
 
       expect heads.count(head => head.post_call(Server.people.list()).status() == 200) == 1
     })
+  })
+}
+
+fn person_at(email: Str) -> Person {
+  signed_in("head").send(Server.people.list()).first_where(person => person.email == email)
+    else panic("they were invited")
+}
+
+test "a second learner who is invited at one address doesn't get the first one's habits"
+    with scenarios {
+  play(() => {
+    (school, head) = (open_school(), signed_in("head"))
+    cy = learners.Details { name: "Cy", level: :b2, team_id: school.lobos }
+    head.send(Server.people.invite_learner(cy, "family@example.com"))
+    _ = school.add_habit(person_at("family@example.com").id, :erre)
+    di = learners.Details { name: "Di", team_id: school.osos }
+    expect head.send(Server.people.invite_learner(di, "family@example.com")) fails e
+      and e.message.starts_with("That address has already been invited, for Cy.")
+    expect person_at("family@example.com").learner == cy
+  })
+}
+
+test "a head tutor who is sent a new invitation is still a head tutor" with scenarios {
+  play(() => {
+    (head, inviting) = (signed_in("head"), Server.people.invite_tutor("ann", "ann@example.com"))
+    head.send(inviting)
+    head.send(Server.people.set_head(person_at("ann@example.com").id, true))
+    head.send(inviting)
+    expect person_at("ann@example.com").role is :head
   })
 }
