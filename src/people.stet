@@ -74,6 +74,9 @@ data Invitation { email: Text, invitee: Invitee }
 
 Invitation is backend.Change {
   fn save(self, staff: Staff, edit db: State, edit tx: Tx) {
+    // Someone who hasn't accepted yet may already have habits and points.
+    claim if succeeds { db.keeps_people_of(old db) }
+
     access.check_is_head(tx.role)
     if db.is_sample() and @invitee is :learner(_) {
       fail calls.invalid("Clear the sample school before you invite real learners.")

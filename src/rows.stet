@@ -137,6 +137,15 @@ pub spec fn State.differs_only_in_marks(self, before: State, id: Text) -> Bool {
     and now.habit == (Habit { ..was.habit, marks: now.habit.marks })
 }
 
+// Whether everyone in `before` still has their name, and any level and team.
+pub spec fn State.keeps_people_of(self, before: State) -> Bool {
+  every id: Text {
+    if before.names.row(id) is some(name) {
+      @names.row(id) == name and @learners.row(id) == before.learners.row(id)
+    }
+  }
+}
+
 pub spec fn State.is_enrolled(self, id: Text) -> Bool {
   @learners.row(id) is some(learner) and not learner.has_left
 }
