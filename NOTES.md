@@ -35,6 +35,7 @@ The scoreboard:
 - Any tutor can reword a habit.
 - A habit can be removed only while none of its marks stands.
 - A learner who is disabled has left: they are no longer offered for lessons or listed under Learners.
+- An address that has been invited can be invited again only with the same name, level and team, as "Send a new link" does. That changes nothing but the link.
 - An invitation can't be withdrawn while that learner has habits.
 - "This week" on the board counts the points that a team still has and won in the last seven days.
 - Tutors choose their own names, and the head tutor chooses learners'.

@@ -27,6 +27,9 @@ Open http://127.0.0.1:8081, sign in as that head tutor, and go to School. There 
 - Until a query has shown that its caller is a tutor, all that it can read about people in the school's tables is the caller's own name, level, team and habits, the tutors' names, and when each team's points were won. That holds for queries that are added later, since src/rows.stet has the only ways to those tables. A new function in that file needs a claim of its own.
 - Another learner's name, level, team, habits or joining, and anyone's lessons, make no difference to what a learner is sent about their account, a profile or a habit's history, even in a refusal. The tutors' live queries give a learner the same reply whatever has been saved.
 
+**Invitations**
+- An invitation never changes the name, level or team of someone who's already there, even if they haven't accepted theirs. That it leaves their role alone is only tested.
+
 **Every change,** including those that are added later. These are checked again as each one is saved.
 - A learner never changes a habit, a mark or a lesson. Only a head tutor changes the teams, who is on them, or someone else's name.
 - A tutor makes and undoes only their own marks. A new mark has the time of its tap, and is in a lesson that's under way with that learner in it.

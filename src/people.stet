@@ -53,8 +53,8 @@ export query list(staff: Staff) -> List<Person> {
 }
 
 // Each of these adds someone and mails them a link. Until they've used it, inviting them again
-// sends a new one. Checking the mail settings needs a port, which a transaction can't use, so
-// Invitation's `save` is the transaction.
+// with the same details sends a new one. Checking the mail settings needs a port, which a
+// transaction can't use, so Invitation's `save` is the transaction.
 export mutation invite_tutor(_: Staff, name: UserName, email: Text) -> After<Invitation, ()> {
   account_mail.check_can_send()
   After(Invitation { email, invitee: :tutor(name) })
@@ -72,6 +72,20 @@ export mutation invite_learner(
 type Invitee = tutor(UserName) | learner(learners.Details)
 data Invitation { email: Text, invitee: Invitee }
 
+// Refuses unless this is the person who was invited before. `learner` is none for a tutor.
+fn Invitee.check_is(self, name: UserName, learner: learners.Details?) {
+  if (learner is not none) != (self is :learner(_)) {
+    fail calls.invalid("That address has already been invited, in another role.", field: "email")
+  }
+
+  if self != if learner is some(details) { Invitee.learner(details) } else { :tutor(name) } {
+    fail calls.invalid(
+      "That address has already been invited, for {name}. Their menu can send a new link.",
+      field: "email",
+    )
+  }
+}
+
 Invitation is backend.Change {
   fn save(self, staff: Staff, edit db: State, edit tx: Tx) {
     // Someone who hasn't accepted yet may already have habits and points.
@@ -84,9 +98,8 @@ Invitation is backend.Change {
 
     tutor = Tutor.of_staff(staff)
     member = password_reset.invite(edit tx, @email, members.as_staff(staff), database)
-    if db.names_for(tutor).has(member.id)
-        and db.learners_for(tutor).has(member.id) != (@invitee is :learner(_)) {
-      fail calls.invalid("That address has already been invited, in another role.", field: "email")
+    if db.names_for(tutor).get(member.id) is some(name) {
+      return @invitee.check_is(name, learners.details_of(db, tutor.user, member.id))
     }
 
     match @invitee {

@@ -1,7 +1,7 @@
 import calls { Edit, Seen }
 import tasks
 import test_tabs { css, open_tab }
-import server/scenarios { Checkpoint, TestClient, anonymous, checkpoint }
+import server/scenarios { Checkpoint, TestClient, anonymous, checkpoint, wait }
 import ../share/level { Level }
 import ./account { mailed_code, signed_in }
 import ./main { play }
@@ -176,6 +176,25 @@ test "a head tutor who is sent a new invitation is still a head tutor" with scen
     head.send(Server.people.set_head(person_at("ann@example.com").id, true))
     head.send(inviting)
     expect person_at("ann@example.com").role is :head
+  })
+}
+
+test "someone whose invitation has expired is sent a new link from their menu"
+    with scenarios, test_tabs {
+  play(() => {
+    details = learners.Details { name: "cy", level: :b2, team_id: add_team("Lobos") }
+    signed_in("head").send(
+      each(
+        Server.people.invite_learner(details, "cy@example.com"),
+        Server.people.invite_tutor("cy", "cy@example.com"),
+      )
+    )
+    wait(169h)
+    (office, since) = (signed_in("head").open_tab("/school"), checkpoint())
+    office.click("Change cy")
+    office.click("Send a new link")
+    expect office.is_visible("A new link is on its way to cy@example.com.")
+    expect accept("cy", since).1 == person_at("cy@example.com").id
   })
 }
 

@@ -66,7 +66,7 @@ pub view LearnerEditor(id: Str, details: Details, all_teams: [Team], on.close) {
 view EmailField() {
   <Field label="Email" name="email" type="email" required autocomplete="off"/>
   <small class="muted">
-    "They get a link to choose a password. To send a new one, invite them again."
+    "They get a link to choose a password. Each person needs an address of their own."
   </small>
 }
 

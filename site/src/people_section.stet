@@ -3,6 +3,7 @@ import fields
 import icons { Icon }
 import extra/data_table { DataTable }
 import widgets/menus { Menu, MenuItem }
+import widgets/toasts
 import ../../src/people { Person }
 import ../../src/teams { Team }
 import ./people_forms { InviteLearner, InviteTutor, LearnerEditor }
@@ -71,6 +72,15 @@ fn row_for(person: Person, all_teams: [Team]) -> Row {
   }
 }
 
+fn invite_again(person: Person) {
+  match person.learner {
+    some(details) => await Server.people.invite_learner(details, person.email)
+    none => await Server.people.invite_tutor(person.name, person.email)
+  }
+
+  toasts.show("A new link is on its way to {person.email}.")
+}
+
 view PersonMenu(person: Person, all_teams: [Team]) {
   var is_editing = false
 
@@ -88,6 +98,9 @@ view PersonMenu(person: Person, all_teams: [Team]) {
     <MenuItem on.click={await Server.people.set_disabled(person.id, not person.is_disabled)}>
       if person.is_disabled { "Enable" } else { "Disable" }
     </MenuItem>
+    if person.is_invited and not person.is_disabled {
+      <MenuItem on.click={await invite_again(person)}>"Send a new link"</MenuItem>
+    }
     if person.is_invited {
       <MenuItem on.click={await Server.people.withdraw(person.id)}>"Withdraw invitation"</MenuItem>
     }
