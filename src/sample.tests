@@ -85,3 +85,19 @@ test "a tutor can't load the sample or clear it" {
     expect ann.send(Server.sample.clear()) fails e and e.kind is :forbidden
   })
 }
+
+test "a sample tutor, whose password is shared, can't be made a head tutor" {
+  play(() => {
+    (head, marta) = (load_sample(), sample_person("marta"))
+    expect head.send(Server.people.set_head(marta.send(Server.account.me()).id, true)) fails e
+      and e.message == "Sample people share a password, so they can't be head tutors."
+    expect marta.send(Server.people.invite_tutor("Mal", "mal@example.com")) fails e
+      and e.kind is :forbidden
+
+    // A real tutor can, and stays one once the sample has gone.
+    (ann, ann_id) = new_tutor("ann")
+    head.send(Server.people.set_head(ann_id, true))
+    ann.send(Server.sample.clear())
+    expect ann.send(Server.people.list()).map(person => person.name) == ["Head tutor", "ann"]
+  })
+}
