@@ -32,6 +32,13 @@ fn keeps_real_learners_out_of_sample(before: State, after: State) -> Bool {
     or after.learners.all_changes(before.learners, (id, _, _) => after.sample_accounts.has(id))
 }
 
+// Their password is shared. All that a tutor can change goes when the sample is cleared, but an
+// account that a head tutor invites or disables stays that way.
+fn keeps_sample_accounts_low(after: State, tx: Tx) -> Bool {
+  tx.members.new_roles()
+    .all(given => given.role <= Role.tutor.rank() or not after.sample_accounts.has(given.id))
+}
+
 // A reference can be broken by saving the row that has it, or by removing the row that it names.
 fn learners_have_teams(before: State, after: State) -> Bool {
   State { teams, learners, .. } = after

@@ -140,6 +140,7 @@ pub State is saved_state.Stored {
       (loads_sample or clears_sample or after.sample_accounts == before.sample_accounts)
         and keeps_real_learners_out_of_sample(before, after),
     )
+    tx.guard_rule("a sample account never outranks a tutor", keeps_sample_accounts_low(after, tx))
 
     kept_closed = tx.keeps_rule(
       "a lesson is never reopened or removed",

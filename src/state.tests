@@ -204,6 +204,19 @@ test "a real learner isn't added to the sample school" {
   expect tx.broken_rule?.text() == "the sample school never mixes with a real one"
 }
 
+test "a sample account never outranks a tutor" {
+  (role, rule) = each<(Role, Text?)>(
+    (Role.tutor, none),
+    (Role.head, some("a sample account never outranks a tutor")),
+  )
+  var db = State {}, tx = saved_state.fake_tx("h", Moment.epoch(), Role.head.rank())
+  id = members.add_account(edit tx, "cy@example.com", members.no_password(), database).id
+  db.sample_accounts = [id]
+  members.set_role(edit tx, id, role.rank(), members.allowed_by_app(), database)
+  saved_state.run_rules(db, db, edit tx)
+  expect tx.broken_rule?.text() == rule
+}
+
 test "a learner never becomes a tutor" {
   var db = small_school(), tx = saved_state.fake_tx("h", Moment.epoch(), Role.head.rank())
   id = members.add_account(edit tx, "cy@example.com", members.no_password(), database).id
