@@ -41,4 +41,5 @@ The scoreboard:
 - Tutors choose their own names, and the head tutor chooses learners'.
 - A learner who changes team takes their points along. A team can be removed only while it has no learners.
 - A learner's account never becomes a tutor's, nor a tutor's a learner's.
+- A sample tutor can't be made a head tutor, since the sample's password is shared.
 - The sample school loads only into a school with no teams. Real learners can't be invited until it has been cleared, which deletes every team, learner, lesson and habit, and the sample tutors.

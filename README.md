@@ -46,7 +46,7 @@ Open http://127.0.0.1:8081, sign in as that head tutor, and go to School. There 
 ## What's only checked as each change is saved
 - A learner's account never becomes a tutor's, nor a tutor's a learner's.
 - A new habit leaves its learner with at most five at large.
-- The sample never mixes with real learners.
+- The sample never mixes with real learners, and none of its accounts is made a head tutor.
 
 ## What's only tested
 - **That the other valid requests are accepted,** such as starting a lesson or adding a habit. src/model.tests compares the server with a plain model on generated lessons, taps, undos, waits and restarts.

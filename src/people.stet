@@ -131,6 +131,10 @@ export mutation set_head(staff: Staff, edit db: State, edit tx: Tx, id: Text, is
     fail calls.invalid("A learner can't be made a tutor.")
   }
 
+  if is_head and db.sample_accounts.has(id) {
+    fail calls.invalid("Sample people share a password, so they can't be head tutors.")
+  }
+
   role = if is_head { Role.head } else { Role.tutor }
   members.set_role(edit tx, id, role.rank(), members.as_staff(staff), database)
 }
