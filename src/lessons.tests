@@ -1,9 +1,11 @@
 import tasks
 import server/scenarios { move_clock, wait }
 import ./account { signed_in }
+import ./agenda
 import ./main { play }
 import ./marks
 import ./people
+import ./room
 import ./school { open_school }
 
 with scenarios
@@ -61,6 +63,44 @@ test "if the clock is set back, a lesson that had run out takes no marks out of 
     expect school.start_lesson() fails e and e.message.starts_with("Ana is in Marta's lesson.")
     school.marta.send(Server.lessons.end(forgotten))
     school.hear(id, "m!")
+  })
+}
+
+test "if the clock is set back, a lesson stays over once one of its learners has moved on" {
+  play(() => {
+    school = open_school()
+    id = school.add_habit(school.ana_id, :erre)
+    school.hear(id, "m")
+    forgotten = school.start_lesson()
+    wait(3h)
+    current = school.pablo.send(Server.lessons.start([school.ana_id]))
+    move_clock(-1h)
+    expect school.marta.send(Server.marks.add(id, forgotten, :clean)) fails e
+      and e.message.starts_with("This lesson has ended.")
+    expect school.pablo.send(Server.marks.add(id, current, :clean)).effect is :noted
+    expect not school.marta.send(Server.room.open(forgotten)).is_under_way
+
+    school.pablo.send(Server.lessons.end(current))
+    expect school.marta.send(Server.agenda.candidates()).all(it => it.busy_with is none)
+    expect school.start_lesson() == current + 1
+  })
+}
+
+test "a lesson that was started by a fast clock stays listed, so that it can be ended" {
+  play(() => {
+    school = open_school()
+    move_clock(24h)
+    _ = school.marta.send(Server.lessons.start([school.ana_id]))
+    move_clock(-24h)
+    for _ in 0..7 {
+      school.pablo.send(Server.lessons.end(school.pablo.send(Server.lessons.start([
+        school.ben_id,
+      ]))))
+    }
+
+    wait(3h)
+    listed = school.pablo.send(Server.agenda.recent_lessons())
+    expect listed.filter(lesson => lesson.is_under_way).map(lesson => lesson.number) == [1]
   })
 }
 
