@@ -79,6 +79,15 @@ export query within_reach(user: User, db: State) -> List<Card> {
 
 // Every lesson that's under way, and the last few that have ended, newest first.
 export query recent_lessons(user: User, db: State, now: Now) -> List<Summary> {
+  // This is the only way to a colleague's lesson, and its learners are busy until it ends.
+  claim if succeeds {
+    every number: Int {
+      if db.is_under_way(number, now) {
+        any listed in result { listed.number == number and listed.is_under_way }
+      }
+    }
+  }
+
   tutor = Tutor.of(user)
   var found = List<Summary>()
   for row in db.lessons_for(tutor).all().reversed() {

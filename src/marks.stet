@@ -26,11 +26,15 @@ export mutation add(
     and (old db).saved_habit(habit_id) is some(found)
     and (old db).attends(found.learner_id, lesson)
     and (old db).is_under_way(lesson, old tx.now)
-  claim if succeeds { is_valid }
+  claim succeeds == is_valid
 
-  // Every change is proved to keep these two conditions true.
-  claim if is_valid and (old db).is_in_order(old tx.now) and (old db).has_lessons_for_marks() {
-    succeeds
+  // Whatever the clock has done, one conversation can't be counted in two lessons.
+  claim if succeeds and (old db).saved_habit(habit_id) is some(found) {
+    every other: Int {
+      if (old db).attends(found.learner_id, other) and other != lesson {
+        other < lesson and not (old db).is_under_way(other, old tx.now)
+      }
+    }
   }
 
   // It's saved as asked, and nothing else changes.

@@ -1,6 +1,6 @@
 // Plays generated school days on the server and on a plain model of NOTES.md, which shares no code
 // with it, and compares what's accepted and what the screens are sent.
-import server/scenarios { TestClient, kill, start, wait }
+import server/scenarios { TestClient, kill, move_clock, start, wait }
 import ./account { signed_in }
 import ./agenda
 import ./board
@@ -25,20 +25,25 @@ type Action =
   | slip(Which, Learner, Tutor)
   | undo(Learner, Tutor, back: Back)
   | pause(Pause)
+  | set_back(Pause)
   | restart
 
 type Back = Int where 1 <= it <= 3
 type Actions = List<Action> where 12 <= it.size <= 30
 
 data Tap { tutor: Tutor, lesson: Int, is_clean: Bool, hour: Int, stands: Bool = true }
-data Class { learners: List<Learner>, ends_at: Int }
+data Class { learners: List<Learner>, ends_at: Int, is_ended: Bool = false }
 
 // Times are in hours, and lesson 1 is `classes[0]`.
 type Model { hour: Int = 0, classes: List<Class> = [], taps: [List<Tap>; 2] = [[], []] }
 
 fn Model.number(self, which: Which) -> Int { @classes.size - Int(which) }
 
-fn Model.is_open(self, number: Int) -> Bool { @hour < @classes[number - 1].ends_at }
+fn Model.is_open(self, number: Int) -> Bool {
+  class = @classes[number - 1]
+  has_moved_on = @classes[number..].any(later => later.learners.any(who => class.learners.has(who)))
+  @hour < class.ends_at and not class.is_ended and not has_moved_on
+}
 
 fn Model.has(self, number: Int, who: Learner) -> Bool { @classes[number - 1].learners.has(who) }
 
@@ -90,7 +95,7 @@ fn Model.apply(edit self, action: Action) -> Bool {
     }
     :end(which) => {
       number = @number(which)
-      @classes[number - 1].ends_at = 0
+      @classes[number - 1].is_ended = true
     }
     :clean(which, who, tutor) | :slip(which, who, tutor) => {
       lesson = @number(which)
@@ -103,6 +108,7 @@ fn Model.apply(edit self, action: Action) -> Bool {
       @taps[Int(who)][position].stands = false
     }
     :pause(pause) => @hour += hours(pause)
+    :set_back(pause) => @hour -= hours(pause)
     :restart => {}
   }
 
@@ -149,6 +155,10 @@ fn Run.send(edit self, action: Action) -> Int {
       @tutors = Tutor.all.map(tutor => signed_in(tutor.name))
       return 200
     }
+    :set_back(pause) => {
+      move_clock(-1h * hours(pause))
+      return 200
+    }
     :restart => {
       kill()
       start([])
@@ -170,6 +180,11 @@ fn Run.compare(self, tutor: Tutor) {
   within_reach = client.send(Server.agenda.within_reach()).map(card => card.id)
   candidates = client.send(Server.agenda.candidates())
   seats = client.send(Server.room.open(next - 1)).seats
+  under_way = client.send(Server.agenda.recent_lessons()).filter(lesson => lesson.is_under_way)
+  for number in 1..next {
+    expect under_way.any(lesson => lesson.number == number) == @model.is_open(number)
+  }
+
   for i, who in Learner.all {
     standing = standings.first_where(it => it.team_id == @team_ids[i]) else panic("it's listed")
     expect standing.score == Int(is_retired(@model.taps[i]))
