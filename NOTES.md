@@ -21,7 +21,7 @@ The scoreboard:
 6. A mark is in the name of the tutor who made it. Only they can undo it, and not even the head tutor can do it for them.
 7. A mark is never rewritten. One that's undone stops counting, and stays in the history.
 8. A mark is made during a lesson that the learner is in, and has the time of its tap. Any tutor's tap in such a lesson is accepted.
-9. A learner is in one lesson at a time, and attends lessons in the order that they started. A lesson is never reopened.
+9. A learner is in one lesson at a time, and attends lessons in the order that they started. A lesson that was ended is never reopened, and none is under way once one of its learners is in a later one.
 10. A learner never has the same habit twice, which would score twice. Two are the same if they have the same title, or the same creature other than a Bicho.
 11. A habit keeps its learner and its creature.
 
@@ -29,8 +29,8 @@ The scoreboard:
 - A lesson in which a habit slipped isn't a clean lesson, whichever was tapped first.
 - Any tutor can join, add to or end a lesson that's under way. Two tutors in one lesson are two listeners, but one lesson.
 - A learner can be taken out of a lesson only while none of their marks in it stands. It's then as if they hadn't been there, so they can join an earlier one that's still under way.
-- If the server's clock is set back, a lesson that had run out is under way again. It takes no tap on a habit that has a standing mark from a later lesson.
 - A lesson that nobody ends is over after three hours. Its marks can still be undone.
+- If the server's clock is set back, a lesson that had run out gets that time back, unless one of its learners is in a later lesson.
 - A learner is given a new habit only while fewer than five of theirs are at large. A relapse or an undo can take them past five.
 - Any tutor can reword a habit.
 - A habit can be removed only while none of its marks stands.

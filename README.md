@@ -15,13 +15,14 @@ Open http://127.0.0.1:8081, sign in as that head tutor, and go to School. There 
 - A habit that needs a second listener retires at one clean tap from any other tutor.
 
 **Taps and undos**
-- A tap is accepted exactly when it's a tutor's, in a lesson that's under way with that learner in it. A lesson is under way until it's ended, or for three hours. If the server's clock has been set back, such a tap may still be refused.
+- A tap is accepted exactly when it's a tutor's, in a lesson that's under way with that learner in it. A lesson is under way until it's ended, three hours have passed or one of its learners is in a later lesson. So a learner can be marked in only one lesson at a time, even if the server's clock is set back.
 - An undo is accepted exactly when the mark is that tutor's own.
 - Each is saved as asked and changes nothing else, and its reply rightly says whether the habit retired or came back.
 
 **What the screens are sent**
 - The board has every team once, with the leaders first. Each has its own name and color, and its score is the number of its learners' habits that are retired.
 - Before a lesson, a tutor is sent each habit that they'd retire by hearing it clean, once, and no others. It leaves out learners who have left. The ones that just need a second listener are exactly those with three clean lessons, all heard by one other tutor.
+- A tutor's list of lessons has every one that's under way.
 
 **Privacy**
 - Until a query has shown that its caller is a tutor, all that it can read about people in the school's tables is the caller's own name, level, team and habits, the tutors' names, and when each team's points were won. That holds for queries that are added later, since src/rows.stet has the only ways to those tables. A new function in that file needs a claim of its own.
@@ -35,12 +36,12 @@ Open http://127.0.0.1:8081, sign in as that head tutor, and go to School. There 
 - A tutor makes and undoes only their own marks. A new mark has the time of its tap, and is in a lesson that's under way with that learner in it.
 - A mark is never rewritten, and a habit isn't removed while any of its marks stands. A habit keeps its learner and its creature.
 - A learner never has a habit twice: no two of theirs have the same title, or the same creature unless that's a Bicho.
-- A learner is in one lesson at a time, attends them in the order of their numbers, and stays in any where a mark of theirs stands. A lesson is never reopened or removed.
+- A learner is in one lesson at a time, attends them in the order of their numbers, and stays in any where a mark of theirs stands. A lesson is never removed, and one that was ended is never reopened.
 - Every learner is on a team, and every habit belongs to a learner.
 
 ### Where the proofs stop
 - **Loading the sample school** only adds fixed data, and is left out of the proofs about every change by `skip_proof`. It's proved that only a head tutor loads it, into an empty school. The rules are still checked as it's saved, except that it may bring a made-up history and replace lessons that were left over. Clearing it may remove marks and lessons.
-- **That a valid tap is accepted, and that a tutor's list is exact,** rest on the rules about lessons having held for the data that's already there. A new release tests that every standing mark has its lesson, but doesn't test the order of older lessons.
+- **That a slip leaves a habit unretired, and that a tutor's list of habits is exact,** rest on every standing mark having its lesson. Every change keeps that true, and a new release tests it on the data that's already there.
 - They take the server library's word for who is calling and at what time, that `Staff` refuses a learner, and that changes are saved whole and one at a time. They don't rule out a panic, which saves nothing, and they say nothing of how long a reply takes.
 
 ## What's only checked as each change is saved
@@ -49,7 +50,7 @@ Open http://127.0.0.1:8081, sign in as that head tutor, and go to School. There 
 - The sample never mixes with real learners, and none of its accounts is made a head tutor.
 
 ## What's only tested
-- **That the other valid requests are accepted,** such as starting a lesson or adding a habit. src/model.tests compares the server with a plain model on generated lessons, taps, undos, waits and restarts.
+- **That the other valid requests are accepted,** such as starting a lesson or adding a habit. src/model.tests compares the server with a plain model on generated lessons, taps, undos, waits, restarts and changes of the clock.
 - **That a tap is saved just once,** with two tutors at once, lost replies, crashes and restarts.
 - **The rest of privacy:** the accounts and their email addresses, which the server library keeps, what a visitor is sent, and that the board tells nothing beyond each team's points. Tests call every route as each kind of person, and compare all that an outsider is sent with and without a secret.
 - **The rest:** which points count as "this week", what a habit's history and a lesson's tallies say, and everything that the page draws, including how it divides and narrows a tutor's list.

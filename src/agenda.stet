@@ -8,7 +8,7 @@ import ./learners
 import ./lessons
 import ./retirement
 import ./roles { Role }
-import ./state { Lesson, State }
+import ./state { State }
 import ./teams
 
 // `busy_with` names the tutor whose lesson they're in now.
@@ -33,10 +33,8 @@ export query candidates(user: User, db: State, now: Now) -> List<Candidate> {
     name: account.name_of(db, user, id),
     level: learner.level,
     team: learners.team_of(db, user, id),
-    busy_with: match lessons.latest_of(db, tutor, id) {
-      some((_, latest)) if latest.is_under_way(now) => account.name_of(db, user, latest.tutor_id)
-      else => none
-    },
+    busy_with: lessons.current_of(db, tutor, id, now)
+      .map(lesson => account.name_of(db, user, lesson.tutor_id)),
   })
 }
 
@@ -89,26 +87,28 @@ export query recent_lessons(user: User, db: State, now: Now) -> List<Summary> {
   }
 
   tutor = Tutor.of(user)
-  var found = List<Summary>()
-  for row in db.lessons_for(tutor).all().reversed() {
-    lesson = row.value()
-    has_enough = found.count(it => not it.is_under_way) >= recent_count
-    if has_enough and lesson.has_run_out(now) { break }
-    if lesson.is_under_way(now) or not has_enough {
-      found.push(summary(db, tutor, row.key(), lesson, now))
+  var found = List<Summary>(), ended_count = 0
+
+  // A lesson that was started by a fast clock can outlast later ones, so this can't stop early.
+  for number in db.lessons_for(tutor).all().reversed().keys() {
+    is_under_way = db.is_under_way_for(tutor, number, now)
+    if not is_under_way { ended_count += 1 }
+    if is_under_way or ended_count <= recent_count {
+      found.push(summary(db, tutor, number, is_under_way))
     }
   }
 
   found
 }
 
-fn summary(db: State, tutor: Tutor, number: Int, lesson: Lesson, now: Moment) -> Summary {
+fn summary(db: State, tutor: Tutor, number: Int, is_under_way: Bool) -> Summary {
+  lesson = lessons.find(db, tutor, number)
   learner_ids = lessons.learners_in(db, tutor, lesson)
   Summary {
     number,
     tutor_name: account.name_of(db, tutor.user, lesson.tutor_id),
     started_at: lesson.started_at,
-    is_under_way: lesson.is_under_way(now),
+    is_under_way,
     learner_ids,
     learner_names: learner_ids.map(id => account.name_of(db, tutor.user, id)),
   }

@@ -14,23 +14,39 @@ fn adds_learners_in_order(before: State, after: State, now: Moment) -> Bool {
   after.lessons.all_changes(before.lessons, (number, old_row, new_row) => {
     lesson = new_row else return true
     lesson.learner_ids.all(id => {
-      (old_row is some(was) and was.learner_ids.has(id)) or fits_in(after, id, number, lesson, now)
+      (old_row is some(was) and was.learner_ids.has(id)) or fits_in(before, after, id, number, now)
     })
   })
 }
 
-// Of this lesson and any other of the learner's, the earlier is over.
-fn fits_in(db: State, learner_id: Str, number: Int, lesson: Lesson, now: Moment) -> Bool {
+// Of this lesson and any other of the learner's, the earlier is over, and not just because they've
+// now joined the later.
+fn fits_in(before: State, after: State, learner_id: Str, number: Int, now: Moment) -> Bool {
   claim result == every other: Int {
-    if db.attends(learner_id, other) and other != number {
-      not if other < number { db.is_under_way(other, now) } else { lesson.is_under_way(now) }
+    if after.attends(learner_id, other) and other != number {
+      not if other < number {
+        after.lesson_has_time_left(other, now) and before.is_under_way(other, now)
+      } else {
+        after.lesson_has_time_left(number, now)
+      }
     }
   }
 
-  attended = db.lessons.all_with_key(it => it.learner, learner_id).to_list()
+  has_time_left = after.lessons.get(number) is some(lesson) and lesson.has_time_left(now)
+  attended = after.lessons.all_with_key(it => it.learner, learner_id).to_list()
   attended.all(((other_number, other)) => {
-    (other_number >= number or not other.is_under_way(now))
-      and (other_number <= number or not lesson.is_under_way(now))
+    (other_number >= number
+        or not (other.has_time_left(now) and is_open(before, other_number, now)))
+      and (other_number <= number or not has_time_left)
+  })
+}
+
+fn is_open(db: State, number: Int, now: Moment) -> Bool {
+  claim result == db.is_under_way(number, now)
+
+  lesson = db.lessons.get(number) else return false
+  lesson.has_time_left(now) and lesson.learner_ids.all(id => {
+    db.lessons.all_with_key(it => it.learner, id).keys().all(other => other <= number)
   })
 }
 
@@ -74,21 +90,18 @@ pub spec fn State.attends(self, learner_id: Text, number: Int) -> Bool {
   @lessons.row(number) is some(lesson) and lesson.learner_ids.has(learner_id)
 }
 
+// A clock that's set back can give a lesson time again, so it's also over once any of its learners
+// is in a later one.
 pub spec fn State.is_under_way(self, number: Int, now: Moment) -> Bool {
-  @lessons.row(number) is some(lesson) and lesson.is_under_way(now)
-}
-
-// Only a learner's latest lesson can be under way.
-pub spec fn State.is_in_order(self, now: Moment) -> Bool {
-  every id: Text {
-    every earlier: Int {
-      every later: Int {
-        if earlier < later and @attends(id, earlier) and @attends(id, later) {
-          not @is_under_way(earlier, now)
-        }
-      }
+  @lesson_has_time_left(number, now) and every id: Text {
+    every other: Int {
+      if @attends(id, number) and @attends(id, other) { other <= number }
     }
   }
+}
+
+spec fn State.lesson_has_time_left(self, number: Int, now: Moment) -> Bool {
+  @lessons.row(number) is some(lesson) and lesson.has_time_left(now)
 }
 
 pub spec fn State.has_lessons_for_marks(self) -> Bool {
@@ -99,12 +112,4 @@ pub spec fn State.has_lessons_for_marks(self) -> Bool {
   }
 }
 
-pub proof fn a_new_school_is_in_order(now: Moment) {
-  claim State {}.is_in_order(now) and State {}.has_lessons_for_marks()
-}
-
-// So between changes, only a clock that's set back can put the lessons out of order.
-pub proof fn lessons_stay_in_order(db: State, now: Moment, later: Moment) {
-  require db.is_in_order(now) and now <= later
-  claim db.is_in_order(later)
-}
+pub proof fn a_new_school_has_lessons_for_marks() { claim State {}.has_lessons_for_marks() }

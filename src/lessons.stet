@@ -95,16 +95,21 @@ pub fn find(db: State, tutor: Tutor, number: Int) -> Lesson {
 
 pub fn under_way(db: State, tutor: Tutor, number: Int, now: Moment) -> Lesson {
   lesson = find(db, tutor, number)
-  if not lesson.is_under_way(now) {
+  if not db.is_under_way_for(tutor, number, now) {
     fail calls.invalid("This lesson has ended. Start a new one to carry on.")
   }
 
   lesson
 }
 
-pub fn latest_of(db: State, tutor: Tutor, learner_id: Str) -> (Int, Lesson)? {
-  number = try db.lessons_for(tutor).all_with_key(it => it.learner, learner_id).keys().max()
-  (number, try db.lessons_for(tutor).get(number))
+// The lesson that a learner is in now.
+pub fn current_of(db: State, tutor: Tutor, learner_id: Str, now: Moment) -> Lesson? {
+  claim (result is none) == every number: Int {
+    not (db.attends(learner_id, number) and db.is_under_way(number, now))
+  }
+
+  latest = try db.lessons_for(tutor).all_with_key(it => it.learner, learner_id).keys().max()
+  if db.is_under_way_for(tutor, latest, now) { db.lessons_for(tutor).get(latest) } else { none }
 }
 
 // If two tutors each started a lesson for one conversation, it would count twice. And the
@@ -116,15 +121,13 @@ fn check_can_attend(db: State, tutor: Tutor, learner_id: Str, number: Int, now: 
     db.learners_for(tutor).get(learner_id) else fail calls.not_found("There's no such learner.")
   name = account.name_of(db, tutor.user, learner_id)
   if learner.has_left { fail calls.invalid("{name} has left the school.") }
-
-  // If the server's clock has been set back, an older lesson may be under way again.
-  attended = db.lessons_for(tutor).all_with_key(it => it.learner, learner_id).to_list()
-  if attended.last_where(((_, lesson)) => lesson.is_under_way(now)) is some((_, current)) {
+  if current_of(db, tutor, learner_id, now) is some(current) {
     tutor_name = account.name_of(db, tutor.user, current.tutor_id)
     fail calls.invalid("{name} is in {tutor_name}'s lesson. Join that one, or end it first.")
   }
 
-  if attended.any(((other, _)) => other > number) {
+  attended = db.lessons_for(tutor).all_with_key(it => it.learner, learner_id).keys()
+  if attended.any(other => other > number) {
     fail calls.invalid("{name} has had a lesson since this one began. Start a new one.")
   }
 }

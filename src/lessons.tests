@@ -59,9 +59,7 @@ test "if the clock is set back, a lesson that had run out takes no marks out of 
     school.hear(id, "p")
     move_clock(-1h)
     expect school.marta.send(Server.marks.add(id, forgotten, :slip)) fails e
-      and e.message.starts_with("This habit has been marked in a later lesson.")
-    expect school.start_lesson() fails e and e.message.starts_with("Ana is in Marta's lesson.")
-    school.marta.send(Server.lessons.end(forgotten))
+      and e.message.starts_with("This lesson has ended.")
     school.hear(id, "m!")
   })
 }

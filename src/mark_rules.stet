@@ -66,9 +66,7 @@ fn added(old_marks: [Mark], new_marks: [Mark]) -> List<Mark> {
 }
 
 fn is_attending(db: State, learner_id: Str, number: Int, now: Moment) -> Bool {
-  db.lessons.get(number) is some(lesson)
-    and lesson.is_under_way(now)
-    and lesson.learner_ids.has(learner_id)
+  is_open(db, number, now) and is_on_roll(db, learner_id, number)
 }
 
 fn marks_of(row: Private<Habit>?) -> List<Mark> {

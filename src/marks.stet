@@ -49,6 +49,13 @@ export mutation add(
     result.position == was.size and describes(result.effect, was, db.saved_marks(habit_id))
   }
 
+  // A clean use never wakes a creature, and a slip always does. Every change is proved to keep
+  // `has_lessons_for_marks` true.
+  claim if succeeds and kind is :clean { result.effect is not :revived }
+  claim if succeeds and kind is :slip and (old db).has_lessons_for_marks() {
+    not retirement.meets_the_rule(db.saved_marks(habit_id))
+  }
+
   tutor = Tutor.of_staff(staff)
   Found { learner_id, habit: saved, .. } = access.habit(db, tutor.user, habit_id)
   if not lessons.under_way(db, tutor, lesson, tx.now).learner_ids.has(learner_id) {
@@ -56,7 +63,7 @@ export mutation add(
   }
 
   var marked = copy saved
-  marked.add_mark(Mark { kind, tutor_id: tx.user_id, lesson, at: tx.now })
+  marked.marks.push(Mark { kind, tutor_id: tx.user_id, lesson, at: tx.now })
   db.habits_for(tutor).put(habit_id, state.wrapped(learner_id, marked))
   Receipt { position: saved.marks.size, effect: effect(saved.is_retired(), marked.is_retired()) }
 }

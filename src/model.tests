@@ -70,8 +70,10 @@ fn would_retire(taps: [Tap], tutor: Tutor, lesson: Int) -> Bool {
 // A point was won at the tap since which the habit has been retired without a break.
 fn Model.is_new_point(self, who: Learner) -> Bool {
   taps = @taps[Int(who)]
-  is_retired(taps)
-    and any i in 0..taps.size { not is_retired(taps[..i]) and @hour - taps[i].hour < 168 }
+  if not is_retired(taps) { return false }
+  var winning = taps.size - 1
+  while is_retired(taps[..winning]) { winning -= 1 }
+  @hour - taps[winning].hour < 168
 }
 
 // Returns whether the action is allowed.
@@ -150,13 +152,11 @@ fn Run.send(edit self, action: Action) -> Int {
       position = @model.taps[Int(who)].size - back
       @tutors[Int(tutor)].post_call(Server.marks.undo(@habit_ids[Int(who)], position))
     }
-    :pause(pause) => {
-      wait(1h * hours(pause))
+    :pause(pause) | :set_back(pause) => {
+      if action is :pause(_) { wait(1h * hours(pause)) } else { move_clock(-1h * hours(pause)) }
+
+      // A session ends once the clock is a month from its start, in either direction.
       @tutors = Tutor.all.map(tutor => signed_in(tutor.name))
-      return 200
-    }
-    :set_back(pause) => {
-      move_clock(-1h * hours(pause))
       return 200
     }
     :restart => {

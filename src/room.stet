@@ -30,7 +30,7 @@ export query open(user: User, db: State, now: Now, number: LessonNumber) -> Room
   Room {
     tutor_name: account.name_of(db, user, lesson.tutor_id),
     started_at: lesson.started_at,
-    is_under_way: lesson.is_under_way(now),
+    is_under_way: db.is_under_way_for(tutor, number, now),
     seats: lessons.learners_in(db, tutor, lesson).map(learner_id => Seat {
       learner_id,
       name: account.name_of(db, user, learner_id),

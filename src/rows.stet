@@ -27,6 +27,12 @@ pub fn State.lessons_for(
   @lessons
 }
 
+pub fn State.is_under_way_for(self, _tutor: Tutor, number: Int, now: Moment) -> Bool {
+  claim result == @is_under_way(number, now)
+
+  is_open(self, number, now)
+}
+
 // ## For anyone
 // Each gives the same answer for what the user may not see as for what doesn't exist.
 

@@ -52,13 +52,12 @@ pub data Lesson {
 
 const longest_lesson = 3h
 
-pub fn Lesson.is_under_way(self, now: Moment) -> Bool {
+// This is private because it isn't enough for a lesson to be under way (lesson_rules.stet).
+fn Lesson.has_time_left(self, now: Moment) -> Bool {
   claim result == (not @is_ended and now < @started_at + 3h)
 
-  not @is_ended and not @has_run_out(now)
+  not @is_ended and now < @started_at + longest_lesson
 }
-
-pub fn Lesson.has_run_out(self, now: Moment) -> Bool { now >= @started_at + longest_lesson }
 
 pub data LessonIndexes { learner: store.Index<Text> }
 
@@ -152,11 +151,6 @@ pub State is saved_state.Stored {
       adds_learners_in_order(before, after, tx.now),
     )
     proved require kept_order
-
-    // `marks.add` rests on this. It depends on the time, so it can't be one of the invariants.
-    if not tx.skips_proof {
-      proved require if before.is_in_order(tx.now) { after.is_in_order(tx.now) }
-    }
 
     kept_history = tx.keeps_rule(
       "a habit's history is never rewritten",

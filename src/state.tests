@@ -84,6 +84,16 @@ test "a mark is made during the learner's lesson" {
     == "a mark is made during the learner's lesson"
 }
 
+test "a mark isn't made in a lesson that has time left, once one of its learners has moved on" {
+  var before = small_school()
+  before.lessons.put(2, Lesson { ..lesson_for("ana"), learner_ids: ["ana", "ben"] })
+  before.lessons.put(3, Lesson { ..lesson_for(each("ana", "ben")), is_ended: true })
+  var after = copy before, tx = saved_state.fake_tx("m", Moment.epoch(), Role.tutor.rank())
+  set_marks(edit after, "ana", "m1 p1! (p1) m2")
+  saved_state.run_rules(before, after, edit tx)
+  expect tx.broken_rule?.text() == "a mark is made during the learner's lesson"
+}
+
 test "a mark has the time of its tap" {
   var marks = marks_from("m1 p1! (p1) m2")
   marks[3].at += each(-1ms, 1ms)
