@@ -1,3 +1,5 @@
+import tasks
+
 // Builds marks from words such as "m1" for Marta hearing it clean in lesson 1, "p2!" for a slip
 // that Pablo heard in lesson 2, and "(m3)" for a mark that was undone.
 pub fn marks_from(script: Str) -> List<Mark> {
@@ -68,4 +70,15 @@ test "every retired habit has a tap that retired it" (taps: List<(Tutor, FewLess
 test "only a slip that stands, in a lesson after it retired, is a relapse" {
   expect has_relapsed(marks_from(each("m1 m2 p3 m4!", "m1 m2 p3 m4! m5 m6 p7")))
   expect not has_relapsed(marks_from(each("m1 m2 p3 (m4!)", "m1 m2 m3 m4!", "m1 m2 p3 m3!")))
+}
+
+// Every screen that shows a habit asks these, and marks are never removed.
+test "a flood of taps doesn't slow the screens" {
+  flood = marks_from(each("m1", "m1!", "(m1)"))[0]
+  marks = List.filled(50_000, flood) + marks_from("m2 m3 p4")
+  answers = tasks.isolated(
+    limits: tasks.Limits { cpu: :total(5s) },
+    () => (stage(marks), retired_at(marks), has_relapsed(marks), would_retire(marks, "p", 5)),
+  )
+  expect answers == (Stage.retired, Moment.epoch(), false, false)
 }
