@@ -82,3 +82,16 @@ test "a flood of taps doesn't slow the screens" {
   )
   expect answers == (Stage.retired, Moment.epoch(), false, false)
 }
+
+test "nor does a flood of any mix of taps in one lesson" (taps: List<(Tutor, MarkKind, Bool)>) {
+  pattern = taps.map(((tutor, kind, is_undone)) => {
+    Mark { kind, tutor_id: tutor.name, lesson: 1, at: Moment.epoch(), is_undone }
+  })
+
+  if pattern.is_empty() { return }
+  marks = List.filled_by(10_000, i => pattern[i % pattern.size]) + marks_from("m2 m3 p4")
+  _ = tasks.isolated(
+    limits: tasks.Limits { cpu: :total(100ms) },
+    () => (stage(marks), retired_at(marks), has_relapsed(marks), would_retire(marks, "p", 5)),
+  )
+}
