@@ -79,7 +79,13 @@ pub fn was_retired_before(marks: [Mark], lesson: Int) -> Bool {
 
 // Whether a slip has ever woken it up.
 pub fn has_relapsed(marks: [Mark]) -> Bool {
-  marks.any(mark => mark.stands_as(:slip) and was_retired_before(marks, mark.lesson))
+  claim result == any mark in marks {
+    mark.stands_as(:slip) and was_retired_before(marks, mark.lesson)
+  }
+
+  // A lesson can have any number of slips, so each lesson is tried just once.
+  slips = marks.filter(mark => mark.stands_as(:slip))
+  distinct(slips.map(mark => Int(mark.lesson))).any(lesson => was_retired_before(marks, lesson))
 }
 
 // Whether it would retire if this tutor heard it clean in this lesson.
@@ -109,14 +115,19 @@ pub fn retired_at(marks: [Mark]) -> Moment {
   }
 
   prove has_three_lessons(heard) and has_two_tutors(heard)
-  for i, mark in heard {
-    invariant i == 0 or not meets_the_rule(heard[..i])
+  prove identical(heard[..heard.size], heard[..])
 
-    if is_retired(heard[..i + 1]) { return mark.at }
+  // None of these is a slip, so once the first so many are enough, any more are too.
+  var too_few = 0, enough = heard.size
+  while enough - too_few > 1 {
+    invariant 0 <= too_few < enough <= heard.size
+    invariant not meets_the_rule(heard[..too_few]) and meets_the_rule(heard[..enough])
+
+    middle = (too_few + enough) / 2
+    if is_retired(heard[..middle]) { enough = middle } else { too_few = middle }
   }
 
-  prove identical(heard[..heard.size], heard[..])
-  panic("only a retired habit has such a tap")
+  heard[too_few].at
 }
 
 fn since_last_slip(marks: [Mark]) -> List<Mark> {
