@@ -13,6 +13,9 @@ export mutation start(
   edit tx: Tx,
   learner_ids: List<Text>,
 ) -> LessonNumber {
+  // A check reads all of a learner's lessons, while every other save waits.
+  claim before check_can_attend(_, _, id, _, _) { check_can_attend(learner_id: id) never called }
+
   if learner_ids.is_empty() { fail calls.invalid("Choose at least one learner.") }
 
   tutor = Tutor.of_staff(staff)
