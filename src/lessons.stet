@@ -24,9 +24,13 @@ export mutation start(
   for id in learner_ids {
     invariant lesson.started_at == tx.now
       and every chosen in lesson.learner_ids { can_attend(db, chosen, number, tx.now) }
+    invariant every checked: Text {
+      lesson.learner_ids.has(checked) or check_can_attend(learner_id: checked) never called
+    }
 
+    if lesson.learner_ids.has(id) { continue }
     check_can_attend(db, tutor, id, number, tx.now)
-    if not lesson.learner_ids.has(id) { lesson.learner_ids.push(id) }
+    lesson.learner_ids.push(id)
   }
 
   db.lessons_for(tutor).insert(number, lesson)
