@@ -95,3 +95,16 @@ test "learners are offered by level, and then by name" {
     expect tab.texts(css(".candidate small"))[2] == "A2 · Las Tortugas"
   })
 }
+
+test "a lesson whose learners were all taken out says so, and has no group to repeat" {
+  play(() => {
+    school = open_school()
+    number = school.marta.send(Server.lessons.start([school.ana_id]))
+    school.marta.send(Server.lessons.take_out(number, school.ana_id))
+    tab = school.marta.open_tab("/lessons")
+    expect tab.texts(css(".under-way p")) == ["No learners"]
+    school.marta.send(Server.lessons.end(number))
+    tab.reload()
+    expect tab.texts(css(".past a")) == ["No learners"] and not tab.is_visible("Same group")
+  })
+}
