@@ -62,11 +62,15 @@ fn by_level(candidates: [Candidate]) -> List<Candidate> {
   sorted
 }
 
+fn who_came(lesson: Summary) -> Text {
+  if lesson.learner_names.is_empty() { "No learners" } else { locale.list(lesson.learner_names) }
+}
+
 view LessonUnderWay(lesson: Summary) {
   <div class="under-way">
     <div>
       <strong class="status success">"{lesson.tutor_name}'s lesson is under way"</strong>
-      <p class="muted">{locale.list(lesson.learner_names)}</p>
+      <p class="muted">{who_came(lesson)}</p>
     </div>
     <a
       class="button"
@@ -150,12 +154,14 @@ view PastLessons(past: [Summary], on.repeat: List<Text>) {
       for lesson in past {
         <li>
           <div>
-            <a href="/lessons/{lesson.number}">{locale.list(lesson.learner_names)}</a>
+            <a href="/lessons/{lesson.number}">{who_came(lesson)}</a>
             <small>
               "{lesson.tutor_name}, " <RelativeTime at={lesson.started_at} is_past={true}/>
             </small>
           </div>
-          <button class="ghost small" on.click={on.repeat(lesson.learner_ids)}>"Same group"</button>
+          if not lesson.learner_ids.is_empty() {
+            <button class="ghost small" on.click={on.repeat(lesson.learner_ids)}>"Same group"</button>
+          }
         </li>
       }
     </ul>
