@@ -160,7 +160,9 @@ view PastLessons(past: [Summary], on.repeat: List<Text>) {
             </small>
           </div>
           if not lesson.learner_ids.is_empty() {
-            <button class="ghost small" on.click={on.repeat(lesson.learner_ids)}>"Same group"</button>
+            <button class="ghost small" on.click={on.repeat(lesson.learner_ids)}>
+              "Same group"
+            </button>
           }
         </li>
       }
