@@ -77,6 +77,8 @@ export query within_reach(user: User, db: State) -> List<Card> {
 
 // Every lesson that's under way, and the last few that have ended, newest first.
 export query recent_lessons(user: User, db: State, now: Now) -> List<Summary> {
+  claim succeeds == (user.role >= Role.tutor.rank())
+
   // This is the only way to a colleague's lesson, and its learners are busy until it ends.
   claim if succeeds {
     every number: Int {

@@ -10,6 +10,9 @@ pub table Role.rank(self) -> Int {
   :head    => 5
 }
 
+// Every claim about who may do what goes by these ranks, and a new account's is 0.
+claim 0 == Role.learner.rank() < Role.tutor.rank() < Role.head.rank()
+
 pub fn with_rank(rank: Int) -> Role {
   Role.all.filter(role => role.rank() <= rank).max_by(role => role.rank()) else :learner
 }
