@@ -1,9 +1,14 @@
 # Notes
 
 ## Open questions
-- **Should clean lessons have to be on different days?** The brief says "several lessons", so any three count, even on one day. A second tutor still has to agree.
+- **Should clean lessons have to be on different days?** The brief says "several lessons", so any three count, even if they're started and ended within a minute. A second tutor still has to agree.
 - **Should a team keep the points of a learner who has left?** It does, since their habits are still retired.
 - **May a learner see who is on their team?** The brief says "only their own mistakes plus team totals", so they can't. A total can still tell them something: on a team of two, the points that aren't mine are yours.
+- **Should a habit's title be fixed once it has marks?** Any tutor can reword one, and its marks stay. So a retired Bicho can be renamed and given again, and one mistake scores twice. A title that differs only by a space inside it also counts as new.
+- **Should a board on a wall have an account of its own?** It needs someone signed in, and anyone who walks up to a tutor's screen can read every learner's habits and tap as that tutor. The alternative is a sign-in that sees only the board.
+- **Is it a relapse if a habit retires and slips in the same lesson?** The point is won and lost, and the tutor is told that it's awake again. But that lesson wasn't clean, so its history has just the two marks, with no "Retired" or "Came back".
+- **Should tutors' names have to differ?** They needn't, so a tutor can take a colleague's name, and their marks then look like the colleague's. They still count as two listeners, and can undo only their own.
+- **Should the head tutor be able to correct an address before its invitation is accepted?** They can't. Once a learner who was invited at the wrong address has marks, that account can only be disabled, and they start again in a new one.
 
 ## Rules that must always hold
 Who may see and do what:
@@ -33,7 +38,7 @@ The scoreboard:
 - If the server's clock is set back, a lesson that had run out gets that time back, unless one of its learners is in a later lesson.
 - A learner is given a new habit only while fewer than five of theirs are at large. A relapse or an undo can take them past five.
 - Any tutor can reword a habit.
-- A habit can be removed only while none of its marks stands.
+- A habit can be removed only while none of its marks stands. Its undone marks go with it.
 - A learner who is disabled has left: they are no longer offered for lessons or listed under Learners.
 - An address that has been invited can be invited again only with the same name, level and team, as "Send a new link" does. That changes nothing but the link.
 - An invitation can't be withdrawn while that learner has habits.

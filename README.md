@@ -52,6 +52,8 @@ Open http://127.0.0.1:8081, sign in as that head tutor, and go to School. There 
 ## What's only tested
 - **That the other valid requests are accepted,** such as starting a lesson or adding a habit. src/model.tests compares the server with a plain model on generated lessons, taps, undos, waits, restarts and changes of the clock.
 - **That a tap is saved just once,** with two tutors at once, lost replies, crashes and restarts.
+- **That a head tutor is always left,** even if two demote or disable each other at once.
+- **That a flood of taps in one lesson doesn't slow the board.** Nothing limits how many lessons a habit is marked in, and its history takes longer with each.
 - **The rest of privacy:** the accounts and their email addresses, which the server library keeps, what a visitor is sent, and that the board tells nothing beyond each team's points. Tests call every route as each kind of person, and compare all that an outsider is sent with and without a secret.
 - **The rest:** which points count as "this week", what a habit's history and a lesson's tallies say, and everything that the page draws, including how it divides and narrows a tutor's list.
 
