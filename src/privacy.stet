@@ -104,6 +104,7 @@ pub fn profile_keeps_secret(
 
   if user.role >= Role.tutor.rank() { return proof_only(true) }
   other = with_secret(db, tutor, user, secret)
+  prove learners.details_of(db, user, id) == learners.details_of(other, user, id)
   before = outcome(() => learners.profile(user, db, id))
   after = outcome(() => learners.profile(user, other, id))
   proof_only(identical(before, after))
