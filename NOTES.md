@@ -1,21 +1,16 @@
 # Notes
 
 ## Open questions
-- **Should clean lessons have to be on different days?** The brief says "several lessons", so any three count, even if they're started and ended within a minute. A second tutor still has to agree.
-- **Should a team keep the points of a learner who has left?** It does, since their habits are still retired.
-- **May a learner see who is on their team?** The brief says "only their own mistakes plus team totals", so they can't. A total can still tell them something: on a team of two, the points that aren't mine are yours.
 - **Should a habit's title be fixed once it has marks?** Any tutor can reword one, and its marks stay. So a retired Bicho can be renamed and given again, and one mistake scores twice. A title that differs only by a space inside it also counts as new.
-- **Should a board on a wall have an account of its own?** It needs someone signed in, and anyone who walks up to a tutor's screen can read every learner's habits and tap as that tutor. The alternative is a sign-in that sees only the board.
-- **Is it a relapse if a habit retires and slips in the same lesson?** The point is won and lost, and the tutor is told that it's awake again. But that lesson wasn't clean, so its history has just the two marks, with no "Retired" or "Came back".
-- **Should tutors' names have to differ?** They needn't, so a tutor can take a colleague's name, and their marks then look like the colleague's. They still count as two listeners, and can undo only their own.
-- **Should the head tutor be able to correct an address before its invitation is accepted?** They can't. Once a learner who was invited at the wrong address has marks, that account can only be disabled, and they start again in a new one.
 
 ## Rules that must always hold
 Who may see and do what:
-- A **visitor** sees nothing but the forms for signing in. Nobody joins without an invitation.
-- A **learner** sees their own habits and their history, and each team's totals. They see nothing about any other learner.
+- A **visitor** sees nothing but the forms for signing in, unless they have the wall link. Nobody joins without an invitation.
+- The **wall link** tells nothing beyond each team's name, color and points, and can change nothing. It can't be guessed, and only a head tutor is sent it.
+- A **learner** sees their own habits and their history, and each team's totals. They see nothing about any other learner, not even who is on their team. A total can still tell them something: on a team of two, the points that aren't mine are yours.
 - A **tutor** sees every learner's habits, adds habits, runs lessons and makes marks.
-- A **head tutor** is a tutor who also manages the teams and the people, and can load the sample school.
+- A **head tutor** is a tutor who also manages the teams, the people and the wall link, and can load the sample school.
+- Nobody can change the address of an account that has been accepted.
 
 The scoreboard:
 1. A habit is retired exactly when it has been heard clean in three lessons since its last slip, by at least two tutors between them.
@@ -31,7 +26,8 @@ The scoreboard:
 11. A habit keeps its learner and its creature.
 
 ## Other rules that people will notice
-- A lesson in which a habit slipped isn't a clean lesson, whichever was tapped first.
+- A lesson in which a habit slipped isn't a clean lesson, whichever was tapped first. So a habit that retires and slips in one lesson isn't shown as "Came back".
+- Clean lessons needn't be on different days.
 - Any tutor can join, add to or end a lesson that's under way. Two tutors in one lesson are two listeners, but one lesson.
 - A learner can be taken out of a lesson only while none of their marks in it stands. It's then as if they hadn't been there, so they can join an earlier one that's still under way.
 - A lesson that nobody ends is over after three hours. Its marks can still be undone.
@@ -39,11 +35,15 @@ The scoreboard:
 - A learner is given a new habit only while fewer than five of theirs are at large. A relapse or an undo can take them past five.
 - Any tutor can reword a habit.
 - A habit can be removed only while none of its marks stands. Its undone marks go with it.
-- A learner who is disabled has left: they are no longer offered for lessons or listed under Learners.
+- A learner who is disabled has left: they are no longer offered for lessons or listed under Learners. Their team keeps their points.
 - An address that has been invited can be invited again only with the same name, level and team, as "Send a new link" does. That changes nothing but the link.
+- A head tutor can correct the address of anyone who hasn't accepted yet and isn't disabled. They keep their role, name, level, team, habits, marks and lessons. A new link goes to the new address, earlier links stop working, and the old address is free. An invalid address, or another account's, is refused and changes nothing.
 - An invitation can't be withdrawn while that learner has habits.
 - "This week" on the board counts the points that a team still has and won in the last seven days.
-- Tutors choose their own names, and the head tutor chooses learners'.
+- There's one wall link at most, and none at first. A head tutor can make it, copy it, replace it or switch it off. Nothing else ends it: not time, a restart, clearing the sample or its maker's leaving.
+- Whoever opens the wall link sees the team board, moving live, with no sign-in and no menu. If that browser is signed in, the page warns of it and offers to sign out, staying on the board.
+- A wall link that was replaced, switched off or made up shows only that it no longer works, also on a screen that's already open.
+- Tutors choose their own names, and may share one. The head tutor chooses learners'.
 - A learner who changes team takes their points along. A team can be removed only while it has no learners.
 - A learner's account never becomes a tutor's, nor a tutor's a learner's.
 - A sample tutor can't be made a head tutor, since the sample's password is shared.
