@@ -40,7 +40,7 @@ Open http://127.0.0.1:8081, sign in as that head tutor, and go to School. There 
 - Every learner is on a team, and every habit belongs to a learner.
 
 ### Where the proofs stop
-- **Loading the sample school** only adds fixed data, and is left out of the proofs about every change by `skip_proof`. It's proved that only a head tutor loads it, into an empty school. The rules are still checked as it's saved, except that it may bring a made-up history and replace lessons that were left over. Clearing it may remove marks and lessons.
+- **The sample school** may bring a made-up history and replace lessons that were left over, and clearing it may remove marks and lessons. It's proved that only a head tutor loads it, into an empty school, and that loading it keeps the rules for every change, with that exemption. Five are only checked as it's saved: that a learner is in one lesson at a time and in order, never has a habit twice, and stays in any lesson with their marks, that every habit belongs to a learner, and that every standing mark has its lesson. slow/sample_proofs.sh tests that the prover notices if the sample loses its exemption.
 - **That a slip leaves a habit unretired, and that a tutor's list of habits is exact,** rest on every standing mark having its lesson. Every change keeps that true, and a new release tests it on the data that's already there.
 - They take the server library's word for who is calling and at what time, that `Staff` refuses a learner, and that changes are saved whole and one at a time. They don't rule out a panic, which saves nothing, and they say nothing of how long a reply takes.
 

@@ -50,9 +50,6 @@ Loading is backend.Change {
       fail calls.invalid("The sample can only be loaded into a school that has no teams.")
     }
 
-    // The rest only adds fixed data, which the rules still check as it's saved.
-    tx.skip_proof()
-
     head = Tutor.of_staff(staff)
     var ids = Ids()
     for tutor in SampleTutor.all {
@@ -61,7 +58,10 @@ Loading is backend.Change {
       ids[tutor.name] = id
     }
 
-    for learner in SampleLearner.all {
+    for done, learner in SampleLearner.all {
+      // The rules allow a made-up history only if there are sample accounts afterward.
+      invariant done == 0 or ids.size > 0
+
       ids[learner.name] =
         add_account(edit db, edit tx, head, learner.name, learner.full_name, @password)
     }

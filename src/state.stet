@@ -146,11 +146,12 @@ pub State is saved_state.Stored {
       loads_sample or clears_sample or reopens_no_lesson(before, after),
     )
     proved require kept_closed
-    kept_order = tx.keeps_rule(
+    keep_rule(
+      edit tx,
       "a learner is in one lesson at a time, and in order",
       adds_learners_in_order(before, after, tx.now),
+      only_guard: loads_sample,
     )
-    proved require kept_order
 
     kept_history = tx.keeps_rule(
       "a habit's history is never rewritten",
@@ -185,25 +186,46 @@ pub State is saved_state.Stored {
   fn invariants(before: State, after: State, edit checks: saved_state.Checks) {
     kept_teams = checks.keeps_rule("every learner is on a team", learners_have_teams(before, after))
     proved require kept_teams
-    kept_owners =
-      checks.keeps_rule("every habit belongs to a learner", habits_have_learners(before, after))
-    proved require kept_owners
-    kept_distinct =
-      checks.keeps_rule("a learner never has a habit twice", adds_no_twin(before, after))
-    proved require kept_distinct
-    kept_lessons = checks.keeps_rule(
+
+    loads_sample = before.is_empty() and after.is_sample()
+    keep_invariant(
+      edit checks,
+      "every habit belongs to a learner",
+      habits_have_learners(before, after),
+      only_guard: loads_sample,
+    )
+    keep_invariant(
+      edit checks,
+      "a learner never has a habit twice",
+      adds_no_twin(before, after),
+      only_guard: loads_sample,
+    )
+    keep_invariant(
+      edit checks,
       "a learner stays in a lesson that has their marks",
       keeps_learners_with_marks(before, after),
+      only_guard: loads_sample,
     )
-    proved require kept_lessons
-    checks.guard_rule(
-      "every mark that stands has its lesson",
-      before.habits.size() > 0 or finds_every_marks_lesson(after),
-    )
+    has_every_lesson = before.habits.size() > 0 or finds_every_marks_lesson(after)
+    checks.guard_rule("every mark that stands has its lesson", has_every_lesson)
 
-    // `marks.add` and `agenda.within_reach` rest on this.
+    // `marks.add` and `agenda.within_reach` rest on this. For the sample it rests on that guard.
     proved require if before.has_lessons_for_marks() and checks.have_passed() {
-      after.has_lessons_for_marks()
+      after.has_lessons_for_marks() or (loads_sample and not has_every_lesson)
     }
   }
+}
+
+// These are for a rule that turns on the details of the sample's data, which the prover doesn't
+// follow. It's checked as the sample is saved, and proved of every other change.
+fn keep_rule(edit tx: Tx, name: Literal, holds: Bool, only_guard: Bool) {
+  if only_guard { return tx.guard_rule(name, holds) }
+  kept = tx.keeps_rule(name, holds)
+  proved require kept
+}
+
+fn keep_invariant(edit checks: saved_state.Checks, name: Literal, holds: Bool, only_guard: Bool) {
+  if only_guard { return checks.guard_rule(name, holds) }
+  kept = checks.keeps_rule(name, holds)
+  proved require kept
 }
