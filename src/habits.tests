@@ -2,8 +2,10 @@ import tasks
 import test_tabs { css }
 import server/scenarios { becomes_true }
 import ./account { signed_in }
+import ./board
 import ./learners
 import ./main { play }
+import ./marks
 import ./people
 import ./school { open_school, usual_wording }
 
@@ -48,6 +50,42 @@ test "a learner never gets the same habit twice" {
     expect marta.send(repeat) fails e and e.message == "Ana already has that habit."
     rewording = Server.habits.reword(bicho, Edit.of(titled("Muy or mucho"), titled("Ser or estar")))
     expect marta.send(rewording) fails e and e.message == "Ana already has that habit."
+  })
+}
+
+fn muy_or_mucho() -> Wording {
+  Wording { title: "Muy or mucho", wrong: "Es mucho fácil", right: "Es muy fácil" }
+}
+
+test "a retired habit can't be retitled and given again, but its examples can be reworded" {
+  play(() => {
+    (school, was) = (open_school(), muy_or_mucho())
+    (marta, ana_id) = (school.marta, school.ana_id)
+    id = marta.send(Server.habits.add(ana_id, :bicho, was))
+    school.hear(id, "m m p")
+    reworded = Wording { ..was, wrong: "Es mucho bueno" }
+    retitling = Server.habits.reword(id, Edit.of(was, Wording { ..reworded, title: "Other" }))
+    expect marta.send(retitling) fails e
+      and e.message == "A tutor has marked this habit, so its title stays."
+    expect school.cards(ana_id)[0].wording == was
+
+    _ = marta.send(Server.habits.reword(id, Edit.of(was, reworded)))
+    expect school.cards(ana_id)[0].wording == reworded
+    expect marta.send(Server.habits.add(ana_id, :bicho, was)) fails e
+      and e.message == "Ana already has that habit."
+    expect marta.send(Server.board.standings()).map(standing => standing.score) == [1, 0]
+  })
+}
+
+test "one slip fixes a habit's title, until it's undone" {
+  play(() => {
+    school = open_school()
+    id = school.add_habit(school.ana_id, :erre)
+    school.hear(id, "m!")
+    retitling = Server.habits.reword(id, Edit.of(usual_wording(:erre), titled("Perro")))
+    expect school.pablo.send(retitling) fails e and e.kind is :invalid
+    _ = school.marta.send(Server.marks.undo(id, 0))
+    expect school.pablo.send(retitling).title == "Perro"
   })
 }
 
