@@ -9,6 +9,15 @@ fn keeps_creatures(before: State, after: State) -> Bool {
   })
 }
 
+// Marks are for the mistake that the title names. Under another, that mistake could score again.
+fn keeps_marked_titles(before: State, after: State) -> Bool {
+  after.habits.all_changes(before.habits, (_, old_row, new_row) => {
+    (some(was), some(now)) = (old_row, new_row) else return true
+    inside(was).wording.title == inside(now).wording.title
+      or inside(was).marks.all(mark => mark.is_undone)
+  })
+}
+
 fn adds_habits_within_limit(before: State, after: State) -> Bool {
   after.habits.all_changes(before.habits, (_, old_row, new_row) => {
     (none, some(stored)) = (old_row, new_row) else return true

@@ -175,6 +175,11 @@ pub State is saved_state.Stored {
     proved require kept_times
     kept_creatures = tx.keeps_rule("a habit keeps its creature", keeps_creatures(before, after))
     proved require kept_creatures
+    kept_titles = tx.keeps_rule(
+      "a habit keeps its title while any of its marks stands",
+      keeps_marked_titles(before, after),
+    )
+    proved require kept_titles
     tx.guard_rule(
       "a new habit leaves its learner with only a few at large",
       adds_habits_within_limit(before, after),

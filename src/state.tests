@@ -110,10 +110,23 @@ test "a mark's tutor and time are never rewritten" {
 
 test "a habit keeps its creature" {
   saved = Habit { ..rolled_r(), marks: marks_from("m1 p1! (p1)") }
-  reworded = Habit { ..saved, wording: titled("Perro") }
+  reworded = Habit { ..saved, wording: Wording { ..saved.wording, wrong: "Pero" } }
   expect broken_by("m", :tutor, db => set_habit(edit db, "ana", reworded)) == ""
   expect broken_by("h", :head, db => set_habit(edit db, "ana", Habit { ..saved, creature: :bicho }))
     == "a habit keeps its creature"
+}
+
+test "a habit keeps its title while any of its marks stands" {
+  (script, has_standing) =
+    each(("", false), ("(m1) (p1!)", false), ("m1 (p1)", true), ("(m1) p1!", true))
+  var before = small_school()
+  set_marks(edit before, "ana", script)
+  var after = copy before, tx = saved_state.fake_tx("h", Moment.epoch(), Role.head.rank())
+  wording = titled(each("Perro", "the rolled r"))
+  set_habit(edit after, "ana", Habit { ..rolled_r(), wording, marks: marks_from(script) })
+  saved_state.run_rules(before, after, edit tx)
+  expect (tx.broken_rule?.text() else "")
+    == if has_standing { "a habit keeps its title while any of its marks stands" } else { "" }
 }
 
 test "a learner never has a habit twice" {
