@@ -1,7 +1,7 @@
 # Notes
 
 ## Open questions
-- **Should a habit's title be fixed once it has marks?** Any tutor can reword one, and its marks stay. So a retired Bicho can be renamed and given again, and one mistake scores twice. A title that differs only by a space inside it also counts as new.
+None.
 
 ## Rules that must always hold
 Who may see and do what:
@@ -23,7 +23,7 @@ The scoreboard:
 8. A mark is made during a lesson that the learner is in, and has the time of its tap. Any tutor's tap in such a lesson is accepted.
 9. A learner is in one lesson at a time, and attends lessons in the order that they started. A lesson that was ended is never reopened, and none is under way once one of its learners is in a later one.
 10. A learner never has the same habit twice, which would score twice. Two are the same if they have the same title, or the same creature other than a Bicho.
-11. A habit keeps its learner and its creature.
+11. A habit keeps its learner and its creature, and keeps its title for as long as any of its marks stands.
 
 ## Other rules that people will notice
 - A lesson in which a habit slipped isn't a clean lesson, whichever was tapped first. So a habit that retires and slips in one lesson isn't shown as "Came back".
@@ -33,7 +33,7 @@ The scoreboard:
 - A lesson that nobody ends is over after three hours. Its marks can still be undone.
 - If the server's clock is set back, a lesson that had run out gets that time back, unless one of its learners is in a later lesson.
 - A learner is given a new habit only while fewer than five of theirs are at large. A relapse or an undo can take them past five.
-- Any tutor can reword a habit.
+- Any tutor can reword a habit's two examples at any time. A request that also changes a title that has to stay is refused whole, and the form says why beforehand.
 - A habit can be removed only while none of its marks stands. Its undone marks go with it.
 - A learner who is disabled has left: they are no longer offered for lessons or listed under Learners. Their team keeps their points.
 - An address that has been invited can be invited again only with the same name, level and team, as "Send a new link" does. That changes nothing but the link.

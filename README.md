@@ -34,7 +34,7 @@ Open http://127.0.0.1:8081, sign in as that head tutor, and go to School. There 
 **Every change,** including those that are added later. These are checked again as each one is saved.
 - A learner never changes a habit, a mark or a lesson. Only a head tutor changes the teams, who is on them, or someone else's name.
 - A tutor makes and undoes only their own marks. A new mark has the time of its tap, and is in a lesson that's under way with that learner in it.
-- A mark is never rewritten, and a habit isn't removed while any of its marks stands. A habit keeps its learner and its creature.
+- A mark is never rewritten, and a habit isn't removed while any of its marks stands. A habit keeps its learner and its creature, and keeps its title while any of its marks stands.
 - A learner never has a habit twice: no two of theirs have the same title, or the same creature unless that's a Bicho.
 - A learner is in one lesson at a time, attends them in the order of their numbers, and stays in any where a mark of theirs stands. A lesson is never removed, and one that was ended is never reopened.
 - Every learner is on a team, and every habit belongs to a learner.

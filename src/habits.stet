@@ -34,6 +34,10 @@ export mutation reword(staff: Staff, edit db: State, id: Text, change: Edit<Word
   tutor = Tutor.of_staff(staff)
   Found { learner_id, habit: saved, .. } = access.habit(db, tutor.user, id)
   wording = change.over(saved.wording)
+  if wording.title != saved.wording.title and saved.has_standing_marks() {
+    fail calls.invalid("A tutor has marked this habit, so its title stays.", field: "title")
+  }
+
   reworded = Habit { ..saved, wording }
   others = access.habits_of(db, tutor.user, learner_id).filter(other => other.id != id)
   check_is_new(reworded, others, account.name_of(db, tutor.user, learner_id))

@@ -83,6 +83,27 @@ test "a rewording doesn't overwrite a colleague's, and an unmarked habit can be 
   })
 }
 
+test "the form says that a marked habit's title stays, even if the mark comes while it's open" {
+  play(() => {
+    school = open_school()
+    id = school.add_habit(school.ana_id, :serestar)
+    tab = school.marta.open_tab("/habits/{id}")
+    tab.click("Reword")
+    tab.type("The mistake", "Other")
+    tab.type("What they say", "Soy triste")
+    expect not tab.has_text(css("dialog"), "its title stays")
+
+    school.hear(id, "p")
+    wait(1s)
+    expect tab.has_text(css("dialog"), "A tutor has marked this habit, so its title stays.")
+    expect tab.value("The mistake") == "Ser or estar"
+    expect tab.attribute("The mistake", "readonly") is not none
+    tab.click("Save")
+    expect tab.texts(css("h1")) == ["Ser or estar"]
+    expect school.cards(school.ana_id)[0].wording.wrong == "Soy triste"
+  })
+}
+
 test "a habit says what it still needs" {
   play(() => {
     school = open_school()

@@ -56,8 +56,17 @@ view NewWording(learner: Profile, creature: Creature, on.close) {
   </form>
 }
 
-pub view HabitEditor(card: Card, on.close) {
+pub view HabitEditor(card: Card, is_title_fixed: Bool, on.close) {
   var draft = Draft.of(card.wording)
+
+  // A colleague may mark the habit while a new title is being typed.
+  task keep_title {
+    restart on is_title_fixed, @draft.title.text()
+
+    if is_title_fixed and @draft.title.text() != card.wording.title {
+      @draft.title.set(card.wording.title)
+    }
+  }
 
   <Dialog aria-label="Reword this habit" on.close={on.close()}>
     <form
@@ -69,14 +78,19 @@ pub view HabitEditor(card: Card, on.close) {
       }
     >
       <h2>"Reword this habit"</h2>
-      <WordingFields wording={edit @draft}/>
+      <WordingFields wording={edit @draft} is_title_fixed={is_title_fixed}/>
       <FormButtons submit="Save" on.cancel={on.close()}/>
     </form>
   </Dialog>
 }
 
-view WordingFields(edit wording: Draft<Wording>) {
-  <Field label="The mistake" value={edit @wording.title} required autofocus/>
+view WordingFields(edit wording: Draft<Wording>, is_title_fixed: Bool = false) {
+  <Field label="The mistake" value={edit @wording.title} required readonly={is_title_fixed} autofocus/>
+  if is_title_fixed {
+    <small class="muted" role="status">
+      "A tutor has marked this habit, so its title stays. You can still reword the examples."
+    </small>
+  }
   <Field label="What they say" lang="es" value={edit @wording.wrong}/>
   <Field label="What to listen for" lang="es" value={edit @wording.right}/>
 }

@@ -36,7 +36,7 @@ view HabitScreen(id: Text) at "/habits/{id}" in Shell {
       <Progress card={@card}/>
       <p class="next">{what_is_next(@card)}</p>
       if @me.role is not :learner {
-        <TutorButtons card={@card} may_remove={not @story.has_standing_marks}/>
+        <TutorButtons card={@card} is_marked={@story.has_standing_marks}/>
       }
     </article>
     <section>
@@ -61,7 +61,7 @@ fn what_is_next(card: Card) -> Text {
   }
 }
 
-view TutorButtons(card: Card, may_remove: Bool) {
+view TutorButtons(card: Card, is_marked: Bool) {
   var is_editing = false
 
   action remove() {
@@ -75,12 +75,12 @@ view TutorButtons(card: Card, may_remove: Bool) {
 
   <div class="row">
     <button on.click={@is_editing = true}><Icon name={icons.pencil}/>"Reword"</button>
-    if may_remove {
+    if not is_marked {
       <button class="ghost" on.click={remove()}>"Remove habit"</button>
     }
   </div>
   if @is_editing {
-    <HabitEditor card={card} on.close={@is_editing = false}/>
+    <HabitEditor card={card} is_title_fixed={is_marked} on.close={@is_editing = false}/>
   }
 }
 
