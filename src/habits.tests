@@ -89,6 +89,24 @@ test "one slip fixes a habit's title, until it's undone" {
   })
 }
 
+test "a title that differs only in capitals or white space is a duplicate" {
+  play(() => {
+    school = open_school()
+    (marta, ana_id) = (school.marta, school.ana_id)
+    _ = marta.send(Server.habits.add(ana_id, :bicho, muy_or_mucho()))
+    unmarked = school.add_habit(ana_id, :erre)
+    for title in ["Muy  or mucho", "Muy\u{a0}or mucho", "MUYOR mucho"] {
+      expect marta.send(Server.habits.add(ana_id, :bicho, titled(title))) fails e
+        and e.message == "Ana already has that habit."
+      retitling = Server.habits.reword(unmarked, Edit.of(usual_wording(:erre), titled(title)))
+      expect marta.send(retitling) fails e and e.message == "Ana already has that habit."
+    }
+
+    _ = marta.send(Server.habits.add(ana_id, :bicho, titled("Muy or poco")))
+    _ = marta.send(Server.habits.add(school.ben_id, :bicho, muy_or_mucho()))
+  })
+}
+
 test "when seven habits are added at once, a learner gets five" {
   play(() => {
     school = open_school()
