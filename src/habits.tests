@@ -107,6 +107,57 @@ test "a title that differs only in capitals or white space is a duplicate" {
   })
 }
 
+type Letter = m | u | y | enye | sigma
+type Gap = nothing | space | two_spaces | tab | line_break | no_break | thin | ideographic
+
+// One letter of a title, as it was typed, and the white space in front of it.
+data Stroke { gap: Gap, letter: Letter, is_capital: Bool }
+type Strokes = List<Stroke> where 1 <= it.size <= 6
+
+table Gap.typed(self) -> Str {
+  :nothing     => ""
+  :space       => " "
+  :two_spaces  => "  "
+  :tab         => "\t"
+  :line_break  => "\n"
+  :no_break    => "\u{a0}"
+  :thin        => "\u{2009}"
+  :ideographic => "\u{3000}"
+}
+
+table Letter.typed(self, is_capital: Bool) -> Str {
+  :m     | false => "m"
+  :m     | true  => "M"
+  :u     | false => "u"
+  :u     | true  => "U"
+  :y     | false => "y"
+  :y     | true  => "Y"
+  :enye  | false => "ñ"
+  :enye  | true  => "N\u{303}"
+  :sigma | false => "ς"
+  :sigma | true  => "Σ"
+}
+
+fn bicho_of(strokes: [Stroke]) -> Habit {
+  title = strokes.map(it => "{it.gap.typed()}{it.letter.typed(it.is_capital)}").join("")
+  Habit { creature: :bicho, wording: titled(title) }
+}
+
+test "two Bichos are one habit exactly when their titles have the same letters" (
+  first: Strokes,
+  typed_again: Strokes,
+) {
+  // Two drawn titles would seldom match, so this has the first's letters, typed in another way.
+  same = List.filled_by(first.size, i => {
+    Stroke { ..typed_again[i % typed_again.size], letter: first[i].letter }
+  })
+
+  for second in [same, typed_again] {
+    is_same = first.map(it => it.letter) == second.map(it => it.letter)
+    expect state.are_twins(bicho_of(first), bicho_of(second)) == is_same
+  }
+}
+
 test "when seven habits are added at once, a learner gets five" {
   play(() => {
     school = open_school()
