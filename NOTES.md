@@ -22,7 +22,7 @@ The scoreboard:
 7. A mark is never rewritten. One that's undone stops counting, and stays in the history.
 8. A mark is made during a lesson that the learner is in, and has the time of its tap. Any tutor's tap in such a lesson is accepted.
 9. A learner is in one lesson at a time, and attends lessons in the order that they started. A lesson that was ended is never reopened, and none is under way once one of its learners is in a later one.
-10. A learner never has the same habit twice, which would score twice. Two are the same if they have the same title, or the same creature other than a Bicho.
+10. A learner is never given the same habit twice, which would score twice. Two are the same if their titles differ only in capitals or white space, or they have the same creature other than a Bicho. If older data already has two such titles, both habits can still be marked, have their examples reworded, and score.
 11. A habit keeps its learner and its creature, and keeps its title for as long as any of its marks stands.
 
 ## Other rules that people will notice

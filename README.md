@@ -1,6 +1,8 @@
 # Retired Mistakes
 
-A team scoreboard for a small Spanish school. Each learner has a few habitual mistakes, drawn as creatures. In a lesson, tutors tap Clean or Slip. Three clean lessons since the last slip, heard by two tutors, retire a creature and score a point for the learner's team, and a slip wakes it up again. NOTES.md has the rules and the open questions.
+A team scoreboard for a small Spanish school. Each learner has a few habitual mistakes, drawn as creatures. In a lesson, tutors tap Clean or Slip. Three clean lessons since the last slip, heard by two tutors, retire a creature and score a point for the learner's team, and a slip wakes it up again. NOTES.md has the rules.
+
+The app can't detect the same mistake in other words. If a tutor gives a learner both "Muy or mucho" and "Mucho for muy", each can score.
 
     ADMIN_EMAIL=you@example.com ADMIN_PASSWORD=choose-a-password stet run --watch
 
@@ -35,12 +37,12 @@ Open http://127.0.0.1:8081, sign in as that head tutor, and go to School. There 
 - A learner never changes a habit, a mark or a lesson. Only a head tutor changes the teams, who is on them, or someone else's name.
 - A tutor makes and undoes only their own marks. A new mark has the time of its tap, and is in a lesson that's under way with that learner in it.
 - A mark is never rewritten, and a habit isn't removed while any of its marks stands. A habit keeps its learner and its creature, and keeps its title while any of its marks stands.
-- A learner never has a habit twice: no two of theirs have the same title, or the same creature unless that's a Bicho.
+- A learner is never given a habit twice: no new or retitled habit has the same title as another of theirs, or the same creature unless that's a Bicho. That titles are the same when they differ only in capitals or white space is only tested.
 - A learner is in one lesson at a time, attends them in the order of their numbers, and stays in any where a mark of theirs stands. A lesson is never removed, and one that was ended is never reopened.
 - Every learner is on a team, and every habit belongs to a learner.
 
 ### Where the proofs stop
-- **The sample school** may bring a made-up history and replace lessons that were left over, and clearing it may remove marks and lessons. It's proved that only a head tutor loads it, into an empty school, and that loading it keeps the rules for every change, with that exemption. Five are only checked as it's saved: that a learner is in one lesson at a time and in order, never has a habit twice, and stays in any lesson with their marks, that every habit belongs to a learner, and that every standing mark has its lesson. slow/sample_proofs.sh tests that the prover notices if the sample loses its exemption.
+- **The sample school** may bring a made-up history and replace lessons that were left over, and clearing it may remove marks and lessons. It's proved that only a head tutor loads it, into an empty school, and that loading it keeps the rules for every change, with that exemption. Five are only checked as it's saved: that a learner is in one lesson at a time and in order, is never given a habit twice, and stays in any lesson with their marks, that every habit belongs to a learner, and that every standing mark has its lesson. slow/sample_proofs.sh tests that the prover notices if the sample loses its exemption.
 - **That a slip leaves a habit unretired, and that a tutor's list of habits is exact,** rest on every standing mark having its lesson. Every change keeps that true, and a new release tests it on the data that's already there.
 - They take the server library's word for who is calling and at what time, that `Staff` refuses a learner, and that changes are saved whole and one at a time. They don't rule out a panic, which saves nothing, and they say nothing of how long a reply takes.
 
@@ -52,6 +54,7 @@ Open http://127.0.0.1:8081, sign in as that head tutor, and go to School. There 
 ## What's only tested
 - **That the other valid requests are accepted,** such as starting a lesson or adding a habit. src/model.tests compares the server with a plain model on generated lessons, taps, undos, waits, restarts and changes of the clock.
 - **That a tap is saved just once,** with two tutors at once, lost replies, crashes and restarts.
+- **That two habits in older data whose titles now count as the same can still be marked, and score.** That a new release starts on such data was only tried by hand.
 - **That a head tutor is always left,** even if two demote or disable each other at once.
 - **That a flood of taps in one lesson doesn't slow the board.** Nothing limits how many lessons a habit is marked in, and its history takes longer with each.
 - **The rest of privacy:** the accounts and their email addresses, which the server library keeps, what a visitor is sent, and that the board tells nothing beyond each team's points. Tests call every route as each kind of person, and compare all that an outsider is sent with and without a secret.

@@ -27,14 +27,12 @@ fn adds_habits_within_limit(before: State, after: State) -> Bool {
 }
 
 // A tap leaves a habit's creature and title alone, so it doesn't have to read the other habits.
-fn adds_no_twin(before: State, after: State) -> Bool {
+fn adds_no_pair(before: State, after: State, are_pair: fn(Habit, Habit) -> Bool) -> Bool {
   after.habits.all_changes(before.habits, (id, old_row, new_row) => {
     stored = new_row else return true
     if old_row is some(was) and is_named_alike(was, stored) { return true }
     others = after.habits.all_with_key(it => it.learner, stored.owner).to_list()
-    others.all(
-      ((other_id, other)) => other_id == id or not are_twins(inside(stored), inside(other))
-    )
+    others.all(((other_id, other)) => other_id == id or not are_pair(inside(stored), inside(other)))
   })
 }
 
@@ -46,6 +44,9 @@ fn is_named_alike(a: Private<Habit>, b: Private<Habit>) -> Bool {
 
 // `habits.check_is_new` doesn't call this, or a mistake here would change the code with the rule.
 pub fn are_twins(a: Habit, b: Habit) -> Bool {
-  (a.creature == b.creature and a.creature is not :bicho)
-    or unicode.name_key(a.wording.title) == unicode.name_key(b.wording.title)
+  are_one_creature(a, b) or habit.title_key(a.wording.title) == habit.title_key(b.wording.title)
+}
+
+fn are_one_creature(a: Habit, b: Habit) -> Bool {
+  a.creature == b.creature and a.creature is not :bicho
 }

@@ -1,12 +1,11 @@
 // How tutors give a learner a habit to beat, reword it, or take it away.
 import calls { Edit }
-import unicode
 import server/backend { Staff, Tx }
 import ../share/creatures { Creature }
 import ../share/goal { max_at_large }
 import ./access { Found, Tutor }
 import ./account
-import ./habit { Habit, Wording }
+import ./habit { Habit, Wording, title_key }
 import ./state { State }
 
 export mutation add(
@@ -34,13 +33,16 @@ export mutation reword(staff: Staff, edit db: State, id: Text, change: Edit<Word
   tutor = Tutor.of_staff(staff)
   Found { learner_id, habit: saved, .. } = access.habit(db, tutor.user, id)
   wording = change.over(saved.wording)
-  if wording.title != saved.wording.title and saved.has_standing_marks() {
-    fail calls.invalid("A tutor has marked this habit, so its title stays.", field: "title")
+  reworded = Habit { ..saved, wording }
+  if wording.title != saved.wording.title {
+    if saved.has_standing_marks() {
+      fail calls.invalid("A tutor has marked this habit, so its title stays.", field: "title")
+    }
+
+    others = access.habits_of(db, tutor.user, learner_id).filter(other => other.id != id)
+    check_is_new(reworded, others, account.name_of(db, tutor.user, learner_id))
   }
 
-  reworded = Habit { ..saved, wording }
-  others = access.habits_of(db, tutor.user, learner_id).filter(other => other.id != id)
-  check_is_new(reworded, others, account.name_of(db, tutor.user, learner_id))
   db.habits_for(tutor).put(id, state.wrapped(learner_id, reworded))
   wording
 }
@@ -60,10 +62,10 @@ export mutation remove(staff: Staff, edit db: State, id: Text) {
 fn check_is_new(candidate: Habit, others: [Found], learner_name: Str) {
   claim succeeds == every other in others { not state.are_twins(candidate, other.habit) }
 
-  title = unicode.name_key(candidate.wording.title)
+  title = title_key(candidate.wording.title)
   for Found { habit: other, .. } in others {
     is_same_creature = other.creature == candidate.creature and other.creature is not :bicho
-    if is_same_creature or unicode.name_key(other.wording.title) == title {
+    if is_same_creature or title_key(other.wording.title) == title {
       fail calls.invalid("{learner_name} already has that habit.")
     }
   }

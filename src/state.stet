@@ -2,7 +2,6 @@
 // the reply is sent.
 part habit_rules, lesson_rules, mark_rules, rows, school_rules
 
-import unicode
 import server/backend { User }
 import server/members
 import server/private_rows { Private }
@@ -180,6 +179,14 @@ pub State is saved_state.Stored {
       keeps_marked_titles(before, after),
     )
     proved require kept_titles
+
+    // This isn't an invariant, since older data may have two titles that now count as the same.
+    keep_rule(
+      edit tx,
+      "a learner never has a habit twice",
+      adds_no_pair(before, after, are_twins),
+      only_guard: loads_sample,
+    )
     tx.guard_rule(
       "a new habit leaves its learner with only a few at large",
       adds_habits_within_limit(before, after),
@@ -201,8 +208,8 @@ pub State is saved_state.Stored {
     )
     keep_invariant(
       edit checks,
-      "a learner never has a habit twice",
-      adds_no_twin(before, after),
+      "a learner never has a creature twice",
+      adds_no_pair(before, after, are_one_creature),
       only_guard: loads_sample,
     )
     keep_invariant(

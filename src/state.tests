@@ -133,6 +133,7 @@ test "a learner never has a habit twice" {
   (creature, title, is_twin) = each(
     (Creature.erre, "Perro", true),
     (Creature.bicho, " the ROLLED r", true),
+    (Creature.bicho, "Therolled  r", true),
     (Creature.bicho, "Perro", false),
   )
   added = Habit { creature, wording: titled(title) }

@@ -1,0 +1,80 @@
+// Data that an earlier release could save, and that today's rules would refuse. This scene's start
+// doesn't test `State.invariants` on it, as a real one does.
+import calls { Edit }
+import server/private_rows { Private }
+import server/rules
+import server/saved_state
+import server/scenarios
+import server/store
+import ./board
+import ./habit { Habit, Wording }
+import ./habits
+import ./learners
+import ./lessons
+import ./main
+import ./marks
+import ./people { new_tutor }
+import ./state { Learner, Lesson, Team }
+
+// The same store as State, with no rules.
+type Unruled {
+  names: store.Table<Text, Text> = store.Table(),
+  teams: store.Table<Text, Team> = store.Table(),
+  learners: store.Table<Text, Learner> = store.Table(),
+  habits: store.Table<Text, Private<Habit>> = store.Table(),
+  lessons: store.Table<Int, Lesson> = store.Table(),
+  sample_accounts: List<Text> = [],
+}
+
+Unruled is store.Tables
+
+Unruled is saved_state.Stored {
+  keeps_members = true
+  keeps_jobs = true
+
+  fn rules(_before: Unruled, _after: Unruled, edit _tx: saved_state.Tx) {}
+}
+
+const unruled = saved_state.Database<Unruled>.new()
+
+fn bicho(title: Str) -> Habit {
+  Habit { creature: :bicho, wording: Wording { title, wrong: "", right: "" } }
+}
+
+fn save_older_data() {
+  with saved_state.Store = unruled.open(state.store_options) {
+    unruled.change(rules.no_caller(), (db, _) => {
+      db.teams.insert("lobos", Team { name: "Lobos", color: :sea })
+      db.names.insert("ana", "Ana")
+      db.learners.insert("ana", Learner { team_id: "lobos", level: :a1 })
+      db.habits.insert("first", Private("ana", bicho("Muy or mucho")))
+      db.habits.insert("second", Private("ana", bicho("Muy  or mucho")))
+    })
+  }
+}
+
+fn main_on_older_data() -> u8 {
+  save_older_data() catch e { panic("{e}") }
+  main.main()
+}
+
+test "two titles that differ by a space can both be marked, reworded and score" with scenarios {
+  scenarios.run(main_on_older_data, settings: main.test_settings(), () => {
+    (marta, pablo) = (new_tutor("Marta").0, new_tutor("Pablo").0)
+    for tutor in [marta, marta, pablo] {
+      lesson = tutor.send(Server.lessons.start(["ana"]))
+      for id in ["first", "second"] { _ = tutor.send(Server.marks.add(id, lesson, :clean)) }
+      tutor.send(Server.lessons.end(lesson))
+    }
+
+    expect marta.send(Server.board.standings())[0].score == 2
+    for card in marta.send(Server.learners.profile("ana")).cards {
+      reworded = Wording { ..card.wording, wrong: "Es mucho bueno" }
+      expect marta.send(Server.habits.reword(card.id, Edit.of(card.wording, reworded))) == reworded
+    }
+
+    _ = marta.send(Server.habits.add("ana", :bicho, bicho("Muy or poco").wording))
+    expect marta.send(Server.habits.add("ana", :bicho, bicho("Muyor mucho").wording)) fails e
+      and e.message == "Ana already has that habit."
+  })
+}
