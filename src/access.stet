@@ -27,6 +27,16 @@ pub fn Tutor.of_staff(staff: Staff) -> Tutor {
   Tutor.of(User.of_staff(staff))
 }
 
+// Someone who has been found to be a head tutor. It takes one to read the wall link (rows.stet).
+pub check Head { pub readonly rank: Int } where rank >= Role.head.rank()
+
+pub fn Head.of(staff: Staff) -> Head {
+  claim succeeds == (staff.role >= Role.head.rank())
+
+  check_is_head(staff.role)
+  Head { rank: staff.role }
+}
+
 pub fn check_is_head(rank: Int) {
   if rank < Role.head.rank() { fail calls.forbidden("Only the head tutor can do that.") }
 }

@@ -13,20 +13,22 @@ import ./marks
 import ./people { new_learner, new_tutor }
 import ./school { open_school, usual_wording }
 import ./teams { add_team }
+import ./wall { new_wall_code }
 
 // This fails if a learner can see or change what's another's, or anyone can use what's above their
 // role. It finds each export by itself.
 test "each route keeps users apart" with scenarios {
   set_time_limit(5m)
-  access_test.run(play, set_up_users, [
+  access_test.run(play_with_wall, set_up_users, [
     :shared("/_calls/reset/*"),
     :shared("/_calls/board/standings"),
+    :shared("/_calls/wall/display"),
   ])
 }
 
 test "no request breaks a rule or panics" (seed: request_search.Seed) with scenarios {
   set_time_limit(10m)
-  request_search.run(play, seed, set_up_users)
+  request_search.run(play_with_wall, seed, set_up_users)
 }
 
 // Each of these plays a scene twice, changing only a secret, and fails if any route then sends an
@@ -108,8 +110,15 @@ const not_for_tutors = """
   /_calls/* except /_calls/account/* /_calls/reset/* /_calls/session /_calls/sign_out
   /_calls/agenda/* /_calls/board/* /_calls/habits/* /_calls/history/* /_calls/learners/list
   /_calls/learners/profile /_calls/lessons/* /_calls/marks/* /_calls/room/*
-  /_calls/sample/is_loaded /_calls/teams/list
+  /_calls/sample/is_loaded /_calls/teams/list /_calls/wall/display
   """
+
+fn play_with_wall(scene: fn()) {
+  play(() => {
+    _ = new_wall_code()
+    scene()
+  })
+}
 
 // This is called for each of two learners, on one server.
 fn set_up_users(name: Str) -> Customer {
@@ -129,7 +138,8 @@ fn set_up_users(name: Str) -> Customer {
     staff_only: [
       "/_calls/account/rename", "/_calls/people/*", "/_calls/teams/*", "/_calls/learners/update",
       "/_calls/learners/list", "/_calls/habits/*", "/_calls/lessons/*", "/_calls/marks/*",
-      "/_calls/room/*", "/_calls/agenda/*", "/_calls/sample/*",
+      "/_calls/room/*", "/_calls/agenda/*", "/_calls/sample/*", "/_calls/wall/link",
+      "/_calls/wall/renew", "/_calls/wall/switch_off",
     ],
     refused: [(signed_out, "/_calls/account/me"), (tutor, not_for_tutors)],
     leavers: [(leaver, head.new_call(Server.people.set_disabled(leaver_id, true)))],

@@ -7,7 +7,6 @@ pub data Standing { key team_id: Text, name: Text, color: TeamColor, score: Int,
 
 const one_week = 168h
 
-// The leaders come first.
 export query standings(_user: User, db: State, now: Now) -> List<Standing> {
   // Each team is listed once, under its own name and with its own score.
   claim succeeds
@@ -25,6 +24,11 @@ export query standings(_user: User, db: State, now: Now) -> List<Standing> {
   claim succeeds and every standing in result { 0 <= standing.recent <= standing.score }
   claim succeeds and every i in 1..result.size { result[i - 1].score >= result[i].score }
 
+  ranked(db, now)
+}
+
+// The leaders come first.
+pub fn ranked(db: State, now: Now) -> List<Standing> {
   var table = db.teams.all().to_list().map(((team_id, team)) => {
     won_at = db.points_of_team(team_id)
     recent = won_at.count(moment => moment > now - one_week)

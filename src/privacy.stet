@@ -62,7 +62,8 @@ fn with_secret(db: State, tutor: Tutor, user: User, secret: Secret) -> State {
   other
 }
 
-// This has each function in rows.stet that's for anyone, except for the one that gives the points.
+// This has each function in rows.stet that's for anyone, except for the one that gives the points
+// and the one that tests a wall link's code.
 spec fn look_alike(db: State, other: State, user: User) -> Bool {
   identical(db.teams, other.teams)
     and identical(db.saved_habit_ids(user.id), other.saved_habit_ids(user.id))

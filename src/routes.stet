@@ -16,6 +16,7 @@ import ./room
 import ./sample
 import ./state { database }
 import ./teams
+import ./wall
 
 pub fn config() -> http.Config {
   http.Config {
@@ -38,6 +39,7 @@ pub fn add(edit router: backend.Router) {
   room.add_routes(edit router)
   sample.add_routes(edit router)
   teams.add_routes(edit router)
+  wall.add_routes(edit router)
   backend.add_sign_out(edit router, database)
   router.background(() => account_mail.send_links(database))
 }

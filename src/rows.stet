@@ -1,6 +1,13 @@
-// The only ways to the tables that are about people. A tutor gets each table whole. Anyone else
-// gets only what the functions below them give, so a query that forgets a check doesn't compile.
+// The only ways to the wall link's code and to the tables that are about people. A tutor gets each
+// table whole. Anyone else gets only what the functions below them give, so a query that forgets a
+// check doesn't compile.
 part of state
+
+// ## For head tutors
+
+pub fn State.wall_code_for(self, _head: Head) -> Text? { @wall_code }
+
+pub fn State.set_wall_code(edit self, _head: Head, take code: Text?) { @wall_code = code }
 
 // ## For tutors
 
@@ -88,6 +95,13 @@ pub fn State.points_of_team(self, team_id: Str) -> List<Moment> {
   won_at
 }
 
+// How long this takes doesn't tell how near a guess was.
+pub fn State.is_wall_code(self, code: Str) -> Bool {
+  claim result == @has_wall_code(code)
+
+  @wall_code is some(saved) and sha256.constant_time_eq(saved, code)
+}
+
 // The server names its first head tutor before anyone has signed in.
 pub fn State.name_first_head(edit self, id: Str) { @names.insert(id, "Head tutor") }
 
@@ -151,6 +165,8 @@ pub spec fn State.keeps_people_of(self, before: State) -> Bool {
     }
   }
 }
+
+pub spec fn State.has_wall_code(self, code: Text) -> Bool { @wall_code == code }
 
 pub spec fn State.is_enrolled(self, id: Text) -> Bool {
   @learners.row(id) is some(learner) and not learner.has_left

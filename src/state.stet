@@ -2,6 +2,7 @@
 // the reply is sent.
 part habit_rules, lesson_rules, mark_rules, rows, school_rules
 
+import sha256
 import server/backend { User }
 import server/members
 import server/private_rows { Private }
@@ -9,7 +10,7 @@ import server/saved_state { Tx }
 import server/store
 import ../share/goal { max_at_large }
 import ../share/level { Level }
-import ./access { Found, Tutor }
+import ./access { Found, Head, Tutor }
 import ./habit { Habit }
 import ./retirement { Mark }
 import ./roles { Role }
@@ -71,7 +72,7 @@ pub LessonIndexes is store.Indexes<Int, Lesson> {
 }
 
 // Names and learners are kept by account id, and lessons by number. The tables that are about
-// people are private, and rows.stet has the only ways to them.
+// people are private, as is the wall link's code, and rows.stet has the only ways to them.
 pub type State {
   names: store.Table<Text, UserName> = store.Table(),
   pub teams: store.Table<Text, Team> = store.Table(),
@@ -79,6 +80,7 @@ pub type State {
   habits: store.Table<Text, Private<Habit>, store.InMemory, HabitIndexes> = store.Table(),
   lessons: store.Table<Int, Lesson, store.InMemory, LessonIndexes> = store.Table(),
   pub sample_accounts: List<Text> = [],  // ids, while the sample school is loaded
+  wall_code: Text? = none,
 }
 
 pub State is store.Tables
@@ -109,7 +111,15 @@ pub State is saved_state.Stored {
   // is saved. Each `proved require` has `stet prove` show that no mutation can break that rule.
   fn rules(before: State, after: State, edit tx: Tx) {
     // A new table won't compile until it's listed here, as a reminder to give it a rule.
-    State { names: _, teams: _, learners: _, habits: _, lessons: _, sample_accounts: _ } = after
+    State {
+      names: _,
+      teams: _,
+      learners: _,
+      habits: _,
+      lessons: _,
+      sample_accounts: _,
+      wall_code: _,
+    } = after
 
     (is_tutor, is_head) = (tx.role >= Role.tutor.rank(), tx.role >= Role.head.rank())
     kept_names = tx.keeps_rule(
@@ -122,6 +132,11 @@ pub State is saved_state.Stored {
       is_head or has_same_teams(before, after),
     )
     proved require kept_teams
+    kept_wall = tx.keeps_rule(
+      "only the head tutor changes the wall link",
+      is_head or after.wall_code == before.wall_code,
+    )
+    proved require kept_wall
     kept_habits = tx.keeps_rule(
       "a learner never changes a habit or a lesson",
       is_tutor or has_same_habits_and_lessons(before, after),

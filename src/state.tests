@@ -56,6 +56,12 @@ test "only the head tutor changes the teams" {
   expect broken_by("m", :tutor, db => db.learners.remove("ben")) == rule
 }
 
+test "only the head tutor changes the wall link" {
+  expect broken_by("h", :head, db => { db.wall_code = "code" }) == ""
+  expect broken_by("m", each(:tutor, :learner), db => { db.wall_code = "code" })
+    == "only the head tutor changes the wall link"
+}
+
 test "a learner never changes a habit or a lesson" {
   rule = "a learner never changes a habit or a lesson"
   expect broken_by("m", :tutor, db => set_marks(edit db, "ben", "", habit_id: "new")) == ""
