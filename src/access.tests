@@ -110,7 +110,7 @@ const not_for_tutors = """
   /_calls/* except /_calls/account/* /_calls/reset/* /_calls/session /_calls/sign_out
   /_calls/agenda/* /_calls/board/* /_calls/habits/* /_calls/history/* /_calls/learners/list
   /_calls/learners/profile /_calls/lessons/* /_calls/marks/* /_calls/room/*
-  /_calls/sample/is_loaded /_calls/teams/list /_calls/wall/display
+  /_calls/sample/is_loaded /_calls/teams/list /_calls/wall/display /_calls/wall/is_signed_in
   """
 
 fn play_with_wall(scene: fn()) {

@@ -69,3 +69,6 @@ export query display(_user: User?, db: State, now: Now, code: Text) -> Display b
     }
   }))
 }
+
+// The wall warns of this, and doesn't say who it is.
+export query is_signed_in(user: User?) -> Bool by anyone { user is not none }

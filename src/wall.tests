@@ -1,9 +1,14 @@
 import tasks
-import server/scenarios { anonymous, kill, start, wait }
-import ./account { signed_in }
+import test_tabs { css, open_tab }
+import server/scenarios { anonymous, becomes_true, kill, start, wait }
+import ./account { sign_in_by_form, signed_in }
+import ./habit { Wording }
+import ./habits
 import ./history
+import ./lessons
 import ./main { play }
 import ./marks
+import ./people
 import ./sample { load_sample }
 import ./school { open_school }
 import ./wall
@@ -84,5 +89,97 @@ test "when the link is made twice at once, the second doesn't replace the first"
       statuses = tasks.map_index(2, i => heads[i].post_call(making).status())
       expect statuses.sorted() == [200, 400]
     })
+  })
+}
+
+// ## Through the page
+
+const dead_link = "This link no longer works."
+
+test "a visitor's wall moves live, outlasts a restart, and names no person or mistake"
+    with test_tabs {
+  play(() => {
+    school = open_school()
+    wording = Wording { title: "Muy or mucho", wrong: "", right: "" }
+    id = school.marta.send(Server.habits.add(school.ana_id, :bicho, wording))
+    tab = open_tab("/wall#{new_wall_code()}", browser: "wall")
+    expect tab.texts(css(".lane h2")) == ["Lobos", "Osos"]
+    expect tab.texts(css(".score strong")) == ["0", "0"]
+    expect tab.count(css("nav, a, button, form, .alert")) == 0
+
+    school.hear(id, "m m p")
+    expect becomes_true(3s, () => tab.texts(css(".score strong")) == ["1", "0"])
+    expect tab.texts(css(".score small")) == ["+1 this week"]
+
+    kill()
+    start([])
+    school.hear(school.add_habit(school.ben_id, :erre), "m m p")
+    expect becomes_true(10s, () => tab.texts(css(".score strong")) == ["1", "1"])
+    tab.reload()
+    expect tab.texts(css(".score small")) == ["+1 this week", "+1 this week"]
+
+    sent = tab.received_text()
+    expect sent.contains("Lobos")
+    for secret in ["Ana", "Marta", "Pablo", wording.title, id, school.ana_id, school.lobos] {
+      expect not sent.contains(secret)
+    }
+  })
+}
+
+test "an open wall drops the scores when its link is replaced or switched off" with test_tabs {
+  play(() => {
+    _ = open_school()
+    old_wall = open_tab("/wall#{new_wall_code()}", browser: "wall")
+    expect old_wall.count(css(".lane")) == 2
+    new_wall = open_tab("/wall#{new_wall_code()}", browser: "other wall")
+    expect becomes_true(3s, () => old_wall.texts(css("body")) == [dead_link])
+    expect new_wall.count(css(".lane")) == 2
+
+    signed_in("head").send(Server.wall.switch_off())
+    expect becomes_true(3s, () => new_wall.texts(css("body")) == [dead_link])
+    expect old_wall.texts(css("body")) == [dead_link]
+  })
+}
+
+test "a made-up link shows only that it doesn't work" with test_tabs {
+  play(() => {
+    (school, _) = (open_school(), new_wall_code())
+    tab = each(anonymous(), school.marta).open_tab(each("/wall", "/wall#made-up"))
+    expect tab.texts(css("body")) == [dead_link]
+  })
+}
+
+test "a tutor who opens the wall is warned, and signs out without leaving it" with test_tabs {
+  play(() => {
+    (_, address) = (open_school(), "/wall#{new_wall_code()}")
+    tab = open_tab("/lessons")
+    sign_in_by_form(tab, "marta", "a-password")
+    tab.visit(address)
+    expect tab.has_text(css(".alert"), "This browser is signed in")
+    expect tab.count(css("nav, a")) == 0 and not tab.screen().contains("Marta")
+
+    tab.click("Sign out")
+    expect tab.address() == address and tab.count(css(".alert")) == 0
+    expect tab.texts(css(".lane h2")) == ["Lobos", "Osos"]
+    tab.visit("/lessons")
+    expect tab.is_visible("Sign in")
+  })
+}
+
+test "the wall goes on moving when the session in its browser ends" with test_tabs {
+  play(() => {
+    school = open_school()
+    tab = school.ben.open_tab("/wall#{new_wall_code()}")
+    signed_in("head").send(Server.people.set_disabled(school.ben_id, true))
+    expect becomes_true(10s, () => tab.count(css(".alert")) == 0)
+    id = school.add_habit(school.ana_id, :erre)
+    for tutor in [school.marta, school.marta, school.pablo] {
+      lesson = tutor.send(Server.lessons.start([school.ana_id]))
+      _ = tutor.send(Server.marks.add(id, lesson, :clean))
+      tutor.send(Server.lessons.end(lesson))
+    }
+
+    expect becomes_true(10s, () => tab.texts(css(".score strong")) == ["1", "0"])
+    expect tab.count(css("dialog, .alert")) == 0
   })
 }

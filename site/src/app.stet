@@ -12,6 +12,7 @@ import ./lesson_screen
 import ./overview_screen
 import ./school_screen
 import ./reset_screens
+import ./wall_screen
 import ./sign_in { SignInForm }
 
 // The page's settings, which an ordinary app leaves as they are.

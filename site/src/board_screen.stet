@@ -1,39 +1,47 @@
-// The team board. It names no learner and no mistake, so a tutor can leave it on a wall.
+// The team board. It names no learner and no mistake, and the wall shows it too.
 import ../../src/account
-import ../../src/board { Standing }
+import ../../src/board
+import ../../src/wall { Total }
 import ./creature_art { CreatureArt, Sleeper }
 import ./layout { Shell }
 
 view BoardScreen() at "/" in Shell {
   live me = await Server.account.me()
   live standings = await Server.board.standings()
-  live total = @standings.sum(standing => standing.score)
+  live totals = @standings.map(it => Total { name: it.name, color: it.color, score: it.score, recent: it.recent })
+  live own_team = @standings.first_where(standing => standing.team_id == @me.team_id)?.name
+
+  <Scoreboard totals={@totals} own_team={@own_team}>
+    if @me.role is :head {
+      <a class="button primary" href="/school">"Set up the school"</a>
+    }
+  </Scoreboard>
+  <HowItWorks/>
+}
+
+// The children are shown while there are no teams.
+pub view Scoreboard(totals: [Total], own_team: Text? = none, children: view()) {
+  live retired = totals.sum(team => team.score)
 
   <header>
     <hgroup>
       <h1>"Team board"</h1>
-      <p>"{@total.with_noun("mistake", "mistakes")} retired across the school"</p>
+      <p>"{@retired.with_noun("mistake", "mistakes")} retired across the school"</p>
     </hgroup>
   </header>
-  if @standings.is_empty() {
-    <div class="empty">
-      <p>"There are no teams yet."</p>
-      if @me.role is :head {
-        <a class="button primary" href="/school">"Set up the school"</a>
-      }
-    </div>
+  if totals.is_empty() {
+    <div class="empty"><p>"There are no teams yet."</p>children()</div>
   }
-  <ol class="lanes" class.crowded={@standings.any(standing => standing.score > 40)}>
-    for standing in @standings {
+  <ol class="lanes" class.crowded={totals.any(team => team.score > 40)}>
+    for team in totals {
       // Teams with the same score share a place.
-      place = 1 + @standings.count(other => other.score > standing.score)
-      <Lane standing={standing} place={place} is_mine={@me.team_id == standing.team_id}/>
+      place = 1 + totals.count(other => other.score > team.score)
+      <Lane standing={team} place={place} is_mine={own_team == team.name}/>
     }
   </ol>
-  <HowItWorks/>
 }
 
-view Lane(standing: Standing, place: Int, is_mine: Bool) {
+view Lane(standing: Total, place: Int, is_mine: Bool) {
   <li class="lane team-{standing.color.name}">
     <span class="place" class.leader={place == 1 and standing.score > 0}>"{place}"</span>
     <div class="name">

@@ -1,0 +1,1 @@
+.wall { max-width: 90rem }
