@@ -183,3 +183,47 @@ test "the wall goes on moving when the session in its browser ends" with test_ta
     expect tab.count(css("dialog, .alert")) == 0
   })
 }
+
+test "the head tutor makes the wall link, copies it, replaces it and switches it off"
+    with test_tabs {
+  play(() => {
+    _ = open_school()
+    office = signed_in("head").open_tab("/school")
+    expect not office.is_visible("Copy link")
+    office.click("Make a wall link")
+    office.click("Copy link")
+    first = office.copied() else panic("it was copied")
+    expect first == office.value("Wall link") and first.starts_with("http")
+    wall_tab = open_tab(path_of(first), browser: "wall")
+    expect wall_tab.count(css(".lane")) == 2
+
+    office.click("Replace")
+    office.click("Replace it")
+    expect becomes_true(3s, () => wall_tab.is_visible(dead_link))
+    wall_tab.visit(path_of(office.value("Wall link")))
+    expect wall_tab.count(css(".lane")) == 2
+
+    office.click("Switch off")
+    office.click("Switch it off")
+    expect becomes_true(3s, () => wall_tab.is_visible(dead_link))
+    expect office.is_visible("Make a wall link") and not office.is_visible("Copy link")
+  })
+}
+
+fn path_of(link: Str) -> Text {
+  "/wall{link.cut_text("/wall").1 else panic("it's a wall link")}"
+}
+
+test "no screen sends the wall link to a tutor, a learner or a visitor" with test_tabs {
+  play(() => {
+    (school, code) = (open_school(), new_wall_code())
+    expect signed_in("head").open_tab("/school").received_text().contains(code)
+    for i, person in [school.marta, school.ana, anonymous()] {
+      for address in ["/", "/school", "/lessons", "/learners", "/account", "/wall"] {
+        tab = person.open_tab(address, browser: "browser {i}")
+        expect not tab.received_text().contains(code)
+        tab.close()
+      }
+    }
+  })
+}

@@ -8,7 +8,13 @@ import ./layout { Shell }
 view BoardScreen() at "/" in Shell {
   live me = await Server.account.me()
   live standings = await Server.board.standings()
-  live totals = @standings.map(it => Total { name: it.name, color: it.color, score: it.score, recent: it.recent })
+  live totals = @standings.map(it => Total {
+    name: it.name,
+    color: it.color,
+    score: it.score,
+    recent: it.recent,
+  })
+
   live own_team = @standings.first_where(standing => standing.team_id == @me.team_id)?.name
 
   <Scoreboard totals={@totals} own_team={@own_team}>

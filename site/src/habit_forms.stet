@@ -85,7 +85,13 @@ pub view HabitEditor(card: Card, is_title_fixed: Bool, on.close) {
 }
 
 view WordingFields(edit wording: Draft<Wording>, is_title_fixed: Bool = false) {
-  <Field label="The mistake" value={edit @wording.title} required readonly={is_title_fixed} autofocus/>
+  <Field
+    label="The mistake"
+    value={edit @wording.title}
+    required
+    readonly={is_title_fixed}
+    autofocus
+  />
   if is_title_fixed {
     <small class="muted" role="status">
       "A tutor has marked this habit, so its title stays. You can still reword the examples."

@@ -29,7 +29,9 @@ view SignedInWarning() {
   if @is_signed_in == true {
     <div class="alert warning row" role="alert">
       <p>"This browser is signed in, so anyone who walks up to it can use that account."</p>
-      <button class="end" on.click={Server.sign_out("/wall#{router.fragment()}")}>"Sign out"</button>
+      <button class="end" on.click={Server.sign_out("/wall#{router.fragment()}")}>
+        "Sign out"
+      </button>
     </div>
   }
 }

@@ -1,0 +1,1 @@
+.row input { flex: 1 1 16rem; width: auto }
