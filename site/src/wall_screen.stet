@@ -10,6 +10,10 @@ import ./layout { Doorway }
 view WallScreen() at "/wall" {
   live display = Server.wall.display(router.fragment())
 
+  // The server draws the first screen without the code, so it mustn't call the link dead.
+  var is_in_browser = false
+  task arrive { @is_in_browser = true }
+
   task live { await Server.follow_changes() }
 
   <title>"Retired Mistakes"</title>
@@ -18,8 +22,10 @@ view WallScreen() at "/wall" {
       <SignedInWarning/>
       <Scoreboard totals={totals}/>
     </main>
-    some(:no_longer_works) => <main><Doorway><h1>"This link no longer works."</h1></Doorway></main>
-    none => {}
+    some(:no_longer_works) if @is_in_browser => <main>
+      <Doorway><h1>"This link no longer works."</h1></Doorway>
+    </main>
+    else => {}
   }
 }
 
