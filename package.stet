@@ -9,6 +9,8 @@ limits src/main.stet
   may edit ($DATA or data) including $MORE_DATA
   // That would leave a change out of the proofs of all the rules at once.
   nobody may use saved_state.Tx.skip_proof
+  // These would change the address of an account that has been accepted.
+  nobody may use members.change_name, backend.change_name
 
 // The sites that the page may load from or send to. It checks each address against this as it runs (stet doc NEEDS, Pages).
 limits site

@@ -10,7 +10,7 @@ import ./learners
 import ./lessons
 import ./main { play }
 import ./marks
-import ./people { new_learner, new_tutor }
+import ./people { new_learner, new_tutor, person_at }
 import ./school { open_school, usual_wording }
 import ./teams { add_team }
 import ./wall { new_wall_code }
@@ -132,6 +132,9 @@ fn set_up_users(name: Str) -> Customer {
   lesson = tutor.send(Server.lessons.start([learner_id, other_id]))
   tutor.send(Server.lessons.take_out(lesson, other_id))
   _ = head.send(Server.marks.add(habit_id, lesson, :clean))
+  (mistyped, corrected): (Text, Text) = ("nwe-{name}@example.com", "new-{name}@example.com")
+  head.send(Server.people.invite_tutor("new-{name}", mistyped))
+  _ = head.send(Server.people.correct_address(person_at(mistyped).id, Edit.of(mistyped, corrected)))
   Customer {
     people: [learner],
     staff: [copy head, copy tutor],

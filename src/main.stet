@@ -10,6 +10,7 @@ import server/compression
 import server/config
 import server/earlier_pages
 import server/http
+import server/members
 import server/private_rows
 import server/saved_state
 import ./people
@@ -24,6 +25,9 @@ claim never uses private_rows.read_as except [
   state.State.rules,
   state.State.invariants,
 ]
+
+// Nothing else changes an address, and that's proved to leave an accepted account's alone.
+claim never uses members.set_name except [people.Correction.save]
 
 fn main() {
   system.private_file_modes()  // so that this machine's other users can't read what it saves

@@ -1,9 +1,9 @@
 // What the head tutor does to other people's accounts. Head tutors can demote or disable each
 // other, but nobody can change their own account, so one is always left.
 //
-// Nothing here sets a password or an address, since whoever can do that can sign in as anyone, and
-// read what's private to them. People choose their own passwords, by a link that's mailed to them.
-import calls
+// Nothing here sets a password, or the address of an account that has been accepted, since whoever
+// can do that can sign in as its owner. People choose their own passwords, by a mailed link.
+import calls { Edit }
 import server/backend { After, Staff, Tx, User }
 import server/members
 import server/password_reset
@@ -109,6 +109,52 @@ Invitation is backend.Change {
         db.names_for(tutor).put(member.id, name)
       }
     }
+  }
+}
+
+// For someone who hasn't accepted. They're mailed a new link, and their earlier ones stop working.
+export mutation correct_address(_: Staff, id: Text, email: Edit<Text>) -> After<Correction, Text> {
+  account_mail.check_can_send()
+  After(Correction { id, email })
+}
+
+data Correction { id: Text, email: Edit<Text> }
+
+Correction is backend.Change {
+  fn save(self, staff: Staff, edit db: State, edit tx: Tx) -> Text {
+    claim identical(db, old db)
+    claim before members.set_name(_, id, _, _, _) {
+      old tx.role >= Role.head.rank()
+        and (old tx).members.get(id) is some(invitee)
+        and invitee.invited
+        and not invitee.disabled
+    }
+
+    access.check_is_head(tx.role)
+    member = tx.members.get(@id) else fail calls.not_found("That invitation has been withdrawn.")
+    if not member.invited {
+      fail calls.invalid("They have accepted their invitation, so their address stays.")
+    }
+
+    if member.disabled {
+      fail calls.invalid("This account is disabled. Enable it first.")
+    }
+
+    (email, permission) = (@email.over(member.name), members.as_staff(staff))
+
+    // That permission covers an invited head tutor only while they're demoted.
+    is_peer = member.role >= Role.head.rank()
+    if is_peer {
+      members.set_role(edit tx, @id, Role.tutor.rank(), permission, database)
+    }
+
+    members.set_name(edit tx, @id, email, permission, database)
+    if is_peer {
+      members.set_role(edit tx, @id, member.role, permission, database)
+    }
+
+    password_reset.queue_code(edit tx, @id, database)
+    email
   }
 }
 
