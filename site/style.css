@@ -29,6 +29,9 @@ main.flow h2 { font-size: 1.25rem }
 .tiles { display: grid; grid-template-columns: repeat(auto-fill, minmax(min(16rem, 100%), 1fr)); gap: 1rem; padding: 0; list-style: none }
 .tiles:empty { display: none }
 
+/* A row's dialog would otherwise take its cell's alignment. */
+td dialog { text-align: start; white-space: normal }
+
 /* Toasts go over the top bar, away from the buttons that a tutor is about to tap. */
 .toasts { --toasts-inset: .5rem .5rem auto auto }
 

@@ -381,3 +381,34 @@ test "when an invitation is accepted and corrected at once, just one of those ha
     })
   })
 }
+
+test "the head tutor corrects an address from its menu, but not once it has been accepted"
+    with scenarios, test_tabs {
+  play(() => {
+    _ = mistype_cy(add_team("Lobos"))
+    (office, since) = (signed_in("head").open_tab("/school"), checkpoint())
+    office.click("Change Cy")
+    office.click("Correct address")
+    expect office.value("Email") == "yc@example.com"
+    office.type("Email", "head@example.com")
+    office.click("Save and send link")
+    expect office.has_text(css("dialog"), "already has an account")
+    office.type("Email", "cy@example.com")
+    office.click("Save and send link")
+    expect office.is_visible("A new link is on its way to cy@example.com.")
+    row: List<Text> = ["Cy", "cy@example.com", "Learner, B2", "Lobos"]
+    expect office.texts(css("tbody tr:first-child td"))[..5] == row + ["Invited"]
+
+    office.click("Change Cy")
+    office.click("Correct address")
+    office.type("Email", "other@example.com")
+    _ = accept("cy", since)
+    wait(5s)
+    office.click("Save and send link")
+    expect office.has_text(css("dialog"), "They have accepted their invitation")
+    office.click("Cancel")
+    expect office.texts(css("tbody tr:first-child td"))[..5] == row + ["Active"]
+    office.click("Change Cy")
+    expect office.is_visible("Disable") and not office.is_visible("Correct address")
+  })
+}

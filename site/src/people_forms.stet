@@ -1,9 +1,10 @@
-// The dialogs in which the head tutor invites someone, or edits a learner.
+// The dialogs in which the head tutor invites someone, edits a learner or corrects an address.
 import editing { Draft }
 import widgets/dialog { Dialog }
+import widgets/toasts
 import ../../share/level { Level }
 import ../../src/learners { Details }
-import ../../src/people
+import ../../src/people { Person }
 import ../../src/teams { Team }
 import ./layout { Field, FormButtons }
 
@@ -59,6 +60,29 @@ pub view LearnerEditor(id: Str, details: Details, all_teams: [Team], on.close) {
       <LearnerFields learner={edit @draft} all_teams={all_teams}/>
       <small class="muted">"A learner who changes team takes their points along."</small>
       <FormButtons submit="Save" on.cancel={on.close()}/>
+    </form>
+  </Dialog>
+}
+
+pub view AddressEditor(person: Person, on.close) {
+  var draft = Draft.of(person.email)
+
+  <Dialog aria-label="Correct an address" on.close={on.close()}>
+    <form
+      edits={edit @draft}
+      key={person.id}
+      on.submit={
+        await Server.people.correct_address(person.id, form)
+        toasts.show("A new link is on its way to {@draft.text()}.")
+        await on.close()
+      }
+    >
+      <h2>"Correct {person.name}'s address"</h2>
+      <Field label="Email" type="email" value={edit @draft} required autofocus autocomplete="off"/>
+      <small class="muted">
+        "A new link goes to this address, and their earlier links stop working."
+      </small>
+      <FormButtons submit="Save and send link" on.cancel={on.close()}/>
     </form>
   </Dialog>
 }

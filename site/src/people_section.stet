@@ -6,7 +6,7 @@ import widgets/menus { Menu, MenuItem }
 import widgets/toasts
 import ../../src/people { Person }
 import ../../src/teams { Team }
-import ./people_forms { InviteLearner, InviteTutor, LearnerEditor }
+import ./people_forms { AddressEditor, InviteLearner, InviteTutor, LearnerEditor }
 
 data Row { id: Text, name: Text, email: Text, role: Text, team: Text, account: Text }
 
@@ -83,6 +83,7 @@ fn invite_again(person: Person) {
 
 view PersonMenu(person: Person, all_teams: [Team]) {
   var is_editing = false
+  var is_correcting = false
 
   <Menu class="ghost icon" aria-label="Change {person.name}">
     view label() { <Icon name={icons.ellipsis}/> }
@@ -100,11 +101,15 @@ view PersonMenu(person: Person, all_teams: [Team]) {
     </MenuItem>
     if person.is_invited and not person.is_disabled {
       <MenuItem on.click={await invite_again(person)}>"Send a new link"</MenuItem>
+      <MenuItem on.click={@is_correcting = true}>"Correct address"</MenuItem>
     }
     if person.is_invited {
       <MenuItem on.click={await Server.people.withdraw(person.id)}>"Withdraw invitation"</MenuItem>
     }
   </Menu>
+  if @is_correcting {
+    <AddressEditor person={person} on.close={@is_correcting = false}/>
+  }
   if @is_editing and person.learner is some(details) {
     <LearnerEditor
       id={person.id}
