@@ -42,7 +42,7 @@ The scoreboard:
 - "This week" on the board counts the points that a team still has and won in the last seven days.
 - There's one wall link at most, and none at first. A head tutor can make it, copy it, replace it or switch it off. Nothing else ends it: not time, a restart, clearing the sample or its maker's leaving.
 - Whoever opens the wall link sees the team board, moving live, with no sign-in and no menu. If that browser is signed in, the page warns of it and offers to sign out, staying on the board.
-- A wall link that was replaced, switched off or made up shows only that it no longer works, also on a screen that's already open.
+- A wall link that was replaced, switched off or made up shows only that it no longer works, also on a screen that's already open, and even in a browser that's signed in.
 - Tutors choose their own names, and may share one. The head tutor chooses learners'.
 - A learner who changes team takes their points along. A team can be removed only while it has no learners.
 - A learner's account never becomes a tutor's, nor a tutor's a learner's.

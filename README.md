@@ -6,7 +6,7 @@ The app can't detect the same mistake in other words. If a tutor gives a learner
 
     ADMIN_EMAIL=you@example.com ADMIN_PASSWORD=choose-a-password stet run --watch
 
-Open http://127.0.0.1:8081, sign in as that head tutor, and go to School. There you can load the sample school, whose people (such as pablo@sample.example and amy@sample.example) sign in with a password that you choose. Or add teams and invite people, whose links are printed until mail is set up. It needs Node 22.15 or later, and so does `stet test`.
+Open http://127.0.0.1:8081, sign in as that head tutor, and go to School. There you can load the sample school, whose people (such as pablo@sample.example and amy@sample.example) sign in with a password that you choose. Or add teams and invite people, whose links are printed until mail is set up. School also has the wall link, which shows the board on a screen that nobody has signed in to. It needs Node 22.15 or later, and so does `stet test`.
 
 ## What's proved
 `stet prove` shows these for every input.
@@ -32,9 +32,15 @@ Open http://127.0.0.1:8081, sign in as that head tutor, and go to School. There 
 
 **Invitations**
 - An invitation never changes the name, level or team of someone who's already there, even if they haven't accepted theirs. That it leaves their role alone is only tested.
+- An address changes only when a head tutor corrects it, for someone who hasn't accepted and isn't disabled. That changes no name, level, team, habit, mark or lesson.
+
+**The wall link**
+- Only a head tutor can fetch it, and any query that's added later has to show that its caller is one to read it.
+- The wall is sent the board exactly when its code is the current one. Replacing the link leaves only the new code working, and switching it off leaves none.
+- That board has every team once, with its own name, color and score.
 
 **Every change,** including those that are added later. These are checked again as each one is saved.
-- A learner never changes a habit, a mark or a lesson. Only a head tutor changes the teams, who is on them, or someone else's name.
+- A learner never changes a habit, a mark or a lesson. Only a head tutor changes the teams, who is on them, the wall link or someone else's name.
 - A tutor makes and undoes only their own marks. A new mark has the time of its tap, and is in a lesson that's under way with that learner in it.
 - A mark is never rewritten, and a habit isn't removed while any of its marks stands. A habit keeps its learner and its creature, and keeps its title while any of its marks stands.
 - A learner is never given a habit twice: no new or retitled habit has the same title as another of theirs, or the same creature unless that's a Bicho. That titles are the same when they differ only in capitals or white space is only tested.
@@ -44,7 +50,7 @@ Open http://127.0.0.1:8081, sign in as that head tutor, and go to School. There 
 ### Where the proofs stop
 - **The sample school** may bring a made-up history and replace lessons that were left over, and clearing it may remove marks and lessons. It's proved that only a head tutor loads it, into an empty school, and that loading it keeps the rules for every change, with that exemption. Five are only checked as it's saved: that a learner is in one lesson at a time and in order, is never given a habit twice, and stays in any lesson with their marks, that every habit belongs to a learner, and that every standing mark has its lesson. slow/sample_proofs.sh tests that the prover notices if the sample loses its exemption.
 - **That a slip leaves a habit unretired, and that a tutor's list of habits is exact,** rest on every standing mark having its lesson. Every change keeps that true, and a new release tests it on the data that's already there.
-- They take the server library's word for who is calling and at what time, that `Staff` refuses a learner, and that changes are saved whole and one at a time. They don't rule out a panic, which saves nothing, and they say nothing of how long a reply takes.
+- They take the server library's word for who is calling and at what time, for who has accepted an invitation, that `Staff` refuses a learner, and that changes are saved whole and one at a time. They don't rule out a panic, which saves nothing, and they say nothing of how long a reply takes.
 
 ## What's only checked as each change is saved
 - A learner's account never becomes a tutor's, nor a tutor's a learner's.
@@ -55,6 +61,8 @@ Open http://127.0.0.1:8081, sign in as that head tutor, and go to School. There 
 - **That the other valid requests are accepted,** such as starting a lesson or adding a habit. src/model.tests compares the server with a plain model on generated lessons, taps, undos, waits, restarts and changes of the clock.
 - **That a tap is saved just once,** with two tutors at once, lost replies, crashes and restarts.
 - **That two habits in older data whose titles now count as the same can still be marked, and score.** That a new release starts on such data was only tried by hand.
+- **That a corrected address** is valid and free, gets a link, ends the earlier links, frees the old address and keeps its role, even if the invitation is accepted at the same moment. The server library does most of that.
+- **That the wall is sent nothing else** but each team's points this week and whether its browser is signed in, and that its link lasts. Its code is 128 random bits, and is saved as it is so that it can be copied again, so a backup has it too.
 - **That a head tutor is always left,** even if two demote or disable each other at once.
 - **That a flood of taps in one lesson doesn't slow the board.** Nothing limits how many lessons a habit is marked in, and its history takes longer with each.
 - **The rest of privacy:** the accounts and their email addresses, which the server library keeps, what a visitor is sent, and that the board tells nothing beyond each team's points. Tests call every route as each kind of person, and compare all that an outsider is sent with and without a secret.
