@@ -127,14 +127,17 @@ fn set_up_users(name: Str) -> Customer {
     (new_learner(name, team_id), new_learner("old-{name}", team_id))
   expect signed_out.post("/_calls/sign_out", "").status() == 204
   ((tutor, _), (leaver, leaver_id)) = (new_tutor("tutor-{name}"), new_tutor("left-{name}"))
+
+  // This keeps the address, so that the tests can send it again.
+  email: Text = "new-{name}@example.com"
+  head.send(Server.people.invite_tutor("new-{name}", email))
+  _ = head.send(Server.people.correct_address(person_at(email).id, Edit.of(email, email)))
+
   wording = Wording { title: "A habit of {name}", wrong: "", right: "" }
   habit_id = tutor.send(Server.habits.add(learner_id, :bicho, wording))
   lesson = tutor.send(Server.lessons.start([learner_id, other_id]))
   tutor.send(Server.lessons.take_out(lesson, other_id))
   _ = head.send(Server.marks.add(habit_id, lesson, :clean))
-  (mistyped, corrected): (Text, Text) = ("nwe-{name}@example.com", "new-{name}@example.com")
-  head.send(Server.people.invite_tutor("new-{name}", mistyped))
-  _ = head.send(Server.people.correct_address(person_at(mistyped).id, Edit.of(mistyped, corrected)))
   Customer {
     people: [learner],
     staff: [copy head, copy tutor],
