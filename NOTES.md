@@ -8,7 +8,7 @@ Who may see and do what:
 - A **visitor** sees nothing but the forms for signing in, unless they have the wall link. Nobody joins without an invitation.
 - The **wall link** tells nothing beyond each team's name, color and points, and can change nothing. It can't be guessed, and only a head tutor is sent it.
 - A **learner** sees their own habits and their history, and each team's totals. They see nothing about any other learner, not even who is on their team. A total can still tell them something: on a team of two, the points that aren't mine are yours.
-- A **tutor** sees every learner's habits, adds habits, runs lessons and makes marks.
+- A **tutor** sees every learner's habits, adds habits, sets them aside and brings them back, runs lessons and makes marks.
 - A **head tutor** is a tutor who also manages the teams, the people and the wall link, and can load the sample school.
 - Nobody can change the address of an account that has been accepted.
 
@@ -20,10 +20,13 @@ The scoreboard:
 5. A learner never awards a point: they can't make or undo a mark, or change a habit, a lesson or a team.
 6. A mark is in the name of the tutor who made it. Only they can undo it, and not even the head tutor can do it for them.
 7. A mark is never rewritten. One that's undone stops counting, and stays in the history.
-8. A mark is made during a lesson that the learner is in, and has the time of its tap. Any tutor's tap in such a lesson is accepted.
+8. A mark is made during a lesson that the learner is in, and has the time of its tap. Any tutor's tap in such a lesson is accepted, except Clean on a habit that's set aside.
 9. A learner is in one lesson at a time, and attends lessons in the order that they started. A lesson that was ended is never reopened, and none is under way once one of its learners is in a later one.
 10. A learner is never given the same habit twice, which would score twice. Two are the same if their titles differ only in capitals or white space, or they have the same creature other than a Bicho. If older data already has two such titles, both habits can still be marked, have their examples reworded, and score.
 11. A habit keeps its learner and its creature, and keeps its title for as long as any of its marks stands.
+12. While a habit is set aside, it isn't retired and gains no clean mark.
+13. Setting a habit aside or bringing it back changes no mark and no team's score, and a learner can do neither.
+14. No habit is added at large or brought back while its learner has five at large, even when two tutors try at once. A habit is at large if it's neither retired nor set aside.
 
 ## Other rules that people will notice
 - A lesson in which a habit slipped isn't a clean lesson, whichever was tapped first. So a habit that retires and slips in one lesson isn't shown as "Came back".
@@ -32,7 +35,14 @@ The scoreboard:
 - A learner can be taken out of a lesson only while none of their marks in it stands. It's then as if they hadn't been there, so they can join an earlier one that's still under way.
 - A lesson that nobody ends is over after three hours. Its marks can still be undone.
 - If the server's clock is set back, a lesson that had run out gets that time back, unless one of its learners is in a later lesson.
-- A learner is given a new habit only while fewer than five of theirs are at large. A relapse or an undo can take them past five.
+- A relapse or an undo can take a learner past five at large.
+- Any tutor can set aside a habit that isn't retired, in a lesson or outside one, and there's no limit on how many. It keeps its marks, progress and history. Any tutor can bring it back, and nothing comes back by itself. Setting aside one that's already aside, or bringing back one that isn't, is accepted and changes nothing.
+- A new habit can be added as set aside. With five at large that's the only choice, and the form says so beforehand.
+- A habit that's set aside can slip, which restarts its count and leaves it aside. It's reworded and removed like any other. Giving it again is refused, saying that it's set aside.
+- An undo that retires a habit that's set aside scores, and it's then no longer aside, so a later slip puts it at large.
+- A habit's history shows each time that it was set aside, brought back or retired from there by an undo, with the tutor and the date. Adding it as set aside counts as setting it aside.
+- Habits that are set aside are left out of a tutor's list before a lesson, and out of "Still to retire", "Need a second listener" and "Came back". Learners counts them and shows them apart, and they still count toward which mistake is listed first. A learner's page has them under "For later".
+- During a lesson, a tutor can add a habit, set one aside or bring one back on its screen, which keeps the learners' names in view. Habits that are set aside are folded behind a line with their number, and so are those that were retired as it began. One that retires or comes back stays where it was, so that its buttons don't move. An ended lesson shows all that was marked in it.
 - Any tutor can reword a habit's two examples at any time. A request that also changes a title that has to stay is refused whole, and the form says why beforehand.
 - A habit can be removed only while none of its marks stands. Its undone marks go with it.
 - A learner who is disabled has left: they are no longer offered for lessons or listed under Learners. Their team keeps their points.
@@ -41,7 +51,7 @@ The scoreboard:
 - An invitation can't be withdrawn while that learner has habits.
 - "This week" on the board counts the points that a team still has and won in the last seven days.
 - There's one wall link at most, and none at first. A head tutor can make it, copy it, replace it or switch it off. Nothing else ends it: not time, a restart, clearing the sample or its maker's leaving.
-- Whoever opens the wall link sees the team board, moving live, with no sign-in and no menu. If that browser is signed in, the page warns of it and offers to sign out, staying on the board.
+- Whoever opens the wall link sees the team board, moving live, with no sign-in and no menu. The board fills the screen. If that browser is signed in, the page warns of it and offers to sign out, staying on the board.
 - A wall link that was replaced, switched off or made up shows only that it no longer works, also on a screen that's already open, and even in a browser that's signed in.
 - Tutors choose their own names, and may share one. The head tutor chooses learners'.
 - A learner who changes team takes their points along. A team can be removed only while it has no learners.
