@@ -138,6 +138,8 @@ fn set_up_users(name: Str) -> Customer {
   lesson = tutor.send(Server.lessons.start([learner_id, other_id]))
   tutor.send(Server.lessons.take_out(lesson, other_id))
   _ = head.send(Server.marks.add(habit_id, lesson, :clean))
+  tutor.send(Server.habits.set_aside(habit_id))
+  tutor.send(Server.habits.bring_back(habit_id))
   Customer {
     people: [learner],
     staff: [copy head, copy tutor],

@@ -54,6 +54,7 @@ export query within_reach(user: User, db: State) -> List<Card> {
       (any card in result { card.id == id })
         == (db.saved_habit(id) is some(found)
           and db.is_enrolled(found.learner_id)
+          and not db.is_aside(id)
           and retirement.is_one_tap_away(found.habit.marks, user.id))
     }
   }
@@ -64,6 +65,7 @@ export query within_reach(user: User, db: State) -> List<Card> {
       (any card in result { card.id == id and card.stage is :needs_second_listener })
         == (db.saved_habit(id) is some(found)
           and db.is_enrolled(found.learner_id)
+          and not db.is_aside(id)
           and retirement.awaits_listener(found.habit.marks, user.id))
     }
   }
@@ -71,7 +73,7 @@ export query within_reach(user: User, db: State) -> List<Card> {
   tutor = Tutor.of(user)
   next = lessons.next_number(db, tutor)
   access.current_habits(db, tutor)
-    .filter(found => retirement.would_retire(found.habit.marks, user.id, next))
+    .filter(found => found.habit.would_retire(user.id, next))
     .map(found => cards.card(db, user, found))
 }
 

@@ -14,6 +14,7 @@ pub data Card {
   creature: Creature,
   wording: Wording,
   stage: Stage,
+  is_aside: Bool,
   has_relapsed: Bool,
   clean_lessons: Int,     // since the last slip
   listeners: List<Text>,  // the names of the tutors who heard those
@@ -36,6 +37,7 @@ pub fn card(db: State, user: User, found: Found) -> Card {
     creature: habit.creature,
     wording: habit.wording,
     stage: retirement.stage(habit.marks),
+    is_aside: habit.is_aside(),
     has_relapsed: retirement.has_relapsed(habit.marks),
     clean_lessons: streak.lessons.size,
     listeners: streak.listeners.map(tutor_id => account.name_of(db, user, tutor_id)),
@@ -48,4 +50,5 @@ pub spec fn shows(shown: Card, found: Found) -> Bool {
     and shown.creature == found.habit.creature
     and shown.wording == found.habit.wording
     and shown.stage == retirement.stage(found.habit.marks)
+    and shown.is_aside == found.habit.is_aside()
 }

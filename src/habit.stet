@@ -1,7 +1,7 @@
 // A learner's habit, as it's saved.
 import unicode
 import ../share/creatures { Creature }
-import ./retirement { Mark }
+import ./retirement { LessonNumber, Mark }
 
 pub type Title = Text
   where not it.is_blank() and it.char_count() <= 60, "Name the mistake, in up to 60 characters."
@@ -13,9 +13,29 @@ pub type Example = Text where it.char_count() <= 120, "Keep the example to 120 c
 
 pub data Wording { title: Title, wrong: Example, right: Example }
 
-// Marks are only ever added to the end, so a mark's position identifies it.
-pub data Habit { creature: Creature, wording: Wording, marks: List<Mark> = [] }
+// A habit stops being set aside when a tutor brings it back, or when their undo retires it.
+pub type MoveKind = set_aside | brought_back | retired_by_undo
+
+pub data Move { kind: MoveKind, tutor_id: Text, at: Moment }
+
+// Marks and moves are only ever added to the end, so a position identifies one.
+pub data Habit {
+  creature: Creature,
+  wording: Wording,
+  marks: List<Mark> = [],
+  moves: List<Move> = [],
+}
 
 pub fn Habit.is_retired(self) -> Bool { retirement.is_retired(@marks) }
 
+pub fn Habit.is_aside(self) -> Bool { @moves.last() is some(move) and move.kind is :set_aside }
+
+// Whether it holds one of its learner's few places.
+pub fn Habit.is_at_large(self) -> Bool { not @is_aside() and not @is_retired() }
+
 pub fn Habit.has_standing_marks(self) -> Bool { @marks.any(mark => not mark.is_undone) }
+
+// Whether a tap on Clean by this tutor in this lesson would retire it.
+pub fn Habit.would_retire(self, tutor_id: Str, lesson: LessonNumber) -> Bool {
+  not @is_aside() and retirement.would_retire(@marks, tutor_id, lesson)
+}

@@ -18,11 +18,15 @@ fn keeps_marked_titles(before: State, after: State) -> Bool {
   })
 }
 
-fn adds_habits_within_limit(before: State, after: State) -> Bool {
+// A relapse or an undo can take a learner past the limit, so this only looks at a habit that's new
+// or was set aside.
+fn fills_places_within_limit(before: State, after: State) -> Bool {
   after.habits.all_changes(before.habits, (_, old_row, new_row) => {
-    (none, some(stored)) = (old_row, new_row) else return true
-    ids = after.habits.all_with_key(it => it.learner, stored.owner).keys()
-    ids.count(id => not retirement.is_retired(marks_of(after.habits.get(id)))) <= max_at_large
+    stored = new_row else return true
+    if old_row is some(was) and not inside(was).is_aside() { return true }
+    if not inside(stored).is_at_large() { return true }
+    own = after.habits.all_with_key(it => it.learner, stored.owner).to_list()
+    own.count(((_, other)) => inside(other).is_at_large()) <= max_at_large
   })
 }
 

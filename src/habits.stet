@@ -1,11 +1,11 @@
-// How tutors give a learner a habit to beat, reword it, or take it away.
+// How tutors give a learner a habit to beat, reword it, set it aside for later, or take it away.
 import calls { Edit }
 import server/backend { Staff, Tx }
 import ../share/creatures { Creature }
 import ../share/goal { max_at_large }
 import ./access { Found, Tutor }
 import ./account
-import ./habit { Habit, Wording, title_key }
+import ./habit { Habit, Move, Wording, title_key }
 import ./state { State }
 
 export mutation add(
@@ -20,9 +20,7 @@ export mutation add(
   others = access.habits_of(db, tutor.user, learner_id)
   (name, added) = (account.name_of(db, tutor.user, learner_id), Habit { creature, wording })
   check_is_new(added, others, name)
-  if others.count(other => not other.habit.is_retired()) >= max_at_large {
-    fail calls.invalid("{name} has enough creatures at large. Retire one before you add another.")
-  }
+  check_has_place(others, name)
 
   id = tx.new_id()
   db.habits_for(tutor).insert(id, state.wrapped(learner_id, added))
@@ -47,6 +45,33 @@ export mutation reword(staff: Staff, edit db: State, id: Text, change: Edit<Word
   wording
 }
 
+export mutation set_aside(staff: Staff, edit db: State, edit tx: Tx, id: Text) {
+  tutor = Tutor.of_staff(staff)
+  Found { learner_id, habit: saved, .. } = access.habit(db, tutor.user, id)
+  if saved.is_aside() { return }
+  if saved.is_retired() {
+    fail calls.invalid("This habit has retired, so it can't be set aside.")
+  }
+
+  var moved = copy saved
+  moved.moves.push(Move { kind: :set_aside, tutor_id: tx.user_id, at: tx.now })
+  db.habits_for(tutor).put(id, state.wrapped(learner_id, moved))
+}
+
+export mutation bring_back(staff: Staff, edit db: State, edit tx: Tx, id: Text) {
+  tutor = Tutor.of_staff(staff)
+  Found { learner_id, habit: saved, .. } = access.habit(db, tutor.user, id)
+  if not saved.is_aside() { return }
+  check_has_place(
+    access.habits_of(db, tutor.user, learner_id),
+    account.name_of(db, tutor.user, learner_id),
+  )
+
+  var moved = copy saved
+  moved.moves.push(Move { kind: :brought_back, tutor_id: tx.user_id, at: tx.now })
+  db.habits_for(tutor).put(id, state.wrapped(learner_id, moved))
+}
+
 // This is for a habit that was added by mistake.
 export mutation remove(staff: Staff, edit db: State, id: Text) {
   tutor = Tutor.of_staff(staff)
@@ -55,6 +80,14 @@ export mutation remove(staff: Staff, edit db: State, id: Text) {
   }
 
   db.habits_for(tutor).remove(id)
+}
+
+fn check_has_place(habits: [Found], learner_name: Str) {
+  if habits.count(found => found.habit.is_at_large()) >= max_at_large {
+    fail calls.invalid(
+      "{learner_name} has enough creatures at large. Retire one or set one aside first."
+    )
+  }
 }
 
 // A second copy of a habit would score twice for one mistake. Only a Bicho, which can stand for

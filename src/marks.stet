@@ -4,6 +4,7 @@ import calls
 import server/backend { Staff, Tx }
 import ./access { Found, Tutor }
 import ./account
+import ./habit { Move }
 import ./lessons
 import ./retirement { LessonNumber, Mark, MarkKind }
 import ./roles { Role }
@@ -26,6 +27,7 @@ export mutation add(
     and (old db).saved_habit(habit_id) is some(found)
     and (old db).attends(found.learner_id, lesson)
     and (old db).is_under_way(lesson, old tx.now)
+    and (kind is :slip or not found.habit.is_aside())
   claim succeeds == is_valid
 
   // Whatever the clock has done, one conversation can't be counted in two lessons.
@@ -42,7 +44,8 @@ export mutation add(
   claim if succeeds {
     db.saved_marks(habit_id)
         == was + [Mark { kind, tutor_id: old tx.user_id, lesson, at: old tx.now }]
-      and db.differs_only_in_marks(old db, habit_id)
+      and db.saved_moves(habit_id) == (old db).saved_moves(habit_id)
+      and db.differs_only_in_history(old db, habit_id)
   }
 
   claim if succeeds {
@@ -60,6 +63,10 @@ export mutation add(
   Found { learner_id, habit: saved, .. } = access.habit(db, tutor.user, habit_id)
   if not lessons.under_way(db, tutor, lesson, tx.now).learner_ids.has(learner_id) {
     fail calls.invalid("{account.name_of(db, tutor.user, learner_id)} isn't in this lesson.")
+  }
+
+  if kind is :clean and saved.is_aside() {
+    fail calls.invalid("This habit is set aside. Bring it back before you mark it clean.")
   }
 
   var marked = copy saved
@@ -82,7 +89,18 @@ export mutation undo(
   claim if succeeds {
     db.saved_marks(habit_id)
         == was.with_item_at(position, Mark { ..was[position], is_undone: true })
-      and db.differs_only_in_marks(old db, habit_id)
+      and db.differs_only_in_history(old db, habit_id)
+  }
+
+  // A habit that's set aside stays there, unless this retires it.
+  spec moves = (old db).saved_moves(habit_id)
+  claim if succeeds {
+    if (old db).is_aside(habit_id) and retirement.meets_the_rule(db.saved_marks(habit_id)) {
+      db.saved_moves(habit_id)
+        == moves + [Move { kind: :retired_by_undo, tutor_id: old tx.user_id, at: old tx.now }]
+    } else {
+      db.saved_moves(habit_id) == moves
+    }
   }
 
   claim if succeeds { describes(result, was, db.saved_marks(habit_id)) }
@@ -98,6 +116,10 @@ export mutation undo(
 
   var corrected = copy saved
   corrected.marks[position].is_undone = true
+  if corrected.is_aside() and corrected.is_retired() {
+    corrected.moves.push(Move { kind: :retired_by_undo, tutor_id: tx.user_id, at: tx.now })
+  }
+
   db.habits_for(tutor).put(habit_id, state.wrapped(learner_id, corrected))
   effect(saved.is_retired(), corrected.is_retired())
 }

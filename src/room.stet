@@ -51,7 +51,7 @@ fn tally(db: State, user: User, found: Found, number: LessonNumber) -> Tally {
     cleans: marks.count(mark => mark.lesson == number and mark.stands_as(:clean)),
     slips: marks.count(mark => mark.lesson == number and mark.stands_as(:slip)),
     was_retired: retirement.was_retired_before(marks, number),
-    would_retire: retirement.would_retire(marks, user.id, number),
+    would_retire: found.habit.would_retire(user.id, number),
     undoable: own_position.map(position => OwnMark { position, kind: marks[position].kind }),
   }
 }

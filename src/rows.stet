@@ -147,14 +147,20 @@ pub spec fn State.saved_marks(self, id: Text) -> [Mark] {
   if @saved_habit(id) is some(found) { found.habit.marks } else { [] }
 }
 
-// Whether this is `before` with nothing changed but one habit's marks.
-pub spec fn State.differs_only_in_marks(self, before: State, id: Text) -> Bool {
+pub spec fn State.saved_moves(self, id: Text) -> [Move] {
+  if @saved_habit(id) is some(found) { found.habit.moves } else { [] }
+}
+
+pub spec fn State.is_aside(self, id: Text) -> Bool { @saved_moves(id).last()?.kind == :set_aside }
+
+// Whether this is `before` with nothing changed but one habit's marks and moves.
+pub spec fn State.differs_only_in_history(self, before: State, id: Text) -> Bool {
   identical(self, State { ..before, habits: @habits })
     and @habits.differs_only_at(before.habits, id)
     and before.saved_habit(id) is some(was)
     and @saved_habit(id) is some(now)
     and now.learner_id == was.learner_id
-    and now.habit == (Habit { ..was.habit, marks: now.habit.marks })
+    and now.habit == (Habit { ..was.habit, marks: now.habit.marks, moves: now.habit.moves })
 }
 
 // Whether everyone in `before` still has their name, and any level and team.

@@ -4,6 +4,7 @@ import ../share/creatures { Creature }
 import ./cards { Card }
 import ./habit { Wording }
 import ./habits
+import ./history
 import ./learners
 import ./lessons
 import ./marks
@@ -47,6 +48,10 @@ pub fn School.add_habit(self, learner_id: Str, creature: Creature) -> Text {
 
 pub fn School.cards(self, learner_id: Str) -> List<Card> {
   @marta.send(Server.learners.profile(learner_id)).cards
+}
+
+pub fn School.card(self, habit_id: Str) -> Card {
+  @marta.send(Server.history.of_habit(habit_id)).card
 }
 
 // Marta starts a lesson with both learners.

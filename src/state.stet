@@ -11,7 +11,7 @@ import server/store
 import ../share/goal { max_at_large }
 import ../share/level { Level }
 import ./access { Found, Head, Tutor }
-import ./habit { Habit }
+import ./habit { Habit, Move }
 import ./retirement { Mark }
 import ./roles { Role }
 
@@ -203,8 +203,8 @@ pub State is saved_state.Stored {
       only_guard: loads_sample,
     )
     tx.guard_rule(
-      "a new habit leaves its learner with only a few at large",
-      adds_habits_within_limit(before, after),
+      "a habit that's added at large or brought back leaves its learner with only a few at large",
+      fills_places_within_limit(before, after),
     )
   }
 

@@ -167,7 +167,7 @@ test "a new habit leaves its learner with only a few at large" {
   expect broken_by("m", :tutor, db => add_bichos(edit db, "ana", 4)) == ""
   expect broken_by("m", :tutor, db => add_bichos(edit db, "ben", 5)) == ""
   expect broken_by("m", :tutor, db => add_bichos(edit db, "ana", 5))
-    == "a new habit leaves its learner with only a few at large"
+    == "a habit that's added at large or brought back leaves its learner with only a few at large"
 }
 
 test "a learner is in one lesson at a time" {
