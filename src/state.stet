@@ -1,6 +1,6 @@
 // What the server saves. Rows are held in memory, and each change is synced to a log on disk before
 // the reply is sent.
-part habit_rules, lesson_rules, mark_rules, rows, school_rules
+part aside_rules, habit_rules, lesson_rules, mark_rules, rows, school_rules
 
 import sha256
 import server/backend { User }
@@ -194,6 +194,18 @@ pub State is saved_state.Stored {
       keeps_marked_titles(before, after),
     )
     proved require kept_titles
+    tx.guard_rule(
+      "a habit that's set aside gains no clean mark",
+      adds_no_clean_mark_aside(before, after),
+    )
+    tx.guard_rule(
+      "a habit's history has who set it aside or brought it back, and when",
+      records_moves(before, after, tx.user_id, tx.now),
+    )
+    tx.guard_rule(
+      "setting a habit aside or bringing it back changes no mark",
+      moves_without_marking(before, after),
+    )
 
     // This isn't an invariant, since older data may have two titles that now count as the same.
     keep_rule(
@@ -213,6 +225,7 @@ pub State is saved_state.Stored {
   fn invariants(before: State, after: State, edit checks: saved_state.Checks) {
     kept_teams = checks.keeps_rule("every learner is on a team", learners_have_teams(before, after))
     proved require kept_teams
+    checks.guard_rule("a habit that's set aside isn't retired", retires_none_aside(before, after))
 
     loads_sample = before.is_empty() and after.is_sample()
     keep_invariant(

@@ -1,7 +1,7 @@
 // These tests break each rule on purpose. The mutations never do, so nothing else would notice if a
 // rule were weakened or removed.
 import ../share/creatures { Creature }
-import ./habit { Wording }
+import ./habit { MoveKind, Wording }
 import ./retirement { marks_from }
 
 // Ana is in lesson 2, and has a habit that Marta ("m") and Pablo ("p") marked in lesson 1.
@@ -36,7 +36,10 @@ fn set_marks(edit db: State, learner_id: Str, script: Str, habit_id: Str = "erre
 
 // Returns the name of the first rule that the edit breaks, or "" if it breaks none.
 fn broken_by(user_id: Str, role: Role, make_edit: fn(edit State)) -> Text {
-  before = small_school()
+  broken_from(small_school(), user_id, role, make_edit)
+}
+
+fn broken_from(before: State, user_id: Str, role: Role, make_edit: fn(edit State)) -> Text {
   var after = copy before, tx = saved_state.fake_tx(user_id, Moment.epoch(), role.rank())
   make_edit(edit after)
   saved_state.run_rules(before, after, edit tx)
@@ -166,8 +169,72 @@ fn add_bichos(edit db: State, learner_id: Str, count: Int) {
 test "a new habit leaves its learner with only a few at large" {
   expect broken_by("m", :tutor, db => add_bichos(edit db, "ana", 4)) == ""
   expect broken_by("m", :tutor, db => add_bichos(edit db, "ben", 5)) == ""
-  expect broken_by("m", :tutor, db => add_bichos(edit db, "ana", 5))
-    == "a habit that's added at large or brought back leaves its learner with only a few at large"
+  expect broken_by("m", :tutor, db => add_bichos(edit db, "ana", 5)) == over_limit
+}
+
+const over_limit =
+  "a habit that's added at large or brought back leaves its learner with only a few at large"
+
+// Ana's habit, with these marks and with moves that Marta made.
+fn moved(script: Str, kinds: [MoveKind]) -> Habit {
+  moves = kinds.map(kind => Move { kind, tutor_id: "m", at: Moment.epoch() })
+  Habit { ..rolled_r(), marks: marks_from(script), moves }
+}
+
+// The first rule that Marta breaks by changing Ana's habit, while Ana has `others` more at large.
+fn broken_by_change(was: Habit, now: Habit, others: Int = 0) -> Text {
+  var before = small_school()
+  set_habit(edit before, "ana", was)
+  add_bichos(edit before, "ana", others)
+  broken_from(before, "m", :tutor, db => set_habit(edit db, "ana", now))
+}
+
+test "a habit that's brought back leaves its learner with only a few at large" {
+  (aside, back) = (moved("", [:set_aside]), moved("", [:set_aside, :brought_back]))
+  expect broken_by_change(aside, back, others: 4) == ""
+  expect broken_by_change(aside, back, others: 5) == over_limit
+  expect broken_by_change(moved("", []), aside, others: 6) == ""
+}
+
+test "a habit that's set aside isn't retired" {
+  (rule, slipped, undone) =
+    ("a habit that's set aside isn't retired", "m1 m2 p3 m4!", "m1 m2 p3 (m4!)")
+  expect broken_by_change(moved(undone, []), moved(undone, [:set_aside])) == rule
+  aside = moved(slipped, [:set_aside])
+  expect broken_by_change(aside, moved(undone, [:set_aside])) == rule
+  expect broken_by_change(aside, moved(undone, [:set_aside, :retired_by_undo])) == ""
+}
+
+test "a habit that's set aside gains no clean mark" {
+  aside = moved("m1", [:set_aside])
+  expect broken_by_change(aside, moved("m1 m2!", [:set_aside])) == ""
+  expect broken_by_change(aside, moved("m1 m2", [:set_aside]))
+    == "a habit that's set aside gains no clean mark"
+}
+
+test "a habit's history has who set it aside or brought it back, and when" {
+  was = moved("", [:set_aside, :brought_back])
+  var now = moved("", [:set_aside, :brought_back, :set_aside])
+  expect broken_by_change(was, now) == ""
+  match each(0..5) {
+    0 => now.moves[2].tutor_id = "p"
+    1 => now.moves[2].at += 1ms
+    2 => now.moves[2].kind = :brought_back
+    3 => now.moves[0].tutor_id = "p"
+    else => now.moves.truncate(each(0, 1))
+  }
+
+  expect broken_by_change(was, now)
+    == "a habit's history has who set it aside or brought it back, and when"
+}
+
+test "setting a habit aside or bringing it back changes no mark" {
+  (rule, aside) =
+    ("setting a habit aside or bringing it back changes no mark", moved("m1", [:set_aside]))
+  changed = each("(m1)", "m1 m2!")
+  expect broken_by_change(moved("m1", []), moved(changed, [:set_aside])) == rule
+  expect broken_by_change(aside, moved(changed, [:set_aside, :brought_back])) == rule
+  expect broken_by_change(aside, moved(changed, [:set_aside, :retired_by_undo])) == rule
 }
 
 test "a learner is in one lesson at a time" {
