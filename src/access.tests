@@ -47,6 +47,22 @@ test "a learner can't tell that another has a habit, or was in a lesson" with sc
   })
 }
 
+test "a learner can't tell that another's habit was set aside or brought back" with scenarios {
+  set_time_limit(5m)
+  two_worlds.run(play, worlds => {
+    school = open_school()
+    (erre, yoyo) = (school.add_habit(school.ana_id, :erre), school.add_habit(school.ana_id, :yoyo))
+    for id in [yoyo, school.add_habit(school.ben_id, :erre)] {
+      school.marta.send(Server.habits.set_aside(id))
+    }
+
+    _ = worlds.secretly(owner: school.marta, outsiders: [school.ben, anonymous()], () => {
+      school.marta.send(Server.habits.bring_back(yoyo))
+      school.marta.post_call(Server.habits.set_aside(erre))
+    })
+  })
+}
+
 test "a learner sees that a team scored, but not for which mistake" with scenarios {
   set_time_limit(5m)
   two_worlds.run(play, worlds => {

@@ -129,6 +129,17 @@ test "when two tutors try for a learner's last place at once, one gets it" {
   })
 }
 
+test "when two tutors set one habit aside at once, both are accepted and it's recorded once" {
+  play(() => {
+    school = open_school()
+    id = school.add_habit(school.ana_id, :erre)
+    simulate(only: [], () => {
+      _ = tasks.map_index(2, i => [school.marta, school.pablo][i].send(Server.habits.set_aside(id)))
+      expect school.ana.send(Server.history.of_habit(id)).moves.map(it => it.kind) == [:set_aside]
+    })
+  })
+}
+
 test "when a Clean that would retire a habit races its setting aside, one of them wins" {
   play(() => {
     school = open_school()

@@ -1,5 +1,6 @@
 import test_tabs { css }
 import server/scenarios { wait }
+import ./habits
 import ./main { play }
 import ./school { open_school }
 
@@ -116,5 +117,60 @@ test "a habit says what it still needs" {
     )
     school.hear(id, script)
     expect school.ana.open_tab("/habits/{id}").texts(css(".next")) == [advice]
+  })
+}
+
+test "a tutor sets a habit aside and brings it back, and its learner reads who did and when" {
+  play(() => {
+    school = open_school()
+    id = school.add_habit(school.ana_id, :serestar)
+    for (tutor, button) in [(school.marta, "Set aside"), (school.pablo, "Bring back")] {
+      page = tutor.open_tab("/habits/{id}")
+      page.click("{button}: Ser or estar, Ana")
+      page.close()
+      wait(24h)
+    }
+
+    school.hear(id, "m m m")
+    wait(24h)
+    school.pablo.send(Server.habits.set_aside(id))
+
+    tab = school.ana.open_tab("/learners/{school.ana_id}")
+    expect tab.texts(css("#for-later :is(h2, h3)")) == ["For later", "Ser or estar"]
+    expect tab.count(css(".tile")) == 1 and tab.count(css(".badge")) == 0
+    tab.click("Ser or estar")
+    expect tab.texts(css(".chapters li")) == [
+      "Mar 4, 2027 Pablo set it aside",
+      "Mar 3, 2027 Marta heard it clean",
+      "Mar 3, 2027 Marta heard it clean",
+      "Mar 3, 2027 Marta heard it clean",
+      "Mar 2, 2027 Pablo brought it back",
+      "Mar 1, 2027 Marta set it aside",
+    ]
+    expect tab.texts(css(".badge, .next"))
+      == ["Set aside", "It's set aside for later, and waits for a tutor to bring it back."]
+    expect tab.count(css("main button")) == 0
+  })
+}
+
+test "an undo takes a habit from For later to Retired, and the next slip puts it at large" {
+  play(() => {
+    school = open_school()
+    id = school.add_habit(school.ana_id, :elola)
+    school.hear(id, "m m p m!")
+    (tab, own) =
+      (school.marta.open_tab("/habits/{id}"), school.ana.open_tab("/learners/{school.ana_id}"))
+    tab.click("Set aside: Gender agreement, Ana")
+    tab.click(css(".slipped button"))
+    tab.click("Undo it")
+    expect tab.texts(css(".move .entry"))
+      == ["Marta undid a slip, which retired it", "Marta set it aside"]
+    expect tab.texts(css("article button")) == ["Reword"]
+    wait(1s)
+    expect own.texts(css("#retired h3")) == ["Gender agreement"] and not own.is_visible("For later")
+
+    school.hear(id, "p!")
+    wait(1s)
+    expect own.texts(css("#at-large h3")) == ["Gender agreement"] and own.count(css(".tile")) == 1
   })
 }

@@ -4,27 +4,62 @@ import locale
 import ../../share/goal { lessons_needed, listeners_needed }
 import ../../src/cards { Card }
 import ../../src/habit { Wording }
+import ../../src/habits
 import ./creature_art { CreatureArt }
 
-pub fn status(card: Card) -> Literal {
+pub table Status | label: Str {
+  at_large | "At large"
+  came_back | "Came back"
+  needs_second_listener | "Needs a second listener"
+  set_aside | "Set aside"
+  retired | "Retired"
+}
+
+pub fn status(card: Card) -> Status {
+  if card.is_aside { return :set_aside }
   match card.stage {
-    :at_large if card.has_relapsed => "Came back"
-    :at_large => "At large"
-    :needs_second_listener => "Needs a second listener"
-    :retired => "Retired"
+    :at_large if card.has_relapsed => :came_back
+    :at_large => :at_large
+    :needs_second_listener => :needs_second_listener
+    :retired => :retired
   }
 }
+
+// Whether it holds one of its learner's few places.
+pub fn is_at_large(card: Card) -> Bool { not card.is_aside and card.stage is not :retired }
 
 pub view StageBadge(card: Card) {
   <span
     class="badge"
-    class.danger={card.stage is :at_large and card.has_relapsed}
-    class.warning={card.stage is :needs_second_listener}
-    class.success={card.stage is :retired}
+    class.danger={status(card) is :came_back}
+    class.warning={status(card) is :needs_second_listener}
+    class.success={status(card) is :retired}
   >
-    {status(card)}
+    {status(card).label}
   </span>
 }
+
+// Sets a habit aside, or brings it back. One that's retired has no button. These are two
+// buttons, so that the second half of a double tap doesn't reverse the first.
+pub view MoveButton(card: Card) {
+  if card.is_aside {
+    <button
+      aria-label="Bring back: {describe(card)}"
+      on.click={await Server.habits.bring_back(card.id)}
+    >
+      "Bring back"
+    </button>
+  } else if card.stage is not :retired {
+    <button
+      aria-label="Set aside: {describe(card)}"
+      on.click={await Server.habits.set_aside(card.id)}
+    >
+      "Set aside"
+    </button>
+  }
+}
+
+pub fn describe(card: Card) -> Text { "{card.wording.title}, {card.learner_name}" }
 
 // What the learner says, and what they should say.
 pub view Example(wording: Wording) {
@@ -91,7 +126,7 @@ pub view HabitTile(card: Card) {
     </hgroup>
     <Example wording={card.wording}/>
     <Progress card={card}/>
-    if card.stage is :needs_second_listener or (card.stage is :at_large and card.has_relapsed) {
+    if status(card) is :needs_second_listener | :came_back {
       <StageBadge card={card}/>
     }
   </li>

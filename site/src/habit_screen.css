@@ -10,6 +10,7 @@
 .chapters li.clean { --dot: var(--success-mark) }
 .chapters li.slipped { --dot: var(--destructive) }
 .chapters li::before { content: ""; position: absolute; top: 0; left: calc(-.55rem - 1px); width: 1.1rem; height: 1.1rem; border-radius: 50%; background: var(--dot) }
+.chapters li.move::before { border: 2px solid var(--dot); background: var(--background) }
 .chapters h3 { display: flex; align-items: center; gap: .6rem; height: 1.1rem; margin: 0 0 .25rem }
 .entry { display: flex; align-items: center; gap: .5rem; min-height: 1.9rem; margin: 0 }
 .entry button { color: var(--primary-text) }

@@ -1,4 +1,4 @@
-// One habit: how it stands, and every mark that it has had.
+// One habit: how it stands, and every mark and move that it has had.
 import icons { Icon }
 import locale
 import router
@@ -7,11 +7,11 @@ import ../../share/goal { lessons_needed, listeners_needed }
 import ../../src/account
 import ../../src/cards { Card }
 import ../../src/habits
-import ../../src/history { Chapter, Entry }
+import ../../src/history { Chapter, Entry, History, MoveEntry }
 import ../../src/marks
 import ./creature_art { CreatureArt }
 import ./habit_forms { HabitEditor }
-import ./habit_parts { Example, Progress, StageBadge }
+import ./habit_parts { Example, MoveButton, Progress, StageBadge }
 import ./layout { Shell }
 import ./tally_rows { announce }
 
@@ -43,13 +43,43 @@ view HabitScreen(id: Text) at "/habits/{id}" in Shell {
       <h2>"History"</h2>
       if @story.chapters.is_empty() { <p class="empty">"No tutor has marked this habit yet."</p> }
       <ol class="chapters">
-        for chapter in @story.chapters { <ChapterItem card={@card} chapter={chapter}/> }
+        for item in timeline(@story) key key_of(item) {
+          match item {
+            :chapter(chapter) => <ChapterItem card={@card} chapter={chapter}/>
+            :move(move) => <MoveItem move={move}/>
+          }
+        }
       </ol>
     </section>
   </div>
 }
 
+type Item = chapter(Chapter) | move(MoveEntry)
+
+// The latest is first. Each list keeps its own order, even if the server's clock was set back.
+fn timeline(story: History) -> List<Item> {
+  var items = List<Item>(), placed = 0
+  for chapter in story.chapters {
+    while story.moves.get(placed) is some(move) and move.at >= chapter.at {
+      items.push(:move(move))
+      placed += 1
+    }
+
+    items.push(:chapter(chapter))
+  }
+
+  items + story.moves[placed..].map(move => Item.move(move))
+}
+
+fn key_of(item: Item) -> Text {
+  match item {
+    :chapter(chapter) => "chapter {chapter.first_position}"
+    :move(move) => "move {move.position}"
+  }
+}
+
 fn what_is_next(card: Card) -> Text {
+  if card.is_aside { return "It's set aside for later, and waits for a tutor to bring it back." }
   lessons =
     (lessons_needed - card.clean_lessons).with_noun("more clean lesson", "more clean lessons")
   match card.stage {
@@ -75,6 +105,7 @@ view TutorButtons(card: Card, is_marked: Bool) {
 
   <div class="row">
     <button on.click={@is_editing = true}><Icon name={icons.pencil}/>"Reword"</button>
+    <MoveButton card={card}/>
     if not is_marked {
       <button class="ghost" on.click={remove()}>"Remove habit"</button>
     }
@@ -98,6 +129,19 @@ view ChapterItem(card: Card, chapter: Chapter) {
       }
     </h3>
     for entry in chapter.entries { <EntryLine card={card} entry={entry}/> }
+  </li>
+}
+
+view MoveItem(move: MoveEntry) {
+  <li class="move">
+    <h3>{locale.moment_date(move.at)}</h3>
+    <p class="entry">
+      match move.kind {
+        :set_aside => "{move.tutor_name} set it aside"
+        :brought_back => "{move.tutor_name} brought it back"
+        :retired_by_undo => "{move.tutor_name} undid a slip, which retired it"
+      }
+    </p>
   </li>
 }
 

@@ -3,13 +3,14 @@ import icons { Icon }
 import ../../src/account
 import ../../src/learners
 import ./habit_forms { NewHabit }
-import ./habit_parts { HabitTile }
+import ./habit_parts { HabitTile, is_at_large }
 import ./layout { Shell, TeamChip }
 
 view LearnerScreen(id: Text) at "/learners/{id}" in Shell {
   live me = await Server.account.me()
   live learner = await Server.learners.profile(id)
-  live at_large = @learner.cards.filter(card => card.stage is not :retired)
+  live at_large = @learner.cards.filter(is_at_large)
+  live aside = @learner.cards.filter(card => card.is_aside)
   live retired = @learner.cards.filter(card => card.stage is :retired)
   var is_adding = false
 
@@ -39,6 +40,14 @@ view LearnerScreen(id: Text) at "/learners/{id}" in Shell {
       for card in @at_large { <HabitTile card={card}/> }
     </ul>
   </section>
+  if not @aside.is_empty() {
+    <section id="for-later">
+      <h2>"For later"</h2>
+      <ul class="tiles">
+        for card in @aside { <HabitTile card={card}/> }
+      </ul>
+    </section>
+  }
   <section id="retired">
     <h2>"Retired"</h2>
     if @retired.is_empty() {

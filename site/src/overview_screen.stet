@@ -154,7 +154,7 @@ view HabitLink(card: Card, children: view()) {
     class.nearly={card.stage is :needs_second_listener}
     class.back={card.stage is :at_large and card.has_relapsed}
     href="/habits/{card.id}"
-    data-tip={status(card)}
+    data-tip={status(card).label}
   >
     children()
   </a>

@@ -6,7 +6,7 @@ import ../../src/marks { Effect }
 import ../../src/retirement { LessonNumber, MarkKind }
 import ../../src/room { Tally }
 import ./creature_art { CreatureArt }
-import ./habit_parts { Example, Pips }
+import ./habit_parts { Example, Pips, describe }
 
 pub view TallyRow(tally: Tally, lesson: LessonNumber, is_under_way: Bool) {
   live card = tally.card
@@ -91,8 +91,6 @@ view UndoButton(tally: Tally) {
     }
   </span>
 }
-
-fn describe(card: Card) -> Text { "{card.wording.title}, {card.learner_name}" }
 
 pub fn announce(card: Card, effect: Effect) {
   creature = "{card.learner_name}'s {card.creature.label}"
