@@ -1,9 +1,12 @@
 // Setting a habit aside for later, and bringing it back.
+import calls { Edit }
 import tasks
-import server/scenarios
+import test_tabs { css }
+import server/scenarios { becomes_true, kill, start }
 import ../share/creatures { Creature }
 import ./agenda
 import ./board
+import ./habit { Wording }
 import ./habits
 import ./history
 import ./lessons
@@ -29,6 +32,48 @@ fn anas_counts(school: School) -> (Int, Int) {
 
 fn give_ana(school: School, creatures: [Creature]) -> List<Text> {
   creatures.map(creature => school.add_habit(school.ana_id, creature))
+}
+
+test "with five at large, a habit is added as set aside, and comes back in another's place" {
+  play(() => {
+    school = open_school()
+    (marta, pablo, ana_id) = (school.marta, school.pablo, school.ana_id)
+    erre = give_ana(school, [:erre, :yoyo, :sina, :fuiba, :ojala])[0]
+    school.hear(erre, "m!")
+    expect school.add_habit(ana_id, :porpara) fails e and e.message == no_place
+    porpara = marta.send(Server.habits.add(ana_id, :porpara, usual_wording(:porpara), true))
+    expect marta.send(Server.habits.bring_back(porpara)) fails e and e.message == no_place
+
+    pablo.send(Server.habits.set_aside(erre))
+    pablo.send(Server.habits.bring_back(porpara))
+    expect marta.send(Server.habits.add(ana_id, :erre, usual_wording(:erre), true)) fails e
+      and e.message == "Ana already has that habit, set aside for later."
+    expect marta.send(Server.habits.remove(erre)) fails e
+      and e.message == "A tutor has marked this habit, so it stays."
+
+    kill()
+    start([])
+    expect anas_counts(school) == (5, 1) and school.card(erre).is_aside
+    expect marta.send(Server.history.of_habit(porpara)).moves.map(it => (it.tutor_name, it.kind))
+      == [("Pablo", :brought_back), ("Marta", :set_aside)]
+  })
+}
+
+test "any number can be set aside, and each is reworded and removed like any other habit" {
+  play(() => {
+    school = open_school()
+    (marta, was) = (school.marta, usual_wording(:serestar))
+    ids = Creature.all.map(creature => {
+      marta.send(Server.habits.add(school.ana_id, creature, usual_wording(creature), true))
+    })
+
+    expect marta.send(Server.habits.reword(ids[0], Edit.of(was, usual_wording(:erre)))) fails e
+      and e.message == "Ana already has that habit, set aside for later."
+    _ = marta.send(Server.habits.reword(ids[0], Edit.of(was, Wording { ..was, title: "To be" })))
+    expect anas_counts(school) == (0, 13)
+    marta.send(Server.habits.remove(ids[0]))
+    expect anas_counts(school) == (0, 12)
+  })
 }
 
 test "a habit that's set aside takes no Clean, and has its progress when it's brought back" {
@@ -171,5 +216,48 @@ test "a learner can't set a habit aside or bring one back, even their own" {
       expect learner.send(Server.habits.set_aside(at_large)) fails e and e.kind is :forbidden
       expect learner.send(Server.habits.bring_back(aside)) fails e and e.kind is :forbidden
     }
+  })
+}
+
+// ## Through the page
+
+const aside_box = "Set it aside for later"
+const only_aside = "Ana has enough creatures at large, so a new one can only be added as set aside."
+
+test "a tutor chooses to add a habit as set aside, and is then shown that it's there"
+    with test_tabs {
+  play(() => {
+    school = open_school()
+    tab = school.marta.open_tab("/learners/{school.ana_id}")
+    tab.click("Add a habit")
+    tab.click("Por or para")
+    expect not tab.is_checked(aside_box)
+    tab.click(aside_box)
+    tab.click("Add")
+    expect tab.texts(css("#for-later h3")) == ["Por or para"] and anas_counts(school) == (0, 1)
+
+    tab.click("Add a habit")
+    expect tab.texts(css(".choices :disabled")) == ["Por or para Set aside"]
+  })
+}
+
+test "the form says when set aside is the only choice, even if the fifth comes while it's open"
+    with test_tabs {
+  play(() => {
+    school = open_school()
+    _ = give_ana(school, [:erre, :yoyo, :sina, :fuiba])
+    tab = school.pablo.open_tab("/learners/{school.ana_id}")
+    tab.click("Add a habit")
+    tab.click("Por or para")
+    expect not tab.is_visible(only_aside) and tab.is_enabled(aside_box)
+
+    _ = give_ana(school, [:ojala])
+    expect becomes_true(2s, () => tab.is_visible(only_aside))
+    expect tab.is_checked(aside_box) and tab.is_disabled(aside_box)
+    tab.click("Add")
+    expect tab.texts(css("#for-later h3")) == ["Por or para"] and anas_counts(school) == (5, 1)
+
+    tab.click("Add a habit")
+    expect tab.is_visible(only_aside)
   })
 }

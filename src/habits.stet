@@ -15,12 +15,18 @@ export mutation add(
   learner_id: Text,
   creature: Creature,
   wording: Wording,
+  is_aside: Bool = false,
 ) -> Text {
   tutor = Tutor.of_staff(staff)
   others = access.habits_of(db, tutor.user, learner_id)
-  (name, added) = (account.name_of(db, tutor.user, learner_id), Habit { creature, wording })
+  name = account.name_of(db, tutor.user, learner_id)
+  var added = Habit { creature, wording }
   check_is_new(added, others, name)
-  check_has_place(others, name)
+  if is_aside {
+    added.moves.push(Move { kind: :set_aside, tutor_id: tx.user_id, at: tx.now })
+  } else {
+    check_has_place(others, name)
+  }
 
   id = tx.new_id()
   db.habits_for(tutor).insert(id, state.wrapped(learner_id, added))
@@ -99,7 +105,8 @@ fn check_is_new(candidate: Habit, others: [Found], learner_name: Str) {
   for Found { habit: other, .. } in others {
     is_same_creature = other.creature == candidate.creature and other.creature is not :bicho
     if is_same_creature or title_key(other.wording.title) == title {
-      fail calls.invalid("{learner_name} already has that habit.")
+      where_it_is = if other.is_aside() { ", set aside for later" } else { "" }
+      fail calls.invalid("{learner_name} already has that habit{where_it_is}.")
     }
   }
 }

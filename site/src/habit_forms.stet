@@ -2,33 +2,38 @@
 import editing { Draft }
 import widgets/dialog { Dialog }
 import ../../share/creatures { Creature }
+import ../../share/goal { max_at_large }
 import ../../src/cards { Card }
 import ../../src/habit { Wording }
 import ../../src/habits
-import ../../src/learners { Profile }
 import ./creature_art { CreatureArt }
+import ./habit_parts { is_at_large }
 import ./layout { Field, FormButtons }
 
 // The tutor first picks a creature, and can then change its usual wording.
-pub view NewHabit(learner: Profile, on.close) {
+pub view NewHabit(learner_id: Str, learner_name: Str, cards: [Card], on.close) {
   var chosen: Creature? = none
+  live is_full = cards.count(is_at_large) >= max_at_large
 
   <Dialog class="new-habit" aria-label="Add a habit" on.close={on.close()}>
     if @chosen is some(creature) {
-      <NewWording learner={learner} creature={creature} on.close={on.close()}/>
+      <NewWording
+        learner_id={learner_id}
+        learner_name={learner_name}
+        creature={creature}
+        is_full={@is_full}
+        on.close={on.close()}
+      />
     } else {
-      <h2>"Which mistake does {learner.name} keep making?"</h2>
+      <h2>"Which mistake does {learner_name} keep making?"</h2>
+      if @is_full { <NoPlaceNote learner_name={learner_name}/> }
       <div class="choices">
         for creature in Creature.all {
-          <button
-            class="plain"
-            disabled={
-              creature is not :bicho and learner.cards.any(card => card.creature == creature)
-            }
-            on.click={@chosen = creature}
-          >
+          given = cards.first_where(card => card.creature == creature and creature is not :bicho)
+          <button class="plain" disabled={given is not none} on.click={@chosen = creature}>
             <CreatureArt creature={creature}/>
             {creature.mistake}
+            if given?.is_aside == true { <span class="badge">"Set aside"</span> }
           </button>
         }
       </div>
@@ -37,23 +42,36 @@ pub view NewHabit(learner: Profile, on.close) {
   </Dialog>
 }
 
-view NewWording(learner: Profile, creature: Creature, on.close) {
+view NewWording(learner_id: Str, learner_name: Str, creature: Creature, is_full: Bool, on.close) {
   var draft = Draft<Wording>.blank().preset((edit new) => new.set(usual_wording(creature)))
+  var is_ticked = false
+  live is_aside = is_full or @is_ticked
 
   <form
     edits={edit @draft}
     key={creature}
     on.submit={
-      _ = await Server.habits.add(learner.id, creature, form)
+      _ = await Server.habits.add(learner_id, creature, form, is_aside: @is_aside)
       await on.close()
     }
   >
     <div class="row">
-      <CreatureArt creature={creature}/><h2>"{creature.label}, for {learner.name}"</h2>
+      <CreatureArt creature={creature}/><h2>"{creature.label}, for {learner_name}"</h2>
     </div>
     <WordingFields wording={edit @draft}/>
+    <label>
+      <input type="checkbox" checked={@is_aside} disabled={is_full} on.change={@is_ticked = checked}/>
+      "Set it aside for later"
+    </label>
+    if is_full { <NoPlaceNote learner_name={learner_name}/> }
     <FormButtons submit="Add" on.cancel={on.close()}/>
   </form>
+}
+
+view NoPlaceNote(learner_name: Str) {
+  <p class="muted" role="status">
+    "{learner_name} has enough creatures at large, so a new one can only be added as set aside."
+  </p>
 }
 
 pub view HabitEditor(card: Card, is_title_fixed: Bool, on.close) {
