@@ -7,7 +7,7 @@ import ../../share/creatures { Creature }
 import ../../src/cards { Card }
 import ../../src/learners { Profile }
 import ./creature_art { CreatureArt }
-import ./habit_parts { status }
+import ./habit_parts { is_at_large, status }
 import ./layout { Shell, TeamChip }
 
 type Grouping = learner | mistake
@@ -21,19 +21,23 @@ view OverviewScreen(edit by: Grouping = :learner) at "/learners" in Shell {
   <dl class="stats">
     <div>
       <dt class="status">"Still to retire"</dt>
-      <dd>"{@cards.count(card => card.stage is not :retired)}"</dd>
+      <dd>"{@cards.count(is_at_large)}"</dd>
     </div>
     <div>
       <dt class="status warning">"Need a second listener"</dt>
-      <dd>"{@cards.count(card => card.stage is :needs_second_listener)}"</dd>
+      <dd>"{@cards.count(card => status(card) is :needs_second_listener)}"</dd>
     </div>
     <div>
       <dt class="status danger">"Came back"</dt>
-      <dd>"{@cards.count(card => card.stage is :at_large and card.has_relapsed)}"</dd>
+      <dd>"{@cards.count(card => status(card) is :came_back)}"</dd>
     </div>
     <div>
       <dt class="status success">"Retired"</dt>
       <dd>"{@cards.count(card => card.stage is :retired)}"</dd>
+    </div>
+    <div>
+      <dt class="status">"Set aside"</dt>
+      <dd>"{@cards.count(card => card.is_aside)}"</dd>
     </div>
   </dl>
   <tabs.Tabs
@@ -54,8 +58,9 @@ view OverviewScreen(edit by: Grouping = :learner) at "/learners" in Shell {
   <Tooltips/>
 }
 
-// `mistakes` has the titles of the habits that aren't retired, so that a search finds them.
-data Row { id: Text, name: Text, level: Text, team: Text, mistakes: Text, points: Int }
+// `mistakes` and `aside` have the titles of the habits that aren't retired, so that a search finds
+// them.
+data Row { id: Text, name: Text, level: Text, team: Text, mistakes: Text, aside: Text, points: Int }
 
 Row is fields.Fields
 
@@ -65,10 +70,13 @@ fn row_for(learner: Profile) -> Row {
     name: learner.name,
     level: learner.level.label,
     team: learner.team.name,
-    mistakes: unretired(learner.cards).map(card => card.wording.title).join(", "),
+    mistakes: titles(learner.cards.filter(is_at_large)),
+    aside: titles(learner.cards.filter(card => card.is_aside)),
     points: learner.cards.count(card => card.stage is :retired),
   }
 }
+
+fn titles(cards: [Card]) -> Text { cards.map(card => card.wording.title).join(", ") }
 
 fn unretired(cards: [Card]) -> List<Card> { cards.filter(card => card.stage is not :retired) }
 
@@ -78,6 +86,7 @@ view ByLearner(everyone: [Profile]) {
     data_table.column("level", "Level", filter: true, width: 90),
     data_table.column("team", "Team", filter: true, width: 150),
     data_table.column("mistakes", "Still to retire", sortable: false),
+    data_table.column("aside", "Set aside", sortable: false, width: 230),
     data_table.column("points", "Points", width: 100, numeric: true),
   ]
   live table =
@@ -93,23 +102,26 @@ view ByLearner(everyone: [Profile]) {
       match field {
         "name" => <a href="/learners/{row.id}">{row.name}</a>
         "team" => <TeamChip team={learner.team}/>
-        "mistakes" => {
-          <span class="chips">
-            for card in unretired(learner.cards) {
-              <HabitLink card={card}>
-                <CreatureArt creature={card.creature} stage={card.stage}/>
-                {card.wording.title}
-              </HabitLink>
-            }
-          </span>
-        }
+        "mistakes" => <HabitChips cards={learner.cards.filter(is_at_large)}/>
+        "aside" => <HabitChips cards={learner.cards.filter(card => card.is_aside)}/>
         else => "{@table.cell_text(row, field)}"
       }
     }
   </DataTable>
 }
 
-// The mistake that most learners still make comes first.
+view HabitChips(cards: [Card]) {
+  <span class="chips">
+    for card in cards {
+      <HabitLink card={card}>
+        <CreatureArt creature={card.creature} stage={card.stage}/>
+        {card.wording.title}
+      </HabitLink>
+    }
+  </span>
+}
+
+// The mistake that most learners still make comes first, whether or not it's set aside.
 view ByMistake(cards: [Card]) {
   live creatures = Creature.all
     .filter(creature => cards.any(card => card.creature == creature))
@@ -126,33 +138,44 @@ view ByMistake(cards: [Card]) {
 }
 
 view MistakeTile(creature: Creature, cards: [Card]) {
-  live remaining = unretired(cards)
+  live remaining = cards.filter(is_at_large)
+  live aside = cards.filter(card => card.is_aside)
+  live retired = cards.count(card => card.stage is :retired)
 
   <li class="card mistake">
     <CreatureArt
       creature={creature}
-      stage={if @remaining.is_empty() { :retired } else { :at_large }}
+      stage={if @retired == cards.size { :retired } else { :at_large }}
     />
     <hgroup>
       <h2>{creature.mistake}</h2>
-      <p>"{@remaining.size} to go, {cards.size - @remaining.size} retired"</p>
+      <p>"{@remaining.size} to go, {@retired} retired"</p>
     </hgroup>
     <span class="chips">
-      for card in @remaining {
-        <HabitLink card={card}>
-          {card.learner_name}
-          if creature is :bicho { ": {card.wording.title}" }
-        </HabitLink>
-      }
+      for card in @remaining { <LearnerLink card={card}/> }
     </span>
+    if not @aside.is_empty() {
+      <span class="chips for-later">
+        <small class="muted">"{@aside.size} set aside"</small>
+        for card in @aside { <LearnerLink card={card}/> }
+      </span>
+    }
   </li>
+}
+
+view LearnerLink(card: Card) {
+  <HabitLink card={card}>
+    {card.learner_name}
+    if card.creature is :bicho { ": {card.wording.title}" }
+  </HabitLink>
 }
 
 view HabitLink(card: Card, children: view()) {
   <a
     class="chip"
-    class.nearly={card.stage is :needs_second_listener}
-    class.back={card.stage is :at_large and card.has_relapsed}
+    class.nearly={status(card) is :needs_second_listener}
+    class.back={status(card) is :came_back}
+    class.aside={card.is_aside}
     href="/habits/{card.id}"
     data-tip={status(card).label}
   >
