@@ -1,8 +1,10 @@
-import test_tabs { BrowserTab, css }
+import test_tabs { BrowserTab, css, open_tab }
 import server/scenarios { becomes_true, wait }
+import ./habits
 import ./lessons
 import ./main { play }
 import ./school { open_school }
+import ./wall { new_wall_code }
 
 with scenarios, test_tabs
 
@@ -10,6 +12,10 @@ const clean = "Clean: Ser or estar, Ana"
 const slip = "Slip: Ser or estar, Ana"
 
 fn scores(tab: BrowserTab) -> List<Text> { tab.texts(css(".scores .team-chip")) }
+
+fn folds(tab: BrowserTab) -> List<Text> { tab.texts(css("summary")) }
+
+fn progress(tab: BrowserTab) -> Text? { tab.attribute(css(".pip-groups"), "aria-label") }
 
 test "a lesson shows each tutor what their tap would do, and only their own Undo" {
   play(() => {
@@ -41,9 +47,12 @@ test "a slip wakes a retired creature, and undoing it gives the point back" {
     school = open_school()
     school.hear(school.add_habit(school.ana_id, :serestar), "m m p")
     tab = school.marta.open_tab("/lessons/{school.start_lesson()}")
+    expect not tab.is_visible(slip)
+    tab.click("1 retired")
     expect not tab.is_visible(clean)
     tab.click(slip)
     expect tab.is_visible("It's back") and scores(tab) == ["Lobos 0", "Osos 0"]
+    expect folds(tab) == ["0 retired, 1 came back"]
     tab.click("Undo slip: Ser or estar, Ana")
     expect not tab.is_visible("It's back") and scores(tab) == ["Lobos 1", "Osos 0"]
   })
@@ -100,5 +109,97 @@ test "Undo takes back the tutor's latest tap first" {
     tab = school.marta.open_tab("/lessons/{school.start_lesson()}")
     for button in [clean, slip, "Undo slip: Ser or estar, Ana"] { tab.click(button) }
     expect tab.is_visible("Clean so far today") and tab.is_visible("Undo clean: Ser or estar, Ana")
+  })
+}
+
+test "a habit is added and set aside in a lesson, which both tutors and only its learner see" {
+  play(() => {
+    school = open_school()
+    address = "/lessons/{school.start_lesson()}"
+    (marta, pablo) = (school.marta.open_tab(address), school.pablo.open_tab(address))
+    outsiders = [
+      school.ben.open_tab("/learners/{school.ben_id}"),
+      open_tab("/wall#{new_wall_code()}", browser: "wall"),
+    ]
+
+    marta.click("Add a habit for Ana")
+    marta.click("Something else")
+    marta.type("The mistake", "Muy or mucho")
+    marta.click("Add")
+    expect marta.address() == address and marta.count(css("dialog")) == 0
+    expect becomes_true(1s, () => pablo.is_visible("Clean: Muy or mucho, Ana"))
+    pablo.click("Clean: Muy or mucho, Ana")
+    expect progress(pablo) == "1 of 3 clean lessons. Heard by Pablo."
+
+    marta.click("Set aside: Muy or mucho, Ana")
+    expect becomes_true(1s, () => folds(pablo) == ["1 set aside"])
+    expect pablo.count(css(".tap.clean")) == 0 and not pablo.is_visible("Slip: Muy or mucho, Ana")
+    wait(1s)
+    marta.click("End lesson")
+    marta.click("End it")
+    expect marta.texts(css(".seat :is(h3, .badge, .clean .count)"))
+      == ["Muy or mucho", "Set aside", "1"]
+    expect folds(marta).is_empty() and not marta.is_visible("Add a habit for Ana")
+
+    own = school.ana.open_tab("/learners/{school.ana_id}")
+    own.click(css("#for-later a", text: "Muy or mucho"))
+    expect own.texts(css(".entry")) == ["Marta set it aside", "Pablo heard it clean"]
+    for tab in outsiders {
+      for secret in ["Muy or mucho", school.cards(school.ana_id)[0].id, school.ana_id] {
+        expect not tab.received_text().contains(secret)
+      }
+    }
+  })
+}
+
+test "a Clean from a screen that hasn't caught up is refused, and counts once the habit is back" {
+  play(() => {
+    school = open_school()
+    id = school.add_habit(school.ana_id, :serestar)
+    school.hear(id, "m m m")
+    tab = school.pablo.open_tab("/lessons/{school.start_lesson()}")
+    tab.set_network(:late_request(2s), only: "/_calls/marks/add")
+    tab.click(clean)
+    school.marta.send(Server.habits.set_aside(id))
+    expect becomes_true(5s, () => tab.has_text(css("body"), "This habit is set aside."))
+    expect scores(tab) == ["Lobos 0", "Osos 0"]
+
+    tab.set_network(:ok)
+    tab.click("1 set aside")
+    tab.click("Bring back: Ser or estar, Ana")
+    expect progress(tab) == "3 of 3 clean lessons. Heard by Marta." and folds(tab).is_empty()
+    tab.click(clean)
+    expect scores(tab) == ["Lobos 1", "Osos 0"]
+    expect not tab.is_visible("Set aside: Ser or estar, Ana")
+  })
+}
+
+test "a habit that's set aside takes a Slip and an Undo from behind its line" {
+  play(() => {
+    school = open_school()
+    id = school.add_habit(school.ana_id, :serestar)
+    school.hear(id, "m m")
+    school.marta.send(Server.habits.set_aside(id))
+    tab = school.pablo.open_tab("/lessons/{school.start_lesson()}")
+    expect not tab.is_visible(slip)
+    tab.click("1 set aside")
+    expect not tab.is_visible(clean)
+    tab.click(slip)
+    expect progress(tab) == "0 of 3 clean lessons. No listeners yet."
+    tab.click("Undo slip: Ser or estar, Ana")
+    expect progress(tab) == "2 of 3 clean lessons. Heard by Marta."
+      and folds(tab) == ["1 set aside"]
+  })
+}
+
+test "a habit that comes back can be set aside in that lesson, and undoing the slip retires it" {
+  play(() => {
+    school = open_school()
+    school.hear(school.add_habit(school.ana_id, :serestar), "m m p")
+    tab = school.marta.open_tab("/lessons/{school.start_lesson()}")
+    for target in ["1 retired", slip, "Set aside: Ser or estar, Ana"] { tab.click(target) }
+    expect folds(tab) == ["1 set aside"] and scores(tab) == ["Lobos 0", "Osos 0"]
+    for target in ["1 set aside", "Undo slip: Ser or estar, Ana"] { tab.click(target) }
+    expect folds(tab) == ["1 retired"] and scores(tab) == ["Lobos 1", "Osos 0"]
   })
 }

@@ -5,5 +5,7 @@
 .seat > header { display: flex; flex-wrap: wrap; align-items: center; gap: .6rem; min-height: 2.5rem; padding-inline: .5rem }
 .seat h2 a { color: inherit; text-decoration: none }
 .seat > p { padding: .5rem }
-.sleepers { display: grid; gap: .15rem; padding: .5rem .5rem 0; border-top: 1px solid var(--border) }
+.fold { margin: 0; padding: 0 .5rem; border: 0; border-top: 1px solid var(--border) }
+.fold summary { margin: 0; padding-block: .6rem; color: var(--muted-foreground) }
+.add { justify-self: start }
 .latecomer { max-width: 20rem }

@@ -9,9 +9,10 @@ import ../../src/agenda
 import ../../src/board
 import ../../src/lessons
 import ../../src/retirement { LessonNumber }
-import ../../src/room { Seat }
+import ../../src/room { Seat, Tally }
+import ./habit_forms { NewHabit }
 import ./layout { Shell, TeamChip }
-import ./tally_rows { SleeperChip, TallyRow }
+import ./tally_rows { SlipRow, TallyRow }
 
 view LessonScreen(number: LessonNumber) at "/lessons/{number}" in Shell {
   live lesson = await Server.room.open(number)
@@ -90,16 +91,19 @@ view AddLatecomer(lesson: LessonNumber) {
   </div>
 }
 
-// Habits are grouped by how they began the lesson, so that no tap moves a button.
+// Habits that aren't set aside are grouped by how they began the lesson, so that no mark moves a
+// button.
 view SeatCard(seat: Seat, lesson: LessonNumber, is_under_way: Bool) {
   live heard = seat.tallies.filter(tally => tally.cleans + tally.slips > 0)
   live rows = if is_under_way {
-    seat.tallies.filter(tally => not tally.was_retired)
+    seat.tallies.filter(tally => not tally.was_retired and not tally.card.is_aside)
   } else {
     @heard
   }
 
-  live sleepers = seat.tallies.filter(tally => is_under_way and tally.was_retired)
+  live aside = seat.tallies.filter(tally => tally.card.is_aside)
+  live sleepers = seat.tallies.filter(tally => tally.was_retired and not tally.card.is_aside)
+  var is_adding = false
 
   <section class="card seat" aria-label={seat.name}>
     <header>
@@ -125,11 +129,35 @@ view SeatCard(seat: Seat, lesson: LessonNumber, is_under_way: Bool) {
     for tally in @rows key tally.card.id {
       <TallyRow tally={tally} lesson={lesson} is_under_way={is_under_way}/>
     }
-    if not @sleepers.is_empty() {
-      <div class="sleepers">
-        <small class="muted">"Already retired"</small>
-        for tally in @sleepers key tally.card.id { <SleeperChip tally={tally} lesson={lesson}/> }
-      </div>
+    if is_under_way {
+      <Fold line={sleepers_line(@sleepers)} tallies={@sleepers} lesson={lesson}/>
+      <Fold line="{@aside.size} set aside" tallies={@aside} lesson={lesson}/>
+      <button class="ghost small add" aria-label="Add a habit for {seat.name}" on.click={@is_adding = true}>
+        <Icon name={icons.plus}/>"Add a habit"
+      </button>
+    }
+    if @is_adding {
+      <NewHabit
+        learner_id={seat.learner_id}
+        learner_name={seat.name}
+        cards={seat.tallies.map(tally => tally.card)}
+        on.close={@is_adding = false}
+      />
     }
   </section>
+}
+
+// One that slips stays in the fold, so the line has to tell of it.
+fn sleepers_line(sleepers: [Tally]) -> Text {
+  woken = sleepers.count(tally => tally.slips > 0)
+  if woken == 0 { return "{sleepers.size} retired" }
+  "{sleepers.size - woken} retired, {woken} came back"
+}
+
+view Fold(line: Str, tallies: [Tally], lesson: LessonNumber) {
+  if tallies.is_empty() { return }
+  <details class="fold">
+    <summary>{line}</summary>
+    for tally in tallies key tally.card.id { <SlipRow tally={tally} lesson={lesson}/> }
+  </details>
 }

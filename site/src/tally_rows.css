@@ -1,5 +1,5 @@
-.tally { display: grid; grid-template: "art about taps" "art outlook outlook" / auto 1fr auto; align-items: center; gap: .3rem .75rem; padding: .6rem .5rem; border-radius: var(--radius); transition: background .4s; --creature-size: 4.25rem }
-.tally > :global(svg) { grid-area: art }
+.tally { display: grid; grid-template: "art about taps" "art outlook move" / auto 1fr auto; align-items: center; gap: .3rem .75rem; padding: .6rem .5rem; border-radius: var(--radius); transition: background .4s; --creature-size: 4.25rem }
+.tally > :global(svg), .slip-row > :global(svg) { grid-area: art }
 .tally.ready { background: var(--warning-soft) }
 .tally.done { background: var(--success-soft) }
 .about { grid-area: about; min-width: 0; overflow-wrap: anywhere }
@@ -20,12 +20,16 @@
 .count { position: absolute; inset: -.45rem -.3rem auto auto; min-width: 1.3rem; border-radius: 1rem; background: var(--foreground); color: var(--background); font-size: .75rem; line-height: 1.3rem }
 .undo { display: grid; place-items: center; width: 2.25rem }
 
-.sleeper { display: flex; align-items: center; gap: .75rem; --creature-size: 2.25rem }
-.sleeper .taps { margin-left: auto }
-.sleeper .tap { height: 2rem; border-color: transparent; font-weight: 500 }
+/* This keeps its size while it's empty, so that retiring or waking a habit moves no button. */
+.move { grid-area: move; display: grid; justify-self: end; width: 5.25rem; min-height: 2.25rem }
+.move :global(button) { height: auto; min-height: 0; padding: 0; font-size: .85rem }
+.move :global(button:not(:hover)) { background: none; color: var(--muted-foreground) }
+
+.slip-row { display: grid; grid-template: "art about taps" "art outlook move" / auto 1fr auto; align-items: center; gap: 0 .75rem; padding-block: .3rem; --creature-size: 2.75rem }
+.slip-row .tap { height: 2rem; border-color: transparent; font-weight: 500 }
 
 @media (max-width: 36rem) {
-  .tally { grid-template: "art about" "art outlook" "taps taps" / auto 1fr; --creature-size: 3.75rem }
+  .tally { grid-template: "art about about" "art outlook outlook" "taps taps move" / auto 1fr auto; --creature-size: 3.75rem }
   .tally .tap { flex: 1 }
   .outlook { min-height: 2.25rem }
 }

@@ -6,7 +6,7 @@ import ../../src/marks { Effect }
 import ../../src/retirement { LessonNumber, MarkKind }
 import ../../src/room { Tally }
 import ./creature_art { CreatureArt }
-import ./habit_parts { Example, Pips, describe }
+import ./habit_parts { Example, MoveButton, Pips, describe }
 
 pub view TallyRow(tally: Tally, lesson: LessonNumber, is_under_way: Bool) {
   live card = tally.card
@@ -24,25 +24,34 @@ pub view TallyRow(tally: Tally, lesson: LessonNumber, is_under_way: Bool) {
     <div class="outlook">
       <Pips card={@card}/>
       if is_under_way { <small>{outlook(tally)}</small> }
+      if @card.is_aside { <span class="badge">"Set aside"</span> }
     </div>
     <div class="taps">
       <TapButton tally={tally} lesson={lesson} kind={:clean} is_disabled={not is_under_way}/>
       <TapButton tally={tally} lesson={lesson} kind={:slip} is_disabled={not is_under_way}/>
       <UndoButton tally={tally}/>
     </div>
+    if is_under_way { <div class="move"><MoveButton card={@card}/></div> }
   </div>
 }
 
-// A habit that was retired before the lesson only needs a tap if it slips.
-pub view SleeperChip(tally: Tally, lesson: LessonNumber) {
-  <div class="sleeper">
+// A habit that's set aside, or was retired before the lesson, only needs a tap if it slips.
+pub view SlipRow(tally: Tally, lesson: LessonNumber) {
+  <div class="slip-row">
     <CreatureArt creature={tally.card.creature} stage={tally.card.stage}/>
-    <span>{tally.card.wording.title}</span>
-    if tally.slips > 0 { <span class="badge danger">"It's back"</span> }
+    <span class="about">{tally.card.wording.title}</span>
+    <div class="outlook">
+      if tally.slips > 0 and not tally.card.is_aside {
+        <span class="badge danger">"It's back"</span>
+      } else {
+        <Pips card={tally.card}/>
+      }
+    </div>
     <div class="taps">
       <TapButton tally={tally} lesson={lesson} kind={:slip} is_disabled={false}/>
       <UndoButton tally={tally}/>
     </div>
+    <div class="move"><MoveButton card={tally.card}/></div>
   </div>
 }
 
