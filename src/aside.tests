@@ -9,7 +9,6 @@ import ./board
 import ./habit { Wording }
 import ./habits
 import ./history
-import ./lessons
 import ./main { play }
 import ./marks
 import ./room

@@ -1,8 +1,10 @@
 import test_tabs { BrowserTab, css, open_tab }
 import server/scenarios { becomes_true, wait }
 import ./habits
+import ./learners
 import ./lessons
 import ./main { play }
+import ./sample { load_sample, sample_person }
 import ./school { open_school }
 import ./wall { new_wall_code }
 
@@ -201,5 +203,58 @@ test "a habit that comes back can be set aside in that lesson, and undoing the s
     expect folds(tab) == ["1 set aside"] and scores(tab) == ["Lobos 0", "Osos 0"]
     for target in ["1 set aside", "Undo slip: Ser or estar, Ana"] { tab.click(target) }
     expect folds(tab) == ["1 retired"] and scores(tab) == ["Lobos 1", "Osos 0"]
+  })
+}
+
+// ## On a phone
+
+// Pablo's screen, in a lesson of the sample's learners whose names begin with these.
+fn on_a_phone(names: [Str]) -> BrowserTab {
+  (_, pablo) = (load_sample(), sample_person("pablo"))
+  everyone = pablo.send(Server.learners.list())
+  ids = names.flat_map(name => everyone.filter(it => it.name.starts_with(name)).map(it => it.id))
+  tab = pablo.open_tab("/lessons/{pablo.send(Server.lessons.start(ids))}")
+  tab.resize(390, 800)
+  tab
+}
+
+// Whether their heading and each of their Clean buttons is between the names and the bottom bar.
+fn shows_habits_of(tab: BrowserTab, name: Str) -> Bool {
+  (roll, bottom_bar) = (tab.bounding_box(css(".roll")), tab.bounding_box(css("nav")))
+  boxes = tab.bounding_boxes(css("[aria-label='{name}'] :is(h2, .tap.clean)"))
+  boxes.size > 1
+    and boxes.all(box => box.y >= roll.y + roll.height and box.y + box.height <= bottom_bar.y)
+}
+
+test "on a phone, each learner's habits are one tap away, and retired ones are behind a line" {
+  set_time_limit(2m)
+  play(() => {
+    tab = on_a_phone(["Amy", "Kenji", "Fatima", "Lars"])
+    expect not shows_habits_of(tab, "Lars Berg")
+    for name in ["Lars Berg", "Amy Clarke"] {
+      button = tab.bounding_box("Go to {name}")
+      expect button.y >= 0.0 and button.y + button.height < 400.0
+      tab.click("Go to {name}")
+      expect shows_habits_of(tab, name)
+    }
+
+    expect not tab.overflows_horizontally(css("html"))
+    expect not tab.is_visible("Slip: Gender agreement, Amy Clarke")
+    tab.click(css("[aria-label='Amy Clarke'] summary", text: "3 retired"))
+    places = tab.bounding_boxes(css("[aria-label='Amy Clarke'] .tap")).map(box => box.y)
+    tab.click("Slip: Gender agreement, Amy Clarke")
+    expect scores(tab).has("Los Linces 5")
+    expect tab.bounding_boxes(css("[aria-label='Amy Clarke'] .tap")).map(box => box.y) == places
+  })
+}
+
+test "a class whose names take three rows on a phone doesn't hide a learner behind them" {
+  set_time_limit(2m)
+  play(() => {
+    tab = on_a_phone([""])
+    for name in ["Mei Lin", "Tom Okafor", "Chloé Martin"] {
+      tab.click("Go to {name}")
+      expect shows_habits_of(tab, name)
+    }
   })
 }

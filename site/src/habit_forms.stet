@@ -29,11 +29,11 @@ pub view NewHabit(learner_id: Str, learner_name: Str, cards: [Card], on.close) {
       if @is_full { <NoPlaceNote learner_name={learner_name}/> }
       <div class="choices">
         for creature in Creature.all {
-          given = cards.first_where(card => card.creature == creature and creature is not :bicho)
+          given = cards.find_where(card => card.creature == creature and creature is not :bicho)
           <button class="plain" disabled={given is not none} on.click={@chosen = creature}>
             <CreatureArt creature={creature}/>
             {creature.mistake}
-            if given?.is_aside == true { <span class="badge">"Set aside"</span> }
+            if given is some(i) and cards[i].is_aside { <span class="badge">"Set aside"</span> }
           </button>
         }
       </div>
@@ -60,7 +60,12 @@ view NewWording(learner_id: Str, learner_name: Str, creature: Creature, is_full:
     </div>
     <WordingFields wording={edit @draft}/>
     <label>
-      <input type="checkbox" checked={@is_aside} disabled={is_full} on.change={@is_ticked = checked}/>
+      <input
+        type="checkbox"
+        checked={@is_aside}
+        disabled={is_full}
+        on.change={@is_ticked = checked}
+      />
       "Set it aside for later"
     </label>
     if is_full { <NoPlaceNote learner_name={learner_name}/> }

@@ -7,12 +7,12 @@ import ../../src/habit { Wording }
 import ../../src/habits
 import ./creature_art { CreatureArt }
 
-pub table Status | label: Str {
-  at_large | "At large"
-  came_back | "Came back"
+pub table Status        | label: Str {
+  at_large              | "At large"
+  came_back             | "Came back"
   needs_second_listener | "Needs a second listener"
-  set_aside | "Set aside"
-  retired | "Retired"
+  set_aside             | "Set aside"
+  retired               | "Retired"
 }
 
 pub fn status(card: Card) -> Status {

@@ -79,7 +79,10 @@ fn key_of(item: Item) -> Text {
 }
 
 fn what_is_next(card: Card) -> Text {
-  if card.is_aside { return "It's set aside for later, and waits for a tutor to bring it back." }
+  if card.is_aside {
+    return "It's set aside for later, and waits for a tutor to bring it back."
+  }
+
   lessons =
     (lessons_needed - card.clean_lessons).with_noun("more clean lesson", "more clean lessons")
   match card.stage {

@@ -58,6 +58,11 @@ view LearnerScreen(id: Text) at "/learners/{id}" in Shell {
     </ul>
   </section>
   if @is_adding {
-    <NewHabit learner_id={id} learner_name={@learner.name} cards={@learner.cards} on.close={@is_adding = false}/>
+    <NewHabit
+      learner_id={id}
+      learner_name={@learner.name}
+      cards={@learner.cards}
+      on.close={@is_adding = false}
+    />
   }
 }

@@ -57,10 +57,30 @@ view LessonScreen(number: LessonNumber) at "/lessons/{number}" in Shell {
       </span>
     }
   </div>
-  <div class="seats">
-    for seat in @lesson.seats {
-      <SeatCard seat={seat} lesson={number} is_under_way={@is_under_way}/>
-    }
+
+  // A learner's card has to stop below the names, so the styles need to know how many rows they
+  // fill.
+  <div
+    class="room"
+    style.--rows-of-four="{@lesson.seats.size.ceil_div(4)}"
+    style.--rows-of-eight="{@lesson.seats.size.ceil_div(8)}"
+  >
+    <div class="roll" role="group" aria-label="Learners in this lesson">
+      for seat in @lesson.seats {
+        <button
+          class="plain team-{seat.team.color.name}"
+          aria-label="Go to {seat.name}"
+          on.click={Window.scroll_to("seat-{seat.learner_id}")}
+        >
+          <span>{seat.name}</span>
+        </button>
+      }
+    </div>
+    <div class="seats">
+      for seat in @lesson.seats {
+        <SeatCard seat={seat} lesson={number} is_under_way={@is_under_way}/>
+      }
+    </div>
   </div>
   if @is_under_way { <AddLatecomer lesson={number}/> }
 }
@@ -105,7 +125,7 @@ view SeatCard(seat: Seat, lesson: LessonNumber, is_under_way: Bool) {
   live sleepers = seat.tallies.filter(tally => tally.was_retired and not tally.card.is_aside)
   var is_adding = false
 
-  <section class="card seat" aria-label={seat.name}>
+  <section id="seat-{seat.learner_id}" class="card seat" aria-label={seat.name}>
     <header>
       <Avatar name={seat.name}/>
       <h2><a href="/learners/{seat.learner_id}">{seat.name}</a></h2>
@@ -132,7 +152,11 @@ view SeatCard(seat: Seat, lesson: LessonNumber, is_under_way: Bool) {
     if is_under_way {
       <Fold line={sleepers_line(@sleepers)} tallies={@sleepers} lesson={lesson}/>
       <Fold line="{@aside.size} set aside" tallies={@aside} lesson={lesson}/>
-      <button class="ghost small add" aria-label="Add a habit for {seat.name}" on.click={@is_adding = true}>
+      <button
+        class="ghost small add"
+        aria-label="Add a habit for {seat.name}"
+        on.click={@is_adding = true}
+      >
         <Icon name={icons.plus}/>"Add a habit"
       </button>
     }
