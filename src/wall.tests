@@ -11,6 +11,7 @@ import ./marks
 import ./people
 import ./sample { load_sample }
 import ./school { open_school }
+import ./teams { add_team }
 import ./wall
 
 with scenarios
@@ -122,6 +123,29 @@ test "a visitor's wall moves live, outlasts a restart, and names no person or mi
     expect sent.contains("Lobos")
     for secret in ["Ana", "Marta", "Pablo", wording.title, id, school.ana_id, school.lobos] {
       expect not sent.contains(secret)
+    }
+  })
+}
+
+test "the board fills a screen of 1920 by 1080 without scrolling, in type for a room"
+    with test_tabs {
+  set_time_limit(2m)
+  play(() => {
+    (head, team_count, is_signed_in) = (load_sample(), each(4, 8), each(false, true))
+    for i in 4..team_count { _ = add_team("Los Murciélagos Madrugadores de Málaga {i}") }
+    tab = (if is_signed_in { head } else { anonymous() }).open_tab("/wall#{new_wall_code()}")
+    tab.resize(1920, 1080)
+    page = tab.bounding_box(css("html"))
+    expect page.height == 1080.0 and not tab.overflows_horizontally(css("html"))
+
+    lanes = tab.bounding_boxes(css(".lane"))
+    expect lanes.size == team_count and lanes.all(lane => lane.width > 1800.0)
+    expect lanes[0].y < 220.0 and lanes[team_count - 1].y + lanes[team_count - 1].height > 1040.0
+    for part in [".name h2", ".score strong"] {
+      for i, box in tab.bounding_boxes(css(part)) {
+        expect box.height >= 45.0
+        expect box.y >= lanes[i].y and box.y + box.height <= lanes[i].y + lanes[i].height
+      }
     }
   })
 }

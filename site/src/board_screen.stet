@@ -50,7 +50,7 @@ pub view Scoreboard(totals: [Total], own_team: Text? = none, children: view()) {
 view Lane(standing: Total, place: Int, is_mine: Bool) {
   <li class="lane team-{standing.color.name}">
     <span class="place" class.leader={place == 1 and standing.score > 0}>"{place}"</span>
-    <div class="name">
+    <div class="name" class.long={standing.name.char_count() > 18}>
       <h2>{standing.name}</h2>
       if is_mine { <span class="badge">"Your team"</span> }
     </div>

@@ -18,7 +18,10 @@ view WallScreen() at "/wall" {
 
   <title>"Retired Mistakes"</title>
   match @display {
-    some(:totals(totals)) => <main class="flow wall">
+    some(:totals(totals)) => <main
+      class="flow wall"
+      style.--top-score="{totals.first()?.score else 0}"
+    >
       <SignedInWarning/>
       <Scoreboard totals={totals}/>
     </main>
