@@ -4,6 +4,9 @@ import server/scenarios { TestClient, kill, move_clock, start, wait }
 import ./account { signed_in }
 import ./agenda
 import ./board
+import ./habit { Wording }
+import ./habits
+import ./history
 import ./lessons
 import ./main { play }
 import ./marks
@@ -12,7 +15,7 @@ import ./room
 import ./school { School, open_school }
 
 type Tutor = marta | pablo
-type Learner = ana | ben  // Each has one habit, and a team to themselves.
+type Learner = ana | ben  // Each has one habit that gets marks, and a team to themselves.
 type Which = latest | previous
 type Pause = an_hour | three_hours | four_days
 
@@ -24,6 +27,9 @@ type Action =
   | clean(Which, Learner, Tutor)
   | slip(Which, Learner, Tutor)
   | undo(Learner, Tutor, back: Back)
+  | set_aside(Learner, Tutor)
+  | bring_back(Learner, Tutor)
+  | add_other(Learner, is_aside: Bool)
   | pause(Pause)
   | set_back(Pause)
   | restart
@@ -35,7 +41,24 @@ data Tap { tutor: Tutor, lesson: Int, is_clean: Bool, hour: Int, stands: Bool = 
 data Class { learners: List<Learner>, ends_at: Int, is_ended: Bool = false }
 
 // Times are in hours, and lesson 1 is `classes[0]`.
-type Model { hour: Int = 0, classes: List<Class> = [], taps: [List<Tap>; 2] = [[], []] }
+type Model {
+  hour: Int = 0,
+  classes: List<Class> = [],
+  taps: [List<Tap>; 2] = [[], []],
+  is_aside: [Bool; 2] = [false, false],
+  movers: [List<Tutor>; 2] = [[], []],  // who changed `is_aside`, each time
+  others_at_large: [Int; 2] = [0, 0],
+}
+
+fn Model.has_place(self, who: Learner) -> Bool {
+  is_at_large = not @is_aside[Int(who)] and not is_retired(@taps[Int(who)])
+  @others_at_large[Int(who)] + Int(is_at_large) < 5
+}
+
+fn Model.move(edit self, who: Learner, tutor: Tutor, is_aside: Bool) {
+  if @is_aside[Int(who)] != is_aside { @movers[Int(who)].push(tutor) }
+  @is_aside[Int(who)] = is_aside
+}
 
 fn Model.number(self, which: Which) -> Int { @classes.size - Int(which) }
 
@@ -102,12 +125,26 @@ fn Model.apply(edit self, action: Action) -> Bool {
     :clean(which, who, tutor) | :slip(which, who, tutor) => {
       lesson = @number(which)
       if not (@is_open(lesson) and @has(lesson, who)) { return false }
+      if action is :clean(..) and @is_aside[Int(who)] { return false }
       @taps[Int(who)].push(Tap { tutor, lesson, is_clean: action is :clean(..), hour: @hour })
     }
     :undo(who, tutor, back) => {
       position = @taps[Int(who)].size - back
       if @taps[Int(who)].get(position)?.tutor != tutor { return false }
       @taps[Int(who)][position].stands = false
+      if is_retired(@taps[Int(who)]) { @move(who, tutor, is_aside: false) }
+    }
+    :set_aside(who, tutor) => {
+      if is_retired(@taps[Int(who)]) { return false }
+      @move(who, tutor, is_aside: true)
+    }
+    :bring_back(who, tutor) => {
+      if @is_aside[Int(who)] and not @has_place(who) { return false }
+      @move(who, tutor, is_aside: false)
+    }
+    :add_other(who, is_aside) => if not is_aside {
+      if not @has_place(who) { return false }
+      @others_at_large[Int(who)] += 1
     }
     :pause(pause) => @hour += hours(pause)
     :set_back(pause) => @hour -= hours(pause)
@@ -130,6 +167,7 @@ type Run {
   team_ids: List<Text>,
   habit_ids: List<Text>,
   model: Model = Model {},
+  titles_used: Int = 0,
 }
 
 // Returns the reply's status.
@@ -151,6 +189,15 @@ fn Run.send(edit self, action: Action) -> Int {
     :undo(who, tutor, back) => {
       position = @model.taps[Int(who)].size - back
       @tutors[Int(tutor)].post_call(Server.marks.undo(@habit_ids[Int(who)], position))
+    }
+    :set_aside(who, tutor) =>
+      @tutors[Int(tutor)].post_call(Server.habits.set_aside(@habit_ids[Int(who)]))
+    :bring_back(who, tutor) =>
+      @tutors[Int(tutor)].post_call(Server.habits.bring_back(@habit_ids[Int(who)]))
+    :add_other(who, is_aside) => {
+      @titles_used += 1
+      wording = Wording { title: "Habit {@titles_used}", wrong: "", right: "" }
+      marta.post_call(Server.habits.add(@learner_ids[Int(who)], :bicho, wording, is_aside))
     }
     :pause(pause) | :set_back(pause) => {
       if action is :pause(_) { wait(1h * hours(pause)) } else { move_clock(-1h * hours(pause)) }
@@ -189,8 +236,14 @@ fn Run.compare(self, tutor: Tutor) {
     standing = standings.first_where(it => it.team_id == @team_ids[i]) else panic("it's listed")
     expect standing.score == Int(is_retired(@model.taps[i]))
     expect standing.recent == Int(@model.is_new_point(who))
-    expect within_reach.has(@habit_ids[i]) == would_retire(@model.taps[i], tutor, next)
+    expect within_reach.has(@habit_ids[i])
+      == (would_retire(@model.taps[i], tutor, next) and not @model.is_aside[i])
     expect (candidates[i].busy_with is none) == @model.is_free_for(next, who)
+
+    story = client.send(Server.history.of_habit(@habit_ids[i]))
+    expect story.card.is_aside == @model.is_aside[i]
+    expect story.moves.reversed().map(move => move.tutor_name.lower_ascii())
+      == @model.movers[i].map(mover => Text(mover.name))
   }
 
   expect seats.map(seat => seat.learner_id)
@@ -201,7 +254,8 @@ fn Run.compare(self, tutor: Tutor) {
     expect tally.cleans == heard.count(tap => tap.is_clean)
     expect tally.slips == heard.count(tap => not tap.is_clean)
     expect tally.was_retired == is_retired(taps.filter(tap => tap.lesson < next - 1))
-    expect tally.would_retire == would_retire(taps, tutor, next - 1)
+    expect tally.would_retire
+      == (would_retire(taps, tutor, next - 1) and not @model.is_aside[Int(who)])
     expect tally.undoable?.position
       == taps.find_last_where(tap => tap.stands and tap.lesson == next - 1 and tap.tutor == tutor)
   }
@@ -236,6 +290,7 @@ fn nearly_there(school: School) -> Run {
 test "the server agrees with a plain model of lessons, taps and scores" (
   actions: Actions,
   is_moved: Bool,
+  is_crowded: Bool,
 ) with scenarios {
   set_time_limit(5m)
   play(() => {
@@ -243,6 +298,15 @@ test "the server agrees with a plain model of lessons, taps and scores" (
     if is_moved {
       run.step(:take_out(:latest, :ana))
       run.step(:join(:previous, :ana))
+    }
+
+    // This leaves Ana with one place, and Ben with none and a habit aside that an undo would
+    // retire.
+    if is_crowded {
+      run.step(:slip(:previous, :ben, :pablo))
+      run.step(:set_aside(:ben, :marta))
+      for _ in 0..3 { run.step(:add_other(:ana, is_aside: false)) }
+      for _ in 0..5 { run.step(:add_other(:ben, is_aside: false)) }
     }
 
     for i, action in actions {
