@@ -75,6 +75,9 @@ pub fn habits_of(db: State, user: User, learner_id: Str) -> List<Found> {
   }
 
   claim if succeeds { result.all_distinct(found => found.id) }
+  claim if succeeds {
+    result.map(found => found.id) == db.saved_habit_ids(learner_id)
+  }
 
   if db.learner_seen_by(user, learner_id) is none {
     fail calls.not_found("There's no such learner.")

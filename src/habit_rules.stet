@@ -24,10 +24,17 @@ fn fills_places_within_limit(before: State, after: State) -> Bool {
   after.habits.all_changes(before.habits, (_, old_row, new_row) => {
     stored = new_row else return true
     if old_row is some(was) and not inside(was).is_aside() { return true }
-    if not inside(stored).is_at_large() { return true }
-    own = after.habits.all_with_key(it => it.learner, stored.owner).to_list()
-    own.count(((_, other)) => inside(other).is_at_large()) <= max_at_large
+    not inside(stored).is_at_large() or places_filled(after, stored.owner) <= max_at_large
   })
+}
+
+fn places_filled(db: State, learner_id: Str) -> Int {
+  claim result == db.count_at_large(learner_id)
+
+  ids = db.habits.all_with_key(it => it.learner, learner_id).keys()
+  proof same_members_sorted(ids, db.saved_habit_ids(learner_id), (a, b) => a < b)
+  proof counts_at_large_by_id(db, learner_id)
+  ids.count(id => db.habits.get(id) is some(stored) and inside(stored).is_at_large())
 }
 
 // A tap leaves a habit's creature and title alone, so it doesn't have to read the other habits.

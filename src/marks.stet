@@ -27,7 +27,7 @@ export mutation add(
     and (old db).saved_habit(habit_id) is some(found)
     and (old db).attends(found.learner_id, lesson)
     and (old db).is_under_way(lesson, old tx.now)
-    and (kind is :slip or not found.habit.is_aside())
+    and (kind is :slip or not (old db).is_aside(habit_id))
   claim succeeds == is_valid
 
   // Whatever the clock has done, one conversation can't be counted in two lessons.

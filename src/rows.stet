@@ -192,3 +192,32 @@ pub spec fn State.count_retired(self, team_id: Str) -> Int {
       and retirement.meets_the_rule(habit_in(stored).marks)
   })
 }
+
+pub spec fn State.count_at_large(self, learner_id: Str) -> Int {
+  @habits.entries().count(((_, stored)) => {
+    stored.owner == learner_id
+      and habit_in(stored).moves.last()?.kind != :set_aside
+      and not retirement.meets_the_rule(habit_in(stored).marks)
+  })
+}
+
+pub spec fn State.is_at_large(self, id: Text) -> Bool {
+  not @is_aside(id) and not retirement.meets_the_rule(@saved_marks(id))
+}
+
+// Code finds a learner's habits by their ids, but a proof follows a change through the whole table.
+pub proof fn counts_at_large_by_id(db: State, learner_id: Text) {
+  claim db.count_at_large(learner_id)
+    == db.saved_habit_ids(learner_id).count(id => db.is_at_large(id))
+
+  prove db.saved_habit_ids(learner_id)
+    == db.habits.entries().filter(((_, stored)) => stored.owner == learner_id).map(((id, _)) => id)
+  prove every (id, stored) in db.habits.entries() {
+    db.is_at_large(id)
+      == (habit_in(stored).moves.last()?.kind != :set_aside
+        and not retirement.meets_the_rule(habit_in(stored).marks))
+  }
+
+  prove db.count_at_large(learner_id) == db.habits.entries()
+    .count(((id, stored)) => stored.owner == learner_id and db.is_at_large(id))
+}

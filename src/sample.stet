@@ -4,7 +4,6 @@ import calls
 import time
 import server/backend { After, Staff, Tx }
 import server/members
-import server/private_rows { Private }
 import ./access { Tutor }
 import ./habit { Habit, Wording }
 import ./retirement { Mark }
@@ -119,11 +118,17 @@ fn add_lessons(edit db: State, head: Tutor, ids: Ids, now: Moment) {
 }
 
 fn add_habits(edit db: State, edit tx: Tx, head: Tutor, ids: Ids) {
+  claim every id: Text { db.saved_moves(id) == (old db).saved_moves(id) }
+
   for learner in SampleLearner.all {
+    invariant every id: Text { db.saved_moves(id) == (old db).saved_moves(id) }
+
     for (creature, story) in learner.habits() {
+      invariant every id: Text { db.saved_moves(id) == (old db).saved_moves(id) }
+
       wording = Wording { title: creature.mistake, wrong: creature.wrong, right: creature.right }
       told = Habit { creature, wording, marks: marks_in(story, learner.class, ids, tx.now) }
-      db.habits_for(head).insert(tx.new_id(), Private(id_of(ids, learner.name), told))
+      db.habits_for(head).insert(tx.new_id(), state.wrapped(id_of(ids, learner.name), told))
     }
   }
 }

@@ -194,18 +194,21 @@ pub State is saved_state.Stored {
       keeps_marked_titles(before, after),
     )
     proved require kept_titles
-    tx.guard_rule(
+    kept_aside_unmarked = tx.keeps_rule(
       "a habit that's set aside gains no clean mark",
       adds_no_clean_mark_aside(before, after),
     )
-    tx.guard_rule(
+    proved require kept_aside_unmarked
+    kept_moves = tx.keeps_rule(
       "a habit's history has who set it aside or brought it back, and when",
       records_moves(before, after, tx.user_id, tx.now),
     )
-    tx.guard_rule(
+    proved require kept_moves
+    kept_marks_in_moves = tx.keeps_rule(
       "setting a habit aside or bringing it back changes no mark",
       moves_without_marking(before, after),
     )
+    proved require kept_marks_in_moves
 
     // This isn't an invariant, since older data may have two titles that now count as the same.
     keep_rule(
@@ -214,9 +217,11 @@ pub State is saved_state.Stored {
       adds_no_pair(before, after, are_twins),
       only_guard: loads_sample,
     )
-    tx.guard_rule(
+    keep_rule(
+      edit tx,
       "a habit that's added at large or brought back leaves its learner with only a few at large",
       fills_places_within_limit(before, after),
+      only_guard: loads_sample,
     )
   }
 
@@ -225,7 +230,9 @@ pub State is saved_state.Stored {
   fn invariants(before: State, after: State, edit checks: saved_state.Checks) {
     kept_teams = checks.keeps_rule("every learner is on a team", learners_have_teams(before, after))
     proved require kept_teams
-    checks.guard_rule("a habit that's set aside isn't retired", retires_none_aside(before, after))
+    kept_aside_unretired =
+      checks.keeps_rule("a habit that's set aside isn't retired", retires_none_aside(before, after))
+    proved require kept_aside_unretired
 
     loads_sample = before.is_empty() and after.is_sample()
     keep_invariant(
