@@ -6,22 +6,27 @@ import server/rules
 import server/saved_state
 import server/scenarios
 import server/store
+import ../share/creatures { Creature }
 import ./board
-import ./habit { Habit, Wording }
+import ./habit { Wording }
 import ./habits
 import ./learners
 import ./lessons
 import ./main
 import ./marks
 import ./people { new_tutor }
+import ./retirement { Mark }
 import ./state { Learner, Lesson, Team }
+
+// A habit from before any could be set aside.
+data OlderHabit { creature: Creature, wording: Wording, marks: List<Mark> = [] }
 
 // The same store as State, with no rules.
 type Unruled {
   names: store.Table<Text, Text> = store.Table(),
   teams: store.Table<Text, Team> = store.Table(),
   learners: store.Table<Text, Learner> = store.Table(),
-  habits: store.Table<Text, Private<Habit>> = store.Table(),
+  habits: store.Table<Text, Private<OlderHabit>> = store.Table(),
   lessons: store.Table<Int, Lesson> = store.Table(),
   sample_accounts: List<Text> = [],
 }
@@ -37,8 +42,8 @@ Unruled is saved_state.Stored {
 
 const unruled = saved_state.Database<Unruled>.new()
 
-fn bicho(title: Str) -> Habit {
-  Habit { creature: :bicho, wording: Wording { title, wrong: "", right: "" } }
+fn bicho(title: Str) -> OlderHabit {
+  OlderHabit { creature: :bicho, wording: Wording { title, wrong: "", right: "" } }
 }
 
 fn save_older_data() {
@@ -76,5 +81,14 @@ test "two titles that differ by a space can both be marked, reworded and score" 
     _ = marta.send(Server.habits.add("ana", :bicho, bicho("Muy or poco").wording))
     expect marta.send(Server.habits.add("ana", :bicho, bicho("Muyor mucho").wording)) fails e
       and e.message == "Ana already has that habit."
+  })
+}
+
+test "older data opens with nothing set aside, and its habits can be" with scenarios {
+  scenarios.run(main_on_older_data, settings: main.test_settings(), () => {
+    (marta, reading) = (new_tutor("Marta").0, Server.learners.profile("ana"))
+    expect marta.send(reading).cards.map(card => card.is_aside) == [false, false]
+    marta.send(Server.habits.set_aside("second"))
+    expect marta.send(reading).cards.map(card => card.is_aside) == [false, true]
   })
 }
