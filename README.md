@@ -1,12 +1,12 @@
 # Retired Mistakes
 
-A team scoreboard for a small Spanish school. Each learner has a few habitual mistakes, drawn as creatures. In a lesson, tutors tap Clean or Slip. Three clean lessons since the last slip, heard by two tutors, retire a creature and score a point for the learner's team, and a slip wakes it up again. NOTES.md has the rules.
+A team scoreboard for a small Spanish school. Each learner has a few habitual mistakes, drawn as creatures. In a lesson, tutors tap Clean or Slip. Three clean lessons since the last slip, heard by two tutors, retire a creature and score a point for the learner's team, and a slip wakes it up again. A learner works on five at a time, and a tutor can set one that's too hard aside for later. NOTES.md has the rules.
 
 The app can't detect the same mistake in other words. If a tutor gives a learner both "Muy or mucho" and "Mucho for muy", each can score.
 
     ADMIN_EMAIL=you@example.com ADMIN_PASSWORD=choose-a-password stet run --watch
 
-Open http://127.0.0.1:8081, sign in as that head tutor, and go to School. There you can load the sample school, whose people (such as pablo@sample.example and amy@sample.example) sign in with a password that you choose. Or add teams and invite people, whose links are printed until mail is set up. School also has the wall link, which shows the board on a screen that nobody has signed in to. It needs Node 22.15 or later, and so does `stet test`.
+Open http://127.0.0.1:8081, sign in as that head tutor, and go to School. There you can load the sample school, whose people (such as pablo@sample.example and amy@sample.example) sign in with a password that you choose. Or add teams and invite people, whose links are printed until mail is set up. School also has the wall link, which shows the board on a screen that nobody has signed in to. It needs Node 22.15 or later, and so does `stet test`, which also needs Chromium to measure the phone's and the wall's layouts.
 
 ## What's proved
 `stet prove` shows these for every input.
@@ -14,16 +14,21 @@ Open http://127.0.0.1:8081, sign in as that head tutor, and go to School. There 
 **Retiring a habit**
 - A habit counts as retired exactly when, since its last slip, it has been heard clean in three lessons and by two tutors. So no one tutor or lesson can retire it, and the order of taps makes no difference.
 - A slip that's accepted leaves a habit unretired, and a clean use never wakes one.
-- A habit that needs a second listener retires at one clean tap from any other tutor.
+- A habit that needs a second listener retires at one clean tap from any other tutor, unless it's set aside.
 
 **Taps and undos**
-- A tap is accepted exactly when it's a tutor's, in a lesson that's under way with that learner in it. A lesson is under way until it's ended, three hours have passed or one of its learners is in a later lesson. So a learner can be marked in only one lesson at a time, even if the server's clock is set back.
+- A tap is accepted exactly when it's a tutor's, in a lesson that's under way with that learner in it, and isn't a Clean on a habit that's set aside. A lesson is under way until it's ended, three hours have passed or one of its learners is in a later lesson. So a learner can be marked in only one lesson at a time, even if the server's clock is set back.
 - An undo is accepted exactly when the mark is that tutor's own.
-- Each is saved as asked and changes nothing else, and its reply rightly says whether the habit retired or came back.
+- Each is saved as asked, and its reply rightly says whether the habit retired or came back. It changes nothing else, except that a habit is no longer set aside once an undo retires it.
+
+**Setting a habit aside**
+- It's accepted exactly when it's a tutor's request, for a habit that isn't retired. For a learner who hasn't left, bringing one back is accepted exactly when it's a tutor's request and fewer than five are at large.
+- Neither changes a mark, a team's score or another habit. Setting aside one that's already aside, or bringing back one that isn't, is accepted and changes nothing.
+- A new habit is set aside exactly when it was added that way.
 
 **What the screens are sent**
 - The board has every team once, with the leaders first. Each has its own name and color, and its score is the number of its learners' habits that are retired.
-- Before a lesson, a tutor is sent each habit that they'd retire by hearing it clean, once, and no others. It leaves out learners who have left. The ones that just need a second listener are exactly those with three clean lessons, all heard by one other tutor.
+- Before a lesson, a tutor is sent each habit that they'd retire by hearing it clean, once, and no others. It leaves out learners who have left, and habits that are set aside. The ones that just need a second listener are exactly those with three clean lessons, all heard by one other tutor.
 - A tutor's list of lessons has every one that's under way.
 
 **Privacy**
@@ -44,33 +49,35 @@ Open http://127.0.0.1:8081, sign in as that head tutor, and go to School. There 
 - A tutor makes and undoes only their own marks. A new mark has the time of its tap, and is in a lesson that's under way with that learner in it.
 - A mark is never rewritten, and a habit isn't removed while any of its marks stands. A habit keeps its learner and its creature, and keeps its title while any of its marks stands.
 - A learner is never given a habit twice: no new or retitled habit has the same title as another of theirs, or the same creature unless that's a Bicho. That titles are the same when they differ only in capitals or white space is only tested.
+- While a habit is set aside, it isn't retired and gains no clean mark. Each time that it's set aside or brought back is saved with that tutor and the time, changes none of its marks, and stays for as long as the habit does.
+- A habit that's added at large or brought back leaves its learner with at most five at large.
 - A learner is in one lesson at a time, attends them in the order of their numbers, and stays in any where a mark of theirs stands. A lesson is never removed, and one that was ended is never reopened.
 - Every learner is on a team, and every habit belongs to a learner.
 
 ### Where the proofs stop
-- **The sample school** may bring a made-up history and replace lessons that were left over, and clearing it may remove marks and lessons. It's proved that only a head tutor loads it, into an empty school, and that loading it keeps the rules for every change, with that exemption. Five are only checked as it's saved: that a learner is in one lesson at a time and in order, is never given a habit twice, and stays in any lesson with their marks, that every habit belongs to a learner, and that every standing mark has its lesson. slow/sample_proofs.sh tests that the prover notices if the sample loses its exemption.
+- **The sample school** may bring a made-up history and replace lessons that were left over, and clearing it may remove marks and lessons. It's proved that only a head tutor loads it, into an empty school, and that loading it keeps the rules for every change, with that exemption. Six are only checked as it's saved: that a learner is in one lesson at a time and in order, is never given a habit twice or more than five at large, and stays in any lesson with their marks, that every habit belongs to a learner, and that every standing mark has its lesson. slow/sample_proofs.sh tests that the prover notices if the sample loses its exemption.
 - **That a slip leaves a habit unretired, and that a tutor's list of habits is exact,** rest on every standing mark having its lesson. Every change keeps that true, and a new release tests it on the data that's already there.
 - They take the server library's word for who is calling and at what time, for who has accepted an invitation, that `Staff` refuses a learner, and that changes are saved whole and one at a time. They don't rule out a panic, which saves nothing, and they say nothing of how long a reply takes.
 
 ## What's only checked as each change is saved
 - A learner's account never becomes a tutor's, nor a tutor's a learner's.
-- A new habit leaves its learner with at most five at large.
 - The sample never mixes with real learners, and none of its accounts is made a head tutor.
 
 ## What's only tested
-- **That the other valid requests are accepted,** such as starting a lesson or adding a habit. src/model.tests compares the server with a plain model on generated lessons, taps, undos, waits, restarts and changes of the clock.
+- **That the other valid requests are accepted,** such as starting a lesson or adding a habit, at large or set aside. src/model.tests compares the server with a plain model on generated lessons, taps, undos, habits that are added, set aside and brought back, waits, restarts and changes of the clock.
 - **That a tap is saved just once,** with two tutors at once, lost replies, crashes and restarts.
+- **That only one of two tutors gets a learner's last place** when they try at once, and **that older data opens with nothing set aside.**
 - **That two habits in older data whose titles now count as the same can still be marked, and score.** That a new release starts on such data was only tried by hand.
 - **That a corrected address** is valid and free, gets a link, ends the earlier links, frees the old address and keeps its role, even if the invitation is accepted at the same moment. The server library does most of that.
 - **That the wall is sent nothing else** but each team's points this week and whether its browser is signed in, and that its link lasts. Its code is 128 random bits, and is saved as it is so that it can be copied again, so a backup has it too.
 - **That a head tutor is always left,** even if two demote or disable each other at once.
-- **That a flood of taps in one lesson doesn't slow the board.** Nothing limits how many lessons a habit is marked in, and its history takes longer with each.
+- **That a flood of taps in one lesson doesn't slow the board.** Nothing limits how many lessons a habit is marked in, and its history takes longer with each. Nor does anything limit how many habits are set aside, and a lesson's screen is sent them all.
 - **The rest of privacy:** the accounts and their email addresses, which the server library keeps, what a visitor is sent, and that the board tells nothing beyond each team's points. Tests call every route as each kind of person, and compare all that an outsider is sent with and without a secret.
-- **The rest:** which points count as "this week", what a habit's history and a lesson's tallies say, and everything that the page draws, including how it divides and narrows a tutor's list.
+- **The rest:** which points count as "this week", what a habit's history and a lesson's tallies say, and everything that the page draws, including how it divides and narrows a tutor's list, its counts and folds, and that it fits a phone and a wall.
 
 ## Finding your way
 - Start at src/retirement.stet, which has the rule. src/state.stet has the data and lists the rules for changing it, whose details are in the files that end in _rules. src/access.stet and src/rows.stet say who may see what, and src/privacy.stet proves that nothing leaks through them. The other files in src/ export what the screens in site/src/ call, and share/creatures.stet lists the creatures.
-- The page uses Stet's look, data tables, dialogs, toasts, tabs, menus, tooltips and combobox. It leaves MultiSelect for picking a class, since tiles show everyone at once and take one tap each on a phone.
+- The page uses Stet's look, data tables, dialogs, toasts, tabs, menus, tooltips and combobox. It leaves MultiSelect for picking a class, since tiles show everyone at once and take one tap each on a phone. A lesson's names are plain buttons and not tabs, which would hide the other learners.
 - After you change a saved type, run `stet accept`.
 
 ## Putting it online
