@@ -32,9 +32,8 @@ main.flow h2 { font-size: 1.25rem }
 /* A row's dialog would otherwise take its cell's alignment. */
 td dialog { text-align: start; white-space: normal }
 
-/* Toasts go over the top bar, away from the buttons that a tutor is about to tap. */
-.toasts { --toasts-inset: .5rem .5rem auto auto }
-:root:has(.roll) .toasts { --toasts-inset: -.4rem .5rem auto auto }
+/* Toasts go over the top bar, away from the names and buttons that a tutor is about to tap. */
+.toasts { --toasts-inset: -.4rem .5rem auto auto }
 
 .doorway { max-width: 28rem; margin-inline: auto; padding: 8vh 1rem 2rem; --gap: 1.5rem }
 .doorway > :is(hgroup, h1, a) { text-align: center }
