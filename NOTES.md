@@ -1,7 +1,7 @@
 # Notes
 
 ## Open questions
-None.
+- Should discarding a lesson undo a colleague's marks in it? The ticket says that the lesson's marks are undone, but SPEC.md and rule 6 let a tutor undo only their own. For now that rule wins: the discard is refused, naming the colleague, until they've undone theirs.
 
 ## Rules that must always hold
 Who may see and do what:
@@ -27,6 +27,9 @@ The scoreboard:
 12. While a habit is set aside, it isn't retired and gains no clean mark.
 13. Setting a habit aside or bringing it back changes no mark and no team's score, and a learner can do neither.
 14. No habit is added at large or brought back while its learner has five at large, even when two tutors try at once. A habit is at large if it's neither retired nor set aside.
+15. No mark in a discarded lesson counts toward any habit or score.
+16. A discard happens whole or changes nothing, even if a tap arrives at the same moment.
+17. Discarding a lesson changes no mark of any other lesson.
 
 ## Other rules that people will notice
 - A lesson in which a habit slipped isn't a clean lesson, whichever was tapped first. So a habit that retires and slips in one lesson isn't shown as "Came back".
@@ -34,6 +37,9 @@ The scoreboard:
 - Any tutor can join, add to or end a lesson that's under way. Two tutors in one lesson are two listeners, but one lesson.
 - A learner can be taken out of a lesson only while none of their marks in it stands. It's then as if they hadn't been there, so they can join an earlier one that's still under way.
 - A lesson that nobody ends is over after three hours. Its marks can still be undone.
+- Only the tutor who started a lesson can discard it, and only while it's under way and no other tutor's mark stands in it. They're asked first, and told how many marks will be undone. A refusal says why. Discarding it again is accepted and changes nothing.
+- A discard undoes all of the lesson's marks in one step, as undos do, and each history shows them as undone. So a habit that's set aside leaves there only if it's retired once they're all undone. Habits that were added, reworded, set aside or brought back meanwhile aren't put back.
+- A discarded lesson is over for good, and its screen says at once that it was discarded. It's left out of "Recent lessons", and uses none of its six places. Its learners are taken out of it, so they can join an earlier one that's still under way.
 - If the server's clock is set back, a lesson that had run out gets that time back, unless one of its learners is in a later lesson.
 - A relapse or an undo can take a learner past five at large.
 - Any tutor can set aside a habit that isn't retired, in a lesson or outside one, and there's no limit on how many. It keeps its marks, progress and history. Any tutor can bring it back, and nothing comes back by itself. Setting aside one that's already aside, or bringing back one that isn't, is accepted and changes nothing.
