@@ -6,7 +6,7 @@ import ./habit { Habit }
 import ./learners
 import ./retirement { Mark }
 import ./roles { Role }
-import ./state { State }
+import ./state { Lesson, State }
 
 // Someone who has been found to be a tutor. It takes one to read about other people (rows.stet).
 pub check Tutor { pub readonly user: User } where user.role >= Role.tutor.rank()
@@ -47,6 +47,9 @@ pub fn may_see(user: User, learner_id: Str) -> Bool {
 
 // Rank makes no difference here.
 pub fn may_undo(user_id: Str, mark: Mark) -> Bool { mark.tutor_id == user_id }
+
+// Nor does it here.
+pub fn may_discard(user_id: Str, lesson: Lesson) -> Bool { lesson.tutor_id == user_id }
 
 // A habit that the user may see.
 pub data Found { id: Text, learner_id: Text, habit: Habit }

@@ -153,6 +153,7 @@ fn set_up_users(name: Str) -> Customer {
   habit_id = tutor.send(Server.habits.add(learner_id, :bicho, wording))
   lesson = tutor.send(Server.lessons.start([learner_id, other_id]))
   tutor.send(Server.lessons.take_out(lesson, other_id))
+  head.send(Server.lessons.discard(head.send(Server.lessons.start([other_id]))))
   _ = head.send(Server.marks.add(habit_id, lesson, :clean))
   tutor.send(Server.habits.set_aside(habit_id))
   tutor.send(Server.habits.bring_back(habit_id))

@@ -77,7 +77,8 @@ export query within_reach(user: User, db: State) -> List<Card> {
     .map(found => cards.card(db, user, found))
 }
 
-// Every lesson that's under way, and the last few that have ended, newest first.
+// Every lesson that's under way, and the last few that have ended and weren't discarded, newest
+// first.
 export query recent_lessons(user: User, db: State, now: Now) -> List<Summary> {
   claim succeeds == (user.role >= Role.tutor.rank())
 
@@ -96,10 +97,12 @@ export query recent_lessons(user: User, db: State, now: Now) -> List<Summary> {
   // A lesson that was started by a fast clock can outlast later ones, so this can't stop early.
   for number in db.lessons_for(tutor).all().reversed().keys() {
     is_under_way = db.is_under_way_for(tutor, number, now)
-    if not is_under_way { ended_count += 1 }
-    if is_under_way or ended_count <= recent_count {
-      found.push(summary(db, tutor, number, is_under_way))
+    if not is_under_way {
+      if ended_count == recent_count or lessons.find(db, tutor, number).is_discarded { continue }
+      ended_count += 1
     }
+
+    found.push(summary(db, tutor, number, is_under_way))
   }
 
   found

@@ -35,6 +35,13 @@ pub fn Habit.is_at_large(self) -> Bool { not @is_aside() and not @is_retired() }
 
 pub fn Habit.has_standing_marks(self) -> Bool { @marks.any(mark => not mark.is_undone) }
 
+// This follows an undo, since a habit that it retires is no longer set aside.
+pub fn Habit.leave_aside_if_retired(edit self, tutor_id: Str, now: Moment) {
+  if @is_aside() and @is_retired() {
+    @moves.push(Move { kind: :retired_by_undo, tutor_id, at: now })
+  }
+}
+
 // Whether a tap on Clean by this tutor in this lesson would retire it.
 pub fn Habit.would_retire(self, tutor_id: Str, lesson: LessonNumber) -> Bool {
   not @is_aside() and retirement.would_retire(@marks, tutor_id, lesson)

@@ -1,8 +1,8 @@
 // How tutors start a lesson, change who is in it, and end it. Any tutor may do each of these, since
-// lessons are shared and people forget to end them.
+// lessons are shared and people forget to end them. Only the one who started it may discard it.
 import calls
 import server/backend { Staff, Tx }
-import ./access { Tutor }
+import ./access { Found, Tutor }
 import ./account
 import ./retirement { LessonNumber }
 import ./state { Lesson, State }
@@ -81,6 +81,58 @@ export mutation end(staff: Staff, edit db: State, number: LessonNumber) {
   db.lessons_for(tutor).put(number, Lesson { ..find(db, tutor, number), is_ended: true })
 }
 
+// This is for a lesson that was started by mistake. A second try changes nothing.
+export mutation discard(staff: Staff, edit db: State, edit tx: Tx, number: LessonNumber) {
+  tutor = Tutor.of_staff(staff)
+  lesson = find(db, tutor, number)
+  if not access.may_discard(tx.user_id, lesson) {
+    starter = account.name_of(db, tutor.user, lesson.tutor_id)
+    fail calls.forbidden("Only {starter}, who started this lesson, can discard it.")
+  }
+
+  if lesson.is_discarded { return }
+  if not db.is_under_way_for(tutor, number, tx.now) {
+    fail calls.invalid("This lesson has ended, so it can't be discarded.")
+  }
+
+  marked = habits_marked_in(db, tutor, lesson, number)
+  check_can_undo(db, tutor, tx.user_id, marked, number)
+  for Found { id, learner_id, habit: saved } in marked {
+    var corrected = copy saved
+    for edit mark in corrected.marks {
+      if mark.lesson == number { mark.is_undone = true }
+    }
+
+    // Partway through, a habit can look retired by a Clean that's about to be undone too.
+    corrected.leave_aside_if_retired(tx.user_id, tx.now)
+    db.habits_for(tutor).put(id, state.wrapped(learner_id, corrected))
+  }
+
+  db.lessons_for(tutor)
+    .put(number, Lesson { ..lesson, learner_ids: [], is_ended: true, is_discarded: true })
+}
+
+// The habits that have a mark standing in this lesson.
+fn habits_marked_in(db: State, tutor: Tutor, lesson: Lesson, number: Int) -> List<Found> {
+  learners_in(db, tutor, lesson)
+    .flat_map(learner_id => access.habits_of(db, tutor.user, learner_id))
+    .filter(found => found.habit.marks.any(mark => mark.stands_in(number)))
+}
+
+// Starting a lesson gives a tutor no right to undo a colleague's marks in it.
+fn check_can_undo(db: State, tutor: Tutor, user_id: Str, marked: [Found], number: Int) {
+  for found in marked {
+    for mark in found.habit.marks {
+      if mark.stands_in(number) and not access.may_undo(user_id, mark) {
+        colleague = account.name_of(db, tutor.user, mark.tutor_id)
+        fail calls.invalid(
+          "{colleague} has marks in this lesson. It can't be discarded until {colleague} undoes them."
+        )
+      }
+    }
+  }
+}
+
 pub fn next_number(db: State, tutor: Tutor) -> LessonNumber {
   claim every id: Text {
     every number: Int {
@@ -103,7 +155,8 @@ pub fn find(db: State, tutor: Tutor, number: Int) -> Lesson {
 pub fn under_way(db: State, tutor: Tutor, number: Int, now: Moment) -> Lesson {
   lesson = find(db, tutor, number)
   if not db.is_under_way_for(tutor, number, now) {
-    fail calls.invalid("This lesson has ended. Start a new one to carry on.")
+    what_happened = if lesson.is_discarded { "was discarded" } else { "has ended" }
+    fail calls.invalid("This lesson {what_happened}. Start a new one to carry on.")
   }
 
   lesson

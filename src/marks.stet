@@ -116,10 +116,7 @@ export mutation undo(
 
   var corrected = copy saved
   corrected.marks[position].is_undone = true
-  if corrected.is_aside() and corrected.is_retired() {
-    corrected.moves.push(Move { kind: :retired_by_undo, tutor_id: tx.user_id, at: tx.now })
-  }
-
+  corrected.leave_aside_if_retired(tx.user_id, tx.now)
   db.habits_for(tutor).put(habit_id, state.wrapped(learner_id, corrected))
   effect(saved.is_retired(), corrected.is_retired())
 }

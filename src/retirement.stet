@@ -23,6 +23,8 @@ pub data Streak { lessons: List<Int>, listeners: List<Text> }
 
 pub fn Mark.stands_as(self, kind: MarkKind) -> Bool { @kind == kind and not @is_undone }
 
+pub fn Mark.stands_in(self, lesson: Int) -> Bool { @lesson == lesson and not @is_undone }
+
 pub fn streak(marks: [Mark]) -> Streak {
   claim every mark in marks {
     if counts(mark, marks) {

@@ -42,12 +42,14 @@ pub HabitIndexes is store.Indexes<Text, Private<Habit>> {
   fn add_keys(edit self, _id: Text, stored: Private<Habit>) { @learner.add(stored.owner) }
 }
 
-// `tutor_id` is whoever started it. Other tutors can make marks in it too.
+// `tutor_id` is whoever started it. Other tutors can make marks in it too. One that's discarded is
+// also ended and has no learners, which is what frees them.
 pub data Lesson {
   tutor_id: Text,
   started_at: Moment,
   learner_ids: List<Text>,
   is_ended: Bool = false,
+  is_discarded: Bool = false,
 }
 
 const longest_lesson = 3h

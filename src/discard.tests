@@ -1,0 +1,216 @@
+// Discarding a lesson that was started by mistake.
+import calls { Edit }
+import tasks
+import server/scenarios { kill, start, wait }
+import ./account { signed_in }
+import ./agenda
+import ./board
+import ./habit { Wording }
+import ./habits
+import ./history
+import ./lessons
+import ./main { play }
+import ./marks
+import ./people
+import ./school { School, open_school, usual_wording }
+
+with scenarios
+
+const was_discarded = "This lesson was discarded. Start a new one to carry on."
+
+const has_pablos_marks =
+  "Pablo has marks in this lesson. It can't be discarded until Pablo undoes them."
+
+fn points(school: School) -> Int {
+  school.ana.send(Server.board.standings()).sum(it => it.score)
+}
+
+// Each lesson's number, and whether it's under way.
+fn listed(school: School) -> List<(Int, Bool)> {
+  school.pablo.send(Server.agenda.recent_lessons()).map(it => (it.number, it.is_under_way))
+}
+
+// Whether each of a habit's marks is undone, lesson by lesson, with the latest lesson first.
+fn undone(school: School, habit_id: Str) -> List<List<Bool>> {
+  story = school.marta.send(Server.history.of_habit(habit_id))
+  story.chapters.map(chapter => chapter.entries.map(entry => entry.is_undone))
+}
+
+test "a discarded lesson takes no place in the list, frees its learners, and stays discarded" {
+  play(() => {
+    school = open_school()
+    id = school.add_habit(school.ana_id, :erre)
+    for _ in 0..6 { school.marta.send(Server.lessons.end(school.start_lesson())) }
+    six = listed(school)
+    expect six.map(it => it.0) == [6, 5, 4, 3, 2, 1]
+    discarding = Server.lessons.discard(school.start_lesson())
+    school.marta.send(discarding)
+    expect listed(school) == six
+
+    expect school.pablo.send(Server.lessons.start([school.ana_id, school.ben_id])) == 8
+    school.marta.send(discarding)
+    school.pablo.send(Server.lessons.end(7))
+    kill()
+    start([])
+    expect listed(school) == [(8, true)] + six
+    expect school.marta.send(Server.marks.add(id, 7, :slip)) fails e and e.message == was_discarded
+    expect school.marta.send(Server.lessons.add_learner(7, school.ana_id)) fails e
+      and e.message == was_discarded
+
+    school.pablo.send(Server.lessons.end(8))
+    wait(3h)
+    school.marta.send(discarding)
+    expect listed(school).map(it => it.0) == [8, 6, 5, 4, 3, 2]
+  })
+}
+
+test "a discard gives back the point that its slip took, and leaves the habit that it added" {
+  play(() => {
+    school = open_school()
+    (marta, elola) = (school.marta, school.add_habit(school.ana_id, :elola))
+    school.hear(elola, "m m p")
+    lesson = school.start_lesson()
+    _ = marta.send(Server.marks.add(elola, lesson, :slip))
+    expect points(school) == 0
+    marta.send(Server.habits.set_aside(elola))
+    porpara = school.add_habit(school.ben_id, :porpara)
+
+    marta.send(Server.lessons.discard(lesson))
+    expect points(school) == 1 and undone(school, elola) == [[true], [false], [false], [false]]
+    expect school.card(elola).stage is :retired and not school.card(elola).is_aside
+    expect marta.send(Server.history.of_habit(elola)).moves.map(it => (it.tutor_name, it.kind))
+      == [("Marta", :retired_by_undo), ("Marta", :set_aside)]
+    expect school.card(porpara).stage is :at_large and not school.card(porpara).is_aside
+  })
+}
+
+test "a habit stays aside if it would only have retired partway through a discard" {
+  play(() => {
+    school = open_school()
+    (marta, id) = (school.marta, school.add_habit(school.ana_id, :erre))
+    school.hear(id, "p p")
+    lesson = school.start_lesson()
+    expect marta.send(Server.marks.add(id, lesson, :clean)).effect is :retired
+    expect marta.send(Server.marks.add(id, lesson, :slip)).effect is :revived
+    marta.send(Server.habits.set_aside(id))
+    marta.send(Server.lessons.discard(lesson))
+    expect points(school) == 0 and school.card(id).is_aside and school.card(id).clean_lessons == 2
+  })
+}
+
+test "a discard undoes every learner's marks, even if they've left, and puts no habit back" {
+  play(() => {
+    school = open_school()
+    (marta, was) = (school.marta, usual_wording(:erre))
+    (erre, yoyo) = (school.add_habit(school.ana_id, :erre), school.add_habit(school.ana_id, :yoyo))
+    marta.send(Server.habits.set_aside(yoyo))
+    (lesson, bens) = (school.start_lesson(), school.add_habit(school.ben_id, :erre))
+    marta.send(Server.habits.bring_back(yoyo))
+    _ = marta.send(Server.habits.reword(erre, Edit.of(was, Wording { ..was, title: "Perro" })))
+    for id in [erre, yoyo, bens] { _ = marta.send(Server.marks.add(id, lesson, :clean)) }
+    signed_in("head").send(Server.people.set_disabled(school.ben_id, true))
+
+    marta.send(Server.lessons.discard(lesson))
+    for id in [erre, yoyo, bens] { expect undone(school, id) == [[true]] }
+    expect school.card(erre).wording.title == "Perro" and not school.card(yoyo).is_aside
+  })
+}
+
+test "a discarded lesson's learner can join an earlier one, and a second discard leaves that alone" {
+  play(() => {
+    school = open_school()
+    (marta, pablo, id) = (school.marta, school.pablo, school.add_habit(school.ana_id, :erre))
+    earlier = pablo.send(Server.lessons.start([school.ben_id]))
+    later = marta.send(Server.lessons.start([school.ana_id]))
+    _ = marta.send(Server.marks.add(id, later, :clean))
+    marta.send(Server.lessons.discard(later))
+
+    pablo.send(Server.lessons.add_learner(earlier, school.ana_id))
+    _ = pablo.send(Server.marks.add(id, earlier, :clean))
+    marta.send(Server.lessons.discard(later))
+    expect school.card(id).clean_lessons == 1 and school.card(id).listeners == ["Pablo"]
+  })
+}
+
+test "only the tutor who started a lesson can discard it, and only while it's under way" {
+  play(() => {
+    school = open_school()
+    (marta, too_late) = (school.marta, "This lesson has ended, so it can't be discarded.")
+    ended = marta.send(Server.lessons.start([school.ana_id]))
+    for other in [school.pablo, signed_in("head")] {
+      expect other.send(Server.lessons.discard(ended)) fails e
+        and e.message == "Only Marta, who started this lesson, can discard it."
+    }
+
+    expect school.ana.send(Server.lessons.discard(ended)) fails e and e.kind is :forbidden
+    marta.send(Server.lessons.end(ended))
+    expect marta.send(Server.lessons.discard(ended)) fails e and e.message == too_late
+    forgotten = school.start_lesson()
+    wait(3h)
+    expect marta.send(Server.lessons.discard(forgotten)) fails e and e.message == too_late
+    expect marta.send(Server.lessons.discard(3)) fails e and e.message == "There's no such lesson."
+    expect listed(school) == [(forgotten, false), (ended, false)]
+  })
+}
+
+test "a lesson isn't discarded while a colleague's mark stands in it, even by the head tutor" {
+  play(() => {
+    school = open_school()
+    starter = if each(true, false) { school.marta } else { signed_in("head") }
+    (anas, bens) = (school.add_habit(school.ana_id, :erre), school.add_habit(school.ben_id, :erre))
+    lesson = starter.send(Server.lessons.start([school.ana_id, school.ben_id]))
+    _ = starter.send(Server.marks.add(anas, lesson, :clean))
+    _ = school.pablo.send(Server.marks.add(bens, lesson, :slip))
+    expect starter.send(Server.lessons.discard(lesson)) fails e and e.message == has_pablos_marks
+    expect undone(school, anas) == [[false]] and undone(school, bens) == [[false]]
+    expect listed(school) == [(lesson, true)]
+
+    _ = school.pablo.send(Server.marks.undo(bens, 0))
+    starter.send(Server.lessons.discard(lesson))
+    expect undone(school, anas) == [[true]] and listed(school).is_empty()
+  })
+}
+
+test "a tap that races a discard is refused or undone, unless it's a colleague's and comes first" {
+  play(() => {
+    school = open_school()
+    (id, lesson) = (school.add_habit(school.ana_id, :erre), school.start_lesson())
+    is_own = each(true, false)
+    tapper = if is_own { school.marta } else { school.pablo }
+    simulate(only: [], () => {
+      replies = tasks.map_index(2, i => {
+        if i == 0 {
+          return school.marta.post_call(Server.lessons.discard(lesson))
+        }
+
+        tapper.post_call(Server.marks.add(id, lesson, :clean))
+      })
+
+      if replies[1].status() != 200 {
+        expect replies[1].contains(was_discarded) and replies[0].status() == 200
+        expect undone(school, id).is_empty() and listed(school).is_empty()
+      } else if is_own {
+        expect replies[0].status() == 200
+        expect undone(school, id) == [[true]] and listed(school).is_empty()
+      } else {
+        expect replies[0].contains(has_pablos_marks)
+        expect undone(school, id) == [[false]] and listed(school) == [(lesson, true)]
+      }
+    })
+  })
+}
+
+test "a discard is saved whole or not at all, even if the server crashes or its disk fails" {
+  play(() => {
+    school = open_school()
+    ids = [school.ana_id, school.ben_id].map(id => school.add_habit(id, :erre))
+    lesson = school.start_lesson()
+    for id in ids { _ = school.marta.send(Server.marks.add(id, lesson, :clean)) }
+    reply = simulate(() => school.marta.post_call(Server.lessons.discard(lesson)))
+    kill()
+    start([])
+    is_discarded = listed(school).is_empty()
+    expect is_discarded or reply.end is not :status(200)
+    for id in ids { expect undone(school, id) == [[is_discarded]] }
+  })
+}
