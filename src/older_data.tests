@@ -7,6 +7,7 @@ import server/saved_state
 import server/scenarios
 import server/store
 import ../share/creatures { Creature }
+import ./agenda
 import ./board
 import ./habit { Wording }
 import ./habits
@@ -16,10 +17,13 @@ import ./main
 import ./marks
 import ./people { new_tutor }
 import ./retirement { Mark }
-import ./state { Learner, Lesson, Team }
+import ./state { Learner, Team }
 
 // A habit from before any could be set aside.
 data OlderHabit { creature: Creature, wording: Wording, marks: List<Mark> = [] }
+
+// A lesson from before any could be discarded.
+data OlderLesson { tutor_id: Text, started_at: Moment, learner_ids: List<Text>, is_ended: Bool }
 
 // The same store as State, with no rules.
 type Unruled {
@@ -27,7 +31,7 @@ type Unruled {
   teams: store.Table<Text, Team> = store.Table(),
   learners: store.Table<Text, Learner> = store.Table(),
   habits: store.Table<Text, Private<OlderHabit>> = store.Table(),
-  lessons: store.Table<Int, Lesson> = store.Table(),
+  lessons: store.Table<Int, OlderLesson> = store.Table(),
   sample_accounts: List<Text> = [],
 }
 
@@ -54,6 +58,14 @@ fn save_older_data() {
       db.learners.insert("ana", Learner { team_id: "lobos", level: :a1 })
       db.habits.insert("first", Private("ana", bicho("Muy or mucho")))
       db.habits.insert("second", Private("ana", bicho("Muy  or mucho")))
+      for number, is_ended in [true, false] {
+        db.lessons.insert(number + 1, OlderLesson {
+          tutor_id: "gone",
+          started_at: Moment.epoch(),
+          learner_ids: ["ana"],
+          is_ended,
+        })
+      }
     })
   }
 }
@@ -90,5 +102,14 @@ test "older data opens with nothing set aside, and its habits can be" with scena
     expect marta.send(reading).cards.map(card => card.is_aside) == [false, false]
     marta.send(Server.habits.set_aside("second"))
     expect marta.send(reading).cards.map(card => card.is_aside) == [false, true]
+  })
+}
+
+test "older data opens with no lesson discarded, and a new one can be" with scenarios {
+  scenarios.run(main_on_older_data, settings: main.test_settings(), () => {
+    marta = new_tutor("Marta").0
+    marta.send(Server.lessons.discard(marta.send(Server.lessons.start(["ana"]))))
+    expect marta.send(Server.agenda.recent_lessons()).map(it => (it.number, it.learner_names))
+      == [(2, ["Ana"]), (1, ["Ana"])]
   })
 }
