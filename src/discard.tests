@@ -1,7 +1,8 @@
 // Discarding a lesson that was started by mistake.
 import calls { Edit }
 import tasks
-import server/scenarios { kill, start, wait }
+import test_tabs { css, open_tab }
+import server/scenarios { becomes_true, kill, start, wait }
 import ./account { signed_in }
 import ./agenda
 import ./board
@@ -13,6 +14,7 @@ import ./main { play }
 import ./marks
 import ./people
 import ./school { School, open_school, usual_wording }
+import ./wall { new_wall_code }
 
 with scenarios
 
@@ -212,5 +214,109 @@ test "a discard is saved whole or not at all, even if the server crashes or its 
     is_discarded = listed(school).is_empty()
     expect is_discarded or reply.end is not :status(200)
     for id in ids { expect undone(school, id) == [[is_discarded]] }
+  })
+}
+
+// ## Through the page
+
+test "a tutor is told how many marks will be undone, and can back out or confirm" with test_tabs {
+  play(() => {
+    school = open_school()
+    id = school.add_habit(school.ana_id, :serestar)
+    school.hear(id, "p p")
+    wall = open_tab("/wall#{new_wall_code()}", browser: "wall")
+    tab = school.marta.open_tab("/lessons/{school.start_lesson()}")
+    for _ in 0..2 { tab.click("Clean: Ser or estar, Ana") }
+    tab.click("Discard lesson")
+    expect tab.is_visible("2 marks will be undone, for good.")
+    tab.click("Cancel")
+    expect tab.count(css("dialog")) == 0 and points(school) == 1
+    expect becomes_true(1s, () => wall.texts(css(".score strong")) == ["1", "0"])
+
+    for button in ["Discard lesson", "Discard it"] { tab.click(button) }
+    expect tab.has_text(css("hgroup"), "This lesson was discarded")
+    expect tab.count(css("main button")) == 0
+    expect tab.texts(css(".scores .team-chip")) == ["Lobos 0", "Osos 0"]
+    expect becomes_true(1s, () => wall.texts(css(".score strong")) == ["0", "0"])
+
+    tab.click("Start another")
+    expect tab.texts(css("#one-more :is(h3, small)")) == ["Ana: Ser or estar", "Heard by Pablo"]
+    expect tab.count(css(".past li")) == 2
+    tab.visit("/habits/{id}")
+    expect tab.is_visible("2 of 3 clean lessons")
+    expect tab.texts(css(".entry")) == [
+      "Marta heard it clean (undone)", "Marta heard it clean (undone)",
+      "Pablo heard it clean", "Pablo heard it clean",
+    ]
+  })
+}
+
+test "the question counts the marks that stand now, and says if a colleague's is in the way"
+    with test_tabs {
+  play(() => {
+    school = open_school()
+    (marta, pablo) = (school.marta, school.pablo)
+    (anas, bens) = (school.add_habit(school.ana_id, :erre), school.add_habit(school.ben_id, :erre))
+    school.hear(anas, "m m p")
+    lesson = school.start_lesson()
+    tab = marta.open_tab("/lessons/{lesson}")
+    tab.click("Discard lesson")
+    expect tab.is_visible("0 marks will be undone, for good.")
+    _ = marta.send(Server.marks.add(anas, lesson, :slip))
+    expect becomes_true(1s, () => tab.is_visible("1 mark will be undone, for good."))
+
+    _ = pablo.send(Server.marks.add(bens, lesson, :clean))
+    expect becomes_true(1s, () => tab.is_visible(has_pablos_marks))
+    expect tab.is_disabled("Discard it")
+    _ = pablo.send(Server.marks.undo(bens, 0))
+    _ = marta.send(Server.marks.add(bens, lesson, :clean))
+    expect becomes_true(1s, () => tab.is_visible("2 marks will be undone, for good."))
+
+    pablo.send(Server.lessons.end(lesson))
+    tab.click("Discard it")
+    expect tab.has_text(css("dialog"), "This lesson has ended, so it can't be discarded.")
+  })
+}
+
+test "only the tutor who started a lesson is offered its discard, while it's under way"
+    with test_tabs {
+  play(() => {
+    school = open_school()
+    lesson = school.start_lesson()
+    for other in [school.pablo, signed_in("head")] {
+      theirs = other.open_tab("/lessons/{lesson}")
+      expect theirs.is_visible("End lesson") and not theirs.is_visible("Discard lesson")
+    }
+
+    if each(true, false) { school.marta.send(Server.lessons.end(lesson)) } else { wait(3h) }
+    tab = school.marta.open_tab("/lessons/{lesson}")
+    expect tab.has_text(css("hgroup"), "This lesson has ended")
+    expect not tab.is_visible("Discard lesson")
+  })
+}
+
+test "a phone whose tap crosses the laptop's discard says that the lesson was discarded"
+    with test_tabs {
+  play(() => {
+    school = open_school()
+    (id, address) = (school.add_habit(school.ana_id, :erre), "/lessons/{school.start_lesson()}")
+    (laptop, phone) = (school.marta.open_tab(address), signed_in("Marta").open_tab(address))
+    laptop.click("Discard lesson")
+    is_tap_late = each(true, false)
+    if is_tap_late {
+      phone.set_network(:late_request(2s), only: "/_calls/marks/add")
+    } else {
+      laptop.set_network(:late_request(2s), only: "/_calls/lessons/discard")
+    }
+
+    laptop.click("Discard it")
+    phone.click("Clean: The rolled r, Ana")
+    wait(3s)
+    for tab in [laptop, phone] {
+      expect tab.has_text(css("hgroup"), "This lesson was discarded")
+    }
+
+    expect school.card(id).clean_lessons == 0
+    expect undone(school, id).size == if is_tap_late { 0 } else { 1 }
   })
 }

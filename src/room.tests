@@ -258,3 +258,13 @@ test "a class whose names take three rows on a phone doesn't hide a learner behi
     }
   })
 }
+
+test "on a phone, Discard lesson is beside End lesson, with no scrolling" {
+  set_time_limit(2m)
+  play(() => {
+    tab = on_a_phone(["Amy"])
+    (discard, end) = (tab.bounding_box("Discard lesson"), tab.bounding_box("End lesson"))
+    expect discard.y == end.y and discard.y < 400.0 and discard.x + discard.width < end.x
+    expect not tab.overflows_horizontally(css("html"))
+  })
+}

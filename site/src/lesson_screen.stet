@@ -18,6 +18,7 @@ view LessonScreen(number: LessonNumber) at "/lessons/{number}" in Shell {
   live lesson = await Server.room.open(number)
   live is_under_way = @lesson.is_under_way
   live standings = await Server.board.standings()
+  var is_discarding = false
 
   action end() {
     skip if running
@@ -39,11 +40,16 @@ view LessonScreen(number: LessonNumber) at "/lessons/{number}" in Shell {
         "{locale.date_time(@lesson.started_at)} · "
         if @is_under_way {
           "Tap Clean only when you didn't prompt it"
+        } else if @lesson.is_discarded {
+          "This lesson was discarded"
         } else {
           "This lesson has ended"
         }
       </p>
     </hgroup>
+    if @lesson.offers_discard {
+      <button on.click={@is_discarding = true}>"Discard lesson"</button>
+    }
     if @is_under_way {
       <button on.click={end()}>"End lesson"</button>
     } else {
@@ -83,6 +89,35 @@ view LessonScreen(number: LessonNumber) at "/lessons/{number}" in Shell {
     </div>
   </div>
   if @is_under_way { <AddLatecomer lesson={number}/> }
+  if @lesson.is_discarded {
+    <p class="empty" role="status">"This lesson was discarded, so none of its marks count."</p>
+  } else if @is_discarding {
+    <DiscardQuestion lesson={number} seats={@lesson.seats} on.close={@is_discarding = false}/>
+  }
+}
+
+// This isn't `dialog.confirm`, since its count has to follow the taps that arrive while it's open.
+view DiscardQuestion(lesson: LessonNumber, seats: [Seat], on.close) {
+  live tallies = seats.flat_map(seat => seat.tallies)
+  live count = @tallies.sum(tally => tally.cleans + tally.slips)
+  live colleague = @tallies.filter_map(tally => tally.colleague).first()
+
+  <dialog.AlertDialog aria-label="Discard this lesson?" on.close={on.close()}>
+    <form on.submit={await Server.lessons.discard(lesson)}>
+      <h2>"Discard this lesson?"</h2>
+      <p role="status">
+        if @colleague is some(name) {
+          "{name} has marks in this lesson. It can't be discarded until {name} undoes them."
+        } else {
+          "{@count.with_noun("mark", "marks")} will be undone, for good."
+        }
+      </p>
+      <footer>
+        <button type="button" on.click={on.close()}>"Cancel"</button>
+        <button class="danger" disabled={@colleague is not none}>"Discard it"</button>
+      </footer>
+    </form>
+  </dialog.AlertDialog>
 }
 
 view AddLatecomer(lesson: LessonNumber) {
