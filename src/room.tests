@@ -268,3 +268,14 @@ test "on a phone, Discard lesson is beside End lesson, with no scrolling" {
     expect not tab.overflows_horizontally(css("html"))
   })
 }
+
+test "on a narrow phone, Set aside and Bring back stay inside their learner's card" {
+  set_time_limit(2m)
+  play(() => {
+    tab = on_a_phone(["Amy"])
+    tab.resize(360, 800)
+    for target in ["Set aside: Gustar backwards, Amy Clarke", "1 set aside"] { tab.click(target) }
+    (card, buttons) = (tab.bounding_box(css(".seat")), tab.bounding_boxes(css(".move button")))
+    expect buttons.size == 2 and buttons.all(box => box.x + box.width < card.x + card.width)
+  })
+}

@@ -22,15 +22,14 @@
 
 /* This keeps its size while it's empty, so that retiring or waking a habit moves no button. */
 .move { grid-area: move; display: grid; justify-self: end; width: 5.25rem; min-height: 2.25rem }
-.move :global(button) { height: auto; min-height: 0; padding: 0; font-size: .85rem; line-height: 1.15; white-space: normal }
-.move :global(button:not(:hover)) { background: none; color: var(--muted-foreground) }
+.move :global(button) { height: auto; min-height: 0; padding: 0; border: 1px solid color-mix(in oklab, var(--input) 40%, transparent); font-size: .85rem; font-weight: 400; line-height: 1.15; white-space: normal }
 
-.slip-row { display: grid; grid-template: "art about taps" "art outlook move" / auto 1fr auto; align-items: center; gap: 0 .75rem; padding-block: .3rem; --creature-size: 2.75rem }
-.slip-row .tap { height: 2rem; border-color: transparent; font-weight: 500 }
+.slip-row { display: grid; grid-template: "art about taps taps" "art outlook outlook move" / auto 1fr auto 5.25rem; align-items: center; gap: .3rem .75rem; padding-block: .3rem; --creature-size: 2.75rem }
+.slip-row .tap { height: 2.25rem }
 
 @media (max-width: 36rem) {
   .tally { grid-template: "art about about" "art outlook outlook" "taps taps move" / auto 1fr auto; --creature-size: 3.75rem }
   .tally .tap { flex: 1; min-width: 0; padding-inline: 0 }
-  .tally .move { width: 2.75rem }
+  .tally .move { width: 3.25rem }
   .outlook { min-height: 2.25rem }
 }
