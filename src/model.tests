@@ -24,6 +24,7 @@ type Action =
   | join(Which, Learner)
   | take_out(Which, Learner)
   | end(Which)
+  | discard(Which, Tutor)
   | clean(Which, Learner, Tutor)
   | slip(Which, Learner, Tutor)
   | undo(Learner, Tutor, back: Back)
@@ -38,7 +39,14 @@ type Back = Int where 1 <= it <= 3
 type Actions = List<Action> where 12 <= it.size <= 30
 
 data Tap { tutor: Tutor, lesson: Int, is_clean: Bool, hour: Int, stands: Bool = true }
-data Class { learners: List<Learner>, ends_at: Int, is_ended: Bool = false }
+
+// Marta starts every one.
+data Class {
+  learners: List<Learner>,
+  ends_at: Int,
+  is_ended: Bool = false,
+  is_discarded: Bool = false,
+}
 
 // Times are in hours, and lesson 1 is `classes[0]`.
 type Model {
@@ -65,7 +73,7 @@ fn Model.number(self, which: Which) -> Int { @classes.size - Int(which) }
 fn Model.is_open(self, number: Int) -> Bool {
   class = @classes[number - 1]
   has_moved_on = @classes[number..].any(later => later.learners.any(who => class.learners.has(who)))
-  @hour < class.ends_at and not class.is_ended and not has_moved_on
+  @hour < class.ends_at and not class.is_ended and not class.is_discarded and not has_moved_on
 }
 
 fn Model.has(self, number: Int, who: Learner) -> Bool { @classes[number - 1].learners.has(who) }
@@ -121,6 +129,23 @@ fn Model.apply(edit self, action: Action) -> Bool {
     :end(which) => {
       number = @number(which)
       @classes[number - 1].is_ended = true
+    }
+    :discard(which, tutor) => {
+      number = @number(which)
+      if tutor is not :marta { return false }
+      if @classes[number - 1].is_discarded { return true }
+      has_pablos = Learner.all.any(who => @standing(who, number).any(tap => tap.tutor is :pablo))
+      if has_pablos or not @is_open(number) { return false }
+      for who in Learner.all {
+        for edit tap in @taps[Int(who)] {
+          if tap.lesson == number { tap.stands = false }
+        }
+
+        if is_retired(@taps[Int(who)]) { @move(who, tutor, is_aside: false) }
+      }
+
+      @classes[number - 1].learners.clear()
+      @classes[number - 1].is_discarded = true
     }
     :clean(which, who, tutor) | :slip(which, who, tutor) => {
       lesson = @number(which)
@@ -180,6 +205,8 @@ fn Run.send(edit self, action: Action) -> Int {
     :take_out(which, who) =>
       marta.post_call(Server.lessons.take_out(@model.number(which), @learner_ids[Int(who)]))
     :end(which) => marta.post_call(Server.lessons.end(@model.number(which)))
+    :discard(which, tutor) =>
+      @tutors[Int(tutor)].post_call(Server.lessons.discard(@model.number(which)))
     :clean(which, who, tutor) | :slip(which, who, tutor) => {
       kind = if action is :clean(..) { retirement.MarkKind.clean } else { :slip }
       @tutors[Int(tutor)].post_call(
@@ -226,11 +253,19 @@ fn Run.compare(self, tutor: Tutor) {
   standings = client.send(Server.board.standings())
   within_reach = client.send(Server.agenda.within_reach()).map(card => card.id)
   candidates = client.send(Server.agenda.candidates())
-  seats = client.send(Server.room.open(next - 1)).seats
-  under_way = client.send(Server.agenda.recent_lessons()).filter(lesson => lesson.is_under_way)
-  for number in 1..next {
-    expect under_way.any(lesson => lesson.number == number) == @model.is_open(number)
+  room.Room { seats, is_discarded, offers_discard, .. } = client.send(Server.room.open(next - 1))
+  expect is_discarded == @model.classes[next - 2].is_discarded
+  expect offers_discard == (tutor is :marta and @model.is_open(next - 1))
+
+  listed = client.send(Server.agenda.recent_lessons())
+  var past = List<Int>()
+  for number in reverse 1..next {
+    expect listed.any(it => it.number == number and it.is_under_way) == @model.is_open(number)
+    if not (@model.is_open(number) or @model.classes[number - 1].is_discarded) { past.push(number) }
   }
+
+  past.truncate(6)
+  expect listed.filter(it => not it.is_under_way).map(it => it.number) == past
 
   for i, who in Learner.all {
     standing = standings.first_where(it => it.team_id == @team_ids[i]) else panic("it's listed")
@@ -241,6 +276,11 @@ fn Run.compare(self, tutor: Tutor) {
     expect (candidates[i].busy_with is none) == @model.is_free_for(next, who)
 
     story = client.send(Server.history.of_habit(@habit_ids[i]))
+    expect story.chapters
+        .flat_map(it => it.entries)
+        .sorted_by(it => it.position)
+        .map(it => it.is_undone)
+      == @model.taps[i].map(tap => not tap.stands)
     expect story.card.is_aside == @model.is_aside[i]
     expect story.moves.reversed().map(move => move.tutor_name.lower_ascii())
       == @model.movers[i].map(mover => Text(mover.name))
@@ -258,6 +298,7 @@ fn Run.compare(self, tutor: Tutor) {
       == (would_retire(taps, tutor, next - 1) and not @model.is_aside[Int(who)])
     expect tally.undoable?.position
       == taps.find_last_where(tap => tap.stands and tap.lesson == next - 1 and tap.tutor == tutor)
+    expect (tally.colleague is none) == heard.all(tap => tap.tutor == tutor)
   }
 }
 
@@ -291,6 +332,7 @@ test "the server agrees with a plain model of lessons, taps and scores" (
   actions: Actions,
   is_moved: Bool,
   is_crowded: Bool,
+  is_marked: Bool,
 ) with scenarios {
   set_time_limit(5m)
   play(() => {
@@ -307,6 +349,13 @@ test "the server agrees with a plain model of lessons, taps and scores" (
       run.step(:set_aside(:ben, :marta))
       for _ in 0..3 { run.step(:add_other(:ana, is_aside: false)) }
       for _ in 0..5 { run.step(:add_other(:ben, is_aside: false)) }
+    }
+
+    // This gives a discard marks to undo, one of which took Ben's point.
+    if is_marked {
+      run.step(:slip(:previous, :ben, :marta))
+      run.step(:set_aside(:ben, :pablo))
+      run.step(:clean(:latest, :ana, :marta))
     }
 
     for i, action in actions {
