@@ -10,6 +10,15 @@ fn reopens_no_lesson(before: State, after: State) -> Bool {
   })
 }
 
+fn discards_only_own_lessons(before: State, after: State, user_id: Str, now: Moment) -> Bool {
+  after.lessons.all_changes(before.lessons, (number, old_row, new_row) => {
+    lesson = new_row else return true
+    was = old_row else return not lesson.is_discarded
+    lesson.is_discarded == was.is_discarded
+      or (was.tutor_id == user_id and is_open(before, number, now))
+  })
+}
+
 fn adds_learners_in_order(before: State, after: State, now: Moment) -> Bool {
   after.lessons.all_changes(before.lessons, (number, old_row, new_row) => {
     lesson = new_row else return true

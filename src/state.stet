@@ -50,7 +50,7 @@ pub data Lesson {
   learner_ids: List<Text>,
   is_ended: Bool = false,
   is_discarded: Bool = false,
-}
+} where not is_discarded or (is_ended and learner_ids.is_empty())
 
 const longest_lesson = 3h
 
@@ -162,6 +162,11 @@ pub State is saved_state.Stored {
       loads_sample or clears_sample or reopens_no_lesson(before, after),
     )
     proved require kept_closed
+    kept_discards = tx.keeps_rule(
+      "only the tutor who started a lesson discards it, while it's under way and for good",
+      discards_only_own_lessons(before, after, tx.user_id, tx.now),
+    )
+    proved require kept_discards
     keep_rule(
       edit tx,
       "a learner is in one lesson at a time, and in order",

@@ -259,6 +259,29 @@ test "a lesson is never reopened or removed" {
   expect broken_by("h", :head, db => db.lessons.put(2, prolonged)) == rule
 }
 
+fn discarded() -> Lesson {
+  Lesson { ..lesson_for("ana"), learner_ids: [], is_ended: true, is_discarded: true }
+}
+
+test "only the tutor who started a lesson discards it, while it's under way and for good" {
+  rule = "only the tutor who started a lesson discards it, while it's under way and for good"
+  expect broken_by("m", :tutor, db => db.lessons.put(2, discarded())) == ""
+  expect broken_by("p", each(:tutor, :head), db => db.lessons.put(2, discarded())) == rule
+  expect broken_by("m", :tutor, db => db.lessons.put(each(1, 3), discarded())) == rule
+
+  var before = small_school()
+  before.lessons.put(2, discarded())
+  restored = Lesson { ..discarded(), is_discarded: false }
+  expect broken_from(before, "m", :tutor, db => db.lessons.put(2, restored)) == rule
+}
+
+test "a lesson isn't discarded without its marks being undone" {
+  var before = small_school()
+  set_marks(edit before, "ana", "m1 m2")
+  expect broken_from(before, "m", :tutor, db => db.lessons.put(2, discarded()))
+    == "a learner stays in a lesson that has their marks"
+}
+
 test "a learner stays in a lesson that has their marks" {
   emptied = Lesson { ..lesson_for("ana"), learner_ids: [], is_ended: true }
   expect broken_by("m", :tutor, db => db.lessons.put(2, emptied)) == ""
