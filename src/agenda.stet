@@ -91,6 +91,10 @@ export query recent_lessons(user: User, db: State, now: Now) -> List<Summary> {
     }
   }
 
+  claim if succeeds {
+    every listed in result { not db.is_discarded(listed.number) }
+  }
+
   tutor = Tutor.of(user)
   var found = List<Summary>(), ended_count = 0
 

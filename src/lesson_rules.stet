@@ -109,6 +109,20 @@ pub spec fn State.is_under_way(self, number: Int, now: Moment) -> Bool {
   }
 }
 
+pub spec fn State.started_by(self, number: Int, tutor_id: Text) -> Bool {
+  @lessons.row(number)?.tutor_id == tutor_id
+}
+
+pub spec fn State.is_discarded(self, number: Int) -> Bool {
+  @lessons.row(number)?.is_discarded == true
+}
+
+// Whether this is `before` with nothing changed but habits and this one lesson.
+pub spec fn State.differs_only_in_habits_and(self, before: State, number: Int) -> Bool {
+  identical(self, State { ..before, habits: @habits, lessons: @lessons })
+    and @lessons.differs_only_at(before.lessons, number)
+}
+
 spec fn State.lesson_has_time_left(self, number: Int, now: Moment) -> Bool {
   @lessons.row(number) is some(lesson) and lesson.has_time_left(now)
 }
@@ -122,3 +136,12 @@ pub spec fn State.has_lessons_for_marks(self) -> Bool {
 }
 
 pub proof fn a_new_school_has_lessons_for_marks() { claim State {}.has_lessons_for_marks() }
+
+// A mark that's undone is no part of the retirement rule, and so of no score.
+pub proof fn nothing_counts_in_a_discarded_lesson(db: State, number: Int, now: Moment) {
+  require db.has_lessons_for_marks() and db.is_discarded(number)
+  claim not db.is_under_way(number, now) and every id: Text { not db.attends(id, number) }
+  claim every id: Text {
+    every mark in db.saved_marks(id) { mark.lesson != number or mark.is_undone }
+  }
+}

@@ -163,6 +163,17 @@ pub spec fn State.differs_only_in_history(self, before: State, id: Text) -> Bool
     and now.habit == (Habit { ..was.habit, marks: now.habit.marks, moves: now.habit.moves })
 }
 
+// Whether this is `before` with nothing changed but some of its habits.
+pub spec fn State.differs_only_in_habits(
+  self,
+  before: State,
+  may_differ: fn(Text) -> Bool,
+) -> Bool {
+  identical(self, State { ..before, habits: @habits }) and every id: Text {
+    may_differ(id) or identical(@habits.row(id), before.habits.row(id))
+  }
+}
+
 // Whether everyone in `before` still has their name, and any level and team.
 pub spec fn State.keeps_people_of(self, before: State) -> Bool {
   every id: Text {

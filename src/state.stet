@@ -164,7 +164,7 @@ pub State is saved_state.Stored {
     proved require kept_closed
     kept_discards = tx.keeps_rule(
       "only the tutor who started a lesson discards it, while it's under way and for good",
-      discards_only_own_lessons(before, after, tx.user_id, tx.now),
+      loads_sample or discards_only_own_lessons(before, after, tx.user_id, tx.now),
     )
     proved require kept_discards
     keep_rule(
