@@ -1,6 +1,6 @@
 # Retired Mistakes
 
-A team scoreboard for a small Spanish school. Each learner has a few habitual mistakes, drawn as creatures. In a lesson, tutors tap Clean or Slip. Three clean lessons since the last slip, heard by two tutors, retire a creature and score a point for the learner's team, and a slip wakes it up again. A learner works on five at a time, and a tutor can set one that's too hard aside for later. NOTES.md has the rules.
+A team scoreboard for a small Spanish school. Each learner has a few habitual mistakes, drawn as creatures. In a lesson, tutors tap Clean or Slip. Three clean lessons since the last slip, heard by two tutors, retire a creature and score a point for the learner's team, and a slip wakes it up again. A learner works on five at a time, and a tutor can set one that's too hard aside for later. A tutor who starts a lesson by mistake can discard it, which undoes its marks. NOTES.md has the rules.
 
 The app can't detect the same mistake in other words. If a tutor gives a learner both "Muy or mucho" and "Mucho for muy", each can score.
 
@@ -26,10 +26,15 @@ Open http://127.0.0.1:8081, sign in as that head tutor, and go to School. There 
 - Neither changes a mark, a team's score or another habit. Setting aside one that's already aside, or bringing back one that isn't, is accepted and changes nothing.
 - A new habit is set aside exactly when it was added that way.
 
+**Discarding a lesson**
+- It's accepted exactly when it's the request of the tutor who started the lesson, and that's either already discarded, or under way with no other tutor's mark standing in it. One that's refused or repeated changes nothing.
+- It undoes every mark in the lesson, and changes no other lesson, no mark of another lesson and no colleague's mark. It changes nothing else about any habit, except that one is no longer set aside once the discard retires it.
+- A discarded lesson isn't under way, has no learners and has no mark that stands, whatever is saved later. So none of its marks counts toward a habit or a score.
+
 **What the screens are sent**
 - The board has every team once, with the leaders first. Each has its own name and color, and its score is the number of its learners' habits that are retired.
 - Before a lesson, a tutor is sent each habit that they'd retire by hearing it clean, once, and no others. It leaves out learners who have left, and habits that are set aside. The ones that just need a second listener are exactly those with three clean lessons, all heard by one other tutor.
-- A tutor's list of lessons has every one that's under way.
+- A tutor's list of lessons has every one that's under way, and none that was discarded.
 
 **Privacy**
 - Until a query has shown that its caller is a tutor, all that it can read about people in the school's tables is the caller's own name, level, team and habits, the tutors' names, and when each team's points were won. That holds for queries that are added later, since src/rows.stet has the only ways to those tables. A new function in that file needs a claim of its own.
@@ -52,11 +57,12 @@ Open http://127.0.0.1:8081, sign in as that head tutor, and go to School. There 
 - While a habit is set aside, it isn't retired and gains no clean mark. Each time that it's set aside or brought back is saved with that tutor and the time, changes none of its marks, and stays for as long as the habit does.
 - A habit that's added at large or brought back leaves its learner with at most five at large.
 - A learner is in one lesson at a time, attends them in the order of their numbers, and stays in any where a mark of theirs stands. A lesson is never removed, and one that was ended is never reopened.
+- A lesson is discarded only by the tutor who started it, while it's under way, and then stays discarded.
 - Every learner is on a team, and every habit belongs to a learner.
 
 ### Where the proofs stop
 - **The sample school** may bring a made-up history and replace lessons that were left over, and clearing it may remove marks and lessons. It's proved that only a head tutor loads it, into an empty school, and that loading it keeps the rules for every change, with that exemption. Six are only checked as it's saved: that a learner is in one lesson at a time and in order, is never given a habit twice or more than five at large, and stays in any lesson with their marks, that every habit belongs to a learner, and that every standing mark has its lesson. slow/sample_proofs.sh tests that the prover notices if the sample loses its exemption.
-- **That a slip leaves a habit unretired, and that a tutor's list of habits is exact,** rest on every standing mark having its lesson. Every change keeps that true, and a new release tests it on the data that's already there.
+- **That a slip leaves a habit unretired, that a tutor's list of habits is exact, and what's said of a discard** rest on every standing mark having its lesson. Every change keeps that true, and a new release tests it on the data that's already there.
 - They take the server library's word for who is calling and at what time, for who has accepted an invitation, that `Staff` refuses a learner, and that changes are saved whole and one at a time. They don't rule out a panic, which saves nothing, and they say nothing of how long a reply takes.
 
 ## What's only checked as each change is saved
@@ -64,8 +70,9 @@ Open http://127.0.0.1:8081, sign in as that head tutor, and go to School. There 
 - The sample never mixes with real learners, and none of its accounts is made a head tutor.
 
 ## What's only tested
-- **That the other valid requests are accepted,** such as starting a lesson or adding a habit, at large or set aside. src/model.tests compares the server with a plain model on generated lessons, taps, undos, habits that are added, set aside and brought back, waits, restarts and changes of the clock.
+- **That the other valid requests are accepted,** such as starting a lesson or adding a habit, at large or set aside. src/model.tests compares the server with a plain model on generated lessons, taps, undos, discards, habits that are added, set aside and brought back, waits, restarts and changes of the clock.
 - **That a tap is saved just once,** with two tutors at once, lost replies, crashes and restarts.
+- **That a discard is whole when a tap races it or the server crashes,** which the proofs take from the server library. Also that it uses none of the six places under "Recent lessons", that its learners can then join an earlier lesson, the number of marks in its question, and **that older data opens with no lesson discarded.**
 - **That only one of two tutors gets a learner's last place** when they try at once, and **that older data opens with nothing set aside.**
 - **That two habits in older data whose titles now count as the same can still be marked, and score.** That a new release starts on such data was only tried by hand.
 - **That a corrected address** is valid and free, gets a link, ends the earlier links, frees the old address and keeps its role, even if the invitation is accepted at the same moment. The server library does most of that.
