@@ -9,26 +9,29 @@ The app can't detect the same mistake in other words. If a tutor gives a learner
 Open http://127.0.0.1:8081, sign in as that head tutor, and go to School. There you can load the sample school, whose people (such as pablo@sample.example and amy@sample.example) sign in with a password that you choose. Or add teams and invite people, whose links are printed until mail is set up. School also has the wall link, which shows the board on a screen that nobody has signed in to. It needs Node 22.15 or later, and so does `stet test`, which also needs Chromium to measure the phone's and the wall's layouts.
 
 ## What's proved
-`stet prove` shows these for every input.
+`stet prove` shows these for every input. They're about the server. What the page draws, and what its buttons ask the server for, is only tested.
 
 **Retiring a habit**
-- A habit counts as retired exactly when, since its last slip, it has been heard clean in three lessons and by two tutors. So no one tutor or lesson can retire it, and the order of taps makes no difference.
+- A habit counts as retired exactly when it has been heard clean in at least three lessons, by at least two tutors between them. Only lessons after the one with its last slip count, and a mark that's undone counts for nothing. So no one tutor or lesson can retire it, and the order of taps makes no difference.
 - A slip that's accepted leaves a habit unretired, and a clean use never wakes one.
 - A habit that needs a second listener retires at one clean tap from any other tutor, unless it's set aside.
 
 **Taps and undos**
-- A tap is accepted exactly when it's a tutor's, in a lesson that's under way with that learner in it, and isn't a Clean on a habit that's set aside. A lesson is under way until it's ended, three hours have passed or one of its learners is in a later lesson. So a learner can be marked in only one lesson at a time, even if the server's clock is set back.
-- An undo is accepted exactly when the mark is that tutor's own.
-- Each is saved as asked, and its reply rightly says whether the habit retired or came back. It changes nothing else, except that a habit is no longer set aside once an undo retires it.
+- A tap is accepted exactly when it's a tutor's, in a lesson that's under way with that learner in it, and isn't a Clean on a habit that's set aside.
+- A lesson is under way until it's ended, three hours have passed or one of its learners is in a later lesson. So a learner can be marked in only one lesson at a time, even if the server's clock is set back.
+- An undo is accepted exactly when the mark is that tutor's own. Which mark a lesson's Undo button picks isn't proved, and on a slow connection it can be the wrong one (REVIEWS.md).
+- Each tap or undo is saved as asked, and its reply rightly says whether the habit retired or came back. It changes nothing else, except that a habit is no longer set aside once an undo retires it.
 
 **Setting a habit aside**
-- It's accepted exactly when it's a tutor's request, for a habit that isn't retired. For a learner who hasn't left, bringing one back is accepted exactly when it's a tutor's request and fewer than five are at large.
-- Neither changes a mark, a team's score or another habit. Setting aside one that's already aside, or bringing back one that isn't, is accepted and changes nothing.
+- A tutor can set a habit aside exactly when it isn't retired.
+- For a learner who hasn't left, a tutor can bring one back exactly when fewer than five of theirs are at large, which means neither retired nor set aside.
+- Only a tutor can do either, and neither changes a mark, a team's score or another habit. Setting aside one that's already aside, or bringing back one that isn't, is accepted and changes nothing.
 - A new habit is set aside exactly when it was added that way.
 
 **Discarding a lesson**
-- It's accepted exactly when it's the request of the tutor who started the lesson, and that's either already discarded, or under way with no other tutor's mark standing in it. One that's refused or repeated changes nothing.
-- It undoes every mark in the lesson, and changes no other lesson, no mark of another lesson and no colleague's mark. It changes nothing else about any habit, except that one is no longer set aside once the discard retires it.
+- The tutor who started a lesson can discard it exactly when it's under way and no other tutor's mark stands in it. A mark stands until it's undone. Nobody else can discard it.
+- Discarding it again is accepted and changes nothing. A discard that's refused changes nothing either.
+- A discard undoes every mark in the lesson, and changes no other lesson, no mark of another lesson and no colleague's mark. It changes nothing else about any habit, except that one is no longer set aside once the discard retires it.
 - A discarded lesson isn't under way, has no learners and has no mark that stands, whatever is saved later. So none of its marks counts toward a habit or a score.
 
 **What the screens are sent**
@@ -37,11 +40,11 @@ Open http://127.0.0.1:8081, sign in as that head tutor, and go to School. There 
 - A tutor's list of lessons has every one that's under way, and none that was discarded.
 
 **Privacy**
-- Until a query has shown that its caller is a tutor, all that it can read about people in the school's tables is the caller's own name, level, team and habits, the tutors' names, and when each team's points were won. That holds for queries that are added later, since src/rows.stet has the only ways to those tables. A new function in that file needs a claim of its own.
-- Another learner's name, level, team, habits or joining, and anyone's lessons, make no difference to what a learner is sent about their account, a profile or a habit's history, even in a refusal. The tutors' live queries give a learner the same reply whatever has been saved.
+- Apart from the accounts and their email addresses, whose privacy is only tested, all that a learner's query can read about people is their own name, level, team and habits, the tutors' names, and each team's points, with a time for each. That holds for queries that are added later, since src/rows.stet has the only ways to that data. A new function in that file needs a claim of its own.
+- What a learner is sent about their account, a profile or a habit's history tells nothing about another learner or about anyone's lessons, even in a refusal. Asking for the tutors' lessons or lists of learners gets them the same refusal whatever has been saved.
 
 **Invitations**
-- An invitation never changes the name, level or team of someone who's already there, even if they haven't accepted theirs. That it leaves their role alone is only tested.
+- An invitation never changes the name, level or team of someone who's already there, even if they haven't accepted theirs. That it leaves their role alone is only tested. "Send a new link" isn't proved to reach the same person, and on a screen that's out of date it can add a second account (REVIEWS.md).
 - An address changes only when a head tutor corrects it, for someone who hasn't accepted and isn't disabled. That changes no name, level, team, habit, mark or lesson.
 
 **The wall link**
@@ -53,34 +56,38 @@ Open http://127.0.0.1:8081, sign in as that head tutor, and go to School. There 
 - A learner never changes a habit, a mark or a lesson. Only a head tutor changes the teams, who is on them, the wall link or someone else's name.
 - A tutor makes and undoes only their own marks. A new mark has the time of its tap, and is in a lesson that's under way with that learner in it.
 - A mark is never rewritten, and a habit isn't removed while any of its marks stands. A habit keeps its learner and its creature, and keeps its title while any of its marks stands.
-- A learner is never given a habit twice: no new or retitled habit has the same title as another of theirs, or the same creature unless that's a Bicho. That titles are the same when they differ only in capitals or white space is only tested.
+- A learner is never given a habit twice: no new or retitled habit has the same title as another of theirs, or the same creature unless that's a Bicho, which stands for any other mistake. That titles are the same when they differ only in capitals or white space is only tested.
 - While a habit is set aside, it isn't retired and gains no clean mark. Each time that it's set aside or brought back is saved with that tutor and the time, changes none of its marks, and stays for as long as the habit does.
 - A habit that's added at large or brought back leaves its learner with at most five at large.
-- A learner is in one lesson at a time, attends them in the order of their numbers, and stays in any where a mark of theirs stands. A lesson is never removed, and one that was ended is never reopened.
+- A learner is in one lesson at a time, never joins one that's older than their last, and stays in any where a mark of theirs stands. A lesson is never removed, and one that was ended is never reopened.
 - A lesson is discarded only by the tutor who started it, while it's under way, and then stays discarded.
 - Every learner is on a team, and every habit belongs to a learner.
 
 ### Where the proofs stop
-- **The sample school** may bring a made-up history and replace lessons that were left over, and clearing it may remove marks and lessons. It's proved that only a head tutor loads it, into an empty school, and that loading it keeps the rules for every change, with that exemption. Six are only checked as it's saved: that a learner is in one lesson at a time and in order, is never given a habit twice or more than five at large, and stays in any lesson with their marks, that every habit belongs to a learner, and that every standing mark has its lesson. slow/sample_proofs.sh tests that the prover notices if the sample loses its exemption.
-- **That a slip leaves a habit unretired, that a tutor's list of habits is exact, and what's said of a discard** rest on every standing mark having its lesson. Every change keeps that true, and a new release tests it on the data that's already there.
-- They take the server library's word for who is calling and at what time, for who has accepted an invitation, that `Staff` refuses a learner, and that changes are saved whole and one at a time. They don't rule out a panic, which saves nothing, and they say nothing of how long a reply takes.
+- **The rules go by what was saved** about who started a lesson, when it began, whether it was ended and which learners have left. That those are saved rightly is only tested.
+- **The sample school is exempt from some rules.** Loading it brings a made-up history and replaces any lessons that were left over, and clearing it removes marks and lessons. It's proved that only a head tutor loads it, and only into an empty school. slow/sample_proofs.sh tests that the prover notices if the sample loses its exemption. Loading it is proved to keep the other rules for every change, apart from these, which are only checked as it's saved:
+  - A learner is in one lesson at a time and in order, and stays in any lesson with their marks.
+  - A learner is never given a habit twice, or more than five at large.
+  - Every habit belongs to a learner, and every mark that stands is in a lesson that its learner was in.
+- **Three proofs assume that last rule about marks:** that a slip leaves a habit unretired, that a tutor's list of habits is exact, and what's said of a discard. Every change keeps it true, and a new release tests it on the data that's already there.
+- **The proofs take the server library's word** for who is calling and at what time, for who has accepted an invitation, that `Staff` refuses a learner, and that changes are saved whole and one at a time. They don't rule out a panic, which saves nothing, and they say nothing of how long a reply takes.
 
 ## What's only checked as each change is saved
 - A learner's account never becomes a tutor's, nor a tutor's a learner's.
 - The sample never mixes with real learners, and none of its accounts is made a head tutor.
 
 ## What's only tested
-- **That the other valid requests are accepted,** such as starting a lesson or adding a habit, at large or set aside. src/model.tests compares the server with a plain model on generated lessons, taps, undos, discards, habits that are added, set aside and brought back, waits, restarts and changes of the clock.
+- **That the other valid requests are accepted and saved as asked,** such as starting or ending a lesson, or adding a habit. src/model.tests compares the server with a plain model on generated lessons, taps, undos, discards, habits that are added, set aside and brought back, waits, restarts and changes of the clock.
 - **That a tap is saved just once,** with two tutors at once, lost replies, crashes and restarts.
 - **That a discard is whole when a tap races it or the server crashes,** which the proofs take from the server library. Also that it uses none of the six places under "Recent lessons", that its learners can then join an earlier lesson, the number of marks in its question, and **that older data opens with no lesson discarded.**
 - **That only one of two tutors gets a learner's last place** when they try at once, and **that older data opens with nothing set aside.**
 - **That two habits in older data whose titles now count as the same can still be marked, and score.** That a new release starts on such data was only tried by hand.
 - **That a corrected address** is valid and free, gets a link, ends the earlier links, frees the old address and keeps its role, even if the invitation is accepted at the same moment. The server library does most of that.
-- **That the wall is sent nothing else** but each team's points this week and whether its browser is signed in, and that its link lasts. Its code is 128 random bits, and is saved as it is so that it can be copied again, so a backup has it too.
+- **That the wall is sent nothing else** but each team's points this week and whether its browser is signed in, that its link lasts, and that a new code differs from the old one. A code is 128 random bits, and is saved as it is so that it can be copied again, so a backup has it too.
 - **That a head tutor is always left,** even if two demote or disable each other at once.
 - **That a flood of taps in one lesson doesn't slow the board.** Nothing limits how many lessons a habit is marked in, and its history takes longer with each. Nor does anything limit how many habits are set aside, and a lesson's screen is sent them all.
 - **The rest of privacy:** the accounts and their email addresses, which the server library keeps, what a visitor is sent, and that the board tells nothing beyond each team's points. Tests call every route as each kind of person, and compare all that an outsider is sent with and without a secret.
-- **The rest:** which points count as "this week", what a habit's history and a lesson's tallies say, and everything that the page draws, including how it divides and narrows a tutor's list, its counts and folds, and that it fits a phone and a wall.
+- **The rest:** which points count as "this week", what a habit's history, a lesson's tallies and the lists under Learners say, and everything that the page draws, including how it divides and narrows a tutor's list, its counts and folds, and that it fits a phone and a wall.
 
 ## Finding your way
 - Start at src/retirement.stet, which has the rule. src/state.stet has the data and lists the rules for changing it, whose details are in the files that end in _rules. src/access.stet and src/rows.stet say who may see what, and src/privacy.stet proves that nothing leaks through them. The other files in src/ export what the screens in site/src/ call, and share/creatures.stet lists the creatures.
