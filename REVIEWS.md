@@ -29,3 +29,31 @@ Each of these follows the rules as they're written, and I saw each happen.
 - **A point that an undo wins is dated by the old taps.** Undoing a slip gave a team a point today, but no "+1 this week", since its third clean lesson was ten days ago.
 - **A leaver's points can't be traced.** The board keeps them, but "Retired" on Learners doesn't count them, so the two totals differ with nothing to say why.
 - **Long team names look poor.** On the wall at 1920 by 1080, "Los Supercampeones" breaks before its last two letters. A name of 40 characters pushes a lesson's rows out of their card at 360 px.
+
+## 2027-01-09, a second look, at c2bf6dd
+The code is as it was above, so those bugs stand. I ran the built server and Chromium, on what that review didn't list:
+- mail through a relay that refuses, defers or is down, with a restart while mail was waiting; accepting, resetting and changing passwords; invitees who are promoted, disabled or withdrawn; and starting with another ADMIN_EMAIL;
+- data saved by the first finished version (784592a), with a lesson under way and two titles that now count as one. It opened with the same scores. A log that was cut short, damaged or missing stopped the server with a reason, as did a second server on the same folder;
+- two people editing one habit, learner or wall link; a learner signing in over a tutor's ended session; clearing the sample under open screens; and pressing things twice;
+- searching, sorting and filtering 37 learners with accents and odd team names, long names, time zones, bad addresses, and plain http on a local network.
+
+I found nothing wrong in the server. I couldn't try a backup, since `stet deploy docker` needs a tool that wasn't installed.
+
+### Bugs, worst first
+1. **On an ended lesson, a second press of Undo takes back another habit's mark, for good.**
+   - Input: in the sample school, Pablo starts a lesson with Lars Berg, and taps Slip on "Gustar backwards" and Clean on "Ser or estar", which retires it. Los Flamencos have 6. He ends the lesson and presses the slip's Undo. Replies are taking a second, so nothing seems to happen, and 1.1 s later he presses the same spot again.
+   - Right: only the slip is undone, and they keep 6, as happens if the second press comes at 0.8 s. He never chose the other habit. Its history would have asked "Undo this mark?" first.
+   - Seen: the slip's row goes, the next row's Undo takes its place, and the Clean is undone with no question. They have 5, and the Clean can't be tapped again, since the lesson has ended. On a fast connection, presses 0.7 s apart do the same. I saw both with a mouse and by touch. In a lesson that's under way, two presses of "Set aside" 0.65 s apart likewise set two habits aside, though those can be brought back.
+2. **On a phone, a tutor with a long name loses the lesson's row of names.**
+   - Input: Pablo changes his name to "María del Carmen Fernández de la Vega", which has 37 of the 100 characters allowed. With Chromium as a phone of 360 by 800, he opens a lesson with Amy, Kenji, Fatima and Lars, and taps Kenji's name.
+   - Right: NOTES.md says that the screen "keeps the learners' names in view", as it does for "Pablo Ortega".
+   - Seen: the page is 409 px wide, and all four names go off the top of the screen. "Sign out" and the Learners tab run off its right edge. A head tutor called "Carmen García López" also has "Sign out" cut off on a tablet 800 px wide.
+3. **Learners is wider than a small phone.**
+   - Input: any tutor opens Learners in the sample school, at 360 by 800.
+   - Right: the page fits a phone, as README.md says and the other screens do.
+   - Seen: it's 370 px wide and scrolls sideways, and "Need a second listener" is cut off at the edge. At 390 px it fits.
+
+### For the owner to decide
+- **An invitation that can't work looks like any other.** When the relay refused the address, School still said "A new link is on its way" and "Invited". Only the server's log told of it, without the address. Disabling an invitee and enabling them again also leaves them "Invited", with a dead link and no new mail.
+- **Two learners with one name can't be told apart as latecomers.** "Add a latecomer" lists "Ana García" twice, with no level or team, and the habits to listen for give only the name too.
+- **On a phone, "Same group" seems to do nothing.** It ticks the learners, but they and the Start button are above the top of the screen, by about 400 px in the sample school.
