@@ -1,12 +1,15 @@
 // Which mark a lesson's Undo takes back.
-import test_server { every_time }
+import test_server { NetworkMode, every_time }
 import test_tabs { BrowserTab, css }
 import server/scenarios { becomes_true, wait }
+import ../share/creatures { Creature }
 import ./history
 import ./learners
 import ./lessons
 import ./main { play }
+import ./retirement { MarkKind }
 import ./sample { load_sample, sample_person }
+import ./school { open_school }
 
 with scenarios, test_tabs
 
@@ -71,5 +74,64 @@ test "a screen that never learned whether a tap was saved can't undo the mark be
     tab.set_network(:ok)
     wait(1m)
     expect latest_marks("Amy Clarke", "Ser or estar") == ["clean", "slip"]
+  })
+}
+
+type Row = Int where 0 <= it <= 1
+type Fault = late_request | late_reply | lost_request | lost_reply | nothing
+type Tenths = Int where 0 <= it <= 25
+
+// A tap, what happens to the next request, and the Undo that may be pressed a little later.
+data Turn { tapped: Row, kind: MarkKind, fault: Fault, pause: Tenths, undone: Row? }
+type Turns = List<Turn> where 10 <= it.size <= 20
+
+table Fault.mode(self) -> NetworkMode {
+  :late_request => :late_request(1500ms)
+  :late_reply   => :late_reply(1500ms)
+  :lost_request => :lost_request(2)
+  :lost_reply   => :lost_reply(2)
+  :nothing      => :ok
+}
+
+test "Undo takes back a habit's latest tap on any connection, and is gray only while one is sent" (
+  turns: Turns,
+) {
+  set_time_limit(2m)
+  play(() => {
+    (school, creatures) = (open_school(), [Creature.serestar, Creature.erre])
+    ids = creatures.map(creature => school.add_habit(school.ana_id, creature))
+    labels = creatures.map(creature => Text("[aria-label$='{creature.mistake}, Ana']"))
+    tab = school.marta.open_tab("/lessons/{school.start_lesson()}")
+
+    // Each habit's taps as the tutor remembers them, and whether they've been undone.
+    var made = List.filled(2, List<(MarkKind, Bool)>())
+    for Turn { tapped, kind, fault, pause, undone } in turns {
+      // The page drops a press on a button that's busy, or was pressed half a second ago.
+      wait(600ms)
+      tab.set_network(fault.mode(), optional: true)
+      tap = css(".tap.{kind.name}{labels[tapped]}:not([aria-busy=true])")
+      if tab.count(tap) == 1 {
+        tab.click(tap)
+        made[tapped].push((kind, false))
+      }
+
+      wait(100ms * pause)
+      row = undone else continue
+      undo = css(".undo {labels[row]}:not([aria-busy=true])")
+      if tab.count(undo) == 0 { continue }
+      if tab.is_disabled(undo) {
+        expect tab.count(css(".tap{labels[row]}[aria-busy=true]")) > 0
+      } else {
+        tab.click(undo)
+        latest = made[row].find_last_where(it => not it.1) else panic("there's a tap to undo")
+        made[row][latest].1 = true
+      }
+    }
+
+    wait(1m)
+    for row, id in ids {
+      entries = school.marta.send(Server.history.of_habit(id)).chapters.flat_map(it => it.entries)
+      expect entries.map(entry => (entry.kind, entry.is_undone)) == made[row]
+    }
   })
 }
