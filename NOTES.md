@@ -30,12 +30,15 @@ The scoreboard:
 15. No mark in a discarded lesson counts toward any habit or score.
 16. A discard happens whole or changes nothing, even if a tap arrives at the same moment.
 17. Discarding a lesson changes no mark of any other lesson.
+18. Undo never takes back an earlier mark in place of the tap that a tutor just made on that screen.
 
 ## Other rules that people will notice
 - A lesson in which a habit slipped isn't a clean lesson, whichever was tapped first. So a habit that retires and slips in one lesson isn't shown as "Came back".
 - Clean lessons needn't be on different days.
 - Any tutor can join, add to or end a lesson that's under way. Two tutors in one lesson are two listeners, but one lesson.
 - A learner can be taken out of a lesson only while none of their marks in it stands. It's then as if they hadn't been there, so they can join an earlier one that's still under way.
+- From a tap until that screen shows it, or says that it failed, that habit's Undo is grayed out and does nothing. Clean, Slip and other habits' Undo still work.
+- A lesson's Undo is refused, saying why, if that tutor has a later tap on the habit in that lesson which the screen hasn't heard of. A habit's history can undo any of their marks.
 - A lesson that nobody ends is over after three hours. Its marks can still be undone.
 - Only the tutor who started a lesson can discard it, and only while it's under way and no other tutor's mark stands in it. They're asked first, and told how many marks will be undone. A refusal says why. Discarding it again is accepted and changes nothing.
 - A discard undoes all of the lesson's marks in one step, as undos do, and each history shows them as undone. So a habit that's set aside leaves there only if it's retired once they're all undone. Habits that were added, reworded, set aside or brought back meanwhile aren't put back.

@@ -19,7 +19,7 @@ Open http://127.0.0.1:8081, sign in as that head tutor, and go to School. There 
 **Taps and undos**
 - A tap is accepted exactly when it's a tutor's, in a lesson that's under way with that learner in it, and isn't a Clean on a habit that's set aside.
 - A lesson is under way until it's ended, three hours have passed or one of its learners is in a later lesson. So a learner can be marked in only one lesson at a time, even if the server's clock is set back.
-- An undo is accepted exactly when the mark is that tutor's own. Which mark a lesson's Undo button picks isn't proved, and on a slow connection it can be the wrong one (REVIEWS.md).
+- An undo is accepted exactly when the mark is that tutor's own, except that one which asks for their last tap is refused if it would take back an earlier mark while a later one of theirs stands on that habit in that lesson. That a lesson's Undo button asks in that way is only tested.
 - Each tap or undo is saved as asked, and its reply rightly says whether the habit retired or came back. It changes nothing else, except that a habit is no longer set aside once an undo retires it.
 
 **Setting a habit aside**
@@ -79,6 +79,7 @@ Open http://127.0.0.1:8081, sign in as that head tutor, and go to School. There 
 ## What's only tested
 - **That the other valid requests are accepted and saved as asked,** such as starting or ending a lesson, or adding a habit. src/model.tests compares the server with a plain model on generated lessons, taps, undos, discards, habits that are added, set aside and brought back, waits, restarts and changes of the clock.
 - **That a tap is saved just once,** with two tutors at once, lost replies, crashes and restarts.
+- **That Undo is grayed out while a tap is on its way, and then takes back that tap,** on generated taps with late and lost requests and replies.
 - **That a discard is whole when a tap races it or the server crashes,** which the proofs take from the server library. Also that it uses none of the six places under "Recent lessons", that its learners can then join an earlier lesson, the number of marks in its question, and **that older data opens with no lesson discarded.**
 - **That only one of two tutors gets a learner's last place** when they try at once, and **that older data opens with nothing set aside.**
 - **That two habits in older data whose titles now count as the same can still be marked, and score.** That a new release starts on such data was only tried by hand.

@@ -75,17 +75,21 @@ export mutation add(
   Receipt { position: saved.marks.size, effect: effect(saved.is_retired(), marked.is_retired()) }
 }
 
-// This works after the lesson has ended too, and a second try changes nothing.
+// This works after the lesson has ended too, and a second try changes nothing. `only_if_latest` is
+// for a button that means "my last tap", whose screen may have missed one.
 export mutation undo(
   staff: Staff,
   edit db: State,
   edit tx: Tx,
   habit_id: Text,
   position: Int,
+  only_if_latest: Bool = false,
 ) -> Effect {
   spec was = (old db).saved_marks(habit_id)
   claim succeeds
-    == (staff.role >= Role.tutor.rank() and was.get(position)?.tutor_id == old tx.user_id)
+    == (staff.role >= Role.tutor.rank()
+      and was.get(position)?.tutor_id == old tx.user_id
+      and not (only_if_latest and has_later_tap(was, position)))
   claim if succeeds {
     db.saved_marks(habit_id)
         == was.with_item_at(position, Mark { ..was[position], is_undone: true })
@@ -114,6 +118,11 @@ export mutation undo(
     )
   }
 
+  latest = latest_undoable(saved.marks, tx.user_id, mark.lesson)
+  if only_if_latest and not mark.is_undone and latest != position {
+    fail calls.invalid("You've tapped this habit again since then, so nothing was undone.")
+  }
+
   var corrected = copy saved
   corrected.marks[position].is_undone = true
   corrected.leave_aside_if_retired(tx.user_id, tx.now)
@@ -121,10 +130,25 @@ export mutation undo(
   effect(saved.is_retired(), corrected.is_retired())
 }
 
+// The position of the mark that this tutor's Undo takes back in this lesson.
+pub fn latest_undoable(all_marks: [Mark], user_id: Str, lesson: Int) -> Int? {
+  all_marks.find_last_where(mark => mark.stands_in(lesson) and access.may_undo(user_id, mark))
+}
+
 pub table effect(was_retired: Bool, is_retired: Bool) -> Effect {
   false | true  => :retired
   true  | false => :revived
   _     | _     => :noted
+}
+
+// This mark stands, and so does a later one that its tutor made in the same lesson.
+spec fn has_later_tap(marks: [Mark], position: Int) -> Bool {
+  marks.get(position) is some(mark) and not mark.is_undone and any i, later in marks {
+    i > position
+      and later.tutor_id == mark.tutor_id
+      and later.lesson == mark.lesson
+      and not later.is_undone
+  }
 }
 
 // What a tutor is told has to be what their tap or undo did to the score.

@@ -45,6 +45,26 @@ test "only the tutor who made a mark can undo it, even a week later" {
   })
 }
 
+test "an undo of the last tap is refused only while the tutor has a later one in that lesson" {
+  play(() => {
+    school = open_school()
+    (marta, id) = (school.marta, school.add_habit(school.ana_id, :serestar))
+    school.hear(id, "m")
+    lesson = school.start_lesson()
+    for tutor in [marta, marta, marta, school.pablo] {
+      _ = tutor.send(Server.marks.add(id, lesson, :clean))
+    }
+
+    expect marta.send(Server.marks.undo(id, 2, only_if_latest: true)) fails e and e.kind is :invalid
+    _ = marta.send(Server.marks.undo(id, 1))
+    for position in [1, 0, 3, 2] {
+      _ = marta.send(Server.marks.undo(id, position, only_if_latest: true))
+    }
+
+    expect school.card(id).listeners == ["Pablo"]
+  })
+}
+
 test "a learner can't mark anyone's habit, or run a lesson" {
   play(() => {
     school = open_school()

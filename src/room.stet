@@ -5,6 +5,7 @@ import ./account
 import ./cards { Card }
 import ./learners
 import ./lessons
+import ./marks { latest_undoable }
 import ./retirement { LessonNumber, MarkKind }
 import ./state { State }
 import ./teams
@@ -54,8 +55,7 @@ export query open(user: User, db: State, now: Now, number: LessonNumber) -> Room
 
 fn tally(db: State, user: User, found: Found, number: LessonNumber) -> Tally {
   marks = found.habit.marks
-  own_position =
-    marks.find_last_where(mark => mark.stands_in(number) and access.may_undo(user.id, mark))
+  own_position = latest_undoable(marks, user.id, number)
   colleagues_mark =
     marks.first_where(mark => mark.stands_in(number) and not access.may_undo(user.id, mark))
   Tally {

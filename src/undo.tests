@@ -44,8 +44,10 @@ test "Undo is grayed out until the screen shows the latest tap, and then takes t
     tab = lesson_with("Amy Clarke")
     tab.click("Clean: {amys_ser}")
     expect shows_score(tab, "Los Linces 7")
-    tab.set_network(each(:late_request(1s), :late_reply(1s), :lost_reply(1)))
+    fault: NetworkMode = each(:late_request(1s), :late_reply(1s), :lost_reply(1))
+    tab.set_network(fault)
     tab.click("Slip: {amys_ser}")
+    if fault is :lost_reply(_) { tab.set_network(:late_reply(1s)) }
     expect tab.is_disabled("Undo clean: {amys_ser}")
     wait(800ms)
     expect tab.is_disabled("Undo clean: {amys_ser}")
@@ -72,8 +74,39 @@ test "a screen that never learned whether a tap was saved can't undo the mark be
     expect becomes_true(1m, () => tab.has_text(css("body"), "may or may not have been saved"))
     tab.click("Undo clean: {amys_ser}")
     tab.set_network(:ok)
-    wait(1m)
+    expect becomes_true(1m, () => tab.has_text(css("body"), "so nothing was undone."))
     expect latest_marks("Amy Clarke", "Ser or estar") == ["clean", "slip"]
+    expect tab.is_enabled("Undo slip: {amys_ser}")
+  })
+}
+
+test "Clean, Slip and another habit's Undo still work while a tap is on its way" {
+  play(() => {
+    tab = lesson_with("Amy Clarke")
+    tab.click("Clean: {amys_ser}")
+    tab.set_network(each(:late_request(1s), :late_reply(1s)))
+    tab.click("Clean: Gustar backwards, Amy Clarke")
+    tab.click("Slip: Gustar backwards, Amy Clarke")
+    tab.click("Undo clean: {amys_ser}")
+    wait(5s)
+    expect latest_marks("Amy Clarke", "Gustar backwards") == ["clean", "slip"]
+    expect latest_marks("Amy Clarke", "Ser or estar") == ["clean undone"]
+    expect shows_score(tab, "Los Linces 6")
+  })
+}
+
+test "Undo works again once the screen says that a tap has failed" {
+  play(() => {
+    tab = lesson_with("Amy Clarke")
+    tab.click("Clean: {amys_ser}")
+    tab.set_network(each(:offline, :lost_request(every_time)))
+    tab.click("Slip: {amys_ser}")
+    expect becomes_true(1m, () => tab.is_enabled("Undo clean: {amys_ser}"))
+    expect tab.count(css("[role=alert]")) == 1
+    tab.set_network(:ok)
+    tab.click("Undo clean: {amys_ser}")
+    wait(1m)
+    expect latest_marks("Amy Clarke", "Ser or estar") == ["clean undone"]
   })
 }
 
@@ -108,7 +141,9 @@ test "Undo takes back a habit's latest tap on any connection, and is gray only w
     for Turn { tapped, kind, fault, pause, undone } in turns {
       // The page drops a press on a button that's busy, or was pressed half a second ago.
       wait(600ms)
-      tab.set_network(fault.mode(), optional: true)
+
+      // Losses that were renewed for one tap would add up to an outage, which fails it for good.
+      if tab.count(css("[aria-busy=true]")) == 0 { tab.set_network(fault.mode(), optional: true) }
       tap = css(".tap.{kind.name}{labels[tapped]}:not([aria-busy=true])")
       if tab.count(tap) == 1 {
         tab.click(tap)

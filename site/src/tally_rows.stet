@@ -87,13 +87,20 @@ view TapButton(tally: Tally, lesson: LessonNumber, kind: MarkKind, is_disabled: 
 }
 
 view UndoButton(tally: Tally) {
+  // Until the screen shows a tap, `undoable` is the mark before it.
+  live is_behind = Server.marks.add.pending_for(tally.card.id) is not none
+
   <span class="undo">
     if tally.undoable is some(mark) {
       <button
         class="ghost icon"
         aria-label="Undo {mark.kind.name}: {describe(tally.card)}"
         title="Undo your last tap"
-        on.click={announce(tally.card, await Server.marks.undo(tally.card.id, mark.position))}
+        disabled={@is_behind}
+        on.click={
+          effect = await Server.marks.undo(tally.card.id, mark.position, only_if_latest: true)
+          announce(tally.card, effect)
+        }
       >
         <Icon name={icons.undo_2}/>
       </button>
