@@ -170,3 +170,46 @@ test "Undo takes back a habit's latest tap on any connection, and is gray only w
     }
   })
 }
+
+// ## Once the lesson is over
+
+const larss_gustar = "Gustar backwards, Lars Berg"
+const larss_ser = "Ser or estar, Lars Berg"
+
+// It's ended by its tutor, or else runs out.
+fn finish(tab: BrowserTab, is_ended: Bool) {
+  if is_ended {
+    for target in ["End lesson", "End it"] { tab.click(target) }
+  } else {
+    tab.hide()
+    wait(3h)
+    tab.show()
+  }
+
+  expect becomes_true(5s, () => tab.is_visible("Start another"))
+  wait(1s)
+}
+
+test "once a lesson is over, Undo asks about one mark, and a second press only asks again" {
+  play(() => {
+    tab = lesson_with("Lars Berg")
+    for target in ["Slip: {larss_gustar}", "Clean: {larss_ser}"] { tab.click(target) }
+    finish(tab, each(true, false))
+    first_undo = css(".tally:first-of-type .undo button")
+    for answer in ["Cancel", "Undo it"] {
+      tab.click(first_undo)
+      expect latest_marks("Lars Berg", "Gustar backwards") == ["slip"]
+      expect tab.texts(css("dialog h2")) == ["Undo your slip on “Gustar backwards” for Lars Berg?"]
+      tab.click(answer)
+      wait(700ms)
+    }
+
+    tab.click(first_undo)
+    expect tab.texts(css("dialog h2")) == ["Undo your clean mark on “Ser or estar” for Lars Berg?"]
+    expect latest_marks("Lars Berg", "Gustar backwards") == ["slip undone"]
+    expect latest_marks("Lars Berg", "Ser or estar") == ["clean"]
+    expect shows_score(tab, "Los Flamencos 6")
+    tab.click("Undo it")
+    expect shows_score(tab, "Los Flamencos 5")
+  })
+}
