@@ -7,9 +7,10 @@ import ./history
 import ./learners
 import ./lessons
 import ./main { play }
+import ./marks
 import ./retirement { MarkKind }
 import ./sample { load_sample, sample_person }
-import ./school { open_school }
+import ./school { School, open_school }
 
 with scenarios, test_tabs
 
@@ -33,6 +34,12 @@ fn latest_marks(name: Str, title: Str) -> List<Text> {
     else panic("the sample has that habit")
   pablo.send(Server.history.of_habit(card.id)).chapters[0].entries
     .map(entry => "{entry.kind.name}{if entry.is_undone { " undone" } else { "" }}")
+}
+
+// Each of a habit's marks, and whether it's undone.
+fn saved_marks(school: School, habit_id: Str) -> List<(MarkKind, Bool)> {
+  story = school.marta.send(Server.history.of_habit(habit_id))
+  story.chapters.flat_map(chapter => chapter.entries).map(entry => (entry.kind, entry.is_undone))
 }
 
 // ## On a slow connection
@@ -164,10 +171,7 @@ test "Undo takes back a habit's latest tap on any connection, and is gray only w
     }
 
     wait(1m)
-    for row, id in ids {
-      entries = school.marta.send(Server.history.of_habit(id)).chapters.flat_map(it => it.entries)
-      expect entries.map(entry => (entry.kind, entry.is_undone)) == made[row]
-    }
+    expect ids.map(id => saved_marks(school, id)) == made
   })
 }
 
@@ -211,5 +215,53 @@ test "once a lesson is over, Undo asks about one mark, and a second press only a
     expect shows_score(tab, "Los Flamencos 6")
     tab.click("Undo it")
     expect shows_score(tab, "Los Flamencos 5")
+  })
+}
+
+type Taps = List<(Row, MarkKind)> where 3 <= it.size <= 6
+
+// The Undo in some place on the screen is pressed. Before the tutor answers, they may undo that
+// mark on another screen, which puts a different one under the question.
+data Question { place: Row, is_undone_elsewhere: Bool, is_confirmed: Bool }
+type Questions = List<Question> where 3 <= it.size <= 6
+
+test "after a lesson, a mark is undone only by confirming a question that names it" (
+  taps: Taps,
+  is_ended: Bool,
+  questions: Questions,
+) {
+  set_time_limit(2m)
+  play(() => {
+    (school, creatures) = (open_school(), [Creature.serestar, Creature.erre])
+    ids = [
+      school.add_habit(school.ana_id, creatures[0]),
+      school.add_habit(school.ben_id, creatures[1]),
+    ]
+    lesson = school.start_lesson()
+    var made = List.filled(2, List<(MarkKind, Bool)>())
+    for (row, kind) in taps {
+      _ = school.marta.send(Server.marks.add(ids[row], lesson, kind))
+      made[row].push((kind, false))
+    }
+
+    tab = school.marta.open_tab("/lessons/{lesson}")
+    finish(tab, is_ended)
+    for Question { place, is_undone_elsewhere, is_confirmed } in questions {
+      shown = [0, 1].filter(row => made[row].any(it => not it.1))
+      row = shown.get(place) else continue
+      (name, position) = (["Ana", "Ben"][row], made[row].find_last_where(it => not it.1) else never)
+      tab.click(css("[aria-label={name}] .undo button"))
+      expect ids.map(id => saved_marks(school, id)) == made
+      for word in [made[row][position].0.name, creatures[row].mistake, name] {
+        expect tab.has_text(css("dialog"), word)
+      }
+
+      if is_undone_elsewhere { _ = school.marta.send(Server.marks.undo(ids[row], position)) }
+      wait(3s)
+      tab.click(if is_confirmed { "Undo it" } else { "Cancel" })
+      wait(1s)
+      made[row][position].1 = is_confirmed or is_undone_elsewhere
+      expect ids.map(id => saved_marks(school, id)) == made
+    }
   })
 }
