@@ -39,7 +39,8 @@ The scoreboard:
 - A learner can be taken out of a lesson only while none of their marks in it stands. It's then as if they hadn't been there, so they can join an earlier one that's still under way.
 - From a tap until that screen shows it, or says that it failed, that habit's Undo is grayed out and does nothing. Clean, Slip and other habits' Undo still work.
 - A lesson's Undo is refused, saying why, if that tutor has a later tap on the habit in that lesson which the screen hasn't heard of. A habit's history can undo any of their marks.
-- A lesson that nobody ends is over after three hours. Its marks can still be undone.
+- A lesson that nobody ends is over after three hours.
+- Once a lesson is over, its marks can still be undone, but its Undo asks first, naming the kind of mark, the habit and the learner. Confirming undoes that mark alone, and canceling changes nothing. During a lesson, Undo and "Set aside" each take one press.
 - Only the tutor who started a lesson can discard it, and only while it's under way and no other tutor's mark stands in it. They're asked first, and told how many marks will be undone. A refusal says why. Discarding it again is accepted and changes nothing.
 - A discard undoes all of the lesson's marks in one step, as undos do, and each history shows them as undone. So a habit that's set aside leaves there only if it's retired once they're all undone. Habits that were added, reworded, set aside or brought back meanwhile aren't put back.
 - A discarded lesson is over for good, and its screen says at once that it was discarded. It's left out of "Recent lessons", and uses none of its six places. Its learners are taken out of it, so they can join an earlier one that's still under way.

@@ -99,7 +99,7 @@ test "a lesson that has ended lists what was heard, and a mark can still be undo
     tab.click("End it")
     expect tab.texts(css(".seat h2, .seat h3")) == ["Ana", "Ser or estar"]
     expect tab.texts(css(".count")) == ["2", "1"] and tab.is_disabled(clean)
-    tab.click("Undo clean: Ser or estar, Ana")
+    for target in ["Undo clean: Ser or estar, Ana", "Undo it"] { tab.click(target) }
     expect tab.texts(css(".count")) == ["1", "1"]
   })
 }

@@ -258,9 +258,14 @@ test "after a lesson, a mark is undone only by confirming a question that names 
 
       if is_undone_elsewhere { _ = school.marta.send(Server.marks.undo(ids[row], position)) }
       wait(3s)
-      tab.click(if is_confirmed { "Undo it" } else { "Cancel" })
-      wait(1s)
       made[row][position].1 = is_confirmed or is_undone_elsewhere
+      if is_undone_elsewhere and made[row].all(it => it.1) {
+        expect tab.count(css("dialog")) == 0  // The question goes with its row.
+      } else {
+        tab.click(if is_confirmed { "Undo it" } else { "Cancel" })
+      }
+
+      wait(1s)
       expect ids.map(id => saved_marks(school, id)) == made
     }
   })

@@ -1,10 +1,11 @@
 // A habit in a lesson, with the buttons that mark it.
 import icons { Icon }
+import widgets/dialog
 import widgets/toasts
 import ../../src/cards { Card }
 import ../../src/marks { Effect }
 import ../../src/retirement { LessonNumber, MarkKind }
-import ../../src/room { Tally }
+import ../../src/room { OwnMark, Tally }
 import ./creature_art { CreatureArt }
 import ./habit_parts { Example, MoveButton, Pips, describe }
 
@@ -29,7 +30,7 @@ pub view TallyRow(tally: Tally, lesson: LessonNumber, is_under_way: Bool) {
     <div class="taps">
       <TapButton tally={tally} lesson={lesson} kind={:clean} is_disabled={not is_under_way}/>
       <TapButton tally={tally} lesson={lesson} kind={:slip} is_disabled={not is_under_way}/>
-      <UndoButton tally={tally}/>
+      <UndoButton tally={tally} asks_first={not is_under_way}/>
     </div>
     if is_under_way { <div class="move"><MoveButton card={@card}/></div> }
   </div>
@@ -49,7 +50,7 @@ pub view SlipRow(tally: Tally, lesson: LessonNumber) {
     </div>
     <div class="taps">
       <TapButton tally={tally} lesson={lesson} kind={:slip} is_disabled={false}/>
-      <UndoButton tally={tally}/>
+      <UndoButton tally={tally} asks_first={false}/>
     </div>
     <div class="move"><MoveButton card={tally.card}/></div>
   </div>
@@ -86,7 +87,7 @@ view TapButton(tally: Tally, lesson: LessonNumber, kind: MarkKind, is_disabled: 
   </button>
 }
 
-view UndoButton(tally: Tally) {
+view UndoButton(tally: Tally, asks_first: Bool) {
   // Until the screen shows a tap, `undoable` is the mark before it.
   live is_behind = Server.marks.add.pending_for(tally.card.id) is not none
 
@@ -97,15 +98,26 @@ view UndoButton(tally: Tally) {
         aria-label="Undo {mark.kind.name}: {describe(tally.card)}"
         title="Undo your last tap"
         disabled={@is_behind}
-        on.click={
-          effect = await Server.marks.undo(tally.card.id, mark.position, only_if_latest: true)
-          announce(tally.card, effect)
-        }
+        on.click={await undo(tally.card, mark, asks_first)}
       >
         <Icon name={icons.undo_2}/>
       </button>
     }
   </span>
+}
+
+// The row may show another mark by the time that the question is answered, so this keeps its own.
+fn undo(take card: Card, mark: OwnMark, asks_first: Bool) {
+  what = if mark.kind is :clean { "clean mark" } else { "slip" }
+  is_wanted = not asks_first or await dialog.confirm(
+    "Undo your {what} on “{card.wording.title}” for {card.learner_name}?",
+    detail: "It will stop counting, for good.",
+    accept: "Undo it",
+  )
+
+  if is_wanted {
+    announce(card, await Server.marks.undo(card.id, mark.position, only_if_latest: true))
+  }
 }
 
 pub fn announce(card: Card, effect: Effect) {
