@@ -1,6 +1,6 @@
 import calls { Edit, ExportCall, Seen }
 import tasks
-import test_tabs { css, open_tab }
+import test_tabs { BrowserTab, css, open_tab }
 import server/scenarios { Checkpoint, TestClient, anonymous, checkpoint, wait }
 import ../share/level { Level }
 import ./account { mailed_code, signed_in }
@@ -410,5 +410,58 @@ test "the head tutor corrects an address from its menu, but not once it has been
     expect office.texts(css("tbody tr:first-child td"))[..5] == row + ["Active"]
     office.click("Change Cy")
     expect office.is_visible("Disable") and not office.is_visible("Correct address")
+  })
+}
+
+// ## Sending a new link
+
+// The head tutor's screen, with this person's menu open.
+fn menu_of(name: Str) -> BrowserTab {
+  office = signed_in("head").open_tab("/school")
+  office.click("Change {name}")
+  office
+}
+
+// Invites the tutor Eva at a mistyped address, and returns her id and the code that was mailed.
+fn mistype_eva() -> (Text, Text) {
+  since = checkpoint()
+  signed_in("head").send(Server.people.invite_tutor("Eva", "eav@example.com"))
+  (person_at("eav@example.com").id, mailed_code("eav", since))
+}
+
+test "a new link from a screen that hasn't caught up goes to the corrected address"
+    with scenarios, test_tabs {
+  play(() => {
+    (head, (id, _)) = (signed_in("head"), mistype_eva())
+    (office, since) = (menu_of("Eva"), checkpoint())
+    _ = head.send(correction(id, "eav@example.com", "eva@example.com"))
+    corrections_code = mailed_code("eva", since)
+    expect office.is_visible("eav@example.com")
+    pressed = checkpoint()
+    office.click("Send a new link")
+    expect head.send(Server.people.list()).count(person => person.name == "Eva") == 1
+    expect office.is_visible("A new link is on its way to eva@example.com.")
+    expect not sets_password(corrections_code) and accept("eva", pressed).1 == id
+    expect since.outgoing_calls("MAIL eav@example.com").is_empty()
+    expect new_tutor("eav").1 != id
+  })
+}
+
+test "a new link is refused, saying why, for someone who has been withdrawn, disabled or accepted"
+    with scenarios, test_tabs {
+  play(() => {
+    (head, (id, code)) = (signed_in("head"), mistype_eva())
+    (office, reason) = (menu_of("Eva"), each("withdrawn", "disabled", "accepted"))
+    match reason {
+      "withdrawn" => head.send(Server.people.withdraw(id))
+      "disabled" => head.send(Server.people.set_disabled(id, true))
+      else => expect sets_password(code)
+    }
+
+    (everyone, since) = (head.send(Server.people.list()), checkpoint())
+    office.click("Send a new link")
+    wait(1m)
+    expect head.send(Server.people.list()) == everyone and since.outgoing_calls("MAIL").is_empty()
+    expect office.has_text(css("[role=alert]"), reason)
   })
 }
