@@ -465,3 +465,48 @@ test "a new link is refused, saying why, for someone who has been withdrawn, dis
     expect office.has_text(css("[role=alert]"), reason)
   })
 }
+
+type Meanwhile = correct(Address) | withdraw | disable | enable | accept | promote | reuse_address
+type Meanwhiles = List<Meanwhile> where 1 <= it.size <= 4
+
+test "whatever happens before it arrives, a new link changes nobody, and goes only to its invitee" (
+  is_learner: Bool,
+  changes: Meanwhiles,
+) with scenarios, test_tabs {
+  set_time_limit(2m)
+  play(() => {
+    (head, start) = (signed_in("head"), checkpoint())
+    (id, _) = if is_learner { mistype_cy(add_team("Lobos")) } else { mistype_eva() }
+    shown = head.send(Server.people.list())[1]
+    office = menu_of(shown.name)
+    office.set_network(:late_request(8s))
+    office.click("Send a new link")
+
+    // Some of these are refused, as when she has already been withdrawn.
+    for change in changes {
+      email = head.send(Server.people.list()).first_where(it => it.id == id)?.email else shown.email
+      match change {
+        :correct(address) => _ = head.post_call(correction(id, email, "{address.name}@example.com"))
+        :withdraw => _ = head.post_call(Server.people.withdraw(id))
+        :disable => _ = head.post_call(Server.people.set_disabled(id, true))
+        :enable => _ = head.post_call(Server.people.set_disabled(id, false))
+        :accept => _ = sets_password(mailed_code(email.cut('@').0, start))
+        :promote => _ = head.post_call(Server.people.set_head(id, true))
+        :reuse_address => _ = head.post_call(Server.people.invite_tutor(shown.name, shown.email))
+      }
+
+      wait(1s)
+    }
+
+    (everyone, since) = (head.send(Server.people.list()), checkpoint())
+    wait(8s - 1s * changes.size + 2s)
+    expect head.send(Server.people.list()) == everyone
+    if everyone.first_where(it => it.id == id and it.is_invited and not it.is_disabled)
+        is some(it) {
+      expect office.is_visible("A new link is on its way to {it.email}.")
+      expect accept(it.email.cut('@').0, since).1 == id and since.outgoing_calls("MAIL").size == 1
+    } else {
+      expect office.count(css("[role=alert]")) == 1 and since.outgoing_calls("MAIL").is_empty()
+    }
+  })
+}

@@ -2,6 +2,7 @@
 // import that file here.
 import calls { CallError }
 import site
+import ../../src/people
 import ./layout { Doorway, Layout }
 import ./account_screen
 import ./agenda_screen
@@ -10,10 +11,15 @@ import ./habit_screen
 import ./learner_screen
 import ./lesson_screen
 import ./overview_screen
+import ./people_forms
 import ./school_screen
 import ./reset_screens
 import ./wall_screen
 import ./sign_in { SignInForm }
+
+// An invitation can add someone, so it's only sent from a form in which their address was typed.
+claim never uses people.invite_tutor except [people_forms.InviteTutor]
+claim never uses people.invite_learner except [people_forms.InviteLearner]
 
 // The page's settings, which an ordinary app leaves as they are.
 const config = site.Config {}
