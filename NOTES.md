@@ -11,6 +11,7 @@ Who may see and do what:
 - A **tutor** sees every learner's habits, adds habits, sets them aside and brings them back, runs lessons and makes marks.
 - A **head tutor** is a tutor who also manages the teams, the people and the wall link, and can load the sample school.
 - Nobody can change the address of an account that has been accepted.
+- "Send a new link" never adds, removes or changes a person, and mails only their current address.
 
 The scoreboard:
 1. A habit is retired exactly when it has been heard clean in three lessons since its last slip, by at least two tutors between them.
@@ -56,7 +57,8 @@ The scoreboard:
 - Any tutor can reword a habit's two examples at any time. A request that also changes a title that has to stay is refused whole, and the form says why beforehand.
 - A habit can be removed only while none of its marks stands. Its undone marks go with it.
 - A learner who is disabled has left: they are no longer offered for lessons or listed under Learners. Their team keeps their points.
-- An address that has been invited can be invited again only with the same name, level and team, as "Send a new link" does. That changes nothing but the link.
+- An address that has been invited can be invited again only with the same name, level and team. That changes nothing but the link.
+- "Send a new link" ends that person's earlier links, and its message names the address that the new one goes to. If they've been withdrawn or disabled, or have accepted, it's refused, saying why, and nothing is mailed. An address that was freed can be invited again, as someone new.
 - A head tutor can correct the address of anyone who hasn't accepted yet and isn't disabled. They keep their role, name, level, team, habits, marks and lessons. A new link goes to the new address, earlier links stop working, and the old address is free. An invalid address, or another account's, is refused and changes nothing.
 - An invitation can't be withdrawn while that learner has habits.
 - "This week" on the board counts the points that a team still has and won in the last seven days.

@@ -9,7 +9,7 @@ The app can't detect the same mistake in other words. If a tutor gives a learner
 Open http://127.0.0.1:8081, sign in as that head tutor, and go to School. There you can load the sample school, whose people (such as pablo@sample.example and amy@sample.example) sign in with a password that you choose. Or add teams and invite people, whose links are printed until mail is set up. School also has the wall link, which shows the board on a screen that nobody has signed in to. It needs Node 22.15 or later, and so does `stet test`, which also needs Chromium to measure the phone's and the wall's layouts.
 
 ## What's proved
-`stet prove` shows these for every input. They're about the server. What the page draws, and what its buttons ask the server for, is only tested.
+`stet prove` shows these for every input. They're about the server. What the page draws, and what its buttons ask the server for, is only tested, except that nothing on it but the two forms for inviting can send an invitation.
 
 **Retiring a habit**
 - A habit counts as retired exactly when it has been heard clean in at least three lessons, by at least two tutors between them. Only lessons after the one with its last slip count, and a mark that's undone counts for nothing. So no one tutor or lesson can retire it, and the order of taps makes no difference.
@@ -44,7 +44,8 @@ Open http://127.0.0.1:8081, sign in as that head tutor, and go to School. There 
 - What a learner is sent about their account, a profile or a habit's history tells nothing about another learner or about anyone's lessons, even in a refusal. Asking for the tutors' lessons or lists of learners gets them the same refusal whatever has been saved.
 
 **Invitations**
-- An invitation never changes the name, level or team of someone who's already there, even if they haven't accepted theirs. That it leaves their role alone is only tested. "Send a new link" isn't proved to reach the same person, and on a screen that's out of date it can add a second account (REVIEWS.md).
+- An invitation never changes the name, level or team of someone who's already there, even if they haven't accepted theirs. That it leaves their role alone is only tested.
+- "Send a new link" queues a link only when a head tutor asks, and only for the person that they name, who hasn't been withdrawn or disabled and hasn't accepted. Its reply is that person's current address. It changes no name, level, team, habit, mark or lesson.
 - An address changes only when a head tutor corrects it, for someone who hasn't accepted and isn't disabled. That changes no name, level, team, habit, mark or lesson.
 
 **The wall link**
@@ -84,6 +85,7 @@ Open http://127.0.0.1:8081, sign in as that head tutor, and go to School. There 
 - **That only one of two tutors gets a learner's last place** when they try at once, and **that older data opens with nothing set aside.**
 - **That two habits in older data whose titles now count as the same can still be marked, and score.** That a new release starts on such data was only tried by hand.
 - **That a corrected address** is valid and free, gets a link, ends the earlier links, frees the old address and keeps its role, even if the invitation is accepted at the same moment. The server library does most of that.
+- **That a new link leaves every account as it was,** is mailed to that person's current address alone and ends their earlier links, whatever was changed while the request was on its way.
 - **That the wall is sent nothing else** but each team's points this week and whether its browser is signed in, that its link lasts, and that a new code differs from the old one. A code is 128 random bits, and is saved as it is so that it can be copied again, so a backup has it too.
 - **That a head tutor is always left,** even if two demote or disable each other at once.
 - **That a flood of taps in one lesson doesn't slow the board.** Nothing limits how many lessons a habit is marked in, and its history takes longer with each. Nor does anything limit how many habits are set aside, and a lesson's screen is sent them all.

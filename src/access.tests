@@ -148,6 +148,7 @@ fn set_up_users(name: Str) -> Customer {
   email: Text = "new-{name}@example.com"
   head.send(Server.people.invite_tutor("new-{name}", email))
   _ = head.send(Server.people.correct_address(person_at(email).id, Edit.of(email, email)))
+  _ = head.send(Server.people.send_new_link(person_at(email).id))
 
   wording = Wording { title: "A habit of {name}", wrong: "", right: "" }
   habit_id = tutor.send(Server.habits.add(learner_id, :bicho, wording))

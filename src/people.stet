@@ -112,6 +112,31 @@ Invitation is backend.Change {
   }
 }
 
+// Mails an invitee a link in place of their earlier ones, and returns the address that it goes to.
+export mutation send_new_link(_: Staff, id: Text) -> After<NewLink, Text> {
+  account_mail.check_can_send()
+  After(NewLink { id })
+}
+
+data NewLink { id: Text }
+
+NewLink is backend.Change {
+  fn save(self, _: Staff, edit db: State, edit tx: Tx) -> Text {
+    claim identical(db, old db)
+    claim if succeeds { (old tx).members.get(@id)?.name == result }
+    claim if is_head_with_invitee(old tx, @id) { password_reset.queue_code called }
+    claim if succeeds { password_reset.queue_code(member_id: @id) returned _ }
+    claim before password_reset.queue_code(_, id, _) {
+      id == @id and is_head_with_invitee(old tx, id)
+    }
+
+    access.check_is_head(tx.role)
+    member = find_invitee(tx, @id, "they need no new link")
+    password_reset.queue_code(edit tx, @id, database)
+    member.name
+  }
+}
+
 // For someone who hasn't accepted. They're mailed a new link, and their earlier ones stop working.
 export mutation correct_address(_: Staff, id: Text, email: Edit<Text>) -> After<Correction, Text> {
   account_mail.check_can_send()
@@ -123,23 +148,10 @@ data Correction { id: Text, email: Edit<Text> }
 Correction is backend.Change {
   fn save(self, staff: Staff, edit db: State, edit tx: Tx) -> Text {
     claim identical(db, old db)
-    claim before members.set_name(_, id, _, _, _) {
-      old tx.role >= Role.head.rank()
-        and (old tx).members.get(id) is some(invitee)
-        and invitee.invited
-        and not invitee.disabled
-    }
+    claim before members.set_name(_, id, _, _, _) { is_head_with_invitee(old tx, id) }
 
     access.check_is_head(tx.role)
-    member = tx.members.get(@id) else fail calls.not_found("That invitation has been withdrawn.")
-    if not member.invited {
-      fail calls.invalid("They have accepted their invitation, so their address stays.")
-    }
-
-    if member.disabled {
-      fail calls.invalid("This account is disabled. Enable it first.")
-    }
-
+    member = find_invitee(tx, @id, "their address stays")
     (email, permission) = (@email.over(member.name), members.as_staff(staff))
 
     // That permission covers an invited head tutor only while they're demoted.
@@ -156,6 +168,27 @@ Correction is backend.Change {
     password_reset.queue_code(edit tx, @id, database)
     email
   }
+}
+
+// Someone who can still accept their invitation. `once_accepted` ends the refusal if they have.
+fn find_invitee(tx: Tx, id: Str, once_accepted: Str) -> members.Member {
+  member = tx.members.get(id) else fail calls.not_found("That invitation has been withdrawn.")
+  if not member.invited {
+    fail calls.invalid("They have accepted their invitation, so {once_accepted}.")
+  }
+
+  if member.disabled {
+    fail calls.invalid("This account is disabled. Enable it first.")
+  }
+
+  member
+}
+
+spec fn is_head_with_invitee(tx: Tx, id: Text) -> Bool {
+  tx.role >= Role.head.rank()
+    and tx.members.get(id) is some(invitee)
+    and invitee.invited
+    and not invitee.disabled
 }
 
 // Removes someone who hasn't accepted, which ends their link and frees their address.

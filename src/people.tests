@@ -279,6 +279,13 @@ test "a learner whose address is corrected keeps their point, and only the new l
     expect standings[0].name == "Lobos" and standings[0].score == 1
     since = checkpoint()
     _ = head.send(correction(cy_id, "yc@example.com", "cy@example.com"))
+    if each(false, true) {
+      _ = mailed_code("cy", since)
+      resent = checkpoint()
+      expect head.send(Server.people.send_new_link(cy_id)) == "cy@example.com"
+      _ = mailed_code("cy", resent)
+    }
+
     expect not sets_password(first_code)
     expect head.send(Server.board.standings()) == standings
     expect head.send(Server.people.list()).filter(person => person.name == "Cy")
@@ -463,6 +470,36 @@ test "a new link is refused, saying why, for someone who has been withdrawn, dis
     wait(1m)
     expect head.send(Server.people.list()) == everyone and since.outgoing_calls("MAIL").is_empty()
     expect office.has_text(css("[role=alert]"), reason)
+  })
+}
+
+test "a new link is refused for someone withdrawn, even once their address is another's"
+    with scenarios, test_tabs {
+  play(() => {
+    (head, (id, _)) = (signed_in("head"), mistype_eva())
+    office = menu_of("Eva")
+    head.send(Server.people.withdraw(id))
+    (_, others_code) = mistype_eva()
+    (everyone, since) = (head.send(Server.people.list()), checkpoint())
+    office.click("Send a new link")
+    wait(1m)
+    expect office.has_text(css("[role=alert]"), "That invitation has been withdrawn.")
+    expect head.send(Server.people.list()) == everyone and since.outgoing_calls("MAIL").is_empty()
+    expect sets_password(others_code)
+  })
+}
+
+test "only a head tutor can send a new link" with scenarios {
+  play(() => {
+    (school, (id, code)) = (open_school(), mistype_eva())
+    (sending, since) = (Server.people.send_new_link(id), checkpoint())
+    for person in [school.marta, school.ana] {
+      expect person.send(sending) fails e and e.kind is :forbidden
+    }
+
+    expect anonymous().send(sending) fails e and e.kind is :signed_out
+    wait(1m)
+    expect since.outgoing_calls("MAIL").is_empty() and sets_password(code)
   })
 }
 

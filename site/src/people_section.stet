@@ -72,13 +72,10 @@ fn row_for(person: Person, all_teams: [Team]) -> Row {
   }
 }
 
-fn invite_again(person: Person) {
-  match person.learner {
-    some(details) => await Server.people.invite_learner(details, person.email)
-    none => await Server.people.invite_tutor(person.name, person.email)
-  }
-
-  toasts.show("A new link is on its way to {person.email}.")
+// The row's address may be out of date, so the server says where the link went.
+fn send_new_link(take id: Text) {
+  email = await Server.people.send_new_link(id)
+  toasts.show("A new link is on its way to {email}.")
 }
 
 view PersonMenu(person: Person, all_teams: [Team]) {
@@ -100,7 +97,7 @@ view PersonMenu(person: Person, all_teams: [Team]) {
       if person.is_disabled { "Enable" } else { "Disable" }
     </MenuItem>
     if person.is_invited and not person.is_disabled {
-      <MenuItem on.click={await invite_again(person)}>"Send a new link"</MenuItem>
+      <MenuItem on.click={await send_new_link(person.id)}>"Send a new link"</MenuItem>
       <MenuItem on.click={@is_correcting = true}>"Correct address"</MenuItem>
     }
     if person.is_invited {
