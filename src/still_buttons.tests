@@ -1,10 +1,16 @@
 // No tap or undo moves a lesson's Clean and Slip buttons. These run in Chromium, which has layout.
-import test_tabs { BrowserTab, css }
-import server/scenarios { becomes_true, wait }
+import calls { Edit }
+import test_tabs { BrowserTab, css, open_blank_tab }
+import server/scenarios { TestClient, becomes_true, wait }
+import ./habits
 import ./learners
 import ./lessons
 import ./main { play }
+import ./marks
+import ./people
+import ./retirement { MarkKind }
 import ./sample { load_sample, sample_person }
+import ./teams { Team }
 
 with scenarios, test_tabs
 
@@ -58,6 +64,91 @@ test "on a phone, no tap for any of the sample's learners moves a button, on eit
       wait(600ms)
       expect becomes_true(3s, () => tab.count(css(".count")) == [1, 2, 1, 0][i])
       expect furthest_move(tab, before) <= 1.0
+    }
+  })
+}
+
+type Width = Int where 360 <= it <= 1300
+type Length = Int where 1 <= it <= 37
+
+fn name_of_length(length: Int, ending: Int) -> Text {
+  "{"Wilhelmina de los Santos y Maldonados"[..length]} {ending}"
+}
+
+fn rename_the_sample(head: TestClient, team_lengths: [Length; 4], learner_lengths: [Length; 4]) {
+  for i, Team { id, details } in head.send(Server.teams.list()) {
+    renamed = teams.Details { ..details, name: name_of_length(team_lengths[i], i) }
+    _ = head.send(Server.teams.update(id, Edit.of(details, renamed)))
+  }
+
+  for i, person in head.send(Server.people.list()) {
+    details = person.learner else continue
+    renamed = learners.Details { ..details, name: name_of_length(learner_lengths[i % 4], i) }
+    _ = head.send(Server.learners.update(person.id, Edit.of(details, renamed)))
+  }
+}
+
+// Pablo's screen, with every fold open.
+fn unfolded(lesson: Int, learner_ids: [Text], is_touch_screen: Bool) -> BrowserTab {
+  tab = open_blank_tab()
+  if is_touch_screen { tab.add_touch_screen() }
+  tab.visit("/lessons/{lesson}")
+  tab.type("Email", "pablo@sample.example")
+  tab.type("Password", "a-password")
+  tab.click("Sign in")
+  for id in learner_ids {
+    for i in 1..=tab.count(css("#seat-{id} details")) {
+      tab.click(css("#seat-{id} details:nth-of-type({i}) summary"))
+    }
+  }
+
+  tab
+}
+
+// Each round marks every habit that it can, or undoes those marks. Between them they change each
+// hint, heading and fold, take a score to two digits and change the teams' order.
+test "no mark or undo moves a button, whatever the screen, the names or the tutor" (
+  drawn_widths: [Width; 4],
+  is_touch_screen: Bool,
+  team_lengths: [Length; 4],
+  learner_lengths: [Length; 4],
+  is_colleague: Bool,
+) {
+  set_time_limit(10m)
+  play(() => {
+    rename_the_sample(load_sample(), team_lengths, learner_lengths)
+    tutor = sample_person(if is_colleague { "marta" } else { "pablo" })
+    everyone = tutor.send(Server.learners.list())
+    (ids, cards) = (everyone.map(it => it.id), everyone.flat_map(it => it.cards))
+    aside = cards.first_where(card => card.stage is :at_large) else panic("the sample has some")
+    tutor.send(Server.habits.set_aside(aside.id))
+    lesson = tutor.send(Server.lessons.start(ids))
+    tab = unfolded(lesson, ids, is_touch_screen)
+    widths = [360] + drawn_widths.map(it => Int(it))
+    at_first = widths.map(width => {
+      tab.resize(width, 800)
+      places(tab)
+    })
+
+    var standing = List<List<(Text, Int)>>()
+    for kind in [some(MarkKind.clean), some(MarkKind.slip), none, none] {
+      if kind is some(tapped) {
+        marked = cards.filter(card => tapped is :slip or card.id != aside.id)
+        standing.push(marked.map(card => {
+          (card.id, tutor.send(Server.marks.add(card.id, lesson, tapped)).position)
+        }))
+      } else {
+        for (id, position) in standing.pop() else never {
+          _ = tutor.send(Server.marks.undo(id, position))
+        }
+      }
+
+      wait(3s)
+      expect (tab.count(css(".slip .count")) == cards.size) == (kind is some(:slip))
+      for i, width in widths {
+        tab.resize(width, 800)
+        expect furthest_move(tab, at_first[i]) <= 1.0
+      }
     }
   })
 }
