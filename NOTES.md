@@ -1,6 +1,7 @@
 # Notes
 
 ## Open questions
+- Should undoing a mark from an earlier lesson also leave the buttons of a lesson that's under way still? For now only that lesson's own marks do. If such an undo changes whether a habit was retired as the lesson began, its row moves into or out of the "retired" fold, since one that wakes needs a Clean button.
 - Should discarding a lesson undo a colleague's marks in it? The ticket says that the lesson's marks are undone, but SPEC.md and rule 6 let a tutor undo only their own. For now that rule wins: the discard is refused, naming the colleague, until they've undone theirs.
 
 ## Rules that must always hold
@@ -53,7 +54,8 @@ The scoreboard:
 - An undo that retires a habit that's set aside scores, and it's then no longer aside, so a later slip puts it at large.
 - A habit's history shows each time that it was set aside, brought back or retired from there by an undo, with the tutor and the date. Adding it as set aside counts as setting it aside.
 - Habits that are set aside are left out of a tutor's list before a lesson, and out of "Still to retire", "Need a second listener" and "Came back". Learners counts them and shows them apart, and they still count toward which mistake is listed first. A learner's page has them under "For later".
-- During a lesson, a tutor can add a habit, set one aside or bring one back on its screen, which keeps the learners' names in view. Habits that are set aside are folded behind a line with their number, and so are those that were retired as it began. One that retires or comes back stays where it was, so that its buttons don't move. An ended lesson shows all that was marked in it.
+- During a lesson, a tutor can add a habit, set one aside or bring one back on its screen, which keeps the learners' names in view. Habits that are set aside are folded behind a line with their number, and so are those that were retired as it began. One that retires or comes back stays where it was. An ended lesson shows all that was marked in it.
+- At 360 px or wider, no Clean, Slip or Undo in a lesson that's under way moves any Clean or Slip button, whichever tutor taps, and the hints stay readable. The one exception is an undo that retires a habit that's set aside. A team's name that doesn't fit on that screen is cut short.
 - Any tutor can reword a habit's two examples at any time. A request that also changes a title that has to stay is refused whole, and the form says why beforehand.
 - A habit can be removed only while none of its marks stands. Its undone marks go with it.
 - A learner who is disabled has left: they are no longer offered for lessons or listed under Learners. Their team keeps their points.

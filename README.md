@@ -81,6 +81,7 @@ Open http://127.0.0.1:8081, sign in as that head tutor, and go to School. There 
 - **That the other valid requests are accepted and saved as asked,** such as starting or ending a lesson, or adding a habit. src/model.tests compares the server with a plain model on generated lessons, taps, undos, discards, habits that are added, set aside and brought back, waits, restarts and changes of the clock.
 - **That a tap is saved just once,** with two tutors at once, lost replies, crashes and restarts.
 - **That Undo is grayed out while a tap is on its way, and then takes back that tap,** on generated taps with late and lost requests and replies. Also **that after a lesson it asks first,** and undoes only the mark that it named.
+- **That no mark or undo moves a lesson's buttons,** in Chromium, at widths from 360 to 1260 px, with short and long names, and with a mouse or a touch screen.
 - **That a discard is whole when a tap races it or the server crashes,** which the proofs take from the server library. Also that it uses none of the six places under "Recent lessons", that its learners can then join an earlier lesson, the number of marks in its question, and **that older data opens with no lesson discarded.**
 - **That only one of two tutors gets a learner's last place** when they try at once, and **that older data opens with nothing set aside.**
 - **That two habits in older data whose titles now count as the same can still be marked, and score.** That a new release starts on such data was only tried by hand.

@@ -269,6 +269,21 @@ test "on a phone, Discard lesson is beside End lesson, with no scrolling" {
   })
 }
 
+test "on a narrow phone, a hint has a line to itself, clear of the buttons and their counts" {
+  set_time_limit(2m)
+  play(() => {
+    tab = on_a_phone(["Amy"])
+    tab.resize(360, 800)
+    tab.click("Clean: Gustar backwards, Amy Clarke")
+    expect tab.texts(css(".outlook small"))
+      == ["Needs you as a second listener", "Clean so far today"]
+    others = tab.bounding_boxes(css(".tally :is(.pip-groups, button, .count)"))
+    for hint in tab.bounding_boxes(css(".outlook small")) {
+      expect hint.width > 200.0 and not others.any(box => box.overlaps(hint))
+    }
+  })
+}
+
 test "on a narrow phone, Set aside and Bring back stay inside their learner's card" {
   set_time_limit(2m)
   play(() => {

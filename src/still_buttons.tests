@@ -44,6 +44,7 @@ test "on a phone, no tap for any of the sample's learners moves a button, on eit
     tab = pablo.open_tab(address)
     tab.resize(each(360, 390), 800)
     for learner in everyone {
+      wait(6s)  // The last learner's toasts can cover the names.
       tab.click("Go to {learner.name}")
       for card in learner.cards.filter(card => card.stage is not :retired) {
         for button in presses_on("{card.wording.title}, {learner.name}") {
@@ -57,6 +58,7 @@ test "on a phone, no tap for any of the sample's learners moves a button, on eit
     }
 
     expect tab.count(css(".count")) == 0
+    wait(6s)
     tab.click("Go to Amy Clarke")
     (marta, before) = (sample_person("marta").open_tab(address), places(tab))
     for i, button in presses_on("Ser or estar, Amy Clarke") {
@@ -68,22 +70,28 @@ test "on a phone, no tap for any of the sample's learners moves a button, on eit
   })
 }
 
-type Width = Int where 360 <= it <= 1300
-type Length = Int where 1 <= it <= 37
+type Names = short | uneven | long
 
-fn name_of_length(length: Int, ending: Int) -> Text {
-  "{"Wilhelmina de los Santos y Maldonados"[..length]} {ending}"
+// These have up to 40 characters, and differ in length from one to the next.
+fn Names.pick(self, number: Int) -> Text {
+  length = match self {
+    :short => 1 + number * 3 % 13
+    :uneven => 1 + number * 11 % 37
+    :long => 37 - number
+  }
+
+  "{"Wilhelmina de los Santos y Maldonados"[..length]} {number}"
 }
 
-fn rename_the_sample(head: TestClient, team_lengths: [Length; 4], learner_lengths: [Length; 4]) {
+fn rename_the_sample(head: TestClient, names: Names) {
   for i, Team { id, details } in head.send(Server.teams.list()) {
-    renamed = teams.Details { ..details, name: name_of_length(team_lengths[i], i) }
+    renamed = teams.Details { ..details, name: names.pick(i) }
     _ = head.send(Server.teams.update(id, Edit.of(details, renamed)))
   }
 
   for i, person in head.send(Server.people.list()) {
     details = person.learner else continue
-    renamed = learners.Details { ..details, name: name_of_length(learner_lengths[i % 4], i) }
+    renamed = learners.Details { ..details, name: names.pick(i) }
     _ = head.send(Server.learners.update(person.id, Edit.of(details, renamed)))
   }
 }
@@ -102,21 +110,22 @@ fn unfolded(lesson: Int, learner_ids: [Text], is_touch_screen: Bool) -> BrowserT
     }
   }
 
+  // Anywhere but at the top, resizing the window would scroll it.
+  tab.scroll_by(css(".roll"), 0.0, -100_000.0)
+  expect becomes_true(2s, () => tab.bounding_box(css("h1")).y > 0.0)
   tab
 }
 
 // Each round marks every habit that it can, or undoes those marks. Between them they change each
 // hint, heading and fold, take a score to two digits and change the teams' order.
 test "no mark or undo moves a button, whatever the screen, the names or the tutor" (
-  drawn_widths: [Width; 4],
   is_touch_screen: Bool,
-  team_lengths: [Length; 4],
-  learner_lengths: [Length; 4],
+  names: Names,
   is_colleague: Bool,
 ) {
   set_time_limit(10m)
   play(() => {
-    rename_the_sample(load_sample(), team_lengths, learner_lengths)
+    rename_the_sample(load_sample(), names)
     tutor = sample_person(if is_colleague { "marta" } else { "pablo" })
     everyone = tutor.send(Server.learners.list())
     (ids, cards) = (everyone.map(it => it.id), everyone.flat_map(it => it.cards))
@@ -124,7 +133,7 @@ test "no mark or undo moves a button, whatever the screen, the names or the tuto
     tutor.send(Server.habits.set_aside(aside.id))
     lesson = tutor.send(Server.lessons.start(ids))
     tab = unfolded(lesson, ids, is_touch_screen)
-    widths = [360] + drawn_widths.map(it => Int(it))
+    widths = List.filled_by(31, i => 360 + i * i)  // Most are a phone's, and the last is 1260.
     at_first = widths.map(width => {
       tab.resize(width, 800)
       places(tab)

@@ -56,10 +56,14 @@ view LessonScreen(number: LessonNumber) at "/lessons/{number}" in Shell {
       <a class="button primary" href="/lessons">"Start another"</a>
     }
   </header>
-  <div class="row scores" role="status">
+  <div
+    class="row scores"
+    role="status"
+    style.--name-length="{@standings.map(it => it.name.char_count()).max() else 0}"
+  >
     for standing in @standings {
       <span class="team-chip team-{standing.color.name}">
-        "{standing.name} " <b>"{standing.score}"</b>
+        <span>"{standing.name} "</span><b>"{standing.score}"</b>
       </span>
     }
   </div>
@@ -167,7 +171,7 @@ view SeatCard(seat: Seat, lesson: LessonNumber, is_under_way: Bool) {
       <TeamChip team={seat.team}/>
       if is_under_way and @heard.is_empty() {
         <button
-          class="ghost icon small end"
+          class="ghost icon small take-out"
           aria-label="Take {seat.name} out of this lesson"
           title="Take out of this lesson"
           on.click={await Server.lessons.take_out(lesson, seat.learner_id)}

@@ -4,8 +4,12 @@
 .tally.done { background: var(--success-soft) }
 .about { grid-area: about; min-width: 0; overflow-wrap: anywhere }
 .about h3 { margin: 0 }
-.outlook { grid-area: outlook; display: flex; align-items: center; gap: .6rem }
-.outlook small { color: var(--muted-foreground); line-height: 1.2 }
+.outlook { grid-area: outlook; display: flex; flex-wrap: wrap; align-items: center; gap: .25rem .6rem }
+
+/* A hint is drawn over an unseen copy of the longest one, so that changing it moves no button. */
+.outlook small { position: relative; flex: 1 1 9em; color: var(--muted-foreground); line-height: 1.2 }
+.outlook small::before { content: attr(data-longest); visibility: hidden; font-weight: 600 }
+.outlook small span { position: absolute; inset: 0; display: flex; align-items: center }
 .ready .outlook small { color: var(--warning); font-weight: 600 }
 .done .outlook small { color: var(--success); font-weight: 600 }
 
@@ -31,5 +35,6 @@
   .tally { grid-template: "art about about" "art outlook outlook" "taps taps move" / auto 1fr auto; --creature-size: 3.75rem }
   .tally .tap { flex: 1; min-width: 0; padding-inline: 0 }
   .tally .move { width: 3.25rem }
+  .tally .outlook { margin-bottom: .25rem }
   .outlook { min-height: 2.25rem }
 }

@@ -24,7 +24,7 @@ pub view TallyRow(tally: Tally, lesson: LessonNumber, is_under_way: Bool) {
     </div>
     <div class="outlook">
       <Pips card={@card}/>
-      if is_under_way { <small>{outlook(tally)}</small> }
+      if is_under_way { <small data-longest={longest_outlook}><span>{outlook(tally)}</span></small> }
       if @card.is_aside { <span class="badge">"Set aside"</span> }
     </div>
     <div class="taps">
@@ -56,10 +56,12 @@ pub view SlipRow(tally: Tally, lesson: LessonNumber) {
   </div>
 }
 
+const longest_outlook = "Needs you as a second listener"
+
 fn outlook(tally: Tally) -> Str {
   match tally.card.stage {
     :retired => "Retired!"
-    :needs_second_listener if tally.would_retire => "Needs you as a second listener"
+    :needs_second_listener if tally.would_retire => longest_outlook
     :needs_second_listener => "Waiting for another tutor"
     :at_large if tally.would_retire => "One clean use retires it"
     :at_large if tally.slips > 0 => "Slipped, so the count restarts"
