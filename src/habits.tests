@@ -107,6 +107,32 @@ test "a title that differs only in capitals or white space is a duplicate" {
   })
 }
 
+test "a title with an invisible character in it is a duplicate, and one with an accent isn't" {
+  play(() => {
+    school = open_school()
+    (marta, ana_id) = (school.marta, school.ana_id)
+    _ = marta.send(Server.habits.add(ana_id, :bicho, muy_or_mucho()))
+    unmarked = school.add_habit(ana_id, :erre)
+    pasted = titled(
+      each(
+        "Muy\u{200b}or mucho",
+        "Muy or mu\u{ad}cho",
+        "Muy or mucho\u{2060}",
+        "Muy or mucho\u{200e}",
+      )
+    )
+    expect marta.send(Server.habits.add(ana_id, :bicho, pasted)) fails e
+      and e.message == "Ana already has that habit."
+    expect marta.send(Server.habits.reword(unmarked, Edit.of(usual_wording(:erre), pasted))) fails e
+      and e.message == "Ana already has that habit."
+    _ = marta.send(Server.habits.add(school.ben_id, :bicho, pasted))
+    expect school.cards(school.ben_id)[0].wording == pasted
+    for title in ["Esta or este", "Está or este"] {
+      _ = marta.send(Server.habits.add(ana_id, :bicho, titled(title)))
+    }
+  })
+}
+
 type Letter = m | u | y | enye | sigma
 type Gap = nothing | space | two_spaces | tab | line_break | no_break | thin | ideographic
 
