@@ -133,11 +133,27 @@ test "a title with an invisible character in it is a duplicate, and one with an 
   })
 }
 
-type Letter = m | u | y | enye | sigma
+type Letter = m | u | y | n | enye | sigma
 type Gap = nothing | space | two_spaces | tab | line_break | no_break | thin | ideographic
 
-// One letter of a title, as it was typed, and the white space in front of it.
-data Stroke { gap: Gap, letter: Letter, is_capital: Bool }
+// The first and last of each range of Default_Ignorable_Code_Point, from Unicode's own list.
+const invisible_ranges: List<(Int, Int)> = [
+  (0xad, 0xad), (0x34f, 0x34f), (0x61c, 0x61c), (0x115f, 0x1160), (0x17b4, 0x17b5),
+  (0x180b, 0x180f), (0x200b, 0x200f), (0x202a, 0x202e), (0x2060, 0x206f), (0x3164, 0x3164),
+  (0xfe00, 0xfe0f), (0xfeff, 0xfeff), (0xffa0, 0xffa0), (0xfff0, 0xfff8), (0x1bca0, 0x1bca3),
+  (0x1d173, 0x1d17a), (0xe0000, 0xe0fff),
+]
+
+data Invisible { range: u8, offset: u16 }
+
+fn Invisible.typed(self) -> Text {
+  (first, last) = invisible_ranges[Int(@range) % invisible_ranges.size]
+  "{Char.of(first + Int(@offset) % (last - first + 1)) else never}"
+}
+
+// One letter of a title as it was typed, the white space in front of it, and what's hidden after
+// its first character, which may come between it and its accent.
+data Stroke { gap: Gap, letter: Letter, is_capital: Bool, hidden: Invisible? }
 type Strokes = List<Stroke> where 1 <= it.size <= 6
 
 table Gap.typed(self) -> Str {
@@ -158,14 +174,21 @@ table Letter.typed(self, is_capital: Bool) -> Str {
   :u     | true  => "U"
   :y     | false => "y"
   :y     | true  => "Y"
+  :n     | false => "n"
+  :n     | true  => "N"
   :enye  | false => "ñ"
   :enye  | true  => "N\u{303}"
   :sigma | false => "ς"
   :sigma | true  => "Σ"
 }
 
+fn Stroke.typed(self) -> Text {
+  (letter, accent) = @letter.typed(@is_capital).cut_text("\u{303}")
+  "{@gap.typed()}{letter}{@hidden?.typed() else ""}{if accent is none { "" } else { "\u{303}" }}"
+}
+
 fn bicho_of(strokes: [Stroke]) -> Habit {
-  title = strokes.map(it => "{it.gap.typed()}{it.letter.typed(it.is_capital)}").join("")
+  title = strokes.map(it => it.typed()).join("")
   Habit { creature: :bicho, wording: titled(title) }
 }
 
