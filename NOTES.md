@@ -24,7 +24,7 @@ The scoreboard:
 7. A mark is never rewritten. One that's undone stops counting, and stays in the history.
 8. A mark is made during a lesson that the learner is in, and has the time of its tap. Any tutor's tap in such a lesson is accepted, except Clean on a habit that's set aside.
 9. A learner is in one lesson at a time, and attends lessons in the order that they started. A lesson that was ended is never reopened, and none is under way once one of its learners is in a later one.
-10. A learner is never given the same habit twice, which would score twice. Two are the same if their titles differ only in capitals or white space, or they have the same creature other than a Bicho. If older data already has two such titles, both habits can still be marked, have their examples reworded, and score.
+10. A learner is never given the same habit twice, which would score twice. Two are the same if their titles differ only in capitals, white space or invisible characters, or they have the same creature other than a Bicho. Invisible characters are those that Unicode calls default ignorable, and accents count. If older data already has two such titles, both habits can still be marked, have their examples reworded, and score.
 11. A habit keeps its learner and its creature, and keeps its title for as long as any of its marks stands.
 12. While a habit is set aside, it isn't retired and gains no clean mark.
 13. Setting a habit aside or bringing it back changes no mark and no team's score, and a learner can do neither.

@@ -57,7 +57,7 @@ Open http://127.0.0.1:8081, sign in as that head tutor, and go to School. There 
 - A learner never changes a habit, a mark or a lesson. Only a head tutor changes the teams, who is on them, the wall link or someone else's name.
 - A tutor makes and undoes only their own marks. A new mark has the time of its tap, and is in a lesson that's under way with that learner in it.
 - A mark is never rewritten, and a habit isn't removed while any of its marks stands. A habit keeps its learner and its creature, and keeps its title while any of its marks stands.
-- A learner is never given a habit twice: no new or retitled habit has the same title as another of theirs, or the same creature unless that's a Bicho, which stands for any other mistake. That titles are the same when they differ only in capitals or white space is only tested.
+- A learner is never given a habit twice: no new or retitled habit has the same title as another of theirs, or the same creature unless that's a Bicho, which stands for any other mistake. That titles are the same when they differ only in capitals, white space or invisible characters is only tested.
 - While a habit is set aside, it isn't retired and gains no clean mark. Each time that it's set aside or brought back is saved with that tutor and the time, changes none of its marks, and stays for as long as the habit does.
 - A habit that's added at large or brought back leaves its learner with at most five at large.
 - A learner is in one lesson at a time, never joins one that's older than their last, and stays in any where a mark of theirs stands. A lesson is never removed, and one that was ended is never reopened.

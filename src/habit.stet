@@ -2,12 +2,15 @@
 import unicode
 import ../share/creatures { Creature }
 import ./retirement { LessonNumber, Mark }
+import ./visible
 
 pub type Title = Text
   where not it.is_blank() and it.char_count() <= 60, "Name the mistake, in up to 60 characters."
 
-// Titles that differ only in capitals or white space have the same key.
-pub fn title_key(title: Str) -> Text { unicode.name_key(unicode.words(title).join("")) }
+// Titles that differ only in capitals, white space or invisible characters have the same key.
+pub fn title_key(title: Str) -> Text {
+  unicode.name_key(unicode.words(visible.part_of(title)).join(""))
+}
 
 pub type Example = Text where it.char_count() <= 120, "Keep the example to 120 characters."
 

@@ -1,6 +1,7 @@
 // Data that an earlier release could save, and that today's rules would refuse. This scene's start
 // doesn't test `State.invariants` on it, as a real one does.
 import calls { Edit }
+import test_tabs { css }
 import server/private_rows { Private }
 import server/rules
 import server/saved_state
@@ -111,5 +112,56 @@ test "older data opens with no lesson discarded, and a new one can be" with scen
     marta.send(Server.lessons.discard(marta.send(Server.lessons.start(["ana"]))))
     expect marta.send(Server.agenda.recent_lessons()).map(it => (it.number, it.learner_names))
       == [(2, ["Ana"]), (1, ["Ana"])]
+  })
+}
+
+// Ana has "Muy or mucho" twice, once with a zero-width space, and both are retired.
+fn save_a_hidden_pair() {
+  with saved_state.Store = unruled.open(state.store_options) {
+    unruled.change(rules.no_caller(), (db, _) => {
+      db.teams.insert("lobos", Team { name: "Lobos", color: :sea })
+      db.names.insert("ana", "Ana")
+      db.learners.insert("ana", Learner { team_id: "lobos", level: :a1 })
+      var heard = List<Mark>()
+      for i, tutor_id in ["one", "one", "another"] {
+        at = Moment.epoch()
+        db.lessons.insert(i + 1, OlderLesson {
+          tutor_id,
+          started_at: at,
+          learner_ids: ["ana"],
+          is_ended: true,
+        })
+
+        heard.push(Mark { kind: :clean, tutor_id, lesson: i + 1, at })
+      }
+
+      for (id, title) in [("first", "Muy or mucho"), ("second", "Muy\u{200b}or mucho")] {
+        db.habits.insert(id, Private("ana", OlderHabit { ..bicho(title), marks: heard }))
+      }
+    })
+  }
+}
+
+fn main_on_a_hidden_pair() -> u8 {
+  save_a_hidden_pair() catch e { panic("{e}") }
+  main.main()
+}
+
+test "two titles that differ by an invisible character keep their points, and work as before"
+    with scenarios, test_tabs {
+  scenarios.run(main_on_a_hidden_pair, settings: main.test_settings(), () => {
+    marta = new_tutor("Marta").0
+    expect marta.send(Server.board.standings())[0].score == 2
+    for id in ["first", "second"] {
+      tab = marta.open_tab("/habits/{id}")
+      tab.click("Reword")
+      tab.type("What they say", "Es mucho bueno")
+      tab.click("Save")
+      expect tab.texts(css(".example del")) == ["Es mucho bueno"]
+    }
+
+    lesson = marta.send(Server.lessons.start(["ana"]))
+    _ = marta.send(Server.marks.add(each("first", "second"), lesson, :slip))
+    expect marta.send(Server.board.standings())[0].score == 1
   })
 }
