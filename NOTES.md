@@ -68,6 +68,7 @@ The scoreboard:
 - Whoever opens the wall link sees the team board, moving live, with no sign-in and no menu. The board fills the screen. If that browser is signed in, the page warns of it and offers to sign out, staying on the board.
 - A wall link that was replaced, switched off or made up shows only that it no longer works, also on a screen that's already open, and even in a browser that's signed in.
 - Tutors choose their own names, and may share one. The head tutor chooses learners'.
+- A team can't be given another's name, even with different capitals or invisible characters.
 - A learner who changes team takes their points along. A team can be removed only while it has no learners.
 - A learner's account never becomes a tutor's, nor a tutor's a learner's.
 - A sample tutor can't be made a head tutor, since the sample's password is shared.

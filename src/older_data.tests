@@ -8,6 +8,7 @@ import server/saved_state
 import server/scenarios
 import server/store
 import ../share/creatures { Creature }
+import ./account { signed_in }
 import ./agenda
 import ./board
 import ./habit { Wording }
@@ -19,6 +20,7 @@ import ./marks
 import ./people { new_tutor }
 import ./retirement { Mark }
 import ./state { Learner, Team }
+import ./teams
 
 // A habit from before any could be set aside.
 data OlderHabit { creature: Creature, wording: Wording, marks: List<Mark> = [] }
@@ -115,10 +117,12 @@ test "older data opens with no lesson discarded, and a new one can be" with scen
   })
 }
 
-// Ana has "Muy or mucho" twice, once with a zero-width space, and both are retired.
+// Ana has "Muy or mucho" twice, once with a zero-width space, and both are retired. Two teams'
+// names differ in that way too.
 fn save_a_hidden_pair() {
   with saved_state.Store = unruled.open(state.store_options) {
     unruled.change(rules.no_caller(), (db, _) => {
+      db.teams.insert("lookalike", Team { name: "Lo\u{200b}bos", color: :rose })
       db.teams.insert("lobos", Team { name: "Lobos", color: :sea })
       db.names.insert("ana", "Ana")
       db.learners.insert("ana", Learner { team_id: "lobos", level: :a1 })
@@ -163,5 +167,14 @@ test "two titles that differ by an invisible character keep their points, and wo
     lesson = marta.send(Server.lessons.start(["ana"]))
     _ = marta.send(Server.marks.add(each("first", "second"), lesson, :slip))
     expect marta.send(Server.board.standings())[0].score == 1
+  })
+}
+
+test "a team whose name differs from another's by an invisible character can change its color"
+    with scenarios {
+  scenarios.run(main_on_a_hidden_pair, settings: main.test_settings(), () => {
+    was = teams.Details { name: "Lobos", color: :sea }
+    recoloring = Server.teams.update("lobos", Edit.of(was, teams.Details { ..was, color: :plum }))
+    expect signed_in("head").send(recoloring).color is :plum
   })
 }

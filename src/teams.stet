@@ -4,6 +4,7 @@ import unicode
 import server/backend { Staff, Tx }
 import ./access { Tutor }
 import ./state { State, TeamColor, TeamName }
+import ./visible
 
 pub data Details { name: TeamName, color: TeamColor = :tomato }
 pub data Team { key id: Text, details: Details }
@@ -50,11 +51,13 @@ pub fn find(db: State, id: Str) -> state.Team {
 }
 
 fn save(edit db: State, id: Str, details: Details) {
+  key = unicode.name_key(visible.part_of(details.name))
   is_taken = db.teams.all().to_list().any(((other_id, other)) => {
-    other_id != id and unicode.name_key(other.name) == unicode.name_key(details.name)
+    other_id != id and unicode.name_key(visible.part_of(other.name)) == key
   })
 
-  if is_taken {
+  // A team can always keep its name, since older data may have two that count as the same.
+  if is_taken and db.teams.get(id)?.name != details.name {
     fail calls.invalid("Another team has that name.", field: "name")
   }
 

@@ -35,7 +35,7 @@ test "two teams can't have the same name, however it's typed" with test_tabs {
     _ = add_team("Águilas")
     tab = signed_in("head").open_tab("/school")
     tab.click("Add a team")
-    tab.type("Team name", " áGUILAS ")
+    tab.type("Team name", each(" áGUILAS ", "Águi\u{ad}las"))
     tab.click("Save")
     expect tab.is_visible("Another team has that name.")
   })
