@@ -2,7 +2,6 @@
 
 ## Open questions
 - Should undoing a mark from an earlier lesson also leave the buttons of a lesson that's under way still? For now only that lesson's own marks do. If such an undo changes whether a habit was retired as the lesson began, its row moves into or out of the "retired" fold, since one that wakes needs a Clean button.
-- Should discarding a lesson undo a colleague's marks in it? The ticket says that the lesson's marks are undone, but SPEC.md and rule 6 let a tutor undo only their own. For now that rule wins: the discard is refused, naming the colleague, until they've undone theirs.
 
 ## Rules that must always hold
 Who may see and do what:
@@ -59,11 +58,12 @@ The scoreboard:
 - Any tutor can reword a habit's two examples at any time. A request that also changes a title that has to stay is refused whole, and the form says why beforehand.
 - A habit can be removed only while none of its marks stands. Its undone marks go with it.
 - A learner who is disabled has left: they are no longer offered for lessons or listed under Learners. Their team keeps their points.
+- A tutor who has left keeps their marks, which stand, since nobody else can undo them.
 - An address that has been invited can be invited again only with the same name, level and team. That changes nothing but the link.
 - "Send a new link" ends that person's earlier links, and its message names the address that the new one goes to. If they've been withdrawn or disabled, or have accepted, it's refused, saying why, and nothing is mailed. An address that was freed can be invited again, as someone new.
 - A head tutor can correct the address of anyone who hasn't accepted yet and isn't disabled. They keep their role, name, level, team, habits, marks and lessons. A new link goes to the new address, earlier links stop working, and the old address is free. An invalid address, or another account's, is refused and changes nothing.
 - An invitation can't be withdrawn while that learner has habits.
-- "This week" on the board counts the points that a team still has and won in the last seven days.
+- "This week" on the board counts the points that a team still has and won in the last seven days. A point that an undo wins is dated by its taps, and not by the undo.
 - There's one wall link at most, and none at first. A head tutor can make it, copy it, replace it or switch it off. Nothing else ends it: not time, a restart, clearing the sample or its maker's leaving.
 - Whoever opens the wall link sees the team board, moving live, with no sign-in and no menu. The board fills the screen. If that browser is signed in, the page warns of it and offers to sign out, staying on the board.
 - A wall link that was replaced, switched off or made up shows only that it no longer works, also on a screen that's already open, and even in a browser that's signed in.

@@ -1,4 +1,5 @@
 # Reviews
+Each review says what it saw at that commit. Two of their bugs are still open: a tutor's long name on a phone, and the width of Learners.
 
 ## 2027-01-09, at f426ad4
 I ran the built server, drove it with Chromium at phone, tablet, laptop and wall sizes, and used scenes for time and bad networks. I tried:
