@@ -24,7 +24,9 @@ pub view TallyRow(tally: Tally, lesson: LessonNumber, is_under_way: Bool) {
     </div>
     <div class="outlook">
       <Pips card={@card}/>
-      if is_under_way { <small data-longest={longest_outlook}><span>{outlook(tally)}</span></small> }
+      if is_under_way {
+        <small data-longest={longest_outlook}><span>{outlook(tally)}</span></small>
+      }
       if @card.is_aside { <span class="badge">"Set aside"</span> }
     </div>
     <div class="taps">
@@ -111,11 +113,12 @@ view UndoButton(tally: Tally, asks_first: Bool) {
 // The row may show another mark by the time that the question is answered, so this keeps its own.
 fn undo(take card: Card, mark: OwnMark, asks_first: Bool) {
   what = if mark.kind is :clean { "clean mark" } else { "slip" }
-  is_wanted = not asks_first or await dialog.confirm(
-    "Undo your {what} on “{card.wording.title}” for {card.learner_name}?",
-    detail: "It will stop counting, for good.",
-    accept: "Undo it",
-  )
+  is_wanted = not asks_first
+    or await dialog.confirm(
+      "Undo your {what} on “{card.wording.title}” for {card.learner_name}?",
+      detail: "It will stop counting, for good.",
+      accept: "Undo it",
+    )
 
   if is_wanted {
     announce(card, await Server.marks.undo(card.id, mark.position, only_if_latest: true))
