@@ -10,7 +10,8 @@ import ./learners
 import ./lessons
 import ./main { play }
 import ./marks
-import ./people { new_learner, new_tutor, person_at }
+import ./people
+import ./people_helpers { new_learner, new_tutor, person_at }
 import ./school { open_school, usual_wording }
 import ./teams { add_team }
 import ./wall { new_wall_code }

@@ -1,8 +1,8 @@
-// Signing in. Scenes get their users from `signed_in`, and from people.tests.
+// Signing in. Scenes get their users from `signed_in`, and from people_helpers.tests.
 import test_tabs { BrowserTab, open_tab }
 import server/scenarios { Checkpoint, TestClient, anonymous, as_user, becomes_true, last_as_reply }
 import ./main { play }
-import ./people { new_tutor }
+import ./people_helpers { new_tutor }
 import ./school { open_school }
 
 // Returns the code in the newest mail to them, which starts with a link that ends in it.

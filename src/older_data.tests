@@ -17,7 +17,7 @@ import ./learners
 import ./lessons
 import ./main
 import ./marks
-import ./people { new_tutor }
+import ./people_helpers { new_tutor }
 import ./retirement { Mark }
 import ./state { Learner, Team }
 import ./teams

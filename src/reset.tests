@@ -2,7 +2,7 @@ import test_tabs { open_tab }
 import server/scenarios { anonymous, checkpoint }
 import ./account { mailed_code, sign_in_by_form }
 import ./main { play }
-import ./people { new_tutor }
+import ./people_helpers { new_tutor }
 
 test "a mailed link replaces a forgotten password, and works once" with scenarios, test_tabs {
   play(() => {

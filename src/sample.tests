@@ -6,7 +6,8 @@ import ./board
 import ./learners
 import ./lessons
 import ./main { play }
-import ./people { new_tutor }
+import ./people
+import ./people_helpers { new_tutor }
 import ./sample
 import ./teams { add_team }
 

@@ -8,7 +8,7 @@ import ./history
 import ./learners
 import ./lessons
 import ./marks
-import ./people { new_learner, new_tutor }
+import ./people_helpers { new_learner, new_tutor }
 import ./teams { add_team }
 
 // Marta and Pablo are tutors. Ana is on the team Lobos, and Ben is on Osos.

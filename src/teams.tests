@@ -2,7 +2,7 @@ import test_tabs { css }
 import server/scenarios
 import ./account { signed_in }
 import ./main { play }
-import ./people { new_learner, new_tutor }
+import ./people_helpers { new_learner, new_tutor }
 
 with scenarios
 

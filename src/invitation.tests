@@ -1,0 +1,78 @@
+// Inviting an address that has been invited already.
+import server/scenarios { checkpoint }
+import ../share/level { Level }
+import ./account { mailed_code, signed_in }
+import ./learners
+import ./main { play }
+import ./people
+import ./people_helpers { person_at }
+import ./school { open_school }
+import ./teams { add_team }
+
+test "a second learner who is invited at one address doesn't get the first one's habits"
+    with scenarios {
+  play(() => {
+    (school, head) = (open_school(), signed_in("head"))
+    cy = learners.Details { name: "Cy", level: :b2, team_id: school.lobos }
+    head.send(Server.people.invite_learner(cy, "family@example.com"))
+    _ = school.add_habit(person_at("family@example.com").id, :erre)
+    di = learners.Details { name: "Di", team_id: school.osos }
+    expect head.send(Server.people.invite_learner(di, "family@example.com")) fails e
+      and e.message.starts_with("That address has already been invited, for Cy.")
+    expect person_at("family@example.com").learner == cy
+  })
+}
+
+test "a head tutor who is sent a new invitation is still a head tutor" with scenarios {
+  play(() => {
+    (head, inviting) = (signed_in("head"), Server.people.invite_tutor("ann", "ann@example.com"))
+    head.send(inviting)
+    head.send(Server.people.set_head(person_at("ann@example.com").id, true))
+    head.send(inviting)
+    expect person_at("ann@example.com").role is :head
+  })
+}
+
+type Address = home | work
+type Name = cy | di
+type Step = invite_tutor(Name) | invite_learner(Name, is_advanced: Bool, in_osos: Bool) | promote
+type Steps = List<(Address, Step)> where 2 <= it.size <= 8
+
+test "an invitation adds someone or sends them a new link, and never changes anyone" (steps: Steps)
+    with scenarios {
+  play(() => {
+    (head, team_ids) = (signed_in("head"), [add_team("Lobos"), add_team("Osos")])
+    for (address, step) in steps {
+      (email, before) = ("{address.name}@example.com", head.send(Server.people.list()))
+      holder = before.first_where(person => person.email == email)
+      (name, learner, inviting) = match step {
+        :invite_tutor(who) => {
+          details: learners.Details? = none
+          (who.name, details, Server.people.invite_tutor(who.name, email))
+        }
+        :invite_learner(who, is_advanced, in_osos) => {
+          level = if is_advanced { Level.c1 } else { Level.a1 }
+          details = learners.Details { name: who.name, level, team_id: team_ids[Int(in_osos)] }
+          (who.name, some(details), Server.people.invite_learner(details, email))
+        }
+        :promote => {
+          if holder is some(tutor) and tutor.learner is none {
+            head.send(Server.people.set_head(tutor.id, true))
+          }
+
+          continue
+        }
+      }
+
+      (since, status) = (checkpoint(), head.post_call(inviting).status())
+      after = head.send(Server.people.list())
+      expect after[..before.size] == before and after.size == before.size + Int(holder is none)
+      if holder is some(person) and (person.name != name or person.learner != learner) {
+        expect status == 400
+      } else {
+        expect status is 200..=299 and not mailed_code(address.name, since).is_empty()
+        expect person_at(email).name == name and person_at(email).learner == learner
+      }
+    }
+  })
+}
