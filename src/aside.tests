@@ -5,23 +5,18 @@ import test_tabs { css }
 import server/scenarios { becomes_true, kill, start }
 import ../share/creatures { Creature }
 import ./agenda
-import ./board
 import ./habit { Wording }
 import ./habits
 import ./history
 import ./main { play }
 import ./marks
+import ./readings { scores_for }
 import ./room
 import ./school { School, open_school, usual_wording }
 
 with scenarios
 
 const no_place = "Ana has enough creatures at large. Retire one or set one aside first."
-
-fn anas_points(school: School) -> Int {
-  standings = school.ana.send(Server.board.standings())
-  standings.first_where(it => it.team_id == school.lobos)?.score else panic("it's listed")
-}
 
 // How many of Ana's habits are at large, and how many are set aside.
 fn anas_counts(school: School) -> (Int, Int) {
@@ -88,12 +83,13 @@ test "a habit that's set aside takes no Clean, and has its progress when it's br
     expect not pablo.send(Server.room.open(lesson)).seats[0].tallies[0].would_retire
     expect pablo.send(Server.marks.add(id, lesson, :clean)) fails e
       and e.message == "This habit is set aside. Bring it back before you mark it clean."
-    expect anas_points(school) == 0
+    expect scores_for(school.ana) == ["Lobos 0", "Osos 0"]
 
     pablo.send(Server.habits.bring_back(id))
-    expect school.card(id).clean_lessons == 3 and anas_points(school) == 0
+    expect school.card(id).clean_lessons == 3
+    expect scores_for(school.ana) == ["Lobos 0", "Osos 0"]
     expect pablo.send(Server.marks.add(id, lesson, :clean)).effect is :retired
-    expect anas_points(school) == 1
+    expect scores_for(school.ana) == ["Lobos 1", "Osos 0"]
     expect pablo.send(Server.habits.set_aside(id)) fails e
       and e.message == "This habit has retired, so it can't be set aside."
   })
@@ -117,17 +113,17 @@ test "an undo that retires a habit that's set aside scores, and a later slip put
     school = open_school()
     id = school.add_habit(school.ana_id, :elola)
     school.hear(id, "m m p")
-    expect anas_points(school) == 1
+    expect scores_for(school.ana) == ["Lobos 1", "Osos 0"]
     school.hear(id, "m!")
     school.marta.send(Server.habits.set_aside(id))
-    expect anas_points(school) == 0
+    expect scores_for(school.ana) == ["Lobos 0", "Osos 0"]
 
     // Retiring takes no place, and the relapse may go past the limit.
     _ = give_ana(school, [:erre, :yoyo, :sina, :fuiba, :ojala])
     expect school.marta.send(Server.marks.undo(id, 3)) is :retired
-    expect anas_points(school) == 1 and anas_counts(school) == (5, 0)
+    expect scores_for(school.ana) == ["Lobos 1", "Osos 0"] and anas_counts(school) == (5, 0)
     school.hear(id, "p!")
-    expect anas_points(school) == 0 and anas_counts(school) == (6, 0)
+    expect scores_for(school.ana) == ["Lobos 0", "Osos 0"] and anas_counts(school) == (6, 0)
   })
 }
 
@@ -201,7 +197,7 @@ test "when a Clean that would retire a habit races its setting aside, one of the
 
       expect statuses.sorted() == [200, 400]
       expect school.card(id).is_aside == (statuses[0] == 200)
-      expect anas_points(school) == Int(statuses[1] == 200)
+      expect scores_for(school.ana) == ["Lobos {Int(statuses[1] == 200)}", "Osos 0"]
     })
   })
 }

@@ -7,15 +7,12 @@ import ./learners
 import ./main { play }
 import ./marks
 import ./people
-import ./school { School, open_school }
+import ./readings { scores_for }
+import ./school { open_school }
 import ./teams { add_team }
 import ./retirement
 
 with scenarios
-
-fn scores(school: School) -> List<Text> {
-  school.ben.send(Server.board.standings()).map(standing => "{standing.name} {standing.score}")
-}
 
 test "when two second listeners tap at once, the team gets one point" {
   play(() => {
@@ -26,7 +23,7 @@ test "when two second listeners tap at once, the team gets one point" {
     simulate(only: [], () => {
       receipts = tasks.map_index(2, i => [school.pablo, head][i].send(tapping))
       expect receipts.count(receipt => receipt.effect is :retired) == 1
-      expect scores(school) == ["Lobos 1", "Osos 0"]
+      expect scores_for(school.ben) == ["Lobos 1", "Osos 0"]
     })
   })
 }
@@ -40,7 +37,7 @@ test "when a clean use and a slip are tapped at once, there's no point" {
     taps = [(school.pablo, retirement.MarkKind.clean), (school.marta, retirement.MarkKind.slip)]
     simulate(only: [], () => {
       _ = tasks.map_index(2, i => taps[i].0.send(Server.marks.add(id, lesson, taps[i].1)))
-      expect scores(school) == ["Lobos 0", "Osos 0"]
+      expect scores_for(school.ben) == ["Lobos 0", "Osos 0"]
     })
   })
 }
@@ -55,7 +52,7 @@ test "points follow a learner to a new team, and outlast their leaving and a res
     head.send(Server.people.set_disabled(school.ana_id, true))
     kill()
     start([])
-    expect scores(school) == ["Osos 1", "Lobos 0"]
+    expect scores_for(school.ben) == ["Osos 1", "Lobos 0"]
   })
 }
 

@@ -5,7 +5,6 @@ import test_tabs { css, open_tab }
 import server/scenarios { becomes_true, kill, start, wait }
 import ./account { signed_in }
 import ./agenda
-import ./board
 import ./habit { Wording }
 import ./habits
 import ./history
@@ -13,6 +12,7 @@ import ./lessons
 import ./main { play }
 import ./marks
 import ./people
+import ./readings { clean, marks_by_lesson, scores_for, scores_on, slip, undone_clean, undone_slip }
 import ./school { School, open_school, usual_wording }
 import ./wall { new_wall_code }
 
@@ -23,19 +23,9 @@ const was_discarded = "This lesson was discarded. Start a new one to carry on."
 const has_pablos_marks =
   "Pablo has marks in this lesson. It can't be discarded until Pablo undoes them."
 
-fn points(school: School) -> Int {
-  school.ana.send(Server.board.standings()).sum(it => it.score)
-}
-
 // Each lesson's number, and whether it's under way.
 fn listed(school: School) -> List<(Int, Bool)> {
   school.pablo.send(Server.agenda.recent_lessons()).map(it => (it.number, it.is_under_way))
-}
-
-// Whether each of a habit's marks is undone, lesson by lesson, with the latest lesson first.
-fn undone(school: School, habit_id: Str) -> List<List<Bool>> {
-  story = school.marta.send(Server.history.of_habit(habit_id))
-  story.chapters.map(chapter => chapter.entries.map(entry => entry.is_undone))
 }
 
 test "a discarded lesson takes no place in the list, frees its learners, and stays discarded" {
@@ -73,12 +63,13 @@ test "a discard gives back the point that its slip took, and leaves the habit th
     school.hear(elola, "m m p")
     lesson = school.start_lesson()
     _ = marta.send(Server.marks.add(elola, lesson, :slip))
-    expect points(school) == 0
+    expect scores_for(school.ana) == ["Lobos 0", "Osos 0"]
     marta.send(Server.habits.set_aside(elola))
     porpara = school.add_habit(school.ben_id, :porpara)
 
     marta.send(Server.lessons.discard(lesson))
-    expect points(school) == 1 and undone(school, elola) == [[true], [false], [false], [false]]
+    expect scores_for(school.ana) == ["Lobos 1", "Osos 0"]
+    expect marks_by_lesson(marta, elola) == [[undone_slip], [clean], [clean], [clean]]
     expect school.card(elola).stage is :retired and not school.card(elola).is_aside
     expect marta.send(Server.history.of_habit(elola)).moves.map(it => (it.tutor_name, it.kind))
       == [("Marta", :retired_by_undo), ("Marta", :set_aside)]
@@ -96,7 +87,8 @@ test "a habit stays aside if it would only have retired partway through a discar
     expect marta.send(Server.marks.add(id, lesson, :slip)).effect is :revived
     marta.send(Server.habits.set_aside(id))
     marta.send(Server.lessons.discard(lesson))
-    expect points(school) == 0 and school.card(id).is_aside and school.card(id).clean_lessons == 2
+    expect scores_for(school.ana) == ["Lobos 0", "Osos 0"]
+    expect school.card(id).is_aside and school.card(id).clean_lessons == 2
   })
 }
 
@@ -113,7 +105,7 @@ test "a discard undoes every learner's marks, even if they've left, and puts no 
     signed_in("head").send(Server.people.set_disabled(school.ben_id, true))
 
     marta.send(Server.lessons.discard(lesson))
-    for id in [erre, yoyo, bens] { expect undone(school, id) == [[true]] }
+    for id in [erre, yoyo, bens] { expect marks_by_lesson(marta, id) == [[undone_clean]] }
     expect school.card(erre).wording.title == "Perro" and not school.card(yoyo).is_aside
   })
 }
@@ -164,12 +156,13 @@ test "a lesson isn't discarded while a colleague's mark stands in it, even by th
     _ = starter.send(Server.marks.add(anas, lesson, :clean))
     _ = school.pablo.send(Server.marks.add(bens, lesson, :slip))
     expect starter.send(Server.lessons.discard(lesson)) fails e and e.message == has_pablos_marks
-    expect undone(school, anas) == [[false]] and undone(school, bens) == [[false]]
+    expect marks_by_lesson(school.marta, anas) == [[clean]]
+    expect marks_by_lesson(school.marta, bens) == [[slip]]
     expect listed(school) == [(lesson, true)]
 
     _ = school.pablo.send(Server.marks.undo(bens, 0))
     starter.send(Server.lessons.discard(lesson))
-    expect undone(school, anas) == [[true]] and listed(school).is_empty()
+    expect marks_by_lesson(school.marta, anas) == [[undone_clean]] and listed(school).is_empty()
   })
 }
 
@@ -190,13 +183,13 @@ test "a tap that races a discard is refused or undone, unless it's a colleague's
 
       if replies[1].status() != 200 {
         expect replies[1].contains(was_discarded) and replies[0].status() == 200
-        expect undone(school, id).is_empty() and listed(school).is_empty()
+        expect marks_by_lesson(school.marta, id).is_empty() and listed(school).is_empty()
       } else if is_own {
         expect replies[0].status() == 200
-        expect undone(school, id) == [[true]] and listed(school).is_empty()
+        expect marks_by_lesson(school.marta, id) == [[undone_clean]] and listed(school).is_empty()
       } else {
         expect replies[0].contains(has_pablos_marks)
-        expect undone(school, id) == [[false]] and listed(school) == [(lesson, true)]
+        expect marks_by_lesson(school.marta, id) == [[clean]] and listed(school) == [(lesson, true)]
       }
     })
   })
@@ -213,7 +206,10 @@ test "a discard is saved whole or not at all, even if the server crashes or its 
     start([])
     is_discarded = listed(school).is_empty()
     expect is_discarded or reply.end is not :status(200)
-    for id in ids { expect undone(school, id) == [[is_discarded]] }
+    for id in ids {
+      expect marks_by_lesson(school.marta, id)
+        == [[if is_discarded { undone_clean } else { clean }]]
+    }
   })
 }
 
@@ -230,13 +226,13 @@ test "a tutor is told how many marks will be undone, and can back out or confirm
     tab.click("Discard lesson")
     expect tab.is_visible("2 marks will be undone, for good.")
     tab.click("Cancel")
-    expect tab.count(css("dialog")) == 0 and points(school) == 1
+    expect tab.count(css("dialog")) == 0 and scores_for(school.ana) == ["Lobos 1", "Osos 0"]
     expect becomes_true(1s, () => wall.texts(css(".score strong")) == ["1", "0"])
 
     for button in ["Discard lesson", "Discard it"] { tab.click(button) }
     expect tab.has_text(css("hgroup"), "This lesson was discarded")
     expect tab.count(css("main button")) == 0
-    expect tab.texts(css(".scores .team-chip")) == ["Lobos 0", "Osos 0"]
+    expect scores_on(tab) == ["Lobos 0", "Osos 0"]
     expect becomes_true(1s, () => wall.texts(css(".score strong")) == ["0", "0"])
 
     tab.click("Start another")
@@ -317,6 +313,6 @@ test "a phone whose tap crosses the laptop's discard says that the lesson was di
     }
 
     expect school.card(id).clean_lessons == 0
-    expect undone(school, id).size == if is_tap_late { 0 } else { 1 }
+    expect marks_by_lesson(school.marta, id).size == if is_tap_late { 0 } else { 1 }
   })
 }

@@ -32,9 +32,11 @@ pub fn accept(name: Str, since: Checkpoint) -> (TestClient, Text) {
 pub fn invite_at(mailbox: Str, name: Str, team_id: Text? = none) -> (Text, Text) {
   (since, email) = (checkpoint(), Text("{mailbox}@example.com"))
   signed_in("head").send(match team_id {
-    some(id) => Server.people.invite_learner(learners.Details { name, level: :b2, team_id: id }, email)
+    some(id) =>
+      Server.people.invite_learner(learners.Details { name, level: :b2, team_id: id }, email)
     none => Server.people.invite_tutor(name, email)
   })
+
   (person_at(email).id, mailed_code(mailbox, since))
 }
 

@@ -1,10 +1,10 @@
 import test_tabs { BrowserTab, css, open_tab }
 import server/scenarios { becomes_true, wait }
 import ./habits
-import ./learners
 import ./lessons
 import ./main { play }
-import ./sample { load_sample, sample_person }
+import ./readings { scores_on }
+import ./sample { sample_lesson }
 import ./school { open_school }
 import ./wall { new_wall_code }
 
@@ -12,8 +12,6 @@ with scenarios, test_tabs
 
 const clean = "Clean: Ser or estar, Ana"
 const slip = "Slip: Ser or estar, Ana"
-
-fn scores(tab: BrowserTab) -> List<Text> { tab.texts(css(".scores .team-chip")) }
 
 fn folds(tab: BrowserTab) -> List<Text> { tab.texts(css("summary")) }
 
@@ -34,13 +32,13 @@ test "a lesson shows each tutor what their tap would do, and only their own Undo
 
     pablo.click(clean)
     expect pablo.is_visible("Ana's Serestar has retired. That's a point for the team!")
-    expect becomes_true(3s, () => scores(marta) == ["Lobos 1", "Osos 0"])
+    expect becomes_true(3s, () => scores_on(marta) == ["Lobos 1", "Osos 0"])
     expect marta.texts(css(".clean .count")) == ["1"]
       and marta.count(css("svg.serestar.retired")) == 1
     expect marta.count(css(".undo button")) == 0
 
     pablo.click("Undo clean: Ser or estar, Ana")
-    expect scores(pablo) == ["Lobos 0", "Osos 0"] and pablo.count(css(".count")) == 0
+    expect scores_on(pablo) == ["Lobos 0", "Osos 0"] and pablo.count(css(".count")) == 0
   })
 }
 
@@ -53,10 +51,10 @@ test "a slip wakes a retired creature, and undoing it gives the point back" {
     tab.click("1 retired")
     expect not tab.is_visible(clean)
     tab.click(slip)
-    expect tab.is_visible("It's back") and scores(tab) == ["Lobos 0", "Osos 0"]
+    expect tab.is_visible("It's back") and scores_on(tab) == ["Lobos 0", "Osos 0"]
     expect folds(tab) == ["0 retired, 1 came back"]
     tab.click("Undo slip: Ser or estar, Ana")
-    expect not tab.is_visible("It's back") and scores(tab) == ["Lobos 1", "Osos 0"]
+    expect not tab.is_visible("It's back") and scores_on(tab) == ["Lobos 1", "Osos 0"]
   })
 }
 
@@ -164,14 +162,14 @@ test "a Clean from a screen that hasn't caught up is refused, and counts once th
     tab.click(clean)
     school.marta.send(Server.habits.set_aside(id))
     expect becomes_true(5s, () => tab.has_text(css("body"), "This habit is set aside."))
-    expect scores(tab) == ["Lobos 0", "Osos 0"]
+    expect scores_on(tab) == ["Lobos 0", "Osos 0"]
 
     tab.set_network(:ok)
     tab.click("1 set aside")
     tab.click("Bring back: Ser or estar, Ana")
     expect progress(tab) == "3 of 3 clean lessons. Heard by Marta." and folds(tab).is_empty()
     tab.click(clean)
-    expect scores(tab) == ["Lobos 1", "Osos 0"]
+    expect scores_on(tab) == ["Lobos 1", "Osos 0"]
     expect not tab.is_visible("Set aside: Ser or estar, Ana")
   })
 }
@@ -200,20 +198,16 @@ test "a habit that comes back can be set aside in that lesson, and undoing the s
     school.hear(school.add_habit(school.ana_id, :serestar), "m m p")
     tab = school.marta.open_tab("/lessons/{school.start_lesson()}")
     for target in ["1 retired", slip, "Set aside: Ser or estar, Ana"] { tab.click(target) }
-    expect folds(tab) == ["1 set aside"] and scores(tab) == ["Lobos 0", "Osos 0"]
+    expect folds(tab) == ["1 set aside"] and scores_on(tab) == ["Lobos 0", "Osos 0"]
     for target in ["1 set aside", "Undo slip: Ser or estar, Ana"] { tab.click(target) }
-    expect folds(tab) == ["1 retired"] and scores(tab) == ["Lobos 1", "Osos 0"]
+    expect folds(tab) == ["1 retired"] and scores_on(tab) == ["Lobos 1", "Osos 0"]
   })
 }
 
 // ## On a phone
 
-// Pablo's screen, in a lesson of the sample's learners whose names begin with these.
 fn on_a_phone(names: [Str]) -> BrowserTab {
-  (_, pablo) = (load_sample(), sample_person("pablo"))
-  everyone = pablo.send(Server.learners.list())
-  ids = names.flat_map(name => everyone.filter(it => it.name.starts_with(name)).map(it => it.id))
-  tab = pablo.open_tab("/lessons/{pablo.send(Server.lessons.start(ids))}")
+  tab = sample_lesson(names)
   tab.resize(390, 800)
   tab
 }
@@ -243,7 +237,7 @@ test "on a phone, each learner's habits are one tap away, and retired ones are b
     tab.click(css("[aria-label='Amy Clarke'] summary", text: "3 retired"))
     places = tab.bounding_boxes(css("[aria-label='Amy Clarke'] .tap")).map(box => box.y)
     tab.click("Slip: Gender agreement, Amy Clarke")
-    expect scores(tab).has("Los Linces 5")
+    expect scores_on(tab).has("Los Linces 5")
     expect tab.bounding_boxes(css("[aria-label='Amy Clarke'] .tap")).map(box => box.y) == places
   })
 }

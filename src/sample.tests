@@ -1,5 +1,5 @@
 import calls { Seen }
-import test_tabs { css }
+import test_tabs { BrowserTab, css }
 import server/scenarios { TestClient, anonymous, as_user }
 import ./account { signed_in }
 import ./board
@@ -24,6 +24,14 @@ pub fn sample_person(name: Str) -> TestClient {
   as_user(name).with_login(
     anonymous().post_call(Server.account.sign_in("{name}@sample.example", "a-password"))
   )
+}
+
+// Loads the sample, and returns Pablo's screen in a lesson of those whose names begin with these.
+pub fn sample_lesson(names: [Str]) -> BrowserTab {
+  (_, pablo) = (load_sample(), sample_person("pablo"))
+  everyone = pablo.send(Server.learners.list())
+  ids = names.flat_map(name => everyone.filter(it => it.name.starts_with(name)).map(it => it.id))
+  pablo.open_tab("/lessons/{pablo.send(Server.lessons.start(ids))}")
 }
 
 test "the head tutor loads the sample, signs in as its people, and clears it" with test_tabs {

@@ -9,7 +9,7 @@ import ./main { play }
 import ./marks
 import ./people
 import ./retirement { MarkKind }
-import ./sample { load_sample, sample_person }
+import ./sample { load_sample, sample_lesson, sample_person }
 import ./teams { Team }
 
 with scenarios, test_tabs
@@ -38,12 +38,9 @@ fn presses_on(habit: Str) -> List<Text> {
 test "on a phone, no tap for any of the sample's learners moves a button, on either tutor's screen" {
   set_time_limit(10m)
   play(() => {
-    (_, pablo) = (load_sample(), sample_person("pablo"))
-    everyone = pablo.send(Server.learners.list())
-    address = "/lessons/{pablo.send(Server.lessons.start(everyone.map(it => it.id)))}"
-    tab = pablo.open_tab(address)
+    tab = sample_lesson([""])
     tab.resize(each(360, 390), 800)
-    for learner in everyone {
+    for learner in sample_person("pablo").send(Server.learners.list()) {
       wait(6s)  // The last learner's toasts can cover the names.
       tab.click("Go to {learner.name}")
       for card in learner.cards.filter(card => card.stage is not :retired) {
@@ -60,7 +57,7 @@ test "on a phone, no tap for any of the sample's learners moves a button, on eit
     expect tab.count(css(".count")) == 0
     wait(6s)
     tab.click("Go to Amy Clarke")
-    (marta, before) = (sample_person("marta").open_tab(address), places(tab))
+    (marta, before) = (sample_person("marta").open_tab(tab.address()), places(tab))
     for i, button in presses_on("Ser or estar, Amy Clarke") {
       marta.click(button)
       wait(600ms)

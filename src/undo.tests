@@ -3,54 +3,36 @@ import test_server { NetworkMode, every_time }
 import test_tabs { BrowserTab, css }
 import server/scenarios { becomes_true, wait }
 import ../share/creatures { Creature }
-import ./history
 import ./learners
-import ./lessons
 import ./main { play }
 import ./marks
+import ./readings { Heard, clean, marks_by_lesson, scores_on, slip, undone_clean, undone_slip }
 import ./retirement { MarkKind }
-import ./sample { load_sample, sample_person }
-import ./school { School, open_school }
+import ./sample { sample_lesson, sample_person }
+import ./school { open_school }
 
 with scenarios, test_tabs
 
-// Pablo's screen, in a lesson with one of the sample's learners.
-fn lesson_with(name: Str) -> BrowserTab {
-  (_, pablo) = (load_sample(), sample_person("pablo"))
-  ids = pablo.send(Server.learners.list()).filter(it => it.name == name).map(it => it.id)
-  pablo.open_tab("/lessons/{pablo.send(Server.lessons.start(ids))}")
-}
-
-fn shows_score(tab: BrowserTab, score: Str) -> Bool {
-  tab.texts(css(".scores .team-chip")).has(score)
-}
-
-// The marks in a sample habit's latest lesson, as its history has them.
-fn latest_marks(name: Str, title: Str) -> List<Text> {
+// The marks in the latest lesson of a sample habit, which is named as its buttons name it.
+fn latest_marks(habit: Str) -> List<Heard> {
   pablo = sample_person("pablo")
   card = pablo.send(Server.learners.list())
       .flat_map(it => it.cards)
-      .first_where(it => it.learner_name == name and it.wording.title == title)
+      .first_where(it => habit == "{it.wording.title}, {it.learner_name}")
     else panic("the sample has that habit")
-  pablo.send(Server.history.of_habit(card.id)).chapters[0].entries
-    .map(entry => "{entry.kind.name}{if entry.is_undone { " undone" } else { "" }}")
-}
-
-// Each of a habit's marks, and whether it's undone.
-fn saved_marks(school: School, habit_id: Str) -> List<(MarkKind, Bool)> {
-  story = school.marta.send(Server.history.of_habit(habit_id))
-  story.chapters.flat_map(chapter => chapter.entries).map(entry => (entry.kind, entry.is_undone))
+  marks_by_lesson(pablo, card.id)[0]
 }
 
 // ## On a slow connection
 
+const amys_gustar = "Gustar backwards, Amy Clarke"
 const amys_ser = "Ser or estar, Amy Clarke"
 
 test "Undo is grayed out until the screen shows the latest tap, and then takes that one back" {
   play(() => {
-    tab = lesson_with("Amy Clarke")
+    tab = sample_lesson(["Amy Clarke"])
     tab.click("Clean: {amys_ser}")
-    expect shows_score(tab, "Los Linces 7")
+    expect scores_on(tab).has("Los Linces 7")
     fault: NetworkMode = each(:late_request(1s), :late_reply(1s), :lost_reply(1))
     tab.set_network(fault)
     tab.click("Slip: {amys_ser}")
@@ -62,16 +44,16 @@ test "Undo is grayed out until the screen shows the latest tap, and then takes t
 
     expect becomes_true(5s, () => tab.is_visible("Undo slip: {amys_ser}"))
     wait(1m)
-    expect shows_score(tab, "Los Linces 6")
+    expect scores_on(tab).has("Los Linces 6")
     tab.click("Undo slip: {amys_ser}")
-    expect tab.count(css("dialog")) == 0 and shows_score(tab, "Los Linces 7")
-    expect latest_marks("Amy Clarke", "Ser or estar") == ["clean", "slip undone"]
+    expect tab.count(css("dialog")) == 0 and scores_on(tab).has("Los Linces 7")
+    expect latest_marks(amys_ser) == [clean, undone_slip]
   })
 }
 
 test "a screen that never learned whether a tap was saved can't undo the mark before it" {
   play(() => {
-    tab = lesson_with("Amy Clarke")
+    tab = sample_lesson(["Amy Clarke"])
     tab.click("Clean: {amys_ser}")
 
     // The tap and the screen's queries have an "o" in them, and the page's ping doesn't. So the
@@ -82,29 +64,29 @@ test "a screen that never learned whether a tap was saved can't undo the mark be
     tab.click("Undo clean: {amys_ser}")
     tab.set_network(:ok)
     expect becomes_true(1m, () => tab.has_text(css("body"), "so nothing was undone."))
-    expect latest_marks("Amy Clarke", "Ser or estar") == ["clean", "slip"]
+    expect latest_marks(amys_ser) == [clean, slip]
     expect tab.is_enabled("Undo slip: {amys_ser}")
   })
 }
 
 test "Clean, Slip and another habit's Undo still work while a tap is on its way" {
   play(() => {
-    tab = lesson_with("Amy Clarke")
+    tab = sample_lesson(["Amy Clarke"])
     tab.click("Clean: {amys_ser}")
     tab.set_network(each(:late_request(1s), :late_reply(1s)))
-    tab.click("Clean: Gustar backwards, Amy Clarke")
-    tab.click("Slip: Gustar backwards, Amy Clarke")
+    tab.click("Clean: {amys_gustar}")
+    tab.click("Slip: {amys_gustar}")
     tab.click("Undo clean: {amys_ser}")
     wait(5s)
-    expect latest_marks("Amy Clarke", "Gustar backwards") == ["clean", "slip"]
-    expect latest_marks("Amy Clarke", "Ser or estar") == ["clean undone"]
-    expect shows_score(tab, "Los Linces 6")
+    expect latest_marks(amys_gustar) == [clean, slip]
+    expect latest_marks(amys_ser) == [undone_clean]
+    expect scores_on(tab).has("Los Linces 6")
   })
 }
 
 test "Undo works again once the screen says that a tap has failed" {
   play(() => {
-    tab = lesson_with("Amy Clarke")
+    tab = sample_lesson(["Amy Clarke"])
     tab.click("Clean: {amys_ser}")
     tab.set_network(each(:offline, :lost_request(every_time)))
     tab.click("Slip: {amys_ser}")
@@ -113,7 +95,7 @@ test "Undo works again once the screen says that a tap has failed" {
     tab.set_network(:ok)
     tab.click("Undo clean: {amys_ser}")
     wait(1m)
-    expect latest_marks("Amy Clarke", "Ser or estar") == ["clean undone"]
+    expect latest_marks(amys_ser) == [undone_clean]
   })
 }
 
@@ -144,7 +126,7 @@ test "Undo takes back a habit's latest tap on any connection, and is gray only w
     tab = school.marta.open_tab("/lessons/{school.start_lesson()}")
 
     // Each habit's taps as the tutor remembers them, and whether they've been undone.
-    var made = List.filled(2, List<(MarkKind, Bool)>())
+    var made = List.filled(2, List<Heard>())
     for Turn { tapped, kind, fault, pause, undone } in turns {
       // The page drops a press on a button that's busy, or was pressed half a second ago.
       wait(600ms)
@@ -154,7 +136,7 @@ test "Undo takes back a habit's latest tap on any connection, and is gray only w
       tap = css(".tap.{kind.name}{labels[tapped]}:not([aria-busy=true])")
       if tab.count(tap) == 1 {
         tab.click(tap)
-        made[tapped].push((kind, false))
+        made[tapped].push(Heard { kind })
       }
 
       wait(100ms * pause)
@@ -165,13 +147,14 @@ test "Undo takes back a habit's latest tap on any connection, and is gray only w
         expect tab.count(css(".tap{labels[row]}[aria-busy=true]")) > 0
       } else {
         tab.click(undo)
-        latest = made[row].find_last_where(it => not it.1) else panic("there's a tap to undo")
-        made[row][latest].1 = true
+        latest =
+          made[row].find_last_where(it => not it.is_undone) else panic("there's a tap to undo")
+        made[row][latest].is_undone = true
       }
     }
 
     wait(1m)
-    expect ids.map(id => saved_marks(school, id)) == made
+    expect ids.map(id => marks_by_lesson(school.marta, id).flatten()) == made
   })
 }
 
@@ -196,13 +179,13 @@ fn finish(tab: BrowserTab, is_ended: Bool) {
 
 test "once a lesson is over, Undo asks about one mark, and a second press only asks again" {
   play(() => {
-    tab = lesson_with("Lars Berg")
+    tab = sample_lesson(["Lars Berg"])
     for target in ["Slip: {larss_gustar}", "Clean: {larss_ser}"] { tab.click(target) }
     finish(tab, each(true, false))
     first_undo = css(".tally:first-of-type .undo button")
     for answer in ["Cancel", "Undo it"] {
       tab.click(first_undo)
-      expect latest_marks("Lars Berg", "Gustar backwards") == ["slip"]
+      expect latest_marks(larss_gustar) == [slip]
       expect tab.texts(css("dialog h2")) == ["Undo your slip on “Gustar backwards” for Lars Berg?"]
       tab.click(answer)
       wait(700ms)
@@ -210,11 +193,11 @@ test "once a lesson is over, Undo asks about one mark, and a second press only a
 
     tab.click(first_undo)
     expect tab.texts(css("dialog h2")) == ["Undo your clean mark on “Ser or estar” for Lars Berg?"]
-    expect latest_marks("Lars Berg", "Gustar backwards") == ["slip undone"]
-    expect latest_marks("Lars Berg", "Ser or estar") == ["clean"]
-    expect shows_score(tab, "Los Flamencos 6")
+    expect latest_marks(larss_gustar) == [undone_slip]
+    expect latest_marks(larss_ser) == [clean]
+    expect scores_on(tab).has("Los Flamencos 6")
     tab.click("Undo it")
-    expect shows_score(tab, "Los Flamencos 5")
+    expect scores_on(tab).has("Los Flamencos 5")
   })
 }
 
@@ -238,35 +221,36 @@ test "after a lesson, a mark is undone only by confirming a question that names 
       school.add_habit(school.ben_id, creatures[1]),
     ]
     lesson = school.start_lesson()
-    var made = List.filled(2, List<(MarkKind, Bool)>())
+    var made = List.filled(2, List<Heard>())
     for (row, kind) in taps {
       _ = school.marta.send(Server.marks.add(ids[row], lesson, kind))
-      made[row].push((kind, false))
+      made[row].push(Heard { kind })
     }
 
     tab = school.marta.open_tab("/lessons/{lesson}")
     finish(tab, is_ended)
     for Question { place, is_undone_elsewhere, is_confirmed } in questions {
-      shown = [0, 1].filter(row => made[row].any(it => not it.1))
+      shown = [0, 1].filter(row => made[row].any(it => not it.is_undone))
       row = shown.get(place) else continue
-      (name, position) = (["Ana", "Ben"][row], made[row].find_last_where(it => not it.1) else never)
+      (name, position) =
+        (["Ana", "Ben"][row], made[row].find_last_where(it => not it.is_undone) else never)
       tab.click(css("[aria-label={name}] .undo button"))
-      expect ids.map(id => saved_marks(school, id)) == made
-      for word in [made[row][position].0.name, creatures[row].mistake, name] {
+      expect ids.map(id => marks_by_lesson(school.marta, id).flatten()) == made
+      for word in [made[row][position].kind.name, creatures[row].mistake, name] {
         expect tab.has_text(css("dialog"), word)
       }
 
       if is_undone_elsewhere { _ = school.marta.send(Server.marks.undo(ids[row], position)) }
       wait(3s)
-      made[row][position].1 = is_confirmed or is_undone_elsewhere
-      if is_undone_elsewhere and made[row].all(it => it.1) {
+      made[row][position].is_undone = is_confirmed or is_undone_elsewhere
+      if is_undone_elsewhere and made[row].all(it => it.is_undone) {
         expect tab.count(css("dialog")) == 0  // The question goes with its row.
       } else {
         tab.click(if is_confirmed { "Undo it" } else { "Cancel" })
       }
 
       wait(1s)
-      expect ids.map(id => saved_marks(school, id)) == made
+      expect ids.map(id => marks_by_lesson(school.marta, id).flatten()) == made
     }
   })
 }
