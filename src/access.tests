@@ -4,7 +4,7 @@ import server/request_search
 import server/scenarios { anonymous }
 import server/two_worlds
 import ./account { signed_in }
-import ./habit { Wording }
+import ./habit { titled }
 import ./habits
 import ./learners
 import ./lessons
@@ -151,7 +151,7 @@ fn set_up_users(name: Str) -> Customer {
   _ = head.send(Server.people.correct_address(person_at(email).id, Edit.of(email, email)))
   _ = head.send(Server.people.send_new_link(person_at(email).id))
 
-  wording = Wording { title: "A habit of {name}", wrong: "", right: "" }
+  wording = titled("A habit of {name}")
   habit_id = tutor.send(Server.habits.add(learner_id, :bicho, wording))
   lesson = tutor.send(Server.lessons.start([learner_id, other_id]))
   tutor.send(Server.lessons.take_out(lesson, other_id))

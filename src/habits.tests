@@ -3,6 +3,7 @@ import test_tabs { css }
 import server/scenarios { becomes_true }
 import ./account { signed_in }
 import ./board
+import ./habit { titled }
 import ./learners
 import ./main { play }
 import ./marks
@@ -10,8 +11,6 @@ import ./people
 import ./school { open_school, usual_wording }
 
 with scenarios
-
-fn titled(title: Str) -> Wording { Wording { title, wrong: "", right: "" } }
 
 test "a learner sees their own habits, and can't tell another learner from nobody" {
   play(() => {

@@ -4,7 +4,7 @@ import server/scenarios { TestClient, kill, move_clock, start, wait }
 import ./account { signed_in }
 import ./agenda
 import ./board
-import ./habit { Wording }
+import ./habit { titled }
 import ./habits
 import ./history
 import ./lessons
@@ -223,7 +223,7 @@ fn Run.send(edit self, action: Action) -> Int {
       @tutors[Int(tutor)].post_call(Server.habits.bring_back(@habit_ids[Int(who)]))
     :add_other(who, is_aside) => {
       @titles_used += 1
-      wording = Wording { title: "Habit {@titles_used}", wrong: "", right: "" }
+      wording = titled("Habit {@titles_used}")
       marta.post_call(Server.habits.add(@learner_ids[Int(who)], :bicho, wording, is_aside))
     }
     :pause(pause) | :set_back(pause) => {

@@ -11,7 +11,7 @@ import ../share/creatures { Creature }
 import ./account { signed_in }
 import ./agenda
 import ./board
-import ./habit { Wording }
+import ./habit { Wording, titled }
 import ./habits
 import ./learners
 import ./lessons
@@ -49,37 +49,44 @@ Unruled is saved_state.Stored {
 
 const unruled = saved_state.Database<Unruled>.new()
 
-fn bicho(title: Str) -> OlderHabit {
-  OlderHabit { creature: :bicho, wording: Wording { title, wrong: "", right: "" } }
+// Plays a scene on a server that starts with Ana, who is on Lobos, and with what `add_rows` adds.
+fn play_on(add_rows: concurrent fn(edit Unruled), scene: fn()) {
+  scenarios.run(() => {
+    save(add_rows) catch e { panic("{e}") }
+    main.main()
+  }, settings: main.test_settings(), scene)
 }
 
-fn save_older_data() {
+fn save(add_rows: fn(edit Unruled)) {
   with saved_state.Store = unruled.open(state.store_options) {
     unruled.change(rules.no_caller(), (db, _) => {
       db.teams.insert("lobos", Team { name: "Lobos", color: :sea })
       db.names.insert("ana", "Ana")
       db.learners.insert("ana", Learner { team_id: "lobos", level: :a1 })
-      db.habits.insert("first", Private("ana", bicho("Muy or mucho")))
-      db.habits.insert("second", Private("ana", bicho("Muy  or mucho")))
-      for number, is_ended in [true, false] {
-        db.lessons.insert(number + 1, OlderLesson {
-          tutor_id: "gone",
-          started_at: Moment.epoch(),
-          learner_ids: ["ana"],
-          is_ended,
-        })
-      }
+      add_rows(edit db)
     })
   }
 }
 
-fn main_on_older_data() -> u8 {
-  save_older_data() catch e { panic("{e}") }
-  main.main()
+fn anas_bicho(title: Str, marks: [Mark] = []) -> Private<OlderHabit> {
+  Private("ana", OlderHabit { creature: :bicho, wording: titled(title), marks })
+}
+
+fn anas_lesson(tutor_id: Str, is_ended: Bool) -> OlderLesson {
+  OlderLesson { tutor_id, started_at: Moment.epoch(), learner_ids: ["ana"], is_ended }
+}
+
+// Ana has "Muy or mucho" twice, once with a second space, and two lessons in which nothing was
+// marked.
+fn a_spaced_pair(edit db: Unruled) {
+  db.habits.insert("first", anas_bicho("Muy or mucho"))
+  db.habits.insert("second", anas_bicho("Muy  or mucho"))
+  db.lessons.insert(1, anas_lesson("gone", is_ended: true))
+  db.lessons.insert(2, anas_lesson("gone", is_ended: false))
 }
 
 test "two titles that differ by a space can both be marked, reworded and score" with scenarios {
-  scenarios.run(main_on_older_data, settings: main.test_settings(), () => {
+  play_on(a_spaced_pair, () => {
     (marta, pablo) = (new_tutor("Marta").0, new_tutor("Pablo").0)
     for tutor in [marta, marta, pablo] {
       lesson = tutor.send(Server.lessons.start(["ana"]))
@@ -93,14 +100,14 @@ test "two titles that differ by a space can both be marked, reworded and score" 
       expect marta.send(Server.habits.reword(card.id, Edit.of(card.wording, reworded))) == reworded
     }
 
-    _ = marta.send(Server.habits.add("ana", :bicho, bicho("Muy or poco").wording))
-    expect marta.send(Server.habits.add("ana", :bicho, bicho("Muyor mucho").wording)) fails e
+    _ = marta.send(Server.habits.add("ana", :bicho, titled("Muy or poco")))
+    expect marta.send(Server.habits.add("ana", :bicho, titled("Muyor mucho"))) fails e
       and e.message == "Ana already has that habit."
   })
 }
 
 test "older data opens with nothing set aside, and its habits can be" with scenarios {
-  scenarios.run(main_on_older_data, settings: main.test_settings(), () => {
+  play_on(a_spaced_pair, () => {
     (marta, reading) = (new_tutor("Marta").0, Server.learners.profile("ana"))
     expect marta.send(reading).cards.map(card => card.is_aside) == [false, false]
     marta.send(Server.habits.set_aside("second"))
@@ -109,7 +116,7 @@ test "older data opens with nothing set aside, and its habits can be" with scena
 }
 
 test "older data opens with no lesson discarded, and a new one can be" with scenarios {
-  scenarios.run(main_on_older_data, settings: main.test_settings(), () => {
+  play_on(a_spaced_pair, () => {
     marta = new_tutor("Marta").0
     marta.send(Server.lessons.discard(marta.send(Server.lessons.start(["ana"]))))
     expect marta.send(Server.agenda.recent_lessons()).map(it => (it.number, it.learner_names))
@@ -119,41 +126,21 @@ test "older data opens with no lesson discarded, and a new one can be" with scen
 
 // Ana has "Muy or mucho" twice, once with a zero-width space, and both are retired. Two teams'
 // names differ in that way too.
-fn save_a_hidden_pair() {
-  with saved_state.Store = unruled.open(state.store_options) {
-    unruled.change(rules.no_caller(), (db, _) => {
-      db.teams.insert("lookalike", Team { name: "Lo\u{200b}bos", color: :rose })
-      db.teams.insert("lobos", Team { name: "Lobos", color: :sea })
-      db.names.insert("ana", "Ana")
-      db.learners.insert("ana", Learner { team_id: "lobos", level: :a1 })
-      var heard = List<Mark>()
-      for i, tutor_id in ["one", "one", "another"] {
-        at = Moment.epoch()
-        db.lessons.insert(i + 1, OlderLesson {
-          tutor_id,
-          started_at: at,
-          learner_ids: ["ana"],
-          is_ended: true,
-        })
-
-        heard.push(Mark { kind: :clean, tutor_id, lesson: i + 1, at })
-      }
-
-      for (id, title) in [("first", "Muy or mucho"), ("second", "Muy\u{200b}or mucho")] {
-        db.habits.insert(id, Private("ana", OlderHabit { ..bicho(title), marks: heard }))
-      }
-    })
+fn a_hidden_pair(edit db: Unruled) {
+  db.teams.insert("lookalike", Team { name: "Lo\u{200b}bos", color: :rose })
+  var heard = List<Mark>()
+  for i, tutor_id in ["one", "one", "another"] {
+    db.lessons.insert(i + 1, anas_lesson(tutor_id, is_ended: true))
+    heard.push(Mark { kind: :clean, tutor_id, lesson: i + 1, at: Moment.epoch() })
   }
-}
 
-fn main_on_a_hidden_pair() -> u8 {
-  save_a_hidden_pair() catch e { panic("{e}") }
-  main.main()
+  db.habits.insert("first", anas_bicho("Muy or mucho", heard))
+  db.habits.insert("second", anas_bicho("Muy\u{200b}or mucho", heard))
 }
 
 test "two titles that differ by an invisible character keep their points, and work as before"
     with scenarios, test_tabs {
-  scenarios.run(main_on_a_hidden_pair, settings: main.test_settings(), () => {
+  play_on(a_hidden_pair, () => {
     marta = new_tutor("Marta").0
     expect marta.send(Server.board.standings())[0].score == 2
     for id in ["first", "second"] {
@@ -172,7 +159,7 @@ test "two titles that differ by an invisible character keep their points, and wo
 
 test "a team whose name differs from another's by an invisible character can change its color"
     with scenarios {
-  scenarios.run(main_on_a_hidden_pair, settings: main.test_settings(), () => {
+  play_on(a_hidden_pair, () => {
     was = teams.Details { name: "Lobos", color: :sea }
     recoloring = Server.teams.update("lobos", Edit.of(was, teams.Details { ..was, color: :plum }))
     expect signed_in("head").send(recoloring).color is :plum

@@ -1,7 +1,7 @@
 // These tests break each rule on purpose. The mutations never do, so nothing else would notice if a
 // rule were weakened or removed.
 import ../share/creatures { Creature }
-import ./habit { MoveKind, Wording }
+import ./habit { MoveKind, Wording, titled }
 import ./retirement { marks_from }
 
 // Ana is in lesson 2, and has a habit that Marta ("m") and Pablo ("p") marked in lesson 1.
@@ -22,8 +22,6 @@ fn lesson_for(learner_id: Text) -> Lesson {
   Lesson { tutor_id: "m", started_at: Moment.epoch(), learner_ids: [learner_id] }
 }
 
-fn titled(title: Str) -> Wording { Wording { title, wrong: "", right: "" } }
-
 fn rolled_r() -> Habit { Habit { creature: :erre, wording: titled("The rolled r") } }
 
 fn set_habit(edit db: State, learner_id: Str, saved: Habit, habit_id: Str = "erre") {
@@ -42,6 +40,11 @@ fn broken_by(user_id: Str, role: Role, make_edit: fn(edit State)) -> Text {
 fn broken_from(before: State, user_id: Str, role: Role, make_edit: fn(edit State)) -> Text {
   var after = copy before, tx = saved_state.fake_tx(user_id, Moment.epoch(), role.rank())
   make_edit(edit after)
+  broken_in(before, after, edit tx)
+}
+
+// This is for a change to the accounts, which is made in `tx`.
+fn broken_in(before: State, after: State, edit tx: Tx) -> Text {
   saved_state.run_rules(before, after, edit tx)
   if tx.broken_rule is some(error) { "{error.text()}" } else { "" }
 }
@@ -97,10 +100,8 @@ test "a mark isn't made in a lesson that has time left, once one of its learners
   var before = small_school()
   before.lessons.put(2, Lesson { ..lesson_for("ana"), learner_ids: ["ana", "ben"] })
   before.lessons.put(3, Lesson { ..lesson_for(each("ana", "ben")), is_ended: true })
-  var after = copy before, tx = saved_state.fake_tx("m", Moment.epoch(), Role.tutor.rank())
-  set_marks(edit after, "ana", "m1 p1! (p1) m2")
-  saved_state.run_rules(before, after, edit tx)
-  expect tx.broken_rule?.text() == "a mark is made during the learner's lesson"
+  expect broken_from(before, "m", :tutor, db => set_marks(edit db, "ana", "m1 p1! (p1) m2"))
+    == "a mark is made during the learner's lesson"
 }
 
 test "a mark has the time of its tap" {
@@ -130,11 +131,9 @@ test "a habit keeps its title while any of its marks stands" {
     each(("", false), ("(m1) (p1!)", false), ("m1 (p1)", true), ("(m1) p1!", true))
   var before = small_school()
   set_marks(edit before, "ana", script)
-  var after = copy before, tx = saved_state.fake_tx("h", Moment.epoch(), Role.head.rank())
   wording = titled(each("Perro", "the rolled r"))
-  set_habit(edit after, "ana", Habit { ..rolled_r(), wording, marks: marks_from(script) })
-  saved_state.run_rules(before, after, edit tx)
-  expect (tx.broken_rule?.text() else "")
+  retitled = Habit { ..rolled_r(), wording, marks: marks_from(script) }
+  expect broken_from(before, "h", :head, db => set_habit(edit db, "ana", retitled))
     == if has_standing { "a habit keeps its title while any of its marks stands" } else { "" }
 }
 
@@ -154,10 +153,9 @@ test "a learner never has a habit twice" {
 test "a habit isn't reworded into another of its learner's" {
   var before = small_school()
   set_habit(edit before, "ana", Habit { creature: :bicho, wording: titled("Perro") }, "bicho")
-  var after = copy before, tx = saved_state.fake_tx("m", Moment.epoch(), Role.tutor.rank())
-  set_habit(edit after, "ana", Habit { ..rolled_r(), creature: :bicho }, "bicho")
-  saved_state.run_rules(before, after, edit tx)
-  expect tx.broken_rule?.text() == "a learner never has a habit twice"
+  reworded = Habit { ..rolled_r(), creature: :bicho }
+  expect broken_from(before, "m", :tutor, db => set_habit(edit db, "ana", reworded, "bicho"))
+    == "a learner never has a habit twice"
 }
 
 fn add_bichos(edit db: State, learner_id: Str, count: Int) {
@@ -290,12 +288,12 @@ test "a learner stays in a lesson that has their marks" {
 }
 
 test "even in the sample school, every mark that stands has its lesson" {
-  (script, rule) = each(("m1 (m3)", none), ("m1 m3", some("every mark that stands has its lesson")))
-  var after = small_school(), tx = saved_state.fake_tx("h", Moment.epoch(), Role.head.rank())
-  after.sample_accounts = ["ana", "ben"]
-  set_marks(edit after, "ana", script)
-  saved_state.run_rules(State {}, after, edit tx)
-  expect tx.broken_rule?.text() == rule
+  (script, rule) = each(("m1 (m3)", ""), ("m1 m3", "every mark that stands has its lesson"))
+  expect broken_from(State {}, "h", :head, db => {
+    db = small_school()
+    db.sample_accounts = ["ana", "ben"]
+    set_marks(edit db, "ana", script)
+  }) == rule
 }
 
 test "every learner is on a team" {
@@ -318,23 +316,18 @@ test "the sample school never mixes with a real one" {
 test "a real learner isn't added to the sample school" {
   var before = small_school()
   before.sample_accounts = ["ana", "ben"]
-  var after = copy before, tx = saved_state.fake_tx("h", Moment.epoch(), Role.head.rank())
-  after.learners.put("cy", Learner { team_id: "osos", level: :a1 })
-  saved_state.run_rules(before, after, edit tx)
-  expect tx.broken_rule?.text() == "the sample school never mixes with a real one"
+  cy = Learner { team_id: "osos", level: :a1 }
+  expect broken_from(before, "h", :head, db => db.learners.put("cy", cy))
+    == "the sample school never mixes with a real one"
 }
 
 test "a sample account never outranks a tutor" {
-  (role, rule) = each<(Role, Text?)>(
-    (Role.tutor, none),
-    (Role.head, some("a sample account never outranks a tutor")),
-  )
+  (role, rule) = each((Role.tutor, ""), (Role.head, "a sample account never outranks a tutor"))
   var db = State {}, tx = saved_state.fake_tx("h", Moment.epoch(), Role.head.rank())
   id = members.add_account(edit tx, "cy@example.com", members.no_password(), database).id
   db.sample_accounts = [id]
   members.set_role(edit tx, id, role.rank(), members.allowed_by_app(), database)
-  saved_state.run_rules(db, db, edit tx)
-  expect tx.broken_rule?.text() == rule
+  expect broken_in(db, db, edit tx) == rule
 }
 
 test "a learner never becomes a tutor" {
@@ -342,8 +335,7 @@ test "a learner never becomes a tutor" {
   id = members.add_account(edit tx, "cy@example.com", members.no_password(), database).id
   db.learners.put(id, Learner { team_id: "osos", level: :a1 })
   members.set_role(edit tx, id, Role.tutor.rank(), members.allowed_by_app(), database)
-  saved_state.run_rules(db, db, edit tx)
-  expect tx.broken_rule?.text() == "a learner never becomes a tutor"
+  expect broken_in(db, db, edit tx) == "a learner never becomes a tutor"
 }
 
 test "a tutor never becomes a learner" {
@@ -352,6 +344,5 @@ test "a tutor never becomes a learner" {
   members.set_role(edit tx, id, Role.tutor.rank(), members.allowed_by_app(), database)
   var after = copy before
   after.learners.put(id, Learner { team_id: "osos", level: :a1 })
-  saved_state.run_rules(before, after, edit tx)
-  expect tx.broken_rule?.text() == "a tutor never becomes a learner"
+  expect broken_in(before, after, edit tx) == "a tutor never becomes a learner"
 }

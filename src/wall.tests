@@ -2,7 +2,7 @@ import tasks
 import test_tabs { css, open_tab }
 import server/scenarios { anonymous, becomes_true, kill, start, wait }
 import ./account { sign_in_by_form, signed_in }
-import ./habit { Wording }
+import ./habit { titled }
 import ./habits
 import ./history
 import ./lessons
@@ -101,7 +101,7 @@ test "a visitor's wall moves live, outlasts a restart, and names no person or mi
     with test_tabs {
   play(() => {
     school = open_school()
-    wording = Wording { title: "Muy or mucho", wrong: "", right: "" }
+    wording = titled("Muy or mucho")
     id = school.marta.send(Server.habits.add(school.ana_id, :bicho, wording))
     tab = open_tab("/wall#{new_wall_code()}", browser: "wall")
     expect tab.texts(css(".lane h2")) == ["Lobos", "Osos"]

@@ -1,0 +1,2 @@
+// A wording with no examples.
+pub fn titled(title: Str) -> Wording { Wording { title, wrong: "", right: "" } }
