@@ -257,6 +257,31 @@ test "a tutor picks a creature and words it, and the learner sees it arrive" wit
   })
 }
 
+test "a title has 1 to 60 characters that can be seen, and an example up to 120" with test_tabs {
+  (bad_title, bad_example) =
+    ("Name the mistake, in up to 60 characters.", "Keep the example to 120 characters.")
+  (title, example, refusal) = each<(Text, Text, Str?)>(
+    ("ñ".repeat(60), "ñ".repeat(120), none),
+    ("ñ".repeat(61), "", bad_title),
+    ("\u{200b}", "", bad_title),
+    ("Muy or mucho", "ñ".repeat(121), bad_example),
+  )
+  play(() => {
+    school = open_school()
+    tab = school.marta.open_tab("/learners/{school.ana_id}")
+    for target in ["Add a habit", "Something else"] { tab.click(target) }
+    tab.type("The mistake", title)
+    tab.type("What they say", example)
+    tab.click("Add")
+    saved = school.cards(school.ana_id).map(card => card.wording)
+    if refusal is some(message) {
+      expect tab.is_visible(message) and saved.is_empty()
+    } else {
+      expect saved == [Wording { title, wrong: example, right: "" }]
+    }
+  })
+}
+
 test "a learner who opens another's address is told that there's no such learner" with test_tabs {
   play(() => {
     school = open_school()

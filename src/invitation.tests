@@ -1,11 +1,13 @@
-// Inviting an address that has been invited already.
-import server/scenarios { checkpoint }
+// Inviting an address again, and withdrawing an invitation.
+import test_tabs { css }
+import server/scenarios { checkpoint, wait }
 import ../share/level { Level }
 import ./account { mailed_code, signed_in }
 import ./learners
+import ./lessons
 import ./main { play }
 import ./people
-import ./people_helpers { person_at }
+import ./people_helpers { invite_at, new_tutor, person_at }
 import ./school { open_school }
 import ./teams { add_team }
 
@@ -74,5 +76,37 @@ test "an invitation adds someone or sends them a new link, and never changes any
         expect person_at(email).name == name and person_at(email).learner == learner
       }
     }
+  })
+}
+
+test "a learner whose invitation is withdrawn leaves their lesson, which can still be discarded"
+    with scenarios, test_tabs {
+  play(() => {
+    school = open_school()
+    (cy_id, _) = invite_at("cy", "Cy", team_id: school.lobos)
+    lesson = school.marta.send(Server.lessons.start([school.ana_id, cy_id]))
+    signed_in("head").send(Server.people.withdraw(cy_id))
+    expect school.marta.open_tab("/lessons").texts(css(".under-way p")) == ["Ana"]
+    tab = school.marta.open_tab("/lessons/{lesson}")
+    expect tab.texts(css(".seat h2")) == ["Ana"]
+    for button in ["Discard lesson", "Discard it"] { tab.click(button) }
+    expect tab.has_text(css("hgroup"), "This lesson was discarded")
+  })
+}
+
+test "an invitation that has been accepted can't be withdrawn or sent again" with scenarios {
+  play(() => {
+    (head, (_, marta_id)) = (signed_in("head"), new_tutor("Marta"))
+    (everyone, since) = (head.send(Server.people.list()), checkpoint())
+    (request, refusal) = each(
+      (Server.people.withdraw(marta_id), "That account may be in use, so it can't be withdrawn."),
+      (
+        Server.people.invite_tutor("Marta", "marta@example.com"),
+        "That name or email address already has an account.",
+      ),
+    )
+    expect head.send(request) fails e and e.message == refusal
+    wait(1m)
+    expect head.send(Server.people.list()) == everyone and since.outgoing_calls("MAIL").is_empty()
   })
 }

@@ -1,6 +1,7 @@
 import test_tabs { css }
 import server/scenarios { becomes_true }
 import ./board
+import ./habit { titled }
 import ./habits
 import ./main { play }
 import ./sample { load_sample, sample_person }
@@ -52,6 +53,25 @@ test "a tutor sees who still makes each mistake, with the most common first" {
     expect tab.texts(css(".mistake p"))
       == ["2 to go, 0 retired", "1 to go, 1 retired", "0 to go, 1 retired"]
     expect tab.texts(css(".mistake .chip")) == ["Ana", "Ben", "Ben"]
+  })
+}
+
+test "every Bicho is on one tile, whose links give its title too" {
+  play(() => {
+    school = open_school()
+    for (learner_id, title) in [
+      (school.ana_id, "Muy or mucho"),
+      (school.ana_id, "Bien or bueno"),
+      (school.ben_id, "Muy or mucho"),
+    ] {
+      _ = school.marta.send(Server.habits.add(learner_id, :bicho, titled(title)))
+    }
+
+    tab = school.pablo.open_tab("/learners")
+    tab.click("By mistake")
+    expect tab.texts(css(".mistake :is(h2, p)")) == ["Something else", "3 to go, 0 retired"]
+    expect tab.texts(css(".mistake a"))
+      == ["Ana: Muy or mucho", "Ana: Bien or bueno", "Ben: Muy or mucho"]
   })
 }
 

@@ -5,8 +5,11 @@ import test_tabs { css }
 import server/scenarios { checkpoint }
 import ./account { signed_in }
 import ./main { play }
+import ./marks
 import ./people
-import ./people_helpers { accept, new_learner, new_tutor }
+import ./people_helpers { accept, new_learner, new_tutor, person_at }
+import ./readings { scores_for }
+import ./school { open_school }
 import ./teams { add_team }
 
 test "the head tutor invites a tutor, promotes them, demotes them and disables them"
@@ -126,5 +129,43 @@ test "when two head tutors demote or disable each other at once, one is left" wi
 
       expect heads.count(head => head.post_call(Server.people.list()).status() == 200) == 1
     })
+  })
+}
+
+test "a learner who is moved while disabled stays away, and has their point when they're enabled"
+    with scenarios, test_tabs {
+  play(() => {
+    (school, head) = (open_school(), signed_in("head"))
+    school.hear(school.add_habit(school.ana_id, :serestar), "m m p")
+    head.send(Server.people.set_disabled(school.ana_id, true))
+    was = learners.Details { name: "Ana", team_id: school.lobos }
+    moved = learners.Details { ..was, team_id: school.osos }
+    _ = head.send(Server.learners.update(school.ana_id, Edit.of(was, moved)))
+    expect scores_for(head) == ["Osos 1", "Lobos 0"]
+    expect head.open_tab("/lessons").texts(css(".candidate strong")) == ["Ben"]
+    expect head.open_tab("/learners").texts(css("tbody td:first-child")) == ["Ben"]
+
+    head.send(Server.people.set_disabled(school.ana_id, false))
+    expect head.open_tab("/lessons").texts(css(".candidate strong")) == ["Ana", "Ben"]
+    expect head.open_tab("/learners").texts(css("tbody td:first-child")) == ["Ana", "Ben"]
+    own = signed_in("Ana").open_tab("/learners/{school.ana_id}")
+    expect own.texts(css("#retired h3")) == ["Ser or estar"]
+    expect scores_for(head) == ["Osos 1", "Lobos 0"]
+  })
+}
+
+test "a disabled tutor's mark still counts, and nobody else can undo it" with scenarios, test_tabs {
+  play(() => {
+    (school, head) = (open_school(), signed_in("head"))
+    id = school.add_habit(school.ana_id, :serestar)
+    school.hear(id, "m m p")
+    head.send(Server.people.set_disabled(person_at("pablo@example.com").id, true))
+    for other in [school.marta, head] {
+      expect other.send(Server.marks.undo(id, 2)) fails e
+        and e.message == "Only Pablo can undo that mark."
+    }
+
+    expect scores_for(head) == ["Lobos 1", "Osos 0"]
+    expect school.marta.open_tab("/habits/{id}").is_visible("Heard by Marta and Pablo")
   })
 }

@@ -8,6 +8,7 @@ import ./lessons
 import ./main { play }
 import ./people
 import ./people_helpers { new_tutor }
+import ./readings { scores_on }
 import ./sample
 import ./teams { add_team }
 
@@ -53,6 +54,22 @@ test "the head tutor loads the sample, signs in as its people, and clears it" wi
     expect tab.is_visible("Load the sample school") and tab.count(css("tbody tr")) == 1
     expect marta.send(Server.board.standings()) fails e and e.kind is :signed_out
     _ = load_sample()
+  })
+}
+
+test "the first lesson goes as README.md says" with test_tabs {
+  play(() => {
+    tab = load_sample().open_tab("/")
+    tab.click("Sign out")
+    tab.type("Email", "pablo@sample.example")
+    tab.type("Password", "a-password")
+    for target in ["Sign in", "Lessons", "Amy Clarke"] { tab.click(target) }
+    expect tab.texts(css("#second-listener h3")) == ["Amy Clarke: Ser or estar"]
+    tab.click("Start with 1 learner")
+    expect scores_on(tab).has("Los Linces 6")
+    tab.click("Clean: Ser or estar, Amy Clarke")
+    expect scores_on(tab).has("Los Linces 7")
+    expect tab.is_visible("Amy Clarke's Serestar has retired. That's a point for the team!")
   })
 }
 

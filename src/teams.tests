@@ -41,6 +41,16 @@ test "two teams can't have the same name, however it's typed" with test_tabs {
   })
 }
 
+test "a space inside a team's name makes it another name" {
+  play(() => {
+    _ = add_team("Los Lobos")
+    expect add_team("los lobos") fails e and e.message == "Another team has that name."
+    _ = add_team("LosLobos")
+    expect signed_in("head").send(Server.teams.list()).map(team => team.details.name)
+      == ["Los Lobos", "LosLobos"]
+  })
+}
+
 test "neither a tutor nor a learner can change the teams" {
   play(() => {
     team = Team { id: add_team("Lobos"), details: Details { name: "Lobos", color: :sea } }

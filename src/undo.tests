@@ -1,9 +1,10 @@
-// Which mark a lesson's Undo takes back.
+// Which mark each Undo takes back.
 import test_server { NetworkMode, every_time }
 import test_tabs { BrowserTab, css }
 import server/scenarios { becomes_true, wait }
 import ../share/creatures { Creature }
 import ./learners
+import ./lessons
 import ./main { play }
 import ./marks
 import ./readings { Heard, clean, marks_by_lesson, scores_on, slip, undone_clean, undone_slip }
@@ -252,5 +253,44 @@ test "after a lesson, a mark is undone only by confirming a question that names 
       wait(1s)
       expect ids.map(id => marks_by_lesson(school.marta, id).flatten()) == made
     }
+  })
+}
+
+// ## Outside the lesson's screen
+
+test "a history's Undo takes back the mark beside it, even if the tutor has tapped since" {
+  play(() => {
+    school = open_school()
+    (id, lesson) = (school.add_habit(school.ana_id, :serestar), school.start_lesson())
+    for kind in [MarkKind.slip, :clean] {
+      _ = school.marta.send(Server.marks.add(id, lesson, kind))
+    }
+
+    tab = school.marta.open_tab("/habits/{id}")
+    tab.click(css(".entry:first-of-type button"))
+    expect tab.texts(css("dialog h2")) == ["Undo this mark?"]
+    expect marks_by_lesson(school.marta, id) == [[slip, clean]]
+    tab.click("Undo it")
+    expect tab.texts(css(".entry > span"))
+      == ["Marta heard a slip (undone)", "Marta heard it clean"]
+    expect tab.is_visible("1 of 3 clean lessons")
+  })
+}
+
+test "undoing a mark from an earlier lesson takes its habit out of an open lesson's fold" {
+  play(() => {
+    school = open_school()
+    id = school.add_habit(school.ana_id, :serestar)
+    school.hear(id, "m m p")
+    tab = school.marta.open_tab(
+      "/lessons/{school.marta.send(Server.lessons.start([school.ana_id]))}"
+    )
+    expect tab.texts(css("summary")) == ["1 retired"] and tab.count(css(".tap.clean")) == 0
+
+    _ = school.pablo.send(Server.marks.undo(id, 2))
+    expect becomes_true(3s, () => tab.is_visible("Clean: Ser or estar, Ana"))
+    expect tab.count(css("summary")) == 0 and scores_on(tab) == ["Lobos 0", "Osos 0"]
+    expect tab.attribute(css(".pip-groups"), "aria-label")
+      == "2 of 3 clean lessons. Heard by Marta."
   })
 }
