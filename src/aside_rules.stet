@@ -2,6 +2,26 @@
 // call these, since they look inside every learner's habits.
 part of state
 
+fn keep_aside_rules(before: State, after: State, edit tx: Tx) {
+  kept_aside_unmarked = tx.keeps_rule(
+    "a habit that's set aside gains no clean mark",
+    adds_no_clean_mark_aside(before, after),
+  )
+  proved require kept_aside_unmarked
+  kept_moves = tx.keeps_rule(
+    "a habit's history has who set it aside or brought it back, and when",
+    records_moves(before, after, tx.user_id, tx.now),
+  )
+  proved require kept_moves
+  kept_marks_in_moves = tx.keeps_rule(
+    "setting a habit aside or bringing it back changes no mark",
+    moves_without_marking(before, after),
+  )
+  proved require kept_marks_in_moves
+}
+
+// ## The checks behind them
+
 // A start has no earlier rows, so there this tests every habit.
 fn retires_none_aside(before: State, after: State) -> Bool {
   after.habits.all_changes(before.habits, (_, old_row, new_row) => {

@@ -2,6 +2,34 @@
 // they look inside every learner's habits.
 part of state
 
+fn keep_creatures_and_titles(before: State, after: State, edit tx: Tx) {
+  kept_creatures = tx.keeps_rule("a habit keeps its creature", keeps_creatures(before, after))
+  proved require kept_creatures
+  kept_titles = tx.keeps_rule(
+    "a habit keeps its title while any of its marks stands",
+    keeps_marked_titles(before, after),
+  )
+  proved require kept_titles
+}
+
+// This isn't an invariant, since older data may have two titles that now count as the same.
+fn guard_against_twins(before: State, after: State, edit tx: Tx) -> Bool {
+  holds = adds_no_pair(before, after, are_twins)
+  tx.guard_rule("a learner never has a habit twice", holds)
+  holds
+}
+
+fn guard_places(before: State, after: State, edit tx: Tx) -> Bool {
+  holds = fills_places_within_limit(before, after)
+  tx.guard_rule(
+    "a habit that's added at large or brought back leaves its learner with only a few at large",
+    holds,
+  )
+  holds
+}
+
+// ## The checks behind them
+
 fn keeps_creatures(before: State, after: State) -> Bool {
   after.habits.all_changes(before.habits, (_, old_row, new_row) => {
     (some(was), some(now)) = (old_row, new_row) else return true

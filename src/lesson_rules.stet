@@ -2,6 +2,28 @@
 // make that the order in which a learner had them.
 part of state
 
+fn keep_past_lessons(before: State, after: State, edit tx: Tx) {
+  kept_closed =
+    tx.keeps_rule("a lesson is never reopened or removed", reopens_no_lesson(before, after))
+  proved require kept_closed
+}
+
+fn keep_discarding_rule(before: State, after: State, edit tx: Tx) {
+  kept_discards = tx.keeps_rule(
+    "only the tutor who started a lesson discards it, while it's under way and for good",
+    discards_only_own_lessons(before, after, tx.user_id, tx.now),
+  )
+  proved require kept_discards
+}
+
+fn guard_lesson_order(before: State, after: State, edit tx: Tx) -> Bool {
+  holds = adds_learners_in_order(before, after, tx.now)
+  tx.guard_rule("a learner is in one lesson at a time, and in order", holds)
+  holds
+}
+
+// ## The checks behind them
+
 fn reopens_no_lesson(before: State, after: State) -> Bool {
   after.lessons.all_changes(before.lessons, (_, old_row, new_row) => {
     was = old_row else return true

@@ -2,6 +2,29 @@
 // inside every learner's habits.
 part of state
 
+fn keep_past_marks(before: State, after: State, edit tx: Tx) {
+  kept_history = tx.keeps_rule("a habit's history is never rewritten", keeps_history(before, after))
+  proved require kept_history
+}
+
+fn keep_marking_rules(before: State, after: State, edit tx: Tx) {
+  kept_own_marks = tx.keeps_rule(
+    "a tutor makes and undoes only their own marks",
+    changes_only_own_marks(before, after, tx.user_id),
+  )
+  proved require kept_own_marks
+  kept_in_lessons = tx.keeps_rule(
+    "a mark is made during the learner's lesson",
+    adds_marks_in_lessons(before, after, tx.now),
+  )
+  proved require kept_in_lessons
+  kept_times =
+    tx.keeps_rule("a mark has the time of its tap", dates_new_marks(before, after, tx.now))
+  proved require kept_times
+}
+
+// ## The checks behind them
+
 fn keeps_history(before: State, after: State) -> Bool {
   after.habits.all_changes(before.habits, (_, old_row, new_row) => keeps_marks(old_row, new_row))
 }

@@ -1,6 +1,43 @@
-// The tests behind the rules about people and teams. Each compares the State before a change with
-// the State after it.
+// What any change may do to people and teams. Each rule compares the State before a change with the
+// State after it.
 part of state
+
+fn keep_permissions(before: State, after: State, edit tx: Tx) {
+  (is_tutor, is_head) = (tx.role >= Role.tutor.rank(), tx.role >= Role.head.rank())
+  kept_names = tx.keeps_rule(
+    "only the head tutor sets someone else's name",
+    is_head or sets_only_own_name(before, after, tx.user_id),
+  )
+  proved require kept_names
+  kept_teams =
+    tx.keeps_rule("only the head tutor changes the teams", is_head or has_same_teams(before, after))
+  proved require kept_teams
+  kept_wall = tx.keeps_rule(
+    "only the head tutor changes the wall link",
+    is_head or after.wall_code == before.wall_code,
+  )
+  proved require kept_wall
+  kept_habits = tx.keeps_rule(
+    "a learner never changes a habit or a lesson",
+    is_tutor or has_same_habits_and_lessons(before, after),
+  )
+  proved require kept_habits
+}
+
+const never_mixes: Literal = "the sample school never mixes with a real one"
+
+fn guard_accounts(before: State, after: State, edit tx: Tx) {
+  tx.guard_rule("a tutor never becomes a learner", enrolls_no_tutor(before, after, tx))
+  tx.guard_rule("a learner never becomes a tutor", promotes_no_learner(after, tx))
+  tx.guard_rule(never_mixes, keeps_real_learners_out_of_sample(before, after))
+  tx.guard_rule("a sample account never outranks a tutor", keeps_sample_accounts_low(after, tx))
+}
+
+fn guard_sample_list(before: State, after: State, edit tx: Tx) {
+  tx.guard_rule(never_mixes, after.sample_accounts == before.sample_accounts)
+}
+
+// ## The checks behind them
 
 fn sets_only_own_name(before: State, after: State, user_id: Str) -> Bool {
   after.names.all_changes(before.names, (id, _, _) => id == user_id)

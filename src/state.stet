@@ -110,7 +110,9 @@ pub State is saved_state.Stored {
   staff_role = Role.tutor.rank()  // The lowest rank for an export that takes `Staff`.
 
   // This runs after every change, whichever mutation or job made it. If a rule is broken, nothing
-  // is saved. Each `proved require` has `stet prove` show that no mutation can break that rule.
+  // is saved. Each group is at the top of a file that ends in _rules. A `keep_` group has a
+  // `proved require` after each rule, so `stet prove` shows that no mutation can break it. A
+  // `guard_` group is only checked as the change is saved.
   fn rules(before: State, after: State, edit tx: Tx) {
     // A new table won't compile until it's listed here, as a reminder to give it a rule.
     State {
@@ -123,113 +125,41 @@ pub State is saved_state.Stored {
       wall_code: _,
     } = after
 
-    (is_tutor, is_head) = (tx.role >= Role.tutor.rank(), tx.role >= Role.head.rank())
-    kept_names = tx.keeps_rule(
-      "only the head tutor sets someone else's name",
-      is_head or sets_only_own_name(before, after, tx.user_id),
-    )
-    proved require kept_names
-    kept_teams = tx.keeps_rule(
-      "only the head tutor changes the teams",
-      is_head or has_same_teams(before, after),
-    )
-    proved require kept_teams
-    kept_wall = tx.keeps_rule(
-      "only the head tutor changes the wall link",
-      is_head or after.wall_code == before.wall_code,
-    )
-    proved require kept_wall
-    kept_habits = tx.keeps_rule(
-      "a learner never changes a habit or a lesson",
-      is_tutor or has_same_habits_and_lessons(before, after),
-    )
-    proved require kept_habits
-    tx.guard_rule("a tutor never becomes a learner", enrolls_no_tutor(before, after, tx))
-    tx.guard_rule("a learner never becomes a tutor", promotes_no_learner(after, tx))
+    // Every change is held to these.
+    keep_permissions(before, after, edit tx)
+    keep_creatures_and_titles(before, after, edit tx)
+    keep_aside_rules(before, after, edit tx)
+    guard_accounts(before, after, edit tx)
 
-    // The sample school arrives with a made-up history, and takes it away again when it goes.
-    loads_sample = is_head and before.is_empty() and after.is_sample()
-    clears_sample = is_head and before.is_sample() and after.is_empty()
-    tx.guard_rule(
-      "the sample school never mixes with a real one",
-      (loads_sample or clears_sample or after.sample_accounts == before.sample_accounts)
-        and keeps_real_learners_out_of_sample(before, after),
-    )
-    tx.guard_rule("a sample account never outranks a tutor", keeps_sample_accounts_low(after, tx))
+    // These are the sample school's only exemptions. It arrives with a made-up history, in place of
+    // any lessons that were left over, and takes that history away again when it goes.
+    is_head = tx.role >= Role.head.rank()
+    loads_sample = is_head and sample_arrives(before, after)
+    clears_sample = is_head and sample_goes(before, after)
+    if not clears_sample { keep_past_marks(before, after, edit tx) }
+    if not (loads_sample or clears_sample) {
+      guard_sample_list(before, after, edit tx)
+      keep_past_lessons(before, after, edit tx)
+    }
 
-    kept_closed = tx.keeps_rule(
-      "a lesson is never reopened or removed",
-      loads_sample or clears_sample or reopens_no_lesson(before, after),
-    )
-    proved require kept_closed
-    kept_discards = tx.keeps_rule(
-      "only the tutor who started a lesson discards it, while it's under way and for good",
-      loads_sample or discards_only_own_lessons(before, after, tx.user_id, tx.now),
-    )
-    proved require kept_discards
-    keep_rule(
-      edit tx,
-      "a learner is in one lesson at a time, and in order",
-      adds_learners_in_order(before, after, tx.now),
-      only_guard: loads_sample,
-    )
+    if not loads_sample {
+      keep_discarding_rule(before, after, edit tx)
+      keep_marking_rules(before, after, edit tx)
+    }
 
-    kept_history = tx.keeps_rule(
-      "a habit's history is never rewritten",
-      clears_sample or keeps_history(before, after),
-    )
-    proved require kept_history
-    kept_own_marks = tx.keeps_rule(
-      "a tutor makes and undoes only their own marks",
-      loads_sample or changes_only_own_marks(before, after, tx.user_id),
-    )
-    proved require kept_own_marks
-    kept_in_lessons = tx.keeps_rule(
-      "a mark is made during the learner's lesson",
-      loads_sample or adds_marks_in_lessons(before, after, tx.now),
-    )
-    proved require kept_in_lessons
-    kept_times = tx.keeps_rule(
-      "a mark has the time of its tap",
-      loads_sample or dates_new_marks(before, after, tx.now),
-    )
-    proved require kept_times
-    kept_creatures = tx.keeps_rule("a habit keeps its creature", keeps_creatures(before, after))
-    proved require kept_creatures
-    kept_titles = tx.keeps_rule(
-      "a habit keeps its title while any of its marks stands",
-      keeps_marked_titles(before, after),
-    )
-    proved require kept_titles
-    kept_aside_unmarked = tx.keeps_rule(
-      "a habit that's set aside gains no clean mark",
-      adds_no_clean_mark_aside(before, after),
-    )
-    proved require kept_aside_unmarked
-    kept_moves = tx.keeps_rule(
-      "a habit's history has who set it aside or brought it back, and when",
-      records_moves(before, after, tx.user_id, tx.now),
-    )
-    proved require kept_moves
-    kept_marks_in_moves = tx.keeps_rule(
-      "setting a habit aside or bringing it back changes no mark",
-      moves_without_marking(before, after),
-    )
-    proved require kept_marks_in_moves
+    // Every change is held to these too. They're proved of all but loading the sample, since they
+    // turn on the details of its data, which the prover doesn't follow.
+    is_in_order = guard_lesson_order(before, after, edit tx)
+    adds_no_twin = guard_against_twins(before, after, edit tx)
+    is_within_limit = guard_places(before, after, edit tx)
 
-    // This isn't an invariant, since older data may have two titles that now count as the same.
-    keep_rule(
-      edit tx,
-      "a learner never has a habit twice",
-      adds_no_pair(before, after, are_twins),
-      only_guard: loads_sample,
-    )
-    keep_rule(
-      edit tx,
-      "a habit that's added at large or brought back leaves its learner with only a few at large",
-      fills_places_within_limit(before, after),
-      only_guard: loads_sample,
-    )
+    // Without a `proved require` of its own, this couldn't pass the groups' on to each mutation.
+    // Only tests skip proofs, to break a rule on purpose.
+    if not (loads_sample or tx.skips_proof) {
+      proved require is_in_order
+      proved require adds_no_twin
+      proved require is_within_limit
+    }
   }
 
   // These have every habit score just once, and for a team that exists. A new release also tests
@@ -241,43 +171,43 @@ pub State is saved_state.Stored {
       checks.keeps_rule("a habit that's set aside isn't retired", retires_none_aside(before, after))
     proved require kept_aside_unretired
 
-    loads_sample = before.is_empty() and after.is_sample()
+    // The rest are checked for the sample too, and it's only let off their proofs. Unlike
+    // `loads_sample`, this can't ask for a head tutor: a start has no caller, and goes from an
+    // empty State to the saved one, which may be the sample.
+    is_new_sample = sample_arrives(before, after)
     keep_invariant(
       edit checks,
       "every habit belongs to a learner",
       habits_have_learners(before, after),
-      only_guard: loads_sample,
+      only_guard: is_new_sample,
     )
     keep_invariant(
       edit checks,
       "a learner never has a creature twice",
       adds_no_pair(before, after, are_one_creature),
-      only_guard: loads_sample,
+      only_guard: is_new_sample,
     )
     keep_invariant(
       edit checks,
       "a learner stays in a lesson that has their marks",
       keeps_learners_with_marks(before, after),
-      only_guard: loads_sample,
+      only_guard: is_new_sample,
     )
     has_every_lesson = before.habits.size() > 0 or finds_every_marks_lesson(after)
     checks.guard_rule("every mark that stands has its lesson", has_every_lesson)
 
     // `marks.add` and `agenda.within_reach` rest on this. For the sample it rests on that guard.
     proved require if before.has_lessons_for_marks() and checks.have_passed() {
-      after.has_lessons_for_marks() or (loads_sample and not has_every_lesson)
+      after.has_lessons_for_marks() or (is_new_sample and not has_every_lesson)
     }
   }
 }
 
-// These are for a rule that turns on the details of the sample's data, which the prover doesn't
-// follow. It's checked as the sample is saved, and proved of every other change.
-fn keep_rule(edit tx: Tx, name: Literal, holds: Bool, only_guard: Bool) {
-  if only_guard { return tx.guard_rule(name, holds) }
-  kept = tx.keeps_rule(name, holds)
-  proved require kept
-}
+fn sample_arrives(before: State, after: State) -> Bool { before.is_empty() and after.is_sample() }
 
+fn sample_goes(before: State, after: State) -> Bool { before.is_sample() and after.is_empty() }
+
+// The invariant is checked either way, and is also proved unless `only_guard` is true.
 fn keep_invariant(edit checks: saved_state.Checks, name: Literal, holds: Bool, only_guard: Bool) {
   if only_guard { return checks.guard_rule(name, holds) }
   kept = checks.keeps_rule(name, holds)
