@@ -38,6 +38,8 @@ pub fn Habit.is_at_large(self) -> Bool { not @is_aside() and not @is_retired() }
 
 pub fn Habit.has_standing_marks(self) -> Bool { @marks.any(mark => not mark.is_undone) }
 
+pub fn Habit.is_marked_in(self, lesson: Int) -> Bool { @marks.any(mark => mark.stands_in(lesson)) }
+
 // This follows an undo, since a habit that it retires is no longer set aside.
 pub fn Habit.leave_aside_if_retired(edit self, tutor_id: Str, now: Moment) {
   if @is_aside() and @is_retired() {

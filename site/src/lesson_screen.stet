@@ -5,6 +5,7 @@ import locale
 import text_search
 import widgets/combobox { Combobox }
 import widgets/dialog
+import ../../share/refusals
 import ../../src/agenda
 import ../../src/board
 import ../../src/lessons
@@ -111,7 +112,7 @@ view DiscardQuestion(lesson: LessonNumber, seats: [Seat], on.close) {
       <h2>"Discard this lesson?"</h2>
       <p role="status">
         if @colleague is some(name) {
-          "{name} has marks in this lesson. It can't be discarded until {name} undoes them."
+          {refusals.has_colleagues_marks(name)}
         } else {
           "{@count.with_noun("mark", "marks")} will be undone, for good."
         }
