@@ -33,7 +33,8 @@ pub fn Habit.is_retired(self) -> Bool { retirement.is_retired(@marks) }
 
 pub fn Habit.is_aside(self) -> Bool { @moves.last() is some(move) and move.kind is :set_aside }
 
-// Whether it holds one of its learner's few places.
+// Whether it holds one of its learner's few places. This isn't `Stage.at_large`: a habit that needs
+// a second listener holds one, and one that's set aside doesn't.
 pub fn Habit.is_at_large(self) -> Bool { not @is_aside() and not @is_retired() }
 
 pub fn Habit.has_standing_marks(self) -> Bool { @marks.any(mark => not mark.is_undone) }

@@ -37,7 +37,7 @@ fn discards_only_own_lessons(before: State, after: State, user_id: Str, now: Mom
     lesson = new_row else return true
     was = old_row else return not lesson.is_discarded
     lesson.is_discarded == was.is_discarded
-      or (was.tutor_id == user_id and is_open(before, number, now))
+      or (was.tutor_id == user_id and is_under_way_by_lookup(before, number, now))
   })
 }
 
@@ -67,24 +67,17 @@ fn fits_in(before: State, after: State, learner_id: Str, number: Int, now: Momen
   attended = after.lessons.all_with_key(it => it.learner, learner_id).to_list()
   attended.all(((other_number, other)) => {
     (other_number >= number
-        or not (other.has_time_left(now) and is_open(before, other_number, now)))
+        or not (other.has_time_left(now) and is_under_way_by_lookup(before, other_number, now)))
       and (other_number <= number or not has_time_left)
-  })
-}
-
-fn is_open(db: State, number: Int, now: Moment) -> Bool {
-  claim result == db.is_under_way(number, now)
-
-  lesson = db.lessons.get(number) else return false
-  lesson.has_time_left(now) and lesson.learner_ids.all(id => {
-    db.lessons.all_with_key(it => it.learner, id).keys().all(other => other <= number)
   })
 }
 
 fn keeps_learners_with_marks(before: State, after: State) -> Bool {
   after.lessons.all_changes(before.lessons, (number, old_row, _) => {
     was = old_row else return true
-    was.learner_ids.all(id => is_on_roll(after, id, number) or not was_heard(after, id, number))
+    was.learner_ids.all(
+      id => attends_by_lookup(after, id, number) or not was_heard(after, id, number)
+    )
   })
 }
 
@@ -93,14 +86,9 @@ fn finds_every_marks_lesson(db: State) -> Bool {
   claim if result { db.has_lessons_for_marks() }
 
   db.habits.all().to_list().all(((_, stored)) => {
-    inside(stored).marks.all(mark => mark.is_undone or is_on_roll(db, stored.owner, mark.lesson))
+    inside(stored).marks
+      .all(mark => mark.is_undone or attends_by_lookup(db, stored.owner, mark.lesson))
   })
-}
-
-fn is_on_roll(db: State, learner_id: Str, number: Int) -> Bool {
-  claim result == db.attends(learner_id, number)
-
-  db.lessons.get(number) is some(lesson) and lesson.learner_ids.has(learner_id)
 }
 
 fn was_heard(db: State, learner_id: Str, number: Int) -> Bool {
@@ -115,8 +103,33 @@ fn was_heard(db: State, learner_id: Str, number: Int) -> Bool {
   })
 }
 
-// ## What those keep true
+// ## Looking up a lesson
+// Code can't call a spec function. So each name that ends in `_by_lookup` is the code for the spec
+// function below that has the rest of its name, and is proved to agree with it.
 
+fn attends_by_lookup(db: State, learner_id: Str, number: Int) -> Bool {
+  claim result == db.attends(learner_id, number)
+
+  db.lessons.get(number) is some(lesson) and lesson.learner_ids.has(learner_id)
+}
+
+fn is_under_way_by_lookup(db: State, number: Int, now: Moment) -> Bool {
+  claim result == db.is_under_way(number, now)
+
+  lesson = db.lessons.get(number) else return false
+  lesson.has_time_left(now) and lesson.learner_ids.all(id => {
+    db.lessons.all_with_key(it => it.learner, id).keys().all(other => other <= number)
+  })
+}
+
+// A learner still attends a lesson once it's over, so a new mark needs both.
+fn attends_while_under_way(db: State, learner_id: Str, number: Int, now: Moment) -> Bool {
+  is_under_way_by_lookup(db, number, now) and attends_by_lookup(db, learner_id, number)
+}
+
+// ## What the rules keep true
+
+// Whether they're on the lesson's list, even if it's over.
 pub spec fn State.attends(self, learner_id: Text, number: Int) -> Bool {
   @lessons.row(number) is some(lesson) and lesson.learner_ids.has(learner_id)
 }

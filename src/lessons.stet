@@ -50,7 +50,7 @@ export mutation add_learner(
   learner_id: Text,
 ) {
   tutor = Tutor.of_staff(staff)
-  var lesson = under_way(db, tutor, number, tx.now)
+  var lesson = find_under_way(db, tutor, number, tx.now)
   if lesson.learner_ids.has(learner_id) { return }
   check_can_attend(db, tutor, learner_id, number, tx.now)
   lesson.learner_ids.push(learner_id)
@@ -66,7 +66,7 @@ export mutation take_out(
   learner_id: Text,
 ) {
   tutor = Tutor.of_staff(staff)
-  var lesson = under_way(db, tutor, number, tx.now)
+  var lesson = find_under_way(db, tutor, number, tx.now)
   was_heard =
     access.habits_of(db, tutor.user, learner_id).any(found => found.habit.is_marked_in(number))
 
@@ -104,7 +104,7 @@ pub fn find(db: State, tutor: Tutor, number: Int) -> Lesson {
   db.lessons_for(tutor).get(number) else fail calls.not_found("There's no such lesson.")
 }
 
-pub fn under_way(db: State, tutor: Tutor, number: Int, now: Moment) -> Lesson {
+pub fn find_under_way(db: State, tutor: Tutor, number: Int, now: Moment) -> Lesson {
   lesson = find(db, tutor, number)
   if not db.is_under_way_for(tutor, number, now) {
     what_happened = if lesson.is_discarded { "was discarded" } else { "has ended" }

@@ -39,7 +39,7 @@ fn adds_marks_in_lessons(before: State, after: State, now: Moment) -> Bool {
   after.habits.all_changes(before.habits, (_, old_row, new_row) => {
     stored = new_row else return true
     new_marks = added(marks_of(old_row), marks_of(new_row))
-    new_marks.all(mark => is_attending(after, stored.owner, mark.lesson, now))
+    new_marks.all(mark => attends_while_under_way(after, stored.owner, mark.lesson, now))
   })
 }
 
@@ -86,10 +86,6 @@ fn differs_only_in_own(old_marks: [Mark], new_marks: [Mark], user_id: Str) -> Bo
 
 fn added(old_marks: [Mark], new_marks: [Mark]) -> List<Mark> {
   new_marks[min(old_marks.size, new_marks.size)..]
-}
-
-fn is_attending(db: State, learner_id: Str, number: Int, now: Moment) -> Bool {
-  is_open(db, number, now) and is_on_roll(db, learner_id, number)
 }
 
 fn marks_of(row: Private<Habit>?) -> List<Mark> {

@@ -61,7 +61,7 @@ export mutation add(
 
   tutor = Tutor.of_staff(staff)
   Found { learner_id, habit: saved, .. } = access.habit(db, tutor.user, habit_id)
-  if not lessons.under_way(db, tutor, lesson, tx.now).learner_ids.has(learner_id) {
+  if not lessons.find_under_way(db, tutor, lesson, tx.now).learner_ids.has(learner_id) {
     fail calls.invalid("{account.name_of(db, tutor.user, learner_id)} isn't in this lesson.")
   }
 

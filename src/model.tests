@@ -70,7 +70,7 @@ fn Model.move(edit self, who: Learner, tutor: Tutor, is_aside: Bool) {
 
 fn Model.number(self, which: Which) -> Int { @classes.size - Int(which) }
 
-fn Model.is_open(self, number: Int) -> Bool {
+fn Model.is_under_way(self, number: Int) -> Bool {
   class = @classes[number - 1]
   has_moved_on = @classes[number..].any(later => later.learners.any(who => class.learners.has(who)))
   @hour < class.ends_at and not class.is_ended and not class.is_discarded and not has_moved_on
@@ -80,7 +80,7 @@ fn Model.has(self, number: Int, who: Learner) -> Bool { @classes[number - 1].lea
 
 fn Model.is_free_for(self, number: Int, who: Learner) -> Bool {
   every other in 1..@classes.size + 1 {
-    not @has(other, who) or (other < number and not @is_open(other))
+    not @has(other, who) or (other < number and not @is_under_way(other))
   }
 }
 
@@ -116,14 +116,14 @@ fn Model.apply(edit self, action: Action) -> Bool {
     }
     :join(which, who) => {
       number = @number(which)
-      if not @is_open(number) { return false }
+      if not @is_under_way(number) { return false }
       if @has(number, who) { return true }
       if not @is_free_for(number, who) { return false }
       @classes[number - 1].learners.push(who)
     }
     :take_out(which, who) => {
       number = @number(which)
-      if not (@is_open(number) and @standing(who, number).is_empty()) { return false }
+      if not (@is_under_way(number) and @standing(who, number).is_empty()) { return false }
       @classes[number - 1].learners.retain(other => other != who)
     }
     :end(which) => {
@@ -135,7 +135,7 @@ fn Model.apply(edit self, action: Action) -> Bool {
       if tutor is not :marta { return false }
       if @classes[number - 1].is_discarded { return true }
       has_pablos = Learner.all.any(who => @standing(who, number).any(tap => tap.tutor is :pablo))
-      if has_pablos or not @is_open(number) { return false }
+      if has_pablos or not @is_under_way(number) { return false }
       for who in Learner.all {
         for edit tap in @taps[Int(who)] {
           if tap.lesson == number { tap.stands = false }
@@ -149,7 +149,7 @@ fn Model.apply(edit self, action: Action) -> Bool {
     }
     :clean(which, who, tutor) | :slip(which, who, tutor) => {
       lesson = @number(which)
-      if not (@is_open(lesson) and @has(lesson, who)) { return false }
+      if not (@is_under_way(lesson) and @has(lesson, who)) { return false }
       if action is :clean(..) and @is_aside[Int(who)] { return false }
       @taps[Int(who)].push(Tap { tutor, lesson, is_clean: action is :clean(..), hour: @hour })
     }
@@ -255,13 +255,15 @@ fn Run.compare(self, tutor: Tutor) {
   candidates = client.send(Server.agenda.candidates())
   room.Room { seats, is_discarded, offers_discard, .. } = client.send(Server.room.open(next - 1))
   expect is_discarded == @model.classes[next - 2].is_discarded
-  expect offers_discard == (tutor is :marta and @model.is_open(next - 1))
+  expect offers_discard == (tutor is :marta and @model.is_under_way(next - 1))
 
   listed = client.send(Server.agenda.recent_lessons())
   var past = List<Int>()
   for number in reverse 1..next {
-    expect listed.any(it => it.number == number and it.is_under_way) == @model.is_open(number)
-    if not (@model.is_open(number) or @model.classes[number - 1].is_discarded) { past.push(number) }
+    expect listed.any(it => it.number == number and it.is_under_way) == @model.is_under_way(number)
+    if not (@model.is_under_way(number) or @model.classes[number - 1].is_discarded) {
+      past.push(number)
+    }
   }
 
   past.truncate(6)

@@ -15,6 +15,9 @@ pub data Mark {
   is_undone: Bool = false,
 }
 
+// How far a habit has come, by its marks alone. So `:at_large` only means that it lacks clean
+// lessons, and it may be set aside. Everywhere else, "at large" means `Habit.is_at_large`. The case
+// keeps its name because replies have it.
 pub type Stage = at_large | needs_second_listener | retired
 
 // The lessons in which a habit has been heard clean since it last slipped, and the ids of the

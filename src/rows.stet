@@ -37,7 +37,7 @@ pub fn State.lessons_for(
 pub fn State.is_under_way_for(self, _tutor: Tutor, number: Int, now: Moment) -> Bool {
   claim result == @is_under_way(number, now)
 
-  is_open(self, number, now)
+  is_under_way_by_lookup(self, number, now)
 }
 
 // ## For anyone

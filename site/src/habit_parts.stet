@@ -7,8 +7,9 @@ import ../../src/habit { Wording }
 import ../../src/habits
 import ./creature_art { CreatureArt }
 
+// A habit's badge. The first three are all at large, though only the first is labeled that way.
 pub table Status        | label: Str {
-  at_large              | "At large"
+  needs_lessons         | "At large"
   came_back             | "Came back"
   needs_second_listener | "Needs a second listener"
   set_aside             | "Set aside"
@@ -19,13 +20,13 @@ pub fn status(card: Card) -> Status {
   if card.is_aside { return :set_aside }
   match card.stage {
     :at_large if card.has_relapsed => :came_back
-    :at_large => :at_large
+    :at_large => :needs_lessons
     :needs_second_listener => :needs_second_listener
     :retired => :retired
   }
 }
 
-// Whether it holds one of its learner's few places.
+// Whether it holds one of its learner's few places, as the server's `Habit.is_at_large` says.
 pub fn is_at_large(card: Card) -> Bool { not card.is_aside and card.stage is not :retired }
 
 pub view StageBadge(card: Card) {
