@@ -8,12 +8,11 @@ import ../../src/account
 import ../../src/cards { Card }
 import ../../src/habits
 import ../../src/history { Chapter, Entry, History, MoveEntry }
-import ../../src/marks
 import ./creature_art { CreatureArt }
 import ./habit_forms { HabitEditor }
 import ./habit_parts { Example, MoveButton, Progress, StageBadge }
 import ./layout { Shell }
-import ./tally_rows { announce }
+import ./marking
 
 view HabitScreen(id: Text) at "/habits/{id}" in Shell {
   live me = await Server.account.me()
@@ -158,18 +157,7 @@ view EntryLine(card: Card, entry: Entry) {
       <span>"{entry.tutor_name} {@heard}"</span>
     }
     if entry.may_undo {
-      <button
-        class="ghost small"
-        on.click={
-          if await dialog.confirm(
-            "Undo this mark?",
-            detail: "It will stop counting, for good.",
-            accept: "Undo it",
-          ) {
-            announce(card, await Server.marks.undo(card.id, entry.position))
-          }
-        }
-      >
+      <button class="ghost small" on.click={await marking.undo_chosen_mark(card, entry.position)}>
         "Undo"
       </button>
     }

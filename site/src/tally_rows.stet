@@ -1,13 +1,11 @@
 // A habit in a lesson, with the buttons that mark it.
 import icons { Icon }
-import widgets/dialog
-import widgets/toasts
-import ../../src/cards { Card }
-import ../../src/marks { Effect }
+import ../../src/marks
 import ../../src/retirement { LessonNumber, MarkKind }
-import ../../src/room { OwnMark, Tally }
+import ../../src/room { Tally }
 import ./creature_art { CreatureArt }
 import ./habit_parts { Example, MoveButton, Pips, describe }
+import ./marking
 
 pub view TallyRow(tally: Tally, lesson: LessonNumber, is_under_way: Bool) {
   live card = tally.card
@@ -25,20 +23,21 @@ pub view TallyRow(tally: Tally, lesson: LessonNumber, is_under_way: Bool) {
     <div class="outlook">
       <Pips card={@card}/>
       if is_under_way {
-        <small data-longest={longest_outlook}><span>{outlook(tally)}</span></small>
+        <small data-longest={longest_hint}><span>{hint(tally)}</span></small>
       }
       if @card.is_aside { <span class="badge">"Set aside"</span> }
     </div>
     <div class="taps">
-      <TapButton tally={tally} lesson={lesson} kind={:clean} is_disabled={not is_under_way}/>
-      <TapButton tally={tally} lesson={lesson} kind={:slip} is_disabled={not is_under_way}/>
-      <UndoButton tally={tally} asks_first={not is_under_way}/>
+      <TapButton tally={tally} lesson={lesson} kind={:clean} is_under_way={is_under_way}/>
+      <TapButton tally={tally} lesson={lesson} kind={:slip} is_under_way={is_under_way}/>
+      <UndoButton tally={tally} is_under_way={is_under_way}/>
     </div>
     if is_under_way { <div class="move"><MoveButton card={@card}/></div> }
   </div>
 }
 
-// A habit that's set aside, or was retired before the lesson, only needs a tap if it slips.
+// A habit that's set aside, or was retired before the lesson, only needs a tap if it slips. This
+// row is drawn only while the lesson is under way.
 pub view SlipRow(tally: Tally, lesson: LessonNumber) {
   <div class="slip-row">
     <CreatureArt creature={tally.card.creature} stage={tally.card.stage}/>
@@ -51,19 +50,22 @@ pub view SlipRow(tally: Tally, lesson: LessonNumber) {
       }
     </div>
     <div class="taps">
-      <TapButton tally={tally} lesson={lesson} kind={:slip} is_disabled={false}/>
-      <UndoButton tally={tally} asks_first={false}/>
+      <TapButton tally={tally} lesson={lesson} kind={:slip} is_under_way={true}/>
+      <UndoButton tally={tally} is_under_way={true}/>
     </div>
     <div class="move"><MoveButton card={tally.card}/></div>
   </div>
 }
 
-const longest_outlook = "Needs you as a second listener"
+const needs_you = "Needs you as a second listener"
 
-fn outlook(tally: Tally) -> Str {
+// Every row keeps room for this, so that a change of hint moves no button.
+const longest_hint = needs_you
+
+fn hint(tally: Tally) -> Str {
   match tally.card.stage {
     :retired => "Retired!"
-    :needs_second_listener if tally.would_retire => longest_outlook
+    :needs_second_listener if tally.would_retire => needs_you
     :needs_second_listener => "Waiting for another tutor"
     :at_large if tally.would_retire => "One clean use retires it"
     :at_large if tally.slips > 0 => "Slipped, so the count restarts"
@@ -72,18 +74,15 @@ fn outlook(tally: Tally) -> Str {
   }
 }
 
-view TapButton(tally: Tally, lesson: LessonNumber, kind: MarkKind, is_disabled: Bool) {
+view TapButton(tally: Tally, lesson: LessonNumber, kind: MarkKind, is_under_way: Bool) {
   live label = if kind is :clean { "Clean" } else { "Slip" }
   live count = if kind is :clean { tally.cleans } else { tally.slips }
 
   <button
     class="tap {kind.name}"
     aria-label="{@label}: {describe(tally.card)}"
-    disabled={is_disabled}
-    on.click={
-      receipt = await Server.marks.add(tally.card.id, lesson, kind)
-      announce(tally.card, receipt.effect)
-    }
+    disabled={not is_under_way}
+    on.click={await marking.tap(tally.card, lesson, kind)}
   >
     <Icon name={if kind is :clean { icons.check } else { icons.x }}/>
     {@label}
@@ -91,7 +90,7 @@ view TapButton(tally: Tally, lesson: LessonNumber, kind: MarkKind, is_disabled: 
   </button>
 }
 
-view UndoButton(tally: Tally, asks_first: Bool) {
+view UndoButton(tally: Tally, is_under_way: Bool) {
   // Until the screen shows a tap, `undoable` is the mark before it.
   live is_behind = Server.marks.add.pending_for(tally.card.id) is not none
 
@@ -102,35 +101,10 @@ view UndoButton(tally: Tally, asks_first: Bool) {
         aria-label="Undo {mark.kind.name}: {describe(tally.card)}"
         title="Undo your last tap"
         disabled={@is_behind}
-        on.click={await undo(tally.card, mark, asks_first)}
+        on.click={await marking.undo_last_tap(tally.card, mark, is_under_way)}
       >
         <Icon name={icons.undo_2}/>
       </button>
     }
   </span>
-}
-
-// The row may show another mark by the time that the question is answered, so this keeps its own.
-fn undo(take card: Card, mark: OwnMark, asks_first: Bool) {
-  what = if mark.kind is :clean { "clean mark" } else { "slip" }
-  is_wanted = not asks_first
-    or await dialog.confirm(
-      "Undo your {what} on “{card.wording.title}” for {card.learner_name}?",
-      detail: "It will stop counting, for good.",
-      accept: "Undo it",
-    )
-
-  if is_wanted {
-    announce(card, await Server.marks.undo(card.id, mark.position, only_if_latest: true))
-  }
-}
-
-pub fn announce(card: Card, effect: Effect) {
-  creature = "{card.learner_name}'s {card.creature.label}"
-  match effect {
-    :noted => {}
-    :retired => toasts.show("{creature} has retired. That's a point for the team!", kind: :success)
-    :revived =>
-      toasts.show("{creature} is awake again, and the team's point is gone.", kind: :warning)
-  }
 }
