@@ -3,6 +3,7 @@ import server/access_test { Customer }
 import server/request_search
 import server/scenarios { anonymous }
 import server/two_worlds
+import ../share/wording { usual_wording }
 import ./account { signed_in }
 import ./habit { titled }
 import ./habits
@@ -12,7 +13,7 @@ import ./main { play }
 import ./marks
 import ./people
 import ./people_helpers { new_learner, new_tutor, person_at }
-import ./school { open_school, usual_wording }
+import ./school { open_school }
 import ./teams { add_team }
 import ./wall { new_wall_code }
 

@@ -4,15 +4,15 @@ import tasks
 import test_tabs { css }
 import server/scenarios { becomes_true, kill, start }
 import ../share/creatures { Creature }
+import ../share/wording { Wording, usual_wording }
 import ./agenda
-import ./habit { Wording }
 import ./habits
 import ./history
 import ./main { play }
 import ./marks
 import ./readings { scores_for }
 import ./room
-import ./school { School, open_school, usual_wording }
+import ./school { School, open_school }
 
 with scenarios
 

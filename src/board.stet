@@ -1,9 +1,7 @@
 // The team board, which everyone in the school can see. It has only totals, so it can go on a wall.
 import server/backend { Now, User }
-import ./state { State, TeamColor }
-
-// `recent` is how many of the points in `score` were won in the last seven days.
-pub data Standing { key team_id: Text, name: Text, color: TeamColor, score: Int, recent: Int }
+import ../share/standing { Standing }
+import ./state { State }
 
 const one_week = 168h
 

@@ -1,9 +1,9 @@
 // A habit as the screens show it.
 import server/backend { User }
 import ../share/creatures { Creature }
+import ../share/wording { Wording }
 import ./access { Found }
 import ./account
-import ./habit { Wording }
 import ./retirement { Stage }
 import ./state { State }
 

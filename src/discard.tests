@@ -3,9 +3,9 @@ import calls { Edit }
 import tasks
 import test_tabs { css, open_tab }
 import server/scenarios { becomes_true, kill, start, wait }
+import ../share/wording { Wording, usual_wording }
 import ./account { signed_in }
 import ./agenda
-import ./habit { Wording }
 import ./habits
 import ./history
 import ./lessons
@@ -13,7 +13,7 @@ import ./main { play }
 import ./marks
 import ./people
 import ./readings { clean, marks_by_lesson, scores_for, scores_on, slip, undone_clean, undone_slip }
-import ./school { School, open_school, usual_wording }
+import ./school { School, open_school }
 import ./wall { new_wall_code }
 
 with scenarios

@@ -1,20 +1,14 @@
 // A learner's habit, as it's saved.
 import unicode
 import ../share/creatures { Creature }
+import ../share/wording { Wording }
 import ./retirement { LessonNumber, Mark }
 import ./visible
-
-pub type Title = Text
-  where not it.is_blank() and it.char_count() <= 60, "Name the mistake, in up to 60 characters."
 
 // Titles that differ only in capitals, white space or invisible characters have the same key.
 pub fn title_key(title: Str) -> Text {
   unicode.name_key(unicode.words(visible.part_of(title)).join(""))
 }
-
-pub type Example = Text where it.char_count() <= 120, "Keep the example to 120 characters."
-
-pub data Wording { title: Title, wrong: Example, right: Example }
 
 // A habit stops being set aside when a tutor brings it back, or when their undo retires it.
 pub type MoveKind = set_aside | brought_back | retired_by_undo

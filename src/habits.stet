@@ -3,9 +3,10 @@ import calls { Edit }
 import server/backend { Staff, Tx }
 import ../share/creatures { Creature }
 import ../share/goal { max_at_large }
+import ../share/wording { Wording }
 import ./access { Found, Tutor }
 import ./account
-import ./habit { Habit, Move, Wording, title_key }
+import ./habit { Habit, Move, title_key }
 import ./retirement
 import ./roles { Role }
 import ./state { State }

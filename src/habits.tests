@@ -1,6 +1,7 @@
 import tasks
 import test_tabs { css }
 import server/scenarios { becomes_true }
+import ../share/wording { usual_wording }
 import ./account { signed_in }
 import ./board
 import ./habit { titled }
@@ -8,7 +9,7 @@ import ./learners
 import ./main { play }
 import ./marks
 import ./people
-import ./school { open_school, usual_wording }
+import ./school { open_school }
 
 with scenarios
 

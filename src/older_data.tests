@@ -8,10 +8,11 @@ import server/saved_state
 import server/scenarios
 import server/store
 import ../share/creatures { Creature }
+import ../share/wording { Wording }
 import ./account { signed_in }
 import ./agenda
 import ./board
-import ./habit { Wording, titled }
+import ./habit { titled }
 import ./habits
 import ./learners
 import ./lessons

@@ -4,8 +4,9 @@ import calls
 import time
 import server/backend { After, Staff, Tx }
 import server/members
+import ../share/wording { usual_wording }
 import ./access { Tutor }
-import ./habit { Habit, Wording }
+import ./habit { Habit }
 import ./retirement { Mark }
 import ./roles { Role }
 import ./sample_data { Class, SampleLearner, SampleTeam, SampleTutor, days_ago }
@@ -126,7 +127,7 @@ fn add_habits(edit db: State, edit tx: Tx, head: Tutor, ids: Ids) {
     for (creature, story) in learner.habits() {
       invariant every id: Text { db.saved_moves(id) == (old db).saved_moves(id) }
 
-      wording = Wording { title: creature.mistake, wrong: creature.wrong, right: creature.right }
+      wording = usual_wording(creature)
       told = Habit { creature, wording, marks: marks_in(story, learner.class, ids, tx.now) }
       db.habits_for(head).insert(tx.new_id(), state.wrapped(id_of(ids, learner.name), told))
     }

@@ -2,7 +2,7 @@
 // lessons. Teams mix the classes, so that beginners and advanced speakers score together.
 import ../share/creatures { Creature }
 import ../share/level { Level }
-import ./state { TeamColor }
+import ../share/team_color { TeamColor }
 
 pub table SampleTutor | full_name: Str {
   marta               | "Marta Ruiz"

@@ -1,8 +1,8 @@
 // A small school for scenes to start from.
 import server/scenarios { TestClient }
 import ../share/creatures { Creature }
+import ../share/wording { usual_wording }
 import ./cards { Card }
-import ./habit { Wording }
 import ./habits
 import ./history
 import ./learners
@@ -36,10 +36,6 @@ pub fn open_school() -> School {
     lobos,
     osos,
   }
-}
-
-pub fn usual_wording(creature: Creature) -> Wording {
-  Wording { title: creature.mistake, wrong: creature.wrong, right: creature.right }
 }
 
 pub fn School.add_habit(self, learner_id: Str, creature: Creature) -> Text {

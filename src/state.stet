@@ -10,6 +10,7 @@ import server/saved_state { Tx }
 import server/store
 import ../share/goal { max_at_large }
 import ../share/level { Level }
+import ../share/team_color { TeamColor }
 import ./access { Found, Head, Tutor }
 import ./habit { Habit, Move }
 import ./retirement { Mark }
@@ -21,8 +22,6 @@ pub type UserName = Text
 
 pub type TeamName = Text
   where not it.is_blank() and it.char_count() <= 40, "Enter a name of up to 40 characters."
-
-pub type TeamColor = tomato | saffron | olive | sea | plum | rose
 
 // A team has no saved score. That's counted from its learners' habits, so the two can't disagree.
 pub data Team { name: TeamName, color: TeamColor }

@@ -1,7 +1,8 @@
 // These tests break each rule on purpose. The mutations never do, so nothing else would notice if a
 // rule were weakened or removed.
 import ../share/creatures { Creature }
-import ./habit { MoveKind, Wording, titled }
+import ../share/wording { Wording }
+import ./habit { MoveKind, titled }
 import ./retirement { marks_from }
 
 // Ana is in lesson 2, and has a habit that Marta ("m") and Pablo ("p") marked in lesson 1.

@@ -2,8 +2,9 @@
 import calls { Edit, Seen }
 import unicode
 import server/backend { Staff, Tx }
+import ../share/team_color { TeamColor }
 import ./access { Tutor }
-import ./state { State, TeamColor, TeamName }
+import ./state { State, TeamName }
 import ./visible
 
 pub data Details { name: TeamName, color: TeamColor = :tomato }

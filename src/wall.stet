@@ -2,10 +2,11 @@
 import calls { Seen }
 import codec
 import server/backend { After, Now, Staff, Tx, User }
+import ../share/standing { Total }
 import ./access { Head }
 import ./board
 import ./roles { Role }
-import ./state { State, TeamColor }
+import ./state { State }
 
 // `code` is none while the link is switched off.
 pub data Link { code: Text? }
@@ -45,9 +46,6 @@ export mutation switch_off(staff: Staff, edit db: State, edit tx: Tx) {
   db.set_wall_code(Head.of(staff), none)
 }
 
-// A team's line on the board. It leaves out the team's id, which tells when that was made.
-pub data Total { key name: Text, color: TeamColor, score: Int, recent: Int }
-
 pub type Display = totals(List<Total>) | no_longer_works
 
 export query display(_user: User?, db: State, now: Now, code: Text) -> Display by anyone {
@@ -60,14 +58,7 @@ export query display(_user: User?, db: State, now: Now, code: Text) -> Display b
   }
 
   if not db.is_wall_code(code) { return :no_longer_works }
-  :totals(board.ranked(db, now).map(standing => {
-    Total {
-      name: standing.name,
-      color: standing.color,
-      score: standing.score,
-      recent: standing.recent,
-    }
-  }))
+  :totals(board.ranked(db, now).map(standing => standing.total()))
 }
 
 // The wall warns of this, and doesn't say who it is.

@@ -1,20 +1,14 @@
 // The team board. It names no learner and no mistake, and the wall shows it too.
+import ../../share/standing { Total }
 import ../../src/account
 import ../../src/board
-import ../../src/wall { Total }
 import ./creature_art { CreatureArt, Sleeper }
 import ./layout { Shell }
 
 view BoardScreen() at "/" in Shell {
   live me = await Server.account.me()
   live standings = await Server.board.standings()
-  live totals = @standings.map(it => Total {
-    name: it.name,
-    color: it.color,
-    score: it.score,
-    recent: it.recent,
-  })
-
+  live totals = @standings.map(it => it.total())
   live own_team = @standings.first_where(standing => standing.team_id == @me.team_id)?.name
 
   <Scoreboard totals={@totals} own_team={@own_team}>

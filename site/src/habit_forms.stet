@@ -3,8 +3,8 @@ import editing { Draft }
 import widgets/dialog { Dialog }
 import ../../share/creatures { Creature }
 import ../../share/goal { max_at_large }
+import ../../share/wording { Wording, usual_wording }
 import ../../src/cards { Card }
-import ../../src/habit { Wording }
 import ../../src/habits
 import ./creature_art { CreatureArt }
 import ./habit_parts { is_at_large }
@@ -122,8 +122,4 @@ view WordingFields(edit wording: Draft<Wording>, is_title_fixed: Bool = false) {
   }
   <Field label="What they say" lang="es" value={edit @wording.wrong}/>
   <Field label="What to listen for" lang="es" value={edit @wording.right}/>
-}
-
-fn usual_wording(creature: Creature) -> Wording {
-  Wording { title: creature.mistake, wrong: creature.wrong, right: creature.right }
 }

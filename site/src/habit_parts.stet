@@ -2,8 +2,8 @@
 import icons { Icon }
 import locale
 import ../../share/goal { lessons_needed, listeners_needed }
+import ../../share/wording { Wording }
 import ../../src/cards { Card }
-import ../../src/habit { Wording }
 import ../../src/habits
 import ./creature_art { CreatureArt }
 

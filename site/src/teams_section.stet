@@ -3,7 +3,7 @@ import calls
 import editing { Draft }
 import icons { Icon }
 import widgets/dialog
-import ../../src/state { TeamColor }
+import ../../share/team_color { TeamColor }
 import ../../src/teams { Details, Team }
 import ./layout { Field, FormButtons }
 
