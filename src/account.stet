@@ -3,9 +3,7 @@ import calls { Edit }
 import server/backend { Password, Session, Staff, Tx, User }
 import ./access { Tutor }
 import ./roles { Role }
-import ./state { database, State }
-
-pub type UserName = state.UserName
+import ./state { database, State, UserName }
 
 pub data Me { id: Text, name: Text, role: Role, team_id: Text? }
 

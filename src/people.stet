@@ -8,11 +8,11 @@ import server/backend { After, Staff, Tx, User }
 import server/members
 import server/password_reset
 import ./access { Tutor }
-import ./account { UserName }
+import ./account
 import ./account_mail
 import ./learners
 import ./roles { Role }
-import ./state { database, State }
+import ./state { database, State, UserName }
 
 // If the role went to whoever joined first, a stranger could take over a new server. If no head
 // tutor can sign in, a new ADMIN_EMAIL adds another, who can then disable the old ones.
@@ -131,7 +131,7 @@ NewLink is backend.Change {
     }
 
     access.check_is_head(tx.role)
-    member = find_invitee(tx, @id, "they need no new link")
+    member = find_invitee(tx, @id, "They have accepted their invitation, so they need no new link.")
     password_reset.queue_code(edit tx, @id, database)
     member.name
   }
@@ -151,7 +151,7 @@ Correction is backend.Change {
     claim before members.set_name(_, id, _, _, _) { is_head_with_invitee(old tx, id) }
 
     access.check_is_head(tx.role)
-    member = find_invitee(tx, @id, "their address stays")
+    member = find_invitee(tx, @id, "They have accepted their invitation, so their address stays.")
     (email, permission) = (@email.over(member.name), members.as_staff(staff))
 
     // That permission covers an invited head tutor only while they're demoted.
@@ -170,13 +170,10 @@ Correction is backend.Change {
   }
 }
 
-// Someone who can still accept their invitation. `once_accepted` ends the refusal if they have.
-fn find_invitee(tx: Tx, id: Str, once_accepted: Str) -> members.Member {
+// Someone who can still accept their invitation.
+fn find_invitee(tx: Tx, id: Str, refusal_if_accepted: Str) -> members.Member {
   member = tx.members.get(id) else fail calls.not_found("That invitation has been withdrawn.")
-  if not member.invited {
-    fail calls.invalid("They have accepted their invitation, so {once_accepted}.")
-  }
-
+  if not member.invited { fail calls.invalid(refusal_if_accepted) }
   if member.disabled {
     fail calls.invalid("This account is disabled. Enable it first.")
   }

@@ -52,10 +52,9 @@ pub fn find(db: State, id: Str) -> state.Team {
 }
 
 fn save(edit db: State, id: Str, details: Details) {
-  key = unicode.name_key(visible.part_of(details.name))
-  is_taken = db.teams.all().to_list().any(((other_id, other)) => {
-    other_id != id and unicode.name_key(visible.part_of(other.name)) == key
-  })
+  key = name_key(details.name)
+  all_teams = db.teams.all().to_list()
+  is_taken = all_teams.any(((other_id, other)) => other_id != id and name_key(other.name) == key)
 
   // A team can always keep its name, since older data may have two that count as the same.
   if is_taken and db.teams.get(id)?.name != details.name {
@@ -64,3 +63,7 @@ fn save(edit db: State, id: Str, details: Details) {
 
   db.teams.put(id, state.Team { name: details.name, color: details.color })
 }
+
+// Names that differ only in capitals, invisible characters or the spaces around them have the same
+// key. Unlike in `habit.title_key`, inner spaces count on purpose: "LosLobos" isn't "Los Lobos".
+fn name_key(name: Str) -> Text { unicode.name_key(visible.part_of(name)) }
