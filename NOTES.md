@@ -46,12 +46,13 @@ People and teams:
 - A head tutor can correct the address of anyone who hasn't accepted yet and isn't disabled, and nothing else about them changes. They get a new link, and the old address is free to be invited as someone new. An invalid address, or another account's, is refused and changes nothing.
 - Withdrawing an invitation frees its address too. It's refused once the invitation is accepted, and while that learner has habits.
 - Tutors choose their own names, and may share one. The head tutor chooses learners'.
+- Head tutors can demote or disable each other, but not themselves, so one is always left.
 - A learner's account never becomes a tutor's, nor a tutor's a learner's.
 - A team can't be given another's name, even with different capitals or invisible characters. Spaces inside a name count, so "LosLobos" isn't "Los Lobos".
 - A learner who changes team takes their points along. A team can be removed only while it has no learners.
 
 The board, the wall and the sample:
 - "This week" on the board counts the points that a team still has and won in the last seven days. A point that an undo wins is dated by its taps, and not by the undo.
-- There's one wall link at most, and none at first. A head tutor can make it, copy it, replace it or switch it off. Nothing else ends it: not time, a restart, clearing the sample or its maker's leaving.
+- There's one wall link at most, and none at first. A head tutor can make it, copy it, replace it or switch it off. Nothing else ends it: not time, a restart, clearing the sample or its maker's leaving. Its code is saved as it is, so a backup has it too.
 - The wall fills the screen with the team board, moving live, and has no menu. If that browser is signed in, the page warns of it and offers to sign out, staying on the board. A link that was replaced, switched off or made up shows only that it no longer works, also on a screen that's already open or signed in.
 - The sample school loads only into a school with no teams. Real learners can't be invited until it has been cleared, which deletes every team, learner, lesson and habit, and the sample tutors. None of those can be made a head tutor, since the sample's password is shared.
