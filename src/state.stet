@@ -111,7 +111,7 @@ pub State is saved_state.Stored {
   // This runs after every change, whichever mutation or job made it. If a rule is broken, nothing
   // is saved. Each group is at the top of a file that ends in _rules. A `keep_` group has a
   // `proved require` after each rule, so `stet prove` shows that no mutation can break it. A
-  // `guard_` group is only checked as the change is saved.
+  // `guard_` group is only checked as the change is saved, apart from the three at the end.
   fn rules(before: State, after: State, edit tx: Tx) {
     // A new table won't compile until it's listed here, as a reminder to give it a rule.
     State {
@@ -152,7 +152,7 @@ pub State is saved_state.Stored {
     adds_no_twin = guard_against_twins(before, after, edit tx)
     is_within_limit = guard_places(before, after, edit tx)
 
-    // Without a `proved require` of its own, this couldn't pass the groups' on to each mutation.
+    // Keep at least one such line here, or the groups' aren't passed on to each mutation to prove.
     // Only tests skip proofs, to break a rule on purpose.
     if not (loads_sample or tx.skips_proof) {
       proved require is_in_order
