@@ -30,7 +30,7 @@ test "each route keeps users apart" with scenarios {
 
 test "no request breaks a rule or panics" (seed: request_search.Seed) with scenarios {
   set_time_limit(10m)
-  request_search.run(play_with_wall, seed, set_up_users)
+  request_search.run(play_with_wall, seed, set_up_and_withdraw)
 }
 
 // Each of these plays a scene twice, changing only a secret, and fails if any route then sends an
@@ -172,4 +172,13 @@ fn set_up_users(name: Str) -> Customer {
     refused: [(signed_out, "/_calls/account/me"), (tutor, not_for_tutors)],
     leavers: [(leaver, head.new_call(Server.people.set_disabled(leaver_id, true)))],
   }
+}
+
+// The search only sometimes finds a withdrawal that succeeds, unless it's shown one. This isn't in
+// `set_up_users`, since the test of routes can't replay a request that only works once.
+fn set_up_and_withdraw(name: Str) -> Customer {
+  (customer, head) = (set_up_users(name), signed_in("head"))
+  head.send(Server.people.invite_tutor("gone-{name}", "gone-{name}@example.com"))
+  head.send(Server.people.withdraw(person_at("gone-{name}@example.com").id))
+  customer
 }
